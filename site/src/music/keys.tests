@@ -1,4 +1,4 @@
-pub fn key_named(name: Str) -> SongKey { SongKey.parse(name) else panic("not a key") }
+import ./helpers { key_named }
 
 fn scale_of(name: Str) -> Text {
   Letter.all

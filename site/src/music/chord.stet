@@ -1,0 +1,63 @@
+// Reading chord names, and transposing them.
+import ./keys { SongKey, sharp_sixth, transpose_note }
+import ./note { Fifths, Note, Pitch, read_note, to_ascii }
+import ./quality { has_minor_third, is_suffix }
+
+pub data Chord { root: Note, suffix: Text = "", bass: Note? = none }
+
+pub fn Chord.parse(text: Str) -> Chord? {
+  typed = to_ascii(text.trim())
+  (root, rest) = try read_note(typed)
+  if is_suffix(rest) { return Chord { root, suffix: rest } }
+  (suffix, some(bass_name)) = rest.cut_last('/') else return none
+  (bass, left_over) = try read_note(bass_name)
+  if not is_suffix(suffix) or not left_over.is_empty() { return none }
+  Chord { root, suffix, bass }
+}
+
+pub fn Chord.name(self) -> Text {
+  upper = @root.name() + @suffix.replace("#", "♯").replace("b", "♭")
+  if @bass is some(bass) { "{upper}/{bass.name()}" } else { upper }
+}
+
+pub fn Chord.lowest(self) -> Note { @bass else @root }
+
+// `other` is the same kind of chord, with its root and its bass both this many semitones higher.
+pub spec fn Chord.rises_to(self, other: Chord, semitones: Int) -> Bool {
+  @root.semitones_to(other.root) == semitones
+    and @lowest().semitones_to(other.lowest()) == semitones
+    and other.suffix == @suffix
+    and (other.bass is none) == (@bass is none)
+}
+
+const sharp_fourth = 6
+
+pub fn Chord.transposed(self, from: SongKey, to: SongKey) -> Chord {
+  require from.is_minor == to.is_minor
+  claim @rises_to(result, from.semitones_to(to))
+  claim to.agrees_with(result.root)
+
+  // Outside the scale, major chords are borrowed from the flat side, as B♭ is in C. Minor and
+  // diminished ones may also lead up to the next note, as A♯dim does.
+  sharpest = if has_minor_third(@suffix) { sharp_sixth } else { sharp_fourth }
+  root = transpose_note(@root, from, to, sharpest: sharpest)
+  typed_bass = @bass else return Chord { root, suffix: @suffix }
+  Chord { root, suffix: @suffix, bass: spelled_from(root, transpose_note(typed_bass, from, to)) }
+}
+
+// A bass note that's the root's third, fifth or seventh is named for that, whatever the key. So
+// it's A/C♯ even where the key has a D♭.
+fn spelled_from(root: Note, bass: Note) -> Note {
+  claim result.pitch() == bass.pitch()
+
+  distance = fifths_to_chord_tone(root.semitones_to(bass)) else return bass
+  Note.at(root.fifths() + distance)
+}
+
+table fifths_to_chord_tone(semitones: Pitch) -> Fifths? {
+  3    => -3
+  4    => 4
+  7    => 1
+  10   => -2
+  else => none
+}
