@@ -23,6 +23,10 @@ pub table Quality | suffixes: Str           | needed_tones: [Pitch] | may_add_fi
   half_diminished | "m7b5|m7(b5)|m7-5|ø|ø7" | [0, 3, 6, 10]         | false
 }
 
+pub fn Quality.allows(self, tone: Pitch) -> Bool {
+  @needed_tones.has(tone) or (@may_add_fifth and tone == 7)
+}
+
 const qualities_by_suffix = index_qualities()
 
 fn index_qualities() -> Map<Text, Quality> {

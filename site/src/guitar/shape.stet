@@ -1,0 +1,78 @@
+// What a guitar in standard tuning sounds when a shape is held on it.
+import ../music/chord { Chord }
+import ../music/note { Pitch, pitch_of }
+import ../music/quality { Quality, quality_of }
+
+pub const highest_capo = 7
+pub type CapoFret = Int where 0 <= it <= highest_capo
+
+// Frets are counted from the nut, or from the capo if there is one.
+pub type Fret = Int where 0 <= it <= 24
+
+// One for each string, beginning with the thickest. It's none for a string that isn't played.
+pub type Frets = [Fret?; 6]
+pub type StringIndex = Int where 0 <= it < 6
+
+// E A D G B E, as MIDI's note numbers.
+const tuning = [40, 45, 50, 55, 59, 64]
+
+pub fn note_on(string: StringIndex, fret: Fret, capo: CapoFret) -> Int {
+  tuning[string] + fret + capo
+}
+
+// A chord as it's heard, which has no spelling.
+pub data Sound { root: Pitch, quality: Quality, bass: Pitch }
+
+pub fn sound_of(chord: Chord) -> Sound? {
+  Sound {
+    root: chord.root.pitch(),
+    quality: try quality_of(chord.suffix),
+    bass: chord.lowest().pitch(),
+  }
+}
+
+// How many semitones above `root` each string sounds.
+fn tones(frets: Frets, capo: CapoFret, root: Pitch) -> [Pitch?; 6] {
+  var found: [Pitch?; 6] = [none; 6]
+  for string in 0..6 {
+    if frets[string] is some(fret) { found[string] = pitch_of(note_on(string, fret, capo) - root) }
+  }
+
+  found
+}
+
+fn has_quality(heard: [Pitch?; 6], quality: Quality) -> Bool {
+  is_complete = quality.needed_tones.all(tone => heard.has(tone))
+  is_pure = heard.all(tone => tone is not some(step) or quality.allows(step))
+  is_complete and is_pure
+}
+
+fn lowest_note(frets: Frets) -> Int? {
+  var notes = List<Int>()
+  for string in 0..6 {
+    if frets[string] is some(fret) { notes.push(note_on(string, fret, 0)) }
+  }
+
+  notes.min()
+}
+
+// The strings give every note that the chord needs, and no other, with its bass at the bottom.
+pub fn plays(frets: Frets, capo: CapoFret, sound: Sound) -> Bool {
+  lowest = lowest_note(frets) else return false
+  pitch_of(lowest + capo) == sound.bass
+    and has_quality(tones(frets, capo, sound.root), sound.quality)
+}
+
+// The index finger is 1, and 0 is for a string that no finger holds.
+pub type Finger = Int where 0 <= it <= 4
+
+pub data Shape { sound: Sound, frets: Frets, fingers: [Finger; 6], is_easy: Bool }
+
+// A capo raises whatever chord a shape plays by a semitone for each fret.
+pub proof fn capo_raises(frets: Frets, open: Sound, capo: CapoFret, raised: Sound) {
+  require plays(frets, 0, open) and raised.quality == open.quality
+  require raised.root == pitch_of(open.root + capo) and raised.bass == pitch_of(open.bass + capo)
+  claim plays(frets, capo, raised)
+
+  prove tones(frets, capo, raised.root) == tones(frets, 0, open.root)
+}

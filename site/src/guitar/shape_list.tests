@@ -1,0 +1,53 @@
+import ../music/helpers { chord_named }
+import ../music/quality { Quality }
+
+fn sound_named(name: Str) -> Sound { sound_of(chord_named(name)) else panic("unknown quality") }
+
+fn frets_of(name: Str) -> Text? {
+  found = try find_shape(sound_named(name))
+  found.frets.map(fret => if fret is some(at) { "{at}" } else { "x" }).join("")
+}
+
+test "a chord gets the shape that a guitarist would reach for" {
+  expect frets_of("C") == "x32010"
+  expect frets_of("Bm") == "x24432"
+  expect frets_of("Ab") == "466544"
+  expect frets_of("G#") == "466544"
+  expect frets_of("Dsus") == "xx0233"
+  expect frets_of("D/F#") == "2x0232"
+}
+
+test "every built-in shape plays the chord that it's listed as" {
+  for listed in shapes { expect plays(listed.frets, 0, listed.sound) }
+}
+
+test "every quality has a shape on every root" {
+  root = each(0..12)
+  expect find_shape(Sound { root, quality: each(Quality.all), bass: root }) is not none
+}
+
+test "a wrong note, a missing note or the wrong bass isn't the chord" {
+  c_major = sound_named("C")
+  expect plays([none, 3, 2, 0, 1, 0], 0, c_major)
+  expect plays([none, 0, 2, 2, 2, 0], 3, c_major)
+  expect not plays([none, 3, 2, 0, 1, 0], 1, c_major)
+  expect not plays([none, 3, 2, 3, 1, 3], 0, c_major)
+  expect not plays([none, 3, 5, 5, none, none], 0, c_major)
+  expect not plays([0, 3, 2, 0, 1, 0], 0, c_major)
+  expect not plays([none; 6], 0, c_major)
+}
+
+test "a hand can hold every shape, and an easy one has no barre" {
+  for held in shapes {
+    for string in 0..6 {
+      fret = held.frets[string] else 0
+      finger = held.fingers[string]
+      expect (finger == 0) == (fret == 0)
+      for other in 0..6 {
+        if other == string or finger == 0 { continue }
+        if held.fingers[other] == finger { expect held.frets[other] == fret and not held.is_easy }
+        if held.fingers[other] > finger { expect (held.frets[other] else 0) >= fret }
+      }
+    }
+  }
+}
