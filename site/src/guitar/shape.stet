@@ -31,6 +31,12 @@ pub fn sound_of(chord: Chord) -> Sound? {
   }
 }
 
+pub fn Sound.moved(self, semitones: Int) -> Sound {
+  require -12 < semitones < 12
+
+  Sound { ..self, root: pitch_of(@root + semitones), bass: pitch_of(@bass + semitones) }
+}
+
 // How many semitones above `root` each string sounds.
 fn tones(frets: Frets, capo: CapoFret, root: Pitch) -> [Pitch?; 6] {
   var found: [Pitch?; 6] = [none; 6]

@@ -1,7 +1,7 @@
 // The built-in fingerings. Each is a chord's name, then its frets, and then its fingers, from the
 // thickest string to the thinnest.
 import ../music/chord { Chord }
-import ../music/note { Pitch, pitch_of }
+import ../music/note { Pitch }
 import ./shape { Finger, Fret, Frets, Shape, Sound, plays, sound_of }
 
 // Open chords, which need no barre.
@@ -70,9 +70,7 @@ fn list_shapes() -> List<Shape> {
 fn slide(shape: Shape, distance: Pitch) -> Shape {
   var frets = shape.frets
   for edit fret in frets { fret = fret.map(at => at + distance) }
-  root = pitch_of(shape.sound.root + distance)
-  bass = pitch_of(shape.sound.bass + distance)
-  Shape { ..shape, frets, sound: Sound { ..shape.sound, root, bass } }
+  Shape { ..shape, frets, sound: shape.sound.moved(distance) }
 }
 
 fn read_shapes(list: Str, is_easy: Bool) -> List<Shape> {

@@ -22,6 +22,8 @@ pub fn Chord.name(self) -> Text {
 
 pub fn Chord.lowest(self) -> Note { @bass else @root }
 
+pub fn Chord.without_bass(self) -> Chord { Chord { ..self, bass: none } }
+
 // `other` is the same kind of chord, with its root and its bass both this many semitones higher.
 pub spec fn Chord.rises_to(self, other: Chord, semitones: Int) -> Bool {
   @root.semitones_to(other.root) == semitones

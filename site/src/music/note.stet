@@ -46,6 +46,11 @@ pub fn Note.fifths(self) -> Fifths {
 // How many semitones up it is to the next `other`.
 pub fn Note.semitones_to(self, other: Note) -> Pitch { pitch_of(other.pitch() - @pitch()) }
 
+pub proof fn steps_add_up(low: Note, middle: Note, high: Note) {
+  spec both_steps = low.semitones_to(middle) + middle.semitones_to(high)
+  claim both_steps == low.semitones_to(high) or both_steps == low.semitones_to(high) + 12
+}
+
 pub fn Note.name(self) -> Text { "{@letter.symbol}{@accidental.symbol}" }
 
 // Twelve fifths come back to the same pitch under another name. This finds the nearest place with
