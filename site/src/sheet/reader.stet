@@ -1,0 +1,147 @@
+// Reads a song's text, which is ChordPro with plainer headings allowed. Any text can be read: what
+// isn't understood becomes a problem to show to its writer.
+import ../guitar/shape { CapoFret, highest_capo }
+import ../music/keys { SongKey }
+import ./heading { Heading, read_heading }
+import ./lyric { Span, read_runs }
+import ./song { Problem, Section, Song }
+
+type Reader {
+  song: Song = Song {},
+  section: Section = Section {},
+  // The line that's being read, and the one that began the section.
+  span: Span = Span { line: 0, start: 0, end: 0 },
+  heading_span: Span = Span { line: 0, start: 0, end: 0 },
+  // A section that a directive began goes on past blank lines.
+  is_fenced: Bool = false,
+}
+
+pub fn read_song(text: Str) -> Song {
+  var reader = Reader {}
+  for index, line in text.lines() {
+    reader.span = Span { line: index, start: 0, end: line.size }
+    reader.read_line(line.trim_end())
+  }
+
+  reader.end_section()
+  reader.song
+}
+
+// Reads a line such as "{key: G}" as its name and its value.
+pub fn read_directive(line: Str) -> (Text, Str)? {
+  inside = try (try line.trim().strip_prefix("\{")).strip_suffix("}")
+  (name, value) = inside.trim().cut_in(ascii_set(": "))
+  (name.lower_ascii(), (value else "").trim().trim_prefix(":").trim())
+}
+
+fn Reader.read_line(edit self, line: Str) {
+  if line.is_empty() {
+    @read_blank_line()
+  } else if read_directive(line) is some((name, value)) {
+    @obey(name, value)
+  } else if read_heading(line) is some(heading) {
+    @begin_section(heading)
+    if heading.end < line.size { @read_lyric(line, heading.end) }
+  } else if not line.starts_with("# ") {
+    @read_lyric(line, 0)
+  }
+}
+
+// A heading that has nothing to repeat waits for its lines, even across a blank one.
+fn Reader.read_blank_line(edit self) {
+  is_waiting = @section.lines.is_empty() and @earlier_section() is none
+  if not @is_fenced and not is_waiting { @end_section() }
+}
+
+fn Reader.read_lyric(edit self, line: Str, from: Size) {
+  runs = read_runs(line, @span.line, from: from)
+  for run in runs {
+    if run.bracket is some(bracket) and bracket.sign is :unknown(name) {
+      @report(bracket.span, "“{name}” isn't a chord name, so it won't be transposed.")
+    }
+  }
+
+  if runs.any(run => run.text.has('[') or run.text.has(']')) {
+    @report_line("A bracket is missing its partner.")
+  }
+
+  @section.lines.push(:lyric(runs))
+}
+
+fn Reader.obey(edit self, name: Str, value: Str) {
+  match name {
+    "title" | "t" => @song.title = value
+    "artist" | "subtitle" | "st" => @song.artist = value
+    "key" => @read_key(value)
+    "capo" => @read_capo(value)
+    "time" => @song.details.push("{value} time")
+    "tempo" => @song.details.push("Tempo {value}")
+    "comment" | "c" => @section.lines.push(:comment(value))
+    "start_of_chorus" | "soc" => @begin_fenced("Chorus", value)
+    "start_of_verse" | "sov" => @begin_fenced("Verse", value)
+    "start_of_bridge" | "sob" => @begin_fenced("Bridge", value)
+    "end_of_chorus" | "eoc" | "end_of_verse" | "eov" | "end_of_bridge" | "eob" => @end_section()
+    "chorus" => {
+      @begin_fenced("Chorus", value)
+      @end_section()
+    }
+    else => @report_line("“\{{name}}” isn't understood, so it's left off the sheet.")
+  }
+}
+
+fn Reader.read_key(edit self, value: Str) {
+  @song.given_key = SongKey.parse(value)
+  if @song.given_key is none { @report_line("Give the key as a name such as G, Bb or F#m.") }
+}
+
+fn Reader.read_capo(edit self, value: Str) {
+  if value.to_int() is some(number) and CapoFret.of(number) is some(fret) {
+    @song.given_capo = fret
+  } else {
+    @report_line("Give the capo as a fret from 0 to {highest_capo}.")
+  }
+}
+
+fn Reader.begin_fenced(edit self, kind: Str, label: Str) {
+  @begin_section(Heading {
+    label: if label.is_empty() { kind } else { label },
+    name: kind.lower_ascii(),
+  })
+
+  @is_fenced = true
+}
+
+fn Reader.begin_section(edit self, heading: Heading) {
+  @end_section()
+  @section.heading = heading
+  @heading_span = @span
+}
+
+// A heading with nothing under it repeats the latest section of that name.
+fn Reader.end_section(edit self) {
+  label = copy @section.heading.label
+  if @section.lines.is_empty() and not label.is_empty() {
+    if @earlier_section() is some(index) {
+      @section.lines = @song.sections[index].lines
+      @section.is_repeat = true
+    } else {
+      @report(@heading_span, "“{label}” has no lines, and there's no earlier one to repeat.")
+    }
+  }
+
+  finished = replace(edit @section, Section {})
+  if not finished.lines.is_empty() or not label.is_empty() { @song.sections.push(finished) }
+  @is_fenced = false
+}
+
+fn Reader.earlier_section(self) -> Size? {
+  @song.sections.find_last_where(
+    earlier => not earlier.lines.is_empty() and @section.heading.can_repeat(earlier.heading)
+  )
+}
+
+fn Reader.report(edit self, span: Span, message: Str) {
+  @song.problems.push(Problem { span, message })
+}
+
+fn Reader.report_line(edit self, message: Str) { @report(@span, message) }

@@ -1,0 +1,56 @@
+// Each section's label and words, with a star on a repeat.
+fn outline(text: Str) -> List<Text> {
+  read_song(text).sections.map(section => {
+    lines = section.lines.map(line => match line {
+      :lyric(runs) => runs.map(run => run.text).join("")
+      :comment(comment) => "({comment})"
+    })
+
+    "{section.heading.label}{if section.is_repeat { "*" } else { "" }}={lines.join("/")}"
+  })
+}
+
+fn problem_lines(text: Str) -> List<Int> {
+  read_song(text).problems.map(problem => problem.span.line)
+}
+
+test "directives describe the song" {
+  read =
+    read_song("\{Title: Ode: To Joy}\n\{st:Anon}\n\{key : F#m}\n\{capo 2}\n\{time: 3/4}\n# A note")
+  expect (read.title, read.artist, read.given_capo) == ("Ode: To Joy", "Anon", 2)
+  expect read.written_key().name() == "F♯m" and read.details == ["3/4 time"]
+  expect read.sections.is_empty() and read.problems.is_empty()
+}
+
+test "a blank line or a heading ends a section" {
+  expect outline("a\n\{c: slow}\n\n\nb\n[Verse 2]\nc\nIntro: d")
+    == ["=a/(slow)", "=b", "Verse 2=c", "Intro=d"]
+  expect outline("And she said:\nBridge over the river") == ["=And she said:/Bridge over the river"]
+}
+
+test "a heading by itself repeats the latest section of that name" {
+  expect outline("Chorus:\na\n\nchorus\n\nb") == ["Chorus=a", "chorus*=a", "=b"]
+  expect outline("Chorus 1:\na\nChorus 2:\nb\nChorus: x2\nChorus 1")
+    == ["Chorus 1=a", "Chorus 2=b", "Chorus x2*=b", "Chorus 1*=a"]
+  expect outline("\{soc}\na\n\nb\n\{eoc}\nc\n\{chorus}\nd")
+    == ["Chorus=a/b", "=c", "Chorus*=a/b", "=d"]
+}
+
+test "a blank line may follow a new heading" {
+  expect outline("[Verse]\n\na\n\n[Verse]\n\nb") == ["Verse=a", "Verse=b"]
+}
+
+test "each mistake is reported on its own line" {
+  expect problem_lines("\{key: H}\n\{capo: 12}\n\{colour}\n\{chorus}\n[G]ok\n[Gx]a\n[G b")
+    == [0, 1, 2, 3, 5, 6]
+}
+
+test "a repeated chorus adds no brackets and no chords" {
+  read = read_song("Chorus:\n[F]a [Bb]b [A#]c [F/A]d [x2]\n\nChorus:")
+  expect read.brackets().size == 5
+  expect read.distinct_chords().map(chord => chord.name()) == ["F", "B♭", "F/A"]
+}
+
+test "any text can be read" (text: Text, before: Bool) {
+  _ = read_song(if before { "\{{text}}\nChorus:{text}\n[{text}]" } else { text }).written_key()
+}

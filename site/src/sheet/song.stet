@@ -1,0 +1,62 @@
+// A song, as it's understood from its text.
+import ../guitar/shape { CapoFret }
+import ../music/chord { Chord }
+import ../music/key_guess { guess_key }
+import ../music/keys { SongKey }
+import ./heading { Heading }
+import ./lyric { Bracket, Run, Span }
+
+pub type Line = lyric(List<Run>) | comment(Text)
+
+// A repeat has the lines of the section that it repeats, so its spans lead back to those.
+pub data Section { heading: Heading = Heading {}, lines: List<Line> = [], is_repeat: Bool = false }
+
+pub data Problem { span: Span, message: Text }
+
+pub data Song {
+  title: Text = "",
+  artist: Text = "",
+  given_key: SongKey? = none,
+  // The text's chords are shapes to hold with a capo on this fret.
+  given_capo: CapoFret = 0,
+  // Facts such as the tempo, which are only shown.
+  details: List<Text> = [],
+  sections: List<Section> = [],
+  problems: List<Problem> = [],
+}
+
+pub fn Song.name(self) -> Text {
+  if @title.is_empty() { "Untitled song" } else { @title }
+}
+
+fn Section.brackets(self) -> List<Bracket> {
+  var found = List<Bracket>()
+  for line in @lines {
+    if line is :lyric(runs) { found.append(runs.filter_map(run => run.bracket)) }
+  }
+
+  found
+}
+
+// Each bracket of the text, once and in order.
+pub fn Song.brackets(self) -> List<Bracket> {
+  @sections.filter(section => not section.is_repeat).flat_map(section => section.brackets())
+}
+
+// The chords in the order that they're played, with the repeats.
+fn Song.chords(self) -> List<Chord> {
+  @sections.flat_map(section => section.brackets().filter_map(bracket => bracket.chord()))
+}
+
+pub fn Song.written_key(self) -> SongKey { @given_key else guess_key(@chords()) }
+
+// Two spellings of one chord, such as A♯ and B♭, count as one.
+pub fn Song.distinct_chords(self) -> List<Chord> {
+  var distinct = Map<(Int, Text, Int), Chord>()
+  for chord in @chords() {
+    identity = (chord.root.pitch(), chord.suffix, chord.lowest().pitch())
+    if not distinct.has(identity) { distinct[identity] = chord }
+  }
+
+  distinct.values()
+}
