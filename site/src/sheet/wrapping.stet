@@ -1,0 +1,88 @@
+// Decides where a line may wrap.
+//
+// A line is cut into pieces, and each is drawn as one box, with its chord above its text. A box is
+// as wide as the wider of the two, so a chord can neither leave its syllable nor reach the next
+// chord. The pieces are then grouped into words, and the line wraps between those.
+import ./lyric { Bracket, Run }
+
+pub data Word { pieces: List<Run> }
+
+// Each byte of the lyric, with the bracket that stands over it. A bracket may stand over nothing.
+spec fn columns(run: Run) -> [(Bracket?, u8?)] {
+  if run.text.is_empty() { return [(run.bracket, none)] }
+  [(run.bracket, some(run.text[0]))] + bare_columns(run.text.bytes[1..])
+}
+
+spec fn bare_columns(bytes: [u8]) -> [(Bracket?, u8?)] { bytes.map(byte => (none, some(byte))) }
+
+pub fn words_of(runs: [Run]) -> List<Word> {
+  // Nothing is lost or moved, and each chord's piece begins with the letter that it was typed at.
+  claim result.flat_map(word => word.pieces).flat_map(columns) == runs.flat_map(columns)
+
+  // A line only wraps after a space.
+  claim every i in 1..result.size { result[i - 1].ends_in_space() }
+
+  var pieces = List<Run>()
+  for at, run in runs {
+    invariant pieces.flat_map(columns) == runs[..at].flat_map(columns)
+
+    pieces.append(pieces_of(run))
+  }
+
+  group(pieces)
+}
+
+spec fn Word.ends_in_space(self) -> Bool {
+  @pieces.last() is some(last) and last.text.ends_with(" ")
+}
+
+fn group(pieces: [Run]) -> List<Word> {
+  claim result.flat_map(word => word.pieces) == pieces
+  claim every i in 1..result.size { result[i - 1].ends_in_space() }
+
+  var words = List<Word>()
+  var unfinished = List<Run>()
+  for at, piece in pieces {
+    invariant words.flat_map(word => word.pieces) + unfinished == pieces[..at]
+    invariant every word in words { word.ends_in_space() }
+
+    unfinished.push(piece)
+    if piece.text.ends_with(" ") { words.push(Word { pieces: replace(edit unfinished, []) }) }
+  }
+
+  if not unfinished.is_empty() { words.push(Word { pieces: unfinished }) }
+  words
+}
+
+// A long chord over a short word takes the next words into its piece too, so that it can reach over
+// them and needn't push them aside.
+fn pieces_of(run: Run) -> List<Run> {
+  claim result.flat_map(columns) == columns(run)
+
+  chord_width = run.bracket?.sign.name().char_count() else 0
+  var end = next_word(run.text, chord_width + 1)
+  var pieces: List<Run> = [Run { bracket: run.bracket, text: run.text[..end] }]
+  while end < run.text.size {
+    invariant end > 0 or run.text.is_empty()
+    invariant end <= run.text.size
+    invariant pieces.flat_map(columns) + bare_columns(run.text.bytes[end..]) == columns(run)
+
+    start = end
+    end = next_word(run.text, start + 1)
+    pieces.push(Run { bracket: none, text: run.text[start..end] })
+  }
+
+  pieces
+}
+
+// Where the first word at or after `from` begins, or the text's end if there's none.
+fn next_word(text: Str, from: Int) -> Size {
+  require from > 0
+  claim min(from, text.size) <= result <= text.size
+
+  for at in from..text.size {
+    if text[at - 1] == ' ' and text[at] != ' ' { return at }
+  }
+
+  text.size
+}
