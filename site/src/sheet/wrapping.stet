@@ -7,6 +7,12 @@ import ./lyric { Bracket, Run }
 
 pub data Word { pieces: List<Run> }
 
+// Whether this piece and the next spell one word, so that any gap between them needs a dash.
+pub fn Word.goes_on_after(self, index: Size) -> Bool {
+  next = @pieces.get(index + 1) else return false
+  not @pieces[index].text.is_empty() and not next.text.is_empty() and not next.text.starts_with(" ")
+}
+
 // Each byte of the lyric, with the bracket that stands over it. A bracket may stand over nothing.
 spec fn columns(run: Run) -> [(Bracket?, u8?)] {
   if run.text.is_empty() { return [(run.bracket, none)] }

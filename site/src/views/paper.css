@@ -1,0 +1,72 @@
+.paper {
+  max-width: 46em;
+  margin-inline: auto;
+  padding: 2em clamp(1rem, 6%, 3em) 2.5em;
+  background: var(--paper);
+  border-radius: 4px;
+  box-shadow: 0 1px 2px #0002, 0 10px 30px -10px #0003;
+  font-size: var(--sheet-size, 1.125rem);
+  overflow-wrap: anywhere;
+}
+
+header {
+  display: flex;
+  flex-wrap: wrap;
+  align-items: end;
+  justify-content: space-between;
+  gap: 0.5em 1em;
+  padding-bottom: 0.7em;
+  border-bottom: 2px solid var(--foreground);
+}
+
+h1 { margin: 0; font: 700 1.8em/1.15 var(--font-lyric) }
+hgroup p { margin: 0; font: italic 1em/1.4 var(--font-lyric) }
+
+.blank { margin-top: 2em; color: var(--muted-foreground); font-size: 0.9em }
+.blank code { white-space: nowrap }
+
+.song-section { margin-top: 1.3em; break-inside: avoid }
+
+.chorus {
+  padding: 0.5em 0.5em 0.6em 0.9em;
+  border-left: 3px solid var(--primary);
+  background: color-mix(in srgb, var(--primary) 5%, transparent);
+}
+
+h2 {
+  margin: 0 0 0.2em;
+  color: var(--muted-foreground);
+  font-size: 0.66em;
+  font-weight: 700;
+  letter-spacing: 0.1em;
+  text-transform: uppercase;
+}
+
+h2 small { margin-left: 0.8em; font-size: 1em; font-weight: 400 }
+
+.comment { margin: 0.4em 0; color: var(--muted-foreground); font: italic 0.9em var(--font-lyric) }
+
+/* These four rules keep a chord on its syllable, as sheet/wrapping.stet explains. A word only wraps
+   between its own pieces if it's wider than the whole line. */
+.lyric, .word { display: flex; flex-wrap: wrap; align-items: flex-end }
+.piece { display: flex; flex-direction: column }
+.syllable { display: flex; min-height: 1.3em; white-space: pre-wrap }
+.chord { align-self: flex-start; margin-inline-end: 0.55em }
+
+.lyric { margin: 0.35em 0 0; font: 1em/1.3 var(--font-lyric) }
+
+.chord {
+  color: var(--primary-text);
+  font: 700 0.82em/1.3 var(--font-sans);
+}
+
+.chord.cue { color: var(--muted-foreground); font-style: italic; font-weight: 400 }
+.chord.unknown { color: var(--muted-foreground); text-decoration: underline wavy var(--destructive) }
+
+/* Where a long chord pulls a word apart, a dash fills the gap. */
+.mid-word .syllable::after {
+  content: "";
+  flex: 1;
+  background: linear-gradient(currentColor 0 0) center 58% / calc(100% - 0.3em) 1px no-repeat;
+  print-color-adjust: exact;
+}

@@ -1,0 +1,66 @@
+// The song sheet.
+import icons { Icon }
+import ../session
+import ../sheet/lyric { Bracket, Run }
+import ../sheet/song { Section }
+import ../sheet/wrapping { words_of }
+
+pub view Paper() {
+  <article class="paper" aria-label="Song sheet">
+    <header>
+      <hgroup>
+        <h1>{session.song.name()}</h1>
+        if not session.song.artist.is_empty() { <p>{session.song.artist}</p> }
+      </hgroup>
+    </header>
+    if session.song.sections.is_empty() {
+      <p class="blank">
+        "Type some lyrics, with each chord in brackets just before its syllable, as in "
+        <code>"A[G]mazing [C]grace"</code> "."
+      </p>
+    }
+    for i, section in session.song.sections key i { <SongSection section={section}/> }
+  </article>
+}
+
+view SongSection(section: Section) {
+  <section class="song-section" class.chorus={section.heading.is_chorus()}>
+    if not section.heading.label.is_empty() {
+      <h2>
+        {section.heading.label}
+        if section.is_repeat { <small><Icon name={icons.repeat}/>" again"</small> }
+      </h2>
+    }
+    for i, line in section.lines key i {
+      match line {
+        :lyric(runs) => <Lyric runs={runs}/>
+        :comment(comment) => <p class="comment">{comment}</p>
+      }
+    }
+  </section>
+}
+
+view Lyric(runs: List<Run>) {
+  <p class="lyric">
+    for i, word in words_of(runs) key i {
+      <span class="word">
+        for j, piece in word.pieces key j {
+          <span class="piece" class.mid-word={word.goes_on_after(j)}>
+            if piece.bracket is some(bracket) { <ChordName bracket={bracket}/> }
+            <span class="syllable">{piece.text}</span>
+          </span>
+        }
+      </span>
+    }
+  </p>
+}
+
+view ChordName(bracket: Bracket) {
+  <span
+    class="chord"
+    class.cue={bracket.sign is :cue(_)}
+    class.unknown={bracket.sign is :unknown(_)}
+  >
+    {bracket.sign.name()}
+  </span>
+}
