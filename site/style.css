@@ -15,3 +15,6 @@
   .app { height: 100dvh }
   .desk { height: 100%; overflow: auto; padding: clamp(0.5rem, 4%, 2rem); background: var(--desk) }
 }
+
+.tools { height: 100%; overflow: auto; padding: 0 1rem 1rem }
+.tools h2 { margin: 0.9rem 0 0.5rem; font-size: 0.95rem }

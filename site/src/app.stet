@@ -1,11 +1,14 @@
-// A chord sheet editor: the song's text is on one side, and its sheet is on the other.
+// A chord sheet editor: the song's text, its sheet, and the choice of key and capo.
 import extra/panes { Pane, Panes }
+import widgets/tooltips
 import ./views/editor { Editor }
+import ./views/key_picker { KeyPicker }
 import ./views/paper { Paper }
 
 const layout = [
-  Pane { label: "Text", size: 400, least: 220, collapses: true },
+  Pane { label: "Text", size: 380, least: 220, collapses: true },
   Pane { label: "Sheet", least: 260 },
+  Pane { label: "Key and capo", size: 300, least: 240, most: 480, collapses: true },
 ]
 
 view Page() {
@@ -13,9 +16,14 @@ view Page() {
     <main>
       <Panes panes={layout}>
         view pane(index) {
-          if index == 0 { <Editor/> } else { <div class="desk"><Paper/></div> }
+          match index {
+            0 => <Editor/>
+            1 => <div class="desk"><Paper/></div>
+            else => <aside class="tools"><h2>"Key"</h2><KeyPicker/></aside>
+          }
         }
       </Panes>
     </main>
+    <tooltips.Tooltips/>
   </div>
 }

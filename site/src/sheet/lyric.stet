@@ -24,6 +24,8 @@ pub fn Bracket.chord(self) -> Chord? {
   if @sign is :chord(chord) { chord } else { none }
 }
 
+pub fn Run.chord(self) -> Chord? { (try @bracket).chord() }
+
 // Reads the line from byte `from` on. A bracket that has no partner is left among the words.
 pub fn read_runs(text: Str, line: Size, from: Size = 0) -> List<Run> {
   var runs = List<Run>()

@@ -22,6 +22,9 @@ header {
 h1 { margin: 0; font: 700 1.8em/1.15 var(--font-lyric) }
 hgroup p { margin: 0; font: italic 1em/1.4 var(--font-lyric) }
 
+.facts { display: flex; flex-wrap: wrap; gap: 0 1.1em; margin: 0; padding: 0; list-style: none; font-size: 0.78em }
+.facts li { margin: 0 }
+
 .blank { margin-top: 2em; color: var(--muted-foreground); font-size: 0.9em }
 .blank code { white-space: nowrap }
 

@@ -1,6 +1,7 @@
 // The song sheet.
 import icons { Icon }
 import ../session
+import ../sheet/arranging { arranged_runs }
 import ../sheet/lyric { Bracket, Run }
 import ../sheet/song { Section }
 import ../sheet/wrapping { words_of }
@@ -12,6 +13,7 @@ pub view Paper() {
         <h1>{session.song.name()}</h1>
         if not session.song.artist.is_empty() { <p>{session.song.artist}</p> }
       </hgroup>
+      <Facts/>
     </header>
     if session.song.sections.is_empty() {
       <p class="blank">
@@ -21,6 +23,13 @@ pub view Paper() {
     }
     for i, section in session.song.sections key i { <SongSection section={section}/> }
   </article>
+}
+
+view Facts() {
+  <ul class="facts">
+    <li>"Key of " <b>{session.chosen_key.full_name()}</b></li>
+    for i, detail in session.song.details key i { <li>{detail}</li> }
+  </ul>
 }
 
 view SongSection(section: Section) {
@@ -33,7 +42,7 @@ view SongSection(section: Section) {
     }
     for i, line in section.lines key i {
       match line {
-        :lyric(runs) => <Lyric runs={runs}/>
+        :lyric(runs) => <Lyric runs={arranged_runs(runs, session.arrangement)}/>
         :comment(comment) => <p class="comment">{comment}</p>
       }
     }

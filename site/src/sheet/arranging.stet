@@ -1,0 +1,33 @@
+// Applies a choice of key and capo to a song.
+import ../guitar/arrangement { Arrangement }
+import ../guitar/shape { CapoFret }
+import ../music/keys { Signature, SongKey }
+import ./lyric { Bracket, Run }
+import ./song { Song }
+
+// The key that the song sounds in when it's played as it's typed.
+pub fn original_key(song: Song) -> SongKey { song.written_key().moved(song.given_capo) }
+
+// Whatever hasn't been chosen follows the text.
+pub fn arrange(song: Song, signature: Signature?, capo: CapoFret?) -> Arrangement {
+  written = song.written_key()
+  chosen = SongKey { ..written, signature: signature else original_key(song).signature }
+  Arrangement { written, chosen, capo: capo else song.given_capo }
+}
+
+// A line as the sheet shows it.
+pub fn arranged_runs(runs: [Run], arrangement: Arrangement) -> List<Run> {
+  claim result.size == runs.size
+  claim every i, run in runs {
+    result[i].text == run.text
+      and if run.chord() is some(typed) { result[i].chord() == arrangement.held(typed) }
+  }
+
+  runs.map(run => arranged_run(run, arrangement))
+}
+
+fn arranged_run(run: Run, arrangement: Arrangement) -> Run {
+  bracket = run.bracket else return run
+  typed = bracket.chord() else return run
+  Run { ..run, bracket: Bracket { ..bracket, sign: :chord(arrangement.held(typed)) } }
+}
