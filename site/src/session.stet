@@ -9,6 +9,7 @@ pub var text: Text = sample
 var signature: Signature? = none
 
 pub live song = read_song(@text)
+pub live chords = @song.distinct_chords()
 pub live original_key = arranging.original_key(@song)
 pub live arrangement = arranging.arrange(@song, @signature, none)
 pub live chosen_key = @arrangement.chosen

@@ -1,11 +1,12 @@
 import ../music/helpers { chord_named }
 import ../music/quality { Quality }
+import ./diagram { describe_frets, frets_shown, presses }
 
 fn sound_named(name: Str) -> Sound { sound_of(chord_named(name)) else panic("unknown quality") }
 
 fn frets_of(name: Str) -> Text? {
   found = try find_shape(sound_named(name))
-  found.frets.map(fret => if fret is some(at) { "{at}" } else { "x" }).join("")
+  describe_frets(found).replace(" ", "")
 }
 
 test "a chord gets the shape that a guitarist would reach for" {
@@ -35,6 +36,12 @@ test "a wrong note, a missing note or the wrong bass isn't the chord" {
   expect not plays([none, 3, 5, 5, none, none], 0, c_major)
   expect not plays([0, 3, 2, 0, 1, 0], 0, c_major)
   expect not plays([none; 6], 0, c_major)
+}
+
+test "every shape fits in its diagram" {
+  for listed in shapes {
+    expect presses(listed).all(press => 0 <= press.row < frets_shown)
+  }
 }
 
 test "a hand can hold every shape, and an easy one has no barre" {

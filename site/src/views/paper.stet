@@ -5,6 +5,7 @@ import ../sheet/arranging { arranged_runs }
 import ../sheet/lyric { Bracket, Run }
 import ../sheet/song { Section }
 import ../sheet/wrapping { words_of }
+import ./fingerings { Fingerings }
 
 pub view Paper() {
   <article class="paper" aria-label="Song sheet">
@@ -15,6 +16,7 @@ pub view Paper() {
       </hgroup>
       <Facts/>
     </header>
+    <Fingerings/>
     if session.song.sections.is_empty() {
       <p class="blank">
         "Type some lyrics, with each chord in brackets just before its syllable, as in "
