@@ -1,6 +1,7 @@
 // A chord sheet editor: the song's text, its sheet, and the choice of key and capo.
 import extra/panes { Pane, Panes }
 import widgets/tooltips
+import ./views/capo_picker { CapoPicker }
 import ./views/editor { Editor }
 import ./views/key_picker { KeyPicker }
 import ./views/paper { Paper }
@@ -19,7 +20,9 @@ view Page() {
           match index {
             0 => <Editor/>
             1 => <div class="desk"><Paper/></div>
-            else => <aside class="tools"><h2>"Key"</h2><KeyPicker/></aside>
+            else => <aside class="tools">
+              <h2>"Key"</h2><KeyPicker/><h2>"Capo"</h2><CapoPicker/>
+            </aside>
           }
         }
       </Panes>

@@ -17,7 +17,7 @@ test "an open chord is drawn from the nut, with its open and unplayed strings" {
   tab = open_with("[D]a [D]b")
   expect tab.name_of(css("figure svg")) == "D: x x 0 2 3 2"
   expect [1, 2, 3].map(finger => drawn_press(tab, finger)) == [(3, 3, 1), (5, 5, 1), (4, 4, 2)]
-  expect [".nut", "circle.open", ".unplayed", ".top-fret"].map(part => tab.count(css(part)))
+  expect ["figure .nut", "circle.open", ".unplayed", ".top-fret"].map(part => tab.count(css(part)))
     == [1, 1, 2, 0]
 }
 
@@ -26,7 +26,7 @@ test "a barre chord up the neck says which fret it's on" {
   expect tab.name_of(css("figure svg")) == "C♯m: x 4 6 6 5 4"
   expect [1, 2, 3, 4].map(finger => drawn_press(tab, finger))
     == [(1, 5, 0), (4, 4, 1), (2, 2, 2), (3, 3, 2)]
-  expect tab.texts(css(".top-fret")) == ["4"] and tab.count(css(".nut")) == 0
+  expect tab.texts(css(".top-fret")) == ["4"] and tab.count(css("figure .nut")) == 0
 }
 
 test "the diagrams own up to what the list lacks" {
