@@ -7,7 +7,7 @@ import ./views/key_picker { KeyPicker }
 import ./views/paper { Paper }
 
 const layout = [
-  Pane { label: "Text", size: 380, least: 220, collapses: true },
+  Pane { label: "Text", least: 220 },
   Pane { label: "Sheet", least: 260 },
   Pane { label: "Key and capo", size: 300, least: 240, most: 480, collapses: true },
 ]

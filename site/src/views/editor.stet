@@ -1,5 +1,7 @@
 // The field that the song is typed in.
+import icons { Icon }
 import extra/code_view { CodeField, Mark }
+import ../cursor
 import ../session
 
 live marks = session.song.brackets().filter(bracket => bracket.chord() is not none).map(bracket => {
@@ -10,6 +12,10 @@ pub view Editor() {
   var draft: Text = session.text
 
   <section class="editor" aria-label="Text">
+    <p class="syntax">
+      "Type " <code>"[G]"</code> " just before its syllable. Write " <code>"Chorus:"</code>
+      " above the chorus once, and then by itself to repeat it."
+    </p>
     <CodeField
       id="source"
       aria-label="Lyrics and chords"
@@ -18,5 +24,19 @@ pub view Editor() {
       line_numbers={false}
       on.input={session.set_text(value)}
     />
+    <Problems/>
   </section>
+}
+
+view Problems() {
+  <ul class="problems" aria-label="Problems">
+    for i, problem in session.song.problems key i {
+      <li>
+        <button class="plain" on.click={cursor.select(problem.span)}>
+          <Icon name={icons.triangle_alert}/>
+          <span>"Line {problem.span.line + 1}: {problem.message}"</span>
+        </button>
+      </li>
+    }
+  </ul>
 }

@@ -59,8 +59,22 @@ h2 small { margin-left: 0.8em; font-size: 1em; font-weight: 400 }
 .lyric { margin: 0.35em 0 0; font: 1em/1.3 var(--font-lyric) }
 
 .chord {
+  min-width: 0;
+  min-height: 0;
+  padding: 0;
+  border-radius: 2px;
   color: var(--primary-text);
   font: 700 0.82em/1.3 var(--font-sans);
+}
+
+@media screen {
+  .chord:hover { background: var(--selected); box-shadow: 0 0 0 2px var(--selected) }
+
+  .piece .chord.found {
+    background: var(--primary);
+    box-shadow: 0 0 0 2px var(--primary);
+    color: var(--primary-foreground);
+  }
 }
 
 .chord.cue { color: var(--muted-foreground); font-style: italic; font-weight: 400 }

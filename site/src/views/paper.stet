@@ -1,5 +1,6 @@
 // The song sheet.
 import icons { Icon }
+import ../cursor
 import ../session
 import ../sheet/arranging { arranged_runs }
 import ../sheet/lyric { Bracket, Run }
@@ -73,11 +74,15 @@ view Lyric(runs: List<Run>) {
 }
 
 view ChordName(bracket: Bracket) {
-  <span
-    class="chord"
+  live is_found = cursor.is_in(bracket.span)
+
+  <button
+    class="plain chord"
     class.cue={bracket.sign is :cue(_)}
     class.unknown={bracket.sign is :unknown(_)}
+    class.found={@is_found}
+    on.click={cursor.select(bracket.span)}
   >
     {bracket.sign.name()}
-  </span>
+  </button>
 }

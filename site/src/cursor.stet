@@ -1,0 +1,54 @@
+// Ties the text field's selection to the sheet, in both directions.
+import browser
+import ./sheet/lyric { Span }
+
+// What's selected in the field, while that has the focus. A selection of several lines is none.
+var selection: Span? = none
+
+pub fn is_in(span: Span) -> Bool {
+  selected = @selection else return false
+  selected.line == span.line
+    and span.start <= selected.start < span.end
+    and selected.end <= span.end
+}
+
+fn find_field() -> HTMLTextAreaElement? {
+  (try document.get_element_by_id("source")).as<HTMLTextAreaElement>()
+}
+
+task follow_selection {
+  document.on_selectionchange(_ => read_selection())
+  await until false
+}
+
+fn read_selection() {
+  @selection = none
+  field = find_field() else return
+  if not field.matches(":focus") { return }
+
+  // The browser counts in UTF-16 units, and a span counts bytes.
+  before = String.slice(field.value, 0, field.selection_start)
+  selected = String.slice(field.value, field.selection_start, field.selection_end)
+  if selected.has('\n') { return }
+  start = (before.cut_last('\n').1 else before).size
+  @selection = Span { line: before.count("\n"), start, end: start + selected.size }
+}
+
+// Selects a span in the field, and scrolls to it.
+pub action select(span: Span) {
+  restart if running
+
+  await next_draw()
+  field = find_field() else return
+  text = field.value
+  line_start = text.split_inclusive('\n')[..span.line].sum(line => line.size)
+  start = text.first_bytes(line_start + span.start).utf16_size()
+  end = text.first_bytes(line_start + span.end).utf16_size()
+
+  // A browser scrolls to a field's caret as it takes the focus, but not to its selection.
+  field.blur()
+  field.set_selection_range(end, end)
+  field.focus()
+  field.set_selection_range(start, end)
+  read_selection()
+}

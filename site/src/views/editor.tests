@@ -1,0 +1,41 @@
+import test_tabs { css }
+import ../helpers { chords, open_with, source }
+
+with test_tabs
+
+test "clicking a transposed chord selects the one that it came from" {
+  tab = open_with("[G]é🎸\n[G]naïve 🎶 [C]b [G]c")
+  tab.type("Key", "A major")
+  tab.click(css(".chord", text: "D"))
+  expect tab.is_focused(source) and tab.texts(css(".found")) == ["D"]
+  tab.press("x")
+  expect tab.value(source) == "[G]é🎸\n[G]naïve 🎶 xb [G]c"
+}
+
+test "a chord in a repeat leads to the chorus that was typed" {
+  tab = open_with("Chorus:\n[C]a [F]b\n\nChorus:")
+  tab.click(css(".song-section:last-child .chord", text: "F"))
+  expect tab.texts(css(".found")) == ["F", "F"]
+  tab.press("backspace")
+  expect tab.value(source) == "Chorus:\n[C]a b\n\nChorus:" and chords(tab) == "C C"
+}
+
+test "the text scrolls to a chord that's out of sight" {
+  tab = open_with("la\n".repeat(150) + "la ".repeat(50) + "[Cmaj7]here" + "\nla".repeat(150))
+  tab.click(css(".chord"))
+  expect tab.bounding_box(css(".is-marked")).overlaps(tab.bounding_box(css(".editor")))
+}
+
+test "the sheet marks the chord that the caret is in" {
+  tab = open_with("[C]a [F]b")
+  expect tab.count(css(".found")) == 0
+  for _ in 0..2 { tab.press("left") }
+  expect tab.texts(css(".found")) == ["F"]
+}
+
+test "a mistyped chord is listed, and its problem leads to it" {
+  tab = open_with("[C]a\n[Hm]b")
+  tab.click("Line 2: “Hm” isn't a chord name, so it won't be transposed.")
+  tab.press("backspace")
+  expect tab.value(source) == "[C]a\nb" and tab.count(css(".problems li")) == 0
+}
