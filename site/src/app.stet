@@ -1,10 +1,13 @@
 // A chord sheet editor: the song's text, its sheet, and the choice of key and capo.
 import extra/panes { Pane, Panes }
+import widgets/toasts
 import widgets/tooltips
+import ./session
 import ./views/capo_picker { CapoPicker }
 import ./views/editor { Editor }
 import ./views/key_picker { KeyPicker }
 import ./views/paper { Paper }
+import ./views/top_bar { TopBar }
 
 const layout = [
   Pane { label: "Text", least: 220 },
@@ -14,11 +17,17 @@ const layout = [
 
 view Page() {
   <div class="app">
+    <TopBar/>
+    if session.is_unreadable {
+      <p class="alert warning" role="alert">
+        "Your saved songs couldn't be read, so these are the samples."
+      </p>
+    }
     <main>
       <Panes panes={layout}>
         view pane(index) {
           match index {
-            0 => <Editor/>
+            0 => <Editor key={session.saved.id}/>
             1 => <div class="desk"><Paper/></div>
             else => <aside class="tools">
               <h2>"Key"</h2><KeyPicker/><h2>"Capo"</h2><CapoPicker/>
@@ -27,6 +36,7 @@ view Page() {
         }
       </Panes>
     </main>
+    <toasts.ToastList/>
     <tooltips.Tooltips/>
   </div>
 }

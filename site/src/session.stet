@@ -1,33 +1,70 @@
-// The song that's open, and all that follows from its text.
+// The songbook, the song that's open, and all that follows from its text.
+import page
+import storage
+import widgets/toasts
 import ./guitar/shape { CapoFret }
-import ./music/keys { Signature, SongKey }
+import ./music/keys { SongKey }
 import ./sheet/arranging
 import ./sheet/reader { read_song }
+import ./songbook { SavedSong, samples }
 
-const sample: Str = embed "songs/auld-lang-syne.cho"
+live book = storage.slot("songbook", samples)
+pub live songs = @book.value.songs
+pub live is_unreadable = @book.is_unreadable
 
-pub var text: Text = sample
-var signature: Signature? = none
-var capo: CapoFret? = none
+// Each tab has its own open song, and a new tab starts at the one that was opened last.
+const last_opened = "last-opened"
+var open_id = Storage.get(:local, last_opened) else ""
 
+pub live saved = @songs[@book.value.index_of(@open_id)]
+pub live text = @saved.text
 pub live song = read_song(@text)
 pub live chords = @song.distinct_chords()
 pub live original_key = arranging.original_key(@song)
-pub live arrangement = arranging.arrange(@song, @signature, @capo)
+pub live arrangement = arranging.arrange(@song, @saved.signature, @saved.capo)
 pub live chosen_key = @arrangement.chosen
 
-pub fn set_text(typed: Str) { @text = typed }
+pub fn open_song(id: Str) {
+  @open_id = id
+  _ = Storage.set(:local, last_opened, id)
+}
+
+fn save(changed: SavedSong) { @book.change(it => it.update(changed)) }
+
+pub fn set_text(typed: Str) { save(SavedSong { ..@saved, text: typed }) }
 
 // Choosing the original key isn't remembered, so that the key goes on following the text.
 pub fn choose_key(choice: SongKey) {
-  @signature = if choice == @original_key { none } else { choice.signature }
+  save(SavedSong {
+    ..@saved,
+    signature: if choice == @original_key { none } else { choice.signature },
+  })
 }
 
 pub fn choose_capo(fret: CapoFret) {
-  @capo = if fret == @song.given_capo { none } else { fret }
+  save(SavedSong { ..@saved, capo: if fret == @song.given_capo { none } else { fret } })
 }
 
 pub fn step_key(semitones: Int) {
   next = @chosen_key.moved(semitones)
   choose_key(if next.semitones_to(@original_key) == 0 { @original_key } else { next })
+}
+
+pub fn add_song(typed: Str) {
+  added = SavedSong { id: page.uuid(), text: typed }
+  @book.change(it => it.insert(it.songs.size, added))
+  open_song(added.id)
+}
+
+pub action delete_song() {
+  overlap if running
+
+  (deleted, name) = (@saved, @song.name())
+  index = @book.value.index_of(deleted.id)
+  spare_id = page.uuid()
+  @book.change(it => it.remove(deleted.id, spare_id))
+  if await toasts.show_with_button("Deleted “{name}”.", "Undo") {
+    @book.change(it => it.insert(index, deleted))
+    open_song(deleted.id)
+  }
 }

@@ -88,6 +88,7 @@ view Neck() {
       </text>
       <rect
         class="fret"
+        role="presentation"
         data-fret={choice.fret}
         x={left}
         y="0"

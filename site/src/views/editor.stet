@@ -11,6 +11,13 @@ live marks = session.song.brackets().filter(bracket => bracket.chord() is not no
 pub view Editor() {
   var draft: Text = session.text
 
+  // The text can also be changed from outside the field, as by another tab.
+  task follow_text {
+    restart on session.text
+
+    @draft = session.text
+  }
+
   <section class="editor" aria-label="Text">
     <p class="syntax">
       "Type " <code>"[G]"</code> " just before its syllable. Write " <code>"Chorus:"</code>

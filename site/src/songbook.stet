@@ -1,0 +1,59 @@
+// The songs that this browser keeps.
+import json { Json }
+import ./guitar/shape { CapoFret }
+import ./music/keys { Signature }
+
+// The key and the capo are none until they're chosen, and meanwhile follow the text.
+pub data SavedSong {
+  key id: Text,
+  text: Text,
+  signature: Signature? = none,
+  capo: CapoFret? = none,
+}
+
+pub SavedSong is Json
+
+// There's always a song to show.
+pub data Songbook { songs: List<SavedSong> } where songs.size > 0
+pub Songbook is Json
+
+const auld_lang_syne: Str = embed "songs/auld-lang-syne.cho"
+const amazing_grace: Str = embed "songs/amazing-grace.cho"
+const wayfaring_stranger: Str = embed "songs/wayfaring-stranger.cho"
+
+pub const samples = Songbook {
+  songs: [
+    SavedSong { id: "auld-lang-syne", text: auld_lang_syne },
+    SavedSong { id: "amazing-grace", text: amazing_grace },
+    SavedSong { id: "wayfaring-stranger", text: wayfaring_stranger },
+  ],
+}
+
+pub const new_title = "New song"
+pub const new_text = "\{title: {new_title}}\n\nVerse 1:\n"
+
+// The first song stands in for one that has been deleted.
+pub fn Songbook.index_of(self, id: Str) -> Size {
+  claim result < @songs.size
+
+  @songs.find_where(song => song.id == id) else 0
+}
+
+pub fn Songbook.update(edit self, changed: SavedSong) {
+  index = @songs.find_where(song => song.id == changed.id) else return
+  @songs[index] = changed
+}
+
+// Adds a song, unless it's there already.
+pub fn Songbook.insert(edit self, index: Size, song: SavedSong) {
+  if @songs.any(other => other.id == song.id) { return }
+  @songs.insert(min(index, @songs.size), song)
+}
+
+// If no song would be left, a new one is begun under `spare_id`.
+pub fn Songbook.remove(edit self, id: Str, spare_id: Str) {
+  claim every song in old @songs { song.id == id or @songs.has(song) }
+
+  others = @songs.filter(song => song.id != id)
+  @songs = if others.is_empty() { [SavedSong { id: spare_id, text: new_text }] } else { others }
+}

@@ -1,0 +1,56 @@
+// The bar along the top, with the list of songs and what can be done with the open one.
+import icons { Icon }
+import widgets/menus
+import ../cursor
+import ../session
+import ../sheet/lyric { Span }
+import ../sheet/reader { read_song }
+import ../songbook { new_text, new_title }
+
+pub view TopBar() {
+  <header class="top-bar">
+    <span class="logo">
+      <Icon name={icons.guitar}/><span class="wide-only">"Chord Sheet Editor"</span>
+    </span>
+    <SongMenu/>
+    <button class="ghost" aria-label="New song" on.click={begin_song()}>
+      <Icon name={icons.plus}/><span class="wide-only">"New song"</span>
+    </button>
+    <span class="gap"></span>
+    <MoreMenu/>
+  </header>
+}
+
+// The title is left selected, ready to be typed over.
+fn begin_song() {
+  session.add_song(new_text)
+  start = new_text.cut_text(new_title).0.size
+  cursor.select(Span { line: 0, start, end: start + new_title.size })
+}
+
+view SongMenu() {
+  <menus.Menu aria-label="Songs" class="song-menu">
+    view label() {
+      <Icon name={icons.list_music}/>
+      <span class="song-name">{session.song.name()}</span>
+      <Icon name={icons.chevron_down}/>
+    }
+    for saved in session.songs {
+      <menus.RadioItem
+        checked={saved.id == session.saved.id}
+        on.click={session.open_song(saved.id)}
+      >
+        {read_song(saved.text).name()}
+      </menus.RadioItem>
+    }
+  </menus.Menu>
+}
+
+view MoreMenu() {
+  <menus.Menu aria-label="More" class="ghost icon">
+    view label() { <Icon name={icons.ellipsis}/> }
+    <menus.MenuItem class="danger" on.click={session.delete_song()}>
+      <Icon name={icons.trash_2}/>"Delete this song"
+    </menus.MenuItem>
+  </menus.Menu>
+}
