@@ -3,7 +3,7 @@ import page
 import storage
 import widgets/toasts
 import ./guitar/shape { CapoFret }
-import ./music/keys { SongKey }
+import ./music/keys { Signature, SongKey }
 import ./sheet/arranging
 import ./sheet/reader { read_song }
 import ./songbook { SavedSong, samples }
@@ -29,20 +29,23 @@ pub fn open_song(id: Str) {
   _ = Storage.set(:local, last_opened, id)
 }
 
-fn save(changed: SavedSong) { @book.change(it => it.update(changed)) }
-
-pub fn set_text(typed: Str) { save(SavedSong { ..@saved, text: typed }) }
+// Each of these saves only its own field, in case another tab has changed the rest.
+pub fn set_text(typed: Str) {
+  id = @saved.id
+  @book.change(it => if edit it.find(id) is some(found) { found.text = typed })
+}
 
 // Choosing the original key isn't remembered, so that the key goes on following the text.
 pub fn choose_key(choice: SongKey) {
-  save(SavedSong {
-    ..@saved,
-    signature: if choice == @original_key { none } else { choice.signature },
-  })
+  id = @saved.id
+  signature: Signature? = if choice == @original_key { none } else { choice.signature }
+  @book.change(it => if edit it.find(id) is some(found) { found.signature = signature })
 }
 
 pub fn choose_capo(fret: CapoFret) {
-  save(SavedSong { ..@saved, capo: if fret == @song.given_capo { none } else { fret } })
+  id = @saved.id
+  capo: CapoFret? = if fret == @song.given_capo { none } else { fret }
+  @book.change(it => if edit it.find(id) is some(found) { found.capo = capo })
 }
 
 pub fn step_key(semitones: Int) {

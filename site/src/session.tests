@@ -66,6 +66,18 @@ test "two tabs see each other's work, and neither loses it" {
   expect first.value(source) == "la"
 }
 
+test "choosing a key doesn't undo an edit that this tab missed" {
+  tab = open_tab("/")
+  tab.store(
+    :local,
+    "songbook",
+    `{"songs": [{"id": "auld-lang-syne", "text": "[F]newer"}]}`,
+    is_heard: false,
+  )
+  tab.click("Up a semitone")
+  expect tab.value(source) == "[F]newer"
+}
+
 test "the sheet follows the text even when nothing can be saved" {
   tab = open_tab("/")
   tab.set_storage_full(true)

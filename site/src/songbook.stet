@@ -39,9 +39,9 @@ pub fn Songbook.index_of(self, id: Str) -> Size {
   @songs.find_where(song => song.id == id) else 0
 }
 
-pub fn Songbook.update(edit self, changed: SavedSong) {
-  index = @songs.find_where(song => song.id == changed.id) else return
-  @songs[index] = changed
+pub fn Songbook.find(self, id: Str) -> edit SavedSong? {
+  index = try @songs.find_where(song => song.id == id)
+  @songs[index]
 }
 
 // Adds a song, unless it's there already.
