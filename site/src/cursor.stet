@@ -1,5 +1,6 @@
 // Ties the text field's selection to the sheet, in both directions.
 import browser
+import ./screen
 import ./sheet/lyric { Span }
 
 // What's selected in the field, while that has the focus. A selection of several lines is none.
@@ -18,6 +19,7 @@ fn find_field() -> HTMLTextAreaElement? {
 
 task follow_selection {
   document.on_selectionchange(_ => read_selection())
+  document.on_focusout(_ => @selection = none)
   await until false
 }
 
@@ -38,6 +40,7 @@ fn read_selection() {
 pub action select(span: Span) {
   restart if running
 
+  screen.show(:text)
   await next_draw()
   field = find_field() else return
   text = field.value

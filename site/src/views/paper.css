@@ -87,3 +87,5 @@ h2 small { margin-left: 0.8em; font-size: 1em; font-weight: 400 }
   background: linear-gradient(currentColor 0 0) center 58% / calc(100% - 0.3em) 1px no-repeat;
   print-color-adjust: exact;
 }
+
+@media print { .paper { max-width: none; padding: 0 0.6em; box-shadow: none } }

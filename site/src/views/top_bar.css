@@ -20,5 +20,3 @@
 .song-menu { flex: 0 1 auto; min-width: 0; max-width: 22rem }
 .song-name { overflow: hidden; text-overflow: ellipsis; white-space: nowrap }
 .gap { flex: 1 }
-
-@media print { .top-bar { display: none } }
