@@ -21,6 +21,10 @@ small { display: block; color: var(--muted-foreground); font-size: 0.62em; line-
   line-height: 1.2;
 }
 
+button { display: block; width: 100%; padding: 0; border-radius: 6px }
+button:hover { background: var(--selected) }
+button:active .press rect { fill: var(--primary) }
+
 svg { display: block; width: 100%; overflow: visible }
 line { stroke: var(--input); stroke-width: 0.8; stroke-linecap: square }
 .nut { stroke: var(--foreground); stroke-width: 2.4 }

@@ -3,6 +3,7 @@ import ../guitar/diagram { Press, describe_frets, frets_shown, presses, top_fret
 import ../guitar/shape { Shape }
 import ../music/chord { Chord }
 import ../session
+import ../speaker
 
 pub view Fingerings() {
   <div class="fingerings">
@@ -16,9 +17,9 @@ view Fingering(typed: Chord) {
   <figure>
     <figcaption>{@held.name()}</figcaption>
     match session.arrangement.fingering(typed) {
-      :whole(shape) => <Diagram name={@held.name()} shape={shape}/>
+      :whole(shape) => <StrumButton name={@held.name()} shape={shape}/>
       :without_bass(shape) => {
-        <Diagram name={@held.without_bass().name()} shape={shape}/>
+        <StrumButton name={@held.without_bass().name()} shape={shape}/>
         <small>"no {@held.lowest().name()} bass"</small>
       }
       :unknown => <p class="no-shape">"No shape in the list"</p>
@@ -27,6 +28,12 @@ view Fingering(typed: Chord) {
       <small>"sounds {session.arrangement.heard(typed).name()}"</small>
     }
   </figure>
+}
+
+view StrumButton(name: Str, shape: Shape) {
+  <button class="plain" data-tip="Hear it" on.click={speaker.play(shape, session.arrangement.capo)}>
+    <Diagram name={name} shape={shape}/>
+  </button>
 }
 
 const dot_radius = 5

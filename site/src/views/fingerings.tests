@@ -35,3 +35,9 @@ test "the diagrams own up to what the list lacks" {
   expect tab.name_of(css("figure svg")) == "C: x 3 2 0 1 0"
   expect tab.is_visible("no D bass") and tab.is_visible("No shape in the list")
 }
+
+test "a diagram can be strummed twice in a row" {
+  tab = open_with("[G]a")
+  tab.double_click(css("figure button"))
+  expect tab.name_of(css("figure button:focus")) == "G: 3 2 0 0 0 3"
+}
