@@ -8,6 +8,10 @@
   --desk: light-dark(#efe8dc, #0f0d0c);
 }
 
+/* The whole page takes dropped files, but shouldn't look like a drop zone until one comes. */
+.app { gap: 0; padding: 0; border: 0; border-radius: 0 }
+.app.dropping > main { opacity: 0.4 }
+
 @media screen {
   .app { display: flex; flex-direction: column; height: 100dvh }
   .app > main { flex: 1; min-height: 0 }

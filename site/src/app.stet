@@ -1,8 +1,10 @@
 // A chord sheet editor: the song's text, its sheet, and the choice of key and capo.
+import uploads
 import extra/panes { Pane, Panes }
 import widgets/tabs
 import widgets/toasts
 import widgets/tooltips
+import ./files
 import ./screen { Part }
 import ./session
 import ./views/capo_picker { CapoPicker }
@@ -12,7 +14,7 @@ import ./views/paper { Paper }
 import ./views/top_bar { TopBar }
 
 view Page() {
-  <div class="app">
+  <uploads.DropZone class="app" on.files={for file in value { files.open_file(file) }}>
     <TopBar/>
     if session.is_unreadable {
       <p class="alert warning" role="alert">
@@ -22,7 +24,7 @@ view Page() {
     if screen.is_narrow { <OnePart/> } else { <AllParts/> }
     <toasts.ToastList/>
     <tooltips.Tooltips/>
-  </div>
+  </uploads.DropZone>
 }
 
 const layout = [

@@ -1,7 +1,9 @@
 // The bar along the top, with the list of songs and what can be done with the open one.
 import icons { Icon }
+import uploads
 import widgets/menus
 import ../cursor
+import ../files
 import ../session
 import ../sheet/lyric { Span }
 import ../sheet/reader { read_song }
@@ -16,6 +18,14 @@ pub view TopBar() {
     <button class="ghost" aria-label="New song" on.click={begin_song()}>
       <Icon name={icons.plus}/><span class="wide-only">"New song"</span>
     </button>
+    <uploads.FileButton
+      class="ghost"
+      aria-label="Open a file"
+      accept=".cho,.chopro,.chordpro,.crd,.pro,.txt"
+      on.files={for file in value { files.open_file(file) }}
+    >
+      <Icon name={icons.folder_open}/><span class="wide-only">"Open a file"</span>
+    </uploads.FileButton>
     <span class="gap"></span>
     <MoreMenu/>
   </header>
@@ -49,6 +59,15 @@ view SongMenu() {
 view MoreMenu() {
   <menus.Menu aria-label="More" class="ghost icon">
     view label() { <Icon name={icons.ellipsis}/> }
+    <menus.MenuItem on.click={Window.print()}>
+      <Icon name={icons.printer}/>"Print the sheet"
+    </menus.MenuItem>
+    <menus.MenuItem on.click={files.copy_sheet()}>
+      <Icon name={icons.clipboard_copy}/>"Copy the sheet as plain text"
+    </menus.MenuItem>
+    <menus.MenuItem on.click={files.download_text()}>
+      <Icon name={icons.download}/>"Download the text"
+    </menus.MenuItem>
     <menus.MenuItem class="danger" on.click={session.delete_song()}>
       <Icon name={icons.trash_2}/>"Delete this song"
     </menus.MenuItem>
