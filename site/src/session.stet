@@ -5,6 +5,7 @@ import widgets/toasts
 import ./guitar/shape { CapoFret }
 import ./music/keys { Signature, SongKey }
 import ./sheet/arranging
+import ./sheet/chord_lines { move_into_brackets }
 import ./sheet/reader { read_song }
 import ./songbook { SavedSong, samples }
 
@@ -69,5 +70,24 @@ pub action delete_song() {
   if await toasts.show_with_button("Deleted “{name}”.", "Undo") {
     @book.change(it => it.insert(index, deleted))
     open_song(deleted.id)
+  }
+}
+
+pub fn bracket_chord_lines() {
+  rewrite(
+    SavedSong { ..@saved, text: move_into_brackets(@text) },
+    "The chords are now in brackets.",
+  )
+}
+
+// The text field's own undo doesn't know of such a change, so a toast offers one.
+action rewrite(after: SavedSong, notice: Text) {
+  overlap if running
+
+  before = copy @saved
+  _ = @book.change(it => it.swap(before, after))
+  if not await toasts.show_with_button(notice, "Undo") { return }
+  if not @book.change(it => it.swap(after, before)) {
+    toasts.show("The text has changed since, so that wasn't undone.", kind: :warning)
   }
 }

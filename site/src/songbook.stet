@@ -44,6 +44,14 @@ pub fn Songbook.find(self, id: Str) -> edit SavedSong? {
   @songs[index]
 }
 
+// Returns false, and changes nothing, unless the song still has the text that's expected.
+pub fn Songbook.swap(edit self, expected: SavedSong, wanted: SavedSong) -> Bool {
+  index = @songs.find_where(song => song.id == expected.id and song.text == expected.text)
+    else return false
+  @songs[index] = wanted
+  true
+}
+
 // Adds a song, unless it's there already.
 pub fn Songbook.insert(edit self, index: Size, song: SavedSong) {
   if @songs.any(other => other.id == song.id) { return }

@@ -38,3 +38,16 @@
   color: var(--warning);
   font-size: 0.82rem;
 }
+
+.offer {
+  display: flex;
+  align-items: center;
+  justify-content: space-between;
+  gap: 0.75rem;
+  margin: 0;
+  padding: 0.5rem 0.8rem;
+  background: var(--selected);
+  font-size: 0.82rem;
+}
+
+.offer button { flex: none }

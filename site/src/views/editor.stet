@@ -3,6 +3,7 @@ import icons { Icon }
 import extra/code_view { CodeField, Mark }
 import ../cursor
 import ../session
+import ../sheet/chord_lines { has_chord_lines }
 
 live marks = session.song.brackets().filter(bracket => bracket.chord() is not none).map(bracket => {
   Mark { line: bracket.span.line + 1, start: bracket.span.start, end: bracket.span.end }
@@ -31,6 +32,14 @@ pub view Editor() {
       line_numbers={false}
       on.input={session.set_text(value)}
     />
+    if has_chord_lines(session.text) {
+      <p class="offer">
+        "Some chords seem to be on lines of their own."
+        <button class="small primary" on.click={session.bracket_chord_lines()}>
+          "Put them in brackets"
+        </button>
+      </p>
+    }
     <Problems/>
   </section>
 }

@@ -39,3 +39,20 @@ test "a mistyped chord is listed, and its problem leads to it" {
   tab.press("backspace")
   expect tab.value(source) == "[C]a\nb" and tab.count(css(".problems li")) == 0
 }
+
+test "pasted chord lines can be moved into brackets, and back" {
+  tab = open_with(" G      C\nAmazing grace")
+  tab.click("Put them in brackets")
+  expect tab.value(source) == "A[G]mazing [C]grace" and not tab.is_visible("Put them in brackets")
+  tab.click("Undo")
+  expect tab.value(source) == " G      C\nAmazing grace"
+}
+
+test "Undo never throws away what was typed since" {
+  tab = open_with("G\nla")
+  tab.click("Put them in brackets")
+  tab.type(source, "new")
+  tab.click("Undo")
+  expect tab.value(source) == "new"
+  expect tab.is_visible("The text has changed since, so that wasn't undone.")
+}

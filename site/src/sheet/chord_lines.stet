@@ -1,0 +1,85 @@
+// Most songs on the web have their chords on lines above the words. This moves them into brackets.
+import unicode { display_width, graphemes }
+import ./heading { read_heading }
+import ./lyric { read_sign }
+import ./reader { read_directive }
+
+type Placed { column: Int, name: Text }
+
+pub fn has_chord_lines(text: Str) -> Bool {
+  text.lines().any(line => read_chord_line(line) is not none)
+}
+
+pub fn move_into_brackets(text: Str) -> Text {
+  lines = text.split('\n').list()
+  var moved = List<Text>()
+  var at = 0
+  while at < lines.size {
+    if read_chord_line(lines[at]) is not some(chords) {
+      moved.push(lines[at])
+    } else if lines.get(at + 1) is some(below) and is_bare_lyric(below) {
+      moved.push(merge(chords, with_plain_spaces(below)))
+      at += 1
+    } else {
+      moved.push(merge(chords, ""))
+    }
+
+    at += 1
+  }
+
+  moved.join("\n")
+}
+
+// A chord line has at least one chord, and nothing else but cues.
+fn read_chord_line(line: Str) -> List<Placed>? {
+  spaced = with_plain_spaces(line)
+  var found = List<Placed>()
+  var column = 0
+  for name in spaced.split(' ') {
+    if read_sign(name) is :unknown(_) { return none }
+    if not name.is_empty() { found.push(Placed { column, name }) }
+    column += display_width(name) + 1
+  }
+
+  if found.any(placed => read_sign(placed.name) is :chord(_)) { found } else { none }
+}
+
+fn is_bare_lyric(line: Str) -> Bool {
+  if line.is_blank() or line.has('[') or line.starts_with("# ") { return false }
+  read_chord_line(line) is none and read_heading(line) is none and read_directive(line) is none
+}
+
+const tab_width = 8
+
+// Text that's copied from a web page often has tabs or non-breaking spaces.
+fn with_plain_spaces(line: Str) -> Text {
+  var spaced = ""
+  for index, part in line.split('\t').list() {
+    if index > 0 {
+      spaced.add(" ".repeat(tab_width - display_width(spaced) % tab_width))
+    }
+
+    spaced.add(part.replace("\u{a0}", " "))
+  }
+
+  spaced
+}
+
+fn merge(chords: [Placed], lyric: Str) -> Text {
+  var merged = ""
+  var waiting = chords
+  var column = 0
+  for letter in graphemes(lyric) {
+    column += display_width(letter)
+    while waiting.first() is some(next) and next.column < column {
+      merged.add("[{next.name}]")
+      waiting = waiting[1..]
+    }
+
+    merged.add(letter)
+  }
+
+  for late in waiting { merged.add(" [{late.name}]") }
+
+  merged.trim()
+}
