@@ -7,6 +7,7 @@ import ./music/keys { Signature, SongKey }
 import ./sheet/arranging
 import ./sheet/chord_lines { move_into_brackets }
 import ./sheet/reader { read_song }
+import ./sheet/rewriting { write_arrangement }
 import ./songbook { SavedSong, samples }
 
 live book = storage.slot("songbook", samples)
@@ -78,6 +79,19 @@ pub fn bracket_chord_lines() {
     SavedSong { ..@saved, text: move_into_brackets(@text) },
     "The chords are now in brackets.",
   )
+}
+
+pub fn match_text_to_sheet() {
+  // The new text gives the key's pitch, but not whether it's called F♯ or G♭.
+  is_implied = @arrangement.shape_key().moved(@arrangement.capo) == @chosen_key
+  matched = SavedSong {
+    id: @saved.id,
+    text: write_arrangement(@text, @arrangement),
+    signature: if is_implied { none } else { @chosen_key.signature },
+    capo: none,
+  }
+
+  rewrite(matched, "The text now has the sheet's chords.")
 }
 
 // The text field's own undo doesn't know of such a change, so a toast offers one.

@@ -50,4 +50,4 @@
   font-size: 0.82rem;
 }
 
-.offer button { flex: none }
+.offer button { flex: none; background: var(--card); box-shadow: 0 0 0 1px var(--border) }

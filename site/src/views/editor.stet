@@ -32,16 +32,24 @@ pub view Editor() {
       line_numbers={false}
       on.input={session.set_text(value)}
     />
-    if has_chord_lines(session.text) {
-      <p class="offer">
-        "Some chords seem to be on lines of their own."
-        <button class="small primary" on.click={session.bracket_chord_lines()}>
-          "Put them in brackets"
-        </button>
-      </p>
-    }
+    <Offer/>
     <Problems/>
   </section>
+}
+
+view Offer() {
+  if has_chord_lines(session.text) {
+    <p class="offer">
+      "Some chords seem to be on lines of their own."
+      <button class="small" on.click={session.bracket_chord_lines()}>"Put them in brackets"</button>
+    </p>
+  } else if session.arrangement.shape_key() != session.arrangement.written {
+    <p class="offer">
+      "The text's chords are in {session.arrangement.written.name()}, "
+      "and the sheet's are in {session.arrangement.shape_key().name()}."
+      <button class="small" on.click={session.match_text_to_sheet()}>"Rewrite the text"</button>
+    </p>
+  }
 }
 
 view Problems() {

@@ -56,3 +56,15 @@ test "Undo never throws away what was typed since" {
   expect tab.value(source) == "new"
   expect tab.is_visible("The text has changed since, so that wasn't undone.")
 }
+
+test "the text can be rewritten to match the sheet, which stays as it was" {
+  tab = open_with("\{t: T}\n\{key: Eb}\nChorus:\n[Eb]a [Bb/D]b [x2]\n\nChorus:")
+  expect not tab.is_visible("Rewrite the text")
+  tab.type("Key", "G♭ major")
+  tab.click(css("button[data-fret='4']"))
+  sheet = tab.texts(css(".paper"))
+  tab.click("Rewrite the text")
+  expect tab.value(source)
+    == "\{t: T}\n\{key: D}\n\{capo: 4}\nChorus:\n[D]a [A/C#]b [x2]\n\nChorus:"
+  expect tab.texts(css(".paper")) == sheet and not tab.is_visible("Rewrite the text")
+}
