@@ -11,20 +11,25 @@ import ./views/capo_picker { CapoPicker }
 import ./views/editor { Editor }
 import ./views/key_picker { KeyPicker }
 import ./views/paper { Paper }
+import ./views/rehearsal { Rehearsal }
 import ./views/top_bar { TopBar }
 
 view Page() {
   <uploads.DropZone class="app" on.files={for file in value { files.open_file(file) }}>
-    <TopBar/>
-    if session.is_unreadable {
-      <p class="alert warning" role="alert">
-        "Your saved songs couldn't be read, so these are the samples."
-      </p>
-    }
-    if screen.is_narrow { <OnePart/> } else { <AllParts/> }
+    if screen.is_rehearsing { <Rehearsal/> } else { <Workbench/> }
     <toasts.ToastList/>
     <tooltips.Tooltips/>
   </uploads.DropZone>
+}
+
+view Workbench() {
+  <TopBar/>
+  if session.is_unreadable {
+    <p class="alert warning" role="alert">
+      "Your saved songs couldn't be read, so these are the samples."
+    </p>
+  }
+  if screen.is_narrow { <OnePart/> } else { <AllParts/> }
 }
 
 const layout = [

@@ -19,3 +19,13 @@ task follow_width {
 }
 
 pub fn show(chosen: Part) { @part = chosen }
+
+// In a rehearsal, the sheet fills the window.
+pub var is_rehearsing = false
+
+pub fn begin_rehearsal() { @is_rehearsing = true }
+
+pub fn end_rehearsal() {
+  @is_rehearsing = false
+  Window.focus("rehearse")
+}

@@ -63,12 +63,13 @@ h2 small { margin-left: 0.8em; font-size: 1em; font-weight: 400 }
   min-height: 0;
   padding: 0;
   border-radius: 2px;
+  opacity: 1;
   color: var(--primary-text);
   font: 700 0.82em/1.3 var(--font-sans);
 }
 
 @media screen {
-  .chord:hover { background: var(--selected); box-shadow: 0 0 0 2px var(--selected) }
+  .chord:enabled:hover { background: var(--selected); box-shadow: 0 0 0 2px var(--selected) }
 
   .piece .chord.found {
     background: var(--primary);
@@ -77,6 +78,7 @@ h2 small { margin-left: 0.8em; font-size: 1em; font-weight: 400 }
   }
 }
 
+.chord:disabled { cursor: default }
 .chord.cue { color: var(--muted-foreground); font-style: italic; font-weight: 400 }
 .chord.unknown { color: var(--muted-foreground); text-decoration: underline wavy var(--destructive) }
 

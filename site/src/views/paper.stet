@@ -1,6 +1,7 @@
 // The song sheet.
 import icons { Icon }
 import ../cursor
+import ../screen
 import ../session
 import ../sheet/arranging { arranged_runs }
 import ../sheet/lyric { Bracket, Run }
@@ -81,6 +82,7 @@ view ChordName(bracket: Bracket) {
     class.cue={bracket.sign is :cue(_)}
     class.unknown={bracket.sign is :unknown(_)}
     class.found={@is_found}
+    disabled={screen.is_rehearsing}
     on.click={cursor.select(bracket.span)}
   >
     {bracket.sign.name()}

@@ -8,6 +8,7 @@ import ../session
 import ../sheet/lyric { Span }
 import ../sheet/reader { read_song }
 import ../songbook { new_text, new_title }
+import ../screen
 
 pub view TopBar() {
   <header class="top-bar">
@@ -28,6 +29,9 @@ pub view TopBar() {
     </uploads.FileButton>
     <span class="gap"></span>
     <MoreMenu/>
+    <button id="rehearse" class="primary" aria-label="Rehearse" on.click={screen.begin_rehearsal()}>
+      <Icon name={icons.play}/><span class="wide-only">"Rehearse"</span>
+    </button>
   </header>
 }
 
