@@ -4,19 +4,26 @@ import extra/panes { Pane, Panes }
 import widgets/tabs
 import widgets/toasts
 import widgets/tooltips
+import ./commands
 import ./files
 import ./screen { Part }
 import ./session
 import ./views/capo_picker { CapoPicker }
 import ./views/editor { Editor }
+import ./views/help { Help }
 import ./views/key_picker { KeyPicker }
 import ./views/paper { Paper }
 import ./views/rehearsal { Rehearsal }
 import ./views/top_bar { TopBar }
 
 view Page() {
-  <uploads.DropZone class="app" on.files={for file in value { files.open_file(file) }}>
+  <uploads.DropZone
+    class="app"
+    on.keydown={commands.press(event)}
+    on.files={for file in value { files.open_file(file) }}
+  >
     if screen.is_rehearsing { <Rehearsal/> } else { <Workbench/> }
+    if screen.is_help_open { <Help/> }
     <toasts.ToastList/>
     <tooltips.Tooltips/>
   </uploads.DropZone>

@@ -1,5 +1,5 @@
 import test_tabs { css, open_tab, role }
-import ./helpers { open_with, source }
+import ./helpers { chords, open_with, source }
 
 with test_tabs
 
@@ -33,4 +33,23 @@ test "a printout has the whole sheet and nothing else" {
   tab.set_printing(true)
   expect not tab.is_visible(rest)
   expect tab.bounding_box(css(".paper")) == tab.bounding_box(css(".app"))
+}
+
+test "the shortcuts work, but not while typing" {
+  tab = open_with("[C]")
+  tab.press("u")
+  expect tab.value(source) == "[C]u" and chords(tab) == "C"
+  tab.press_in("Help", "r")
+  for letter in ["u", "u", "u", "d"] { tab.press(letter) }
+  expect chords(tab) == "D" and tab.is_visible("Done")
+  tab.press("escape")
+  tab.press("?")
+  expect tab.is_visible("Typing a song")
+  tab.click("Close")
+  expect tab.is_visible(source) and not tab.is_visible("Typing a song")
+}
+
+test "random use breaks nothing" {
+  set_time_limit(120s)
+  open_tab("/").run_random_steps(80)
 }

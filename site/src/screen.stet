@@ -29,3 +29,7 @@ pub fn end_rehearsal() {
   @is_rehearsing = false
   Window.focus("rehearse")
 }
+
+pub var is_help_open = false
+
+pub fn set_help_open(is_open: Bool) { @is_help_open = is_open }

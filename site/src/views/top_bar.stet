@@ -28,6 +28,14 @@ pub view TopBar() {
       <Icon name={icons.folder_open}/><span class="wide-only">"Open a file"</span>
     </uploads.FileButton>
     <span class="gap"></span>
+    <button
+      class="ghost icon"
+      aria-label="Help"
+      data-tip="Help"
+      on.click={screen.set_help_open(true)}
+    >
+      <Icon name={icons.circle_help}/>
+    </button>
     <MoreMenu/>
     <button id="rehearse" class="primary" aria-label="Rehearse" on.click={screen.begin_rehearsal()}>
       <Icon name={icons.play}/><span class="wide-only">"Rehearse"</span>

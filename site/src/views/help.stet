@@ -1,0 +1,39 @@
+// How to type a song, and the keyboard's shortcuts.
+import widgets/dialog
+import widgets/shortcuts
+import ../commands
+import ../screen
+
+const notation = [
+  (
+    "A[G]mazing [D/F#]grace",
+    "A chord goes just before its syllable. Type # for sharp and b for flat.",
+  ),
+  (
+    "Chorus:",
+    "Begins a section, which lasts until a blank line. So do Intro, Verse 1, Bridge and the like. A heading with nothing under it repeats that section.",
+  ),
+  (`{title: …} {artist: …}`, "Name the song. Each goes on its own line, as do the next three."),
+  (`{key: Em}`, "The key of the chords as they're typed. Without it, the key is guessed."),
+  (`{capo: 2}`, "The typed chords are shapes for a capo on this fret."),
+  (`{comment: Slowly}`, "A note to the band."),
+  ("[N.C.] [x2] [*softly]", "Cues, which stand over the words and are never transposed."),
+]
+
+pub view Help() {
+  <dialog.Dialog class="help" aria-label="Help" on.close={screen.set_help_open(false)}>
+    <header>
+      <h2>"Typing a song"</h2>
+      <button on.click={screen.set_help_open(false)}>"Close"</button>
+    </header>
+    <dl class="notation">
+      for (example, meaning) in notation key example {
+        <dt><code>{example}</code></dt>
+        <dd>{meaning}</dd>
+      }
+    </dl>
+    <h3>"Shortcuts, when you aren't typing"</h3>
+    <shortcuts.Sheet commands={commands.all}/>
+    <p class="muted">"Songs are saved as you type, in this browser only."</p>
+  </dialog.Dialog>
+}
