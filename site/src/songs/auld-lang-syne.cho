@@ -17,7 +17,7 @@ For [Dm]auld [Gm]lang [C7] [F]syne.
 Verse 2:
 And [F]there's a [Dm]hand, my [Gm]trusty [C7]friend,
 And [F]give me a [F7]hand of [Bb]thine,
-And we'll [F]take a [Dm]right good-[Gm]will [A7]draught,
+We'll [F]take a [Dm]right good-[Gm]will [A7]draught,
 For [Dm]auld [Gm]lang [C7] [F]syne.
 
 Chorus:

@@ -1,8 +1,9 @@
 .fingerings {
   display: grid;
-  grid-template-columns: repeat(auto-fill, minmax(3.9em, 1fr));
+  grid-template-columns: repeat(auto-fill, minmax(3.6em, 1fr));
   gap: 0.6em 0;
   margin: 0.9em -0.6em 0;
+  font-size: min(1em, 4.5vw);
 }
 
 figure { margin: 0; text-align: center; break-inside: avoid }

@@ -1,7 +1,7 @@
 .paper {
-  max-width: 46em;
+  max-width: 38em;
   margin-inline: auto;
-  padding: 2em clamp(1rem, 6%, 3em) 2.5em;
+  padding: min(2em, 7%) clamp(1rem, 6%, 3em) 2.5em;
   background: var(--paper);
   border-radius: 4px;
   box-shadow: 0 1px 2px #0002, 0 10px 30px -10px #0003;
@@ -17,6 +17,7 @@ header {
   gap: 0.5em 1em;
   padding-bottom: 0.7em;
   border-bottom: 2px solid var(--foreground);
+  font-size: min(1em, 4.5vw);
 }
 
 h1 { margin: 0; font: 700 1.8em/1.15 var(--font-lyric) }
@@ -56,7 +57,8 @@ h2 small { margin-left: 0.8em; font-size: 1em; font-weight: 400 }
 .syllable { display: flex; min-height: 1.3em; white-space: pre-wrap }
 .chord { align-self: flex-start; margin-inline-end: 0.55em }
 
-.lyric { margin: 0.35em 0 0; font: 1em/1.3 var(--font-lyric) }
+.lyric { row-gap: 0.15em; margin: 0.4em 0 0; font: 1em/1.3 var(--font-lyric) }
+.instrumental .syllable { height: 0; min-height: 0 }
 
 .chord {
   min-width: 0;

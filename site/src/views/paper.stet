@@ -60,7 +60,7 @@ view SongSection(section: Section) {
 }
 
 view Lyric(runs: List<Run>) {
-  <p class="lyric">
+  <p class="lyric" class.instrumental={runs.all(run => run.text.is_blank())}>
     for i, word in words_of(runs) key i {
       <span class="word">
         for j, piece in word.pieces key j {

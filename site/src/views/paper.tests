@@ -31,6 +31,11 @@ const awkward_song = """
 test "at any width, a chord sits on its syllable and clear of every other" {
   set_time_limit(120s)
   tab = open_with(awkward_song)
+  if each(false, true) {
+    tab.click("Rehearse")
+    tab.type("Text size", "44")
+  }
+
   for width in [260, 320, 390, 480, 600, 700, 760, 1000, 1100, 1280, 1900] {
     tab.resize(width, 900)
     names = tab.bounding_boxes(css(".chord"))

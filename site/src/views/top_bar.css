@@ -20,3 +20,5 @@
 .song-menu { flex: 0 1 auto; min-width: 0; max-width: 22rem }
 .song-name { overflow: hidden; text-overflow: ellipsis; white-space: nowrap }
 .gap { flex: 1 }
+
+@media (max-width: 30rem) { .logo { display: none } }
