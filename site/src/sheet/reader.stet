@@ -49,7 +49,7 @@ fn Reader.read_line(edit self, line: Str) {
 
 // A heading that has nothing to repeat waits for its lines, even across a blank one.
 fn Reader.read_blank_line(edit self) {
-  is_waiting = @section.lines.is_empty() and @earlier_section() is none
+  is_waiting = not @section.has_music() and @earlier_section() is none
   if not @is_fenced and not is_waiting { @end_section() }
 }
 
@@ -90,6 +90,11 @@ fn Reader.obey(edit self, name: Str, value: Str) {
 }
 
 fn Reader.read_key(edit self, value: Str) {
+  if @song.given_key is not none {
+    @report_line("The song already has a key, so this one is ignored.")
+    return
+  }
+
   @song.given_key = SongKey.parse(value)
   if @song.given_key is none { @report_line("Give the key as a name such as G, Bb or F#m.") }
 }
@@ -120,9 +125,9 @@ fn Reader.begin_section(edit self, heading: Heading) {
 // A heading with nothing under it repeats the latest section of that name.
 fn Reader.end_section(edit self) {
   label = copy @section.heading.label
-  if @section.lines.is_empty() and not label.is_empty() {
+  if not @section.has_music() and not label.is_empty() {
     if @earlier_section() is some(index) {
-      @section.lines = @song.sections[index].lines
+      @section.lines.extend(@song.sections[index].lines)
       @section.is_repeat = true
     } else {
       @report(@heading_span, "“{label}” has no lines, and there's no earlier one to repeat.")
@@ -136,7 +141,9 @@ fn Reader.end_section(edit self) {
 
 fn Reader.earlier_section(self) -> Size? {
   @song.sections.find_last_where(
-    earlier => not earlier.lines.is_empty() and @section.heading.can_repeat(earlier.heading)
+    earlier => earlier.has_music()
+      and not earlier.is_repeat
+      and @section.heading.can_repeat(earlier.heading)
   )
 }
 

@@ -36,6 +36,16 @@ test "a heading by itself repeats the latest section of that name" {
     == ["Chorus=a/b", "=c", "Chorus*=a/b", "=d"]
 }
 
+test "a comment or a cue goes with its own repeat, and no other" {
+  expect outline("Chorus:\na\nChorus:\n\{c: softly}\nChorus: [x2]\nChorus:")
+    == ["Chorus=a", "Chorus*=(softly)/a", "Chorus*=/a", "Chorus*=a"]
+}
+
+test "a song that changes key is named for the one that it starts in" {
+  text = "\{key: G}\n[G]a\n\{key: A}\n[A]a"
+  expect read_song(text).written_key().name() == "G" and problem_lines(text) == [2]
+}
+
 test "a blank line may follow a new heading" {
   expect outline("[Verse]\n\na\n\n[Verse]\n\nb") == ["Verse=a", "Verse=b"]
 }

@@ -29,6 +29,14 @@ pub fn Song.name(self) -> Text {
   if @title.is_empty() { "Untitled song" } else { @title }
 }
 
+// Comments and cues alone don't make a section, and may go with a repeat.
+pub fn Section.has_music(self) -> Bool {
+  @lines.any(
+    line => line is :lyric(runs)
+      and runs.any(run => run.chord() is not none or not run.text.is_blank())
+  )
+}
+
 fn Section.brackets(self) -> List<Bracket> {
   var found = List<Bracket>()
   for line in @lines {
