@@ -55,3 +55,14 @@ pub action select(span: Span) {
   field.set_selection_range(start, end)
   read_selection()
 }
+
+// Scrolls the sheet to the line that the caret is on.
+pub action show_on_sheet() {
+  restart if running
+
+  await next_draw()
+  read_selection()
+  selected = @selection else return
+  lyric = document.query_selector(".lyric[data-line='{selected.line}']") else return
+  lyric.scroll_into_view(block: :nearest)
+}

@@ -20,7 +20,7 @@ pub fn to_plain_text(song: Song, arrangement: Arrangement) -> Text {
     if not section.heading.label.is_empty() { lines.push("{section.heading.label}:") }
     for line in section.lines {
       match line {
-        :lyric(runs) => lines.append(lay_out(arranged_runs(runs, arrangement), page_columns))
+        :lyric(runs, _) => lines.append(lay_out(arranged_runs(runs, arrangement), page_columns))
         :comment(comment) => lines.push("({comment})")
       }
     }

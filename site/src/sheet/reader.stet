@@ -65,7 +65,7 @@ fn Reader.read_lyric(edit self, line: Str, from: Size) {
     @report_line("A bracket is missing its partner.")
   }
 
-  @section.lines.push(:lyric(runs))
+  @section.lines.push(:lyric(runs, @span.line))
 }
 
 fn Reader.obey(edit self, name: Str, value: Str) {

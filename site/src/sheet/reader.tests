@@ -2,7 +2,7 @@
 fn outline(text: Str) -> List<Text> {
   read_song(text).sections.map(section => {
     lines = section.lines.map(line => match line {
-      :lyric(runs) => runs.map(run => run.text).join("")
+      :lyric(runs, _) => runs.map(run => run.text).join("")
       :comment(comment) => "({comment})"
     })
 

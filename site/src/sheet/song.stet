@@ -6,7 +6,8 @@ import ../music/keys { SongKey }
 import ./heading { Heading }
 import ./lyric { Bracket, Run, Span }
 
-pub type Line = lyric(List<Run>) | comment(Text)
+// A lyric has the number of its line in the text.
+pub type Line = lyric(runs: List<Run>, number: Size) | comment(Text)
 
 // A repeat has the lines of the section that it repeats, so its spans lead back to those.
 pub data Section { heading: Heading = Heading {}, lines: List<Line> = [], is_repeat: Bool = false }
@@ -32,7 +33,7 @@ pub fn Song.name(self) -> Text {
 // Comments and cues alone don't make a section, and may go with a repeat.
 pub fn Section.has_music(self) -> Bool {
   @lines.any(
-    line => line is :lyric(runs)
+    line => line is :lyric(runs, _)
       and runs.any(run => run.chord() is not none or not run.text.is_blank())
   )
 }
@@ -40,7 +41,7 @@ pub fn Section.has_music(self) -> Bool {
 fn Section.brackets(self) -> List<Bracket> {
   var found = List<Bracket>()
   for line in @lines {
-    if line is :lyric(runs) { found.append(runs.filter_map(run => run.bracket)) }
+    if line is :lyric(runs, _) { found.append(runs.filter_map(run => run.bracket)) }
   }
 
   found

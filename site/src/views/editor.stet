@@ -30,7 +30,10 @@ pub view Editor() {
       value={edit @draft}
       marks={@marks}
       line_numbers={false}
-      on.input={session.set_text(value)}
+      on.input={
+        session.set_text(value)
+        cursor.show_on_sheet()
+      }
     />
     <Offer/>
     <Problems/>

@@ -68,3 +68,9 @@ test "the text can be rewritten to match the sheet, which stays as it was" {
     == "\{t: T}\n\{key: D}\n\{capo: 4}\nChorus:\n[D]a [A/C#]b [x2]\n\nChorus:"
   expect tab.texts(css(".paper")) == sheet and not tab.is_visible("Rewrite the text")
 }
+
+test "the sheet scrolls to the line that's being typed" {
+  tab = open_with("[C]la\n".repeat(60))
+  tab.press("z")
+  expect tab.bounding_box(css(".lyric", text: "z")).overlaps(tab.bounding_box(css(".desk")))
+}

@@ -52,15 +52,18 @@ view SongSection(section: Section) {
     }
     for i, line in section.lines key i {
       match line {
-        :lyric(runs) => <Lyric runs={arranged_runs(runs, session.arrangement)}/>
+        :lyric(runs, number) => <Lyric
+          number={number}
+          runs={arranged_runs(runs, session.arrangement)}
+        />
         :comment(comment) => <p class="comment">{comment}</p>
       }
     }
   </section>
 }
 
-view Lyric(runs: List<Run>) {
-  <p class="lyric" class.instrumental={runs.all(run => run.text.is_blank())}>
+view Lyric(number: Size, runs: List<Run>) {
+  <p class="lyric" data-line={number} class.instrumental={runs.all(run => run.text.is_blank())}>
     for i, word in words_of(runs) key i {
       <span class="word">
         for j, piece in word.pieces key j {
