@@ -7,6 +7,7 @@ pub data CapoChoice { key fret: CapoFret, easy_count: Size }
 
 pub fn with_capo(arrangement: Arrangement, capo: CapoFret) -> Arrangement {
   claim result.written == arrangement.written and result.chosen == arrangement.chosen
+  claim result.capo == capo
 
   Arrangement { ..arrangement, capo }
 }
@@ -28,7 +29,8 @@ pub fn rank_capos(arrangement: Arrangement, chords: [Chord]) -> List<CapoChoice>
   claim is_ranked(result) and result.size == highest_capo + 1
   claim every fret: CapoFret { result.any(choice => choice.fret == fret) }
   claim every choice in result {
-    choice.easy_count == count_easy(with_capo(arrangement, choice.fret), chords)
+    choice.easy_count
+      == chords.count(chord => with_capo(arrangement, choice.fret).fingering(chord).is_easy())
   }
 
   var choices = List.filled_by(highest_capo + 1, fret => CapoChoice {

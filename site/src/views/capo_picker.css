@@ -30,7 +30,14 @@ button[aria-pressed="true"] { border-color: var(--primary); box-shadow: 0 0 0 1p
   font-weight: 700;
 }
 
-.shapes { display: flex; flex-wrap: wrap; gap: 0.15rem; color: var(--muted-foreground); font-size: 0.74rem }
+.shapes {
+  display: flex;
+  flex-wrap: wrap;
+  gap: 0.15rem;
+  color: var(--muted-foreground);
+  font-size: 0.74rem;
+}
+
 .shapes span, .easy { padding: 0 0.22rem; border-radius: 4px }
 .easy { background: var(--success-soft); color: var(--success); font-weight: 700 }
 

@@ -34,6 +34,17 @@ test "a capo changes the shapes, and not the key" {
   expect tab.texts(css(".capos [aria-pressed=true] b")) == ["No capo"]
 }
 
+test "the capo is drawn on the fret that was chosen" {
+  tab = open_with("[G]a")
+  tab.set_reduced_motion(true)
+  for number in 0..=7 {
+    tab.click(css("button[data-fret='{number}']"))
+    fret = tab.bounding_box(css(".neck [data-fret='{number}']"))
+    clamp = tab.bounding_box(css(".clamp"))
+    expect fret.x < clamp.x and clamp.x + clamp.width < fret.x + fret.width
+  }
+}
+
 test "a capo in the text means that its chords are shapes" {
   tab = open_with("\{capo: 2}\n[G]a [C]b [G]c")
   expect chords(tab) == "G C G" and tab.value("Key") == "A"

@@ -26,7 +26,15 @@
   color: var(--primary-text);
 }
 
-.problems { max-height: 25%; margin: 0; padding: 0; overflow: auto; list-style: none; background: var(--warning-soft) }
+.problems {
+  max-height: 25%;
+  margin: 0;
+  padding: 0;
+  overflow: auto;
+  list-style: none;
+  background: var(--warning-soft);
+}
+
 .problems li { margin: 0 }
 
 .problems button {

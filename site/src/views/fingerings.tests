@@ -16,6 +16,8 @@ fn drawn_press(tab: BrowserTab, finger: Int) -> (Int, Int, Int) {
 test "an open chord is drawn from the nut, with its open and unplayed strings" {
   tab = open_with("[D]a [D]b")
   expect tab.name_of(css("figure svg")) == "D: x x 0 2 3 2"
+  expect tab.attribute(css("circle.open"), "cx") == "36"
+  expect tab.count(css(".unplayed[d^='M14 '], .unplayed[d^='M24 ']")) == 2
   expect [1, 2, 3].map(finger => drawn_press(tab, finger)) == [(3, 3, 1), (5, 5, 1), (4, 4, 2)]
   expect ["figure .nut", "circle.open", ".unplayed", ".top-fret"].map(part => tab.count(css(part)))
     == [1, 1, 2, 0]

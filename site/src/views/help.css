@@ -2,7 +2,13 @@
 header { display: flex; align-items: center; justify-content: space-between }
 h2 { margin: 0 }
 
-.notation { display: grid; grid-template-columns: auto 1fr; gap: 0.55rem 1.2rem; margin-block: 1rem }
+.notation {
+  display: grid;
+  grid-template-columns: auto 1fr;
+  gap: 0.55rem 1.2rem;
+  margin-block: 1rem;
+}
+
 .notation dd { margin: 0 }
 .notation code { color: var(--primary-text) }
 

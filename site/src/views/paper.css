@@ -23,7 +23,16 @@ header {
 h1 { margin: 0; font: 700 1.8em/1.15 var(--font-lyric) }
 hgroup p { margin: 0; font: italic 1em/1.4 var(--font-lyric) }
 
-.facts { display: flex; flex-wrap: wrap; gap: 0 1.1em; margin: 0; padding: 0; list-style: none; font-size: 0.78em }
+.facts {
+  display: flex;
+  flex-wrap: wrap;
+  gap: 0 1.1em;
+  margin: 0;
+  padding: 0;
+  list-style: none;
+  font-size: 0.78em;
+}
+
 .facts li { margin: 0 }
 
 .blank { margin-top: 2em; color: var(--muted-foreground); font-size: 0.9em }
@@ -82,7 +91,11 @@ h2 small { margin-left: 0.8em; font-size: 1em; font-weight: 400 }
 
 .chord:disabled { cursor: default }
 .chord.cue { color: var(--muted-foreground); font-style: italic; font-weight: 400 }
-.chord.unknown { color: var(--muted-foreground); text-decoration: underline wavy var(--destructive) }
+
+.chord.unknown {
+  color: var(--muted-foreground);
+  text-decoration: underline wavy var(--destructive);
+}
 
 /* Where a long chord pulls a word apart, a dash fills the gap. */
 .mid-word .syllable::after {
