@@ -80,5 +80,6 @@ pub proof fn capo_raises(frets: Frets, open: Sound, capo: CapoFret, raised: Soun
   require raised.root == pitch_of(open.root + capo) and raised.bass == pitch_of(open.bass + capo)
   claim plays(frets, capo, raised)
 
+  // The strings and the root rise together, so each string keeps its place in the chord.
   prove tones(frets, capo, raised.root) == tones(frets, 0, open.root)
 }

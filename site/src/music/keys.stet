@@ -89,9 +89,7 @@ fn SongKey.note_at(self, degree: Fifths) -> Note {
   claim result.pitch() == pitch_of(7 * (@signature + degree))
   claim @agrees_with(result)
 
-  spelled = Note.at(@signature + degree)
-  prove @agrees_with(spelled) by { cases @signature }
-  spelled
+  Note.at(@signature + degree)
 }
 
 // Gives a note the same degree in the new key that it had in the old. A degree that's above

@@ -69,8 +69,6 @@ fn pieces_of(run: Run) -> List<Run> {
   var end = next_word(run.text, chord_width + 1)
   var pieces: List<Run> = [Run { bracket: run.bracket, text: run.text[..end] }]
   while end < run.text.size {
-    invariant end > 0 or run.text.is_empty()
-    invariant end <= run.text.size
     invariant pieces.flat_map(columns) + bare_columns(run.text.bytes[end..]) == columns(run)
 
     start = end
