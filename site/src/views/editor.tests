@@ -74,3 +74,51 @@ test "the sheet scrolls to the line that's being typed" {
   tab.press("z")
   expect tab.bounding_box(css(".lyric", text: "z")).overlaps(tab.bounding_box(css(".desk")))
 }
+
+test "every chord of a pasted song moves to the new key" {
+  tab = open_with("""
+    \{key: Am}
+    Intro: Am C D F Am E Am E
+    [Solo] Am C D F
+       Am     C         D        (F)
+    There is a house in New Orleans
+    """)
+
+  tab.click("Put them in brackets")
+  tab.type("Key", "C minor")
+  expect chords(tab) == "Cm E♭ F A♭ Cm G Cm G Cm E♭ F A♭ Cm E♭ F (A♭)"
+}
+
+test "chords after a heading are bracketed on its line" {
+  tab = open_with("\{key: G}\nIntro: G | C D/F# x2\nHello there")
+  tab.click("Put them in brackets")
+  expect tab.value(source) == "\{key: G}\nIntro: [G] [|] [C] [D/F#] [x2]\nHello there"
+  tab.type("Key", "A major")
+  expect chords(tab) == "A | D E/G♯ x2"
+}
+
+test "a heading in square brackets may have chords after it" {
+  tab = open_with("\{key: Am}\n[Solo] Am C")
+  expect tab.count(css(".problems li")) == 0
+  tab.click("Put them in brackets")
+  expect tab.value(source) == "\{key: Am}\n[Solo] [Am] [C]" and tab.count(css(".problems li")) == 0
+  tab.type("Key", "C minor")
+  expect tab.texts(css(".song-section h2")) == ["Solo"] and chords(tab) == "Cm E♭"
+}
+
+test "an optional chord is transposed, found and rewritten in its parentheses" {
+  tab = open_with("\{key: G}\nG     (C)   C\nHello there you")
+  tab.click("Put them in brackets")
+  expect tab.value(source) == "\{key: G}\n[G]Hello [(C)]there [C]you"
+  tab.type("Key", "A major")
+  expect chords(tab) == "A (D) D" and tab.texts(css("figcaption")) == ["A", "D"]
+  expect tab.texts(css("[data-fret='0'] .score")) == ["2 of 2 easy"]
+  if each(false, true) {
+    tab.click(css(".chord", text: "(D)"))
+    tab.press("backspace")
+    expect tab.value(source) == "\{key: G}\n[G]Hello there [C]you"
+  } else {
+    tab.click("Rewrite the text")
+    expect tab.value(source) == "\{key: A}\n[A]Hello [(D)]there [D]you"
+  }
+}
