@@ -1,3 +1,10 @@
+import ../music/chord { Chord }
+import ../music/keys { Signature }
+import ../music/note { Note }
+import ./arranging { arrange, arranged_runs }
+import ./lyric { Run }
+import ./reader { read_song }
+
 test "each chord goes in front of the letter that was under it" {
   expect move_into_brackets(" G      C\nAmazing grace\n") == "A[G]mazing [C]grace\n"
   expect move_into_brackets("B♭     F\nété 空 la") == "[B♭]été 空 [F]la"
@@ -12,4 +19,112 @@ test "chords with no words under them stay in order" {
 test "ordinary lyrics are left alone" {
   text = each("A day in the life\nAm I blue", "[G] [C]\nla", "---\nla", "")
   expect not has_chord_lines(text) and move_into_brackets(text) == text
+}
+
+table Suffix      | text: Str {
+  major           | ""
+  minor           | "m"
+  half_diminished | "m7(b5)"
+}
+
+table Cue    | text: Str {
+  bar        | "|"
+  repeat_bar | ":|"
+  count      | "(x2)"
+  silence    | "N.C."
+}
+
+table Gap    | text: Str {
+  space      | " "
+  wide       | "      "
+  tab        | "\t"
+  unbreaking | "\u{a0}"
+}
+
+table Lyric  | text: Str {
+  short      | "la"
+  chord_like | "Am I blue"
+  indented   | "  A été 空 day"
+}
+
+table Lead | text: Str {
+  nothing  | ""
+  colon    | "Intro:"
+  numbered | " verse 2 x2:"
+  square   | "[Solo]"
+  both     | "[Outro]:"
+}
+
+data PastedChord { root: Note, suffix: Suffix, bass: Note?, is_optional: Bool }
+type PastedSign = chord(PastedChord) | cue(Cue)
+type Signs = List<PastedSign> where it.size <= 3
+
+type PastedLine =
+  | lyric(Lyric)
+  | chords(lead: Lead, gap: Gap, before: Signs, chord: PastedChord, after: Signs)
+
+fn PastedSign.text(self) -> Text {
+  match self {
+    :cue(cue) => cue.text
+    :chord(chord) => {
+      name = Chord { root: chord.root, suffix: chord.suffix.text, bass: chord.bass }.name()
+      if chord.is_optional { "({name})" } else { name }
+    }
+  }
+}
+
+fn PastedLine.signs(self) -> List<PastedSign> {
+  :chords(_, _, before, chord, after) = self else return []
+  before + [PastedSign.chord(chord)] + after
+}
+
+fn PastedLine.text(self) -> Text {
+  match self {
+    :lyric(lyric) => lyric.text
+    :chords(lead, gap, _, _, _) => lead.text + @signs().map(sign => gap.text + sign.text()).join("")
+  }
+}
+
+// What a sign tells the band to do, however it's spelled.
+type Played = chord(root: Int, bass: Int, is_optional: Bool) | cue(Text)
+
+fn PastedSign.raised(self, semitones: Int) -> Played {
+  match self {
+    :cue(cue) => :cue(cue.text)
+    :chord(chord) => :chord(
+      (chord.root.pitch() + semitones).floor_mod(12),
+      ((chord.bass else chord.root).pitch() + semitones).floor_mod(12),
+      chord.is_optional,
+    )
+  }
+}
+
+fn played(run: Run) -> Played? {
+  name = (try run.bracket).sign.name()
+  chord = run.chord() else return :cue(name)
+  :chord(chord.root.pitch(), chord.lowest().pitch(), name.starts_with("("))
+}
+
+test "a pasted song keeps its words and chords in order, and all its chords move together" (
+  pasted: List<PastedLine>,
+  signature: Signature,
+) {
+  text = "\{key: C}\n" + pasted.map(line => line.text()).join("\n")
+  signs = pasted.flat_map(line => line.signs())
+  moved = move_into_brackets(text)
+  song = read_song(moved)
+  arrangement = arrange(song, signature, none)
+  var shown = List<Played>(), words = ""
+  for line in song.sections.flat_map(section => section.lines) {
+    :lyric(runs, _) = line else continue
+    shown.append(arranged_runs(runs, arrangement).filter_map(played))
+    words.add(runs.map(run => run.text).join("") + " ")
+  }
+
+  // Each sharp in the signature is a fifth above C.
+  expect shown == signs.map(sign => sign.raised(7 * signature))
+  lyrics = pasted.filter(line => line is :lyric(_)).map(line => line.text()).join(" ")
+  expect words.words().list() == lyrics.words().list()
+  expect song.problems.is_empty()
+  expect has_chord_lines(text) == not signs.is_empty() and not has_chord_lines(moved)
 }
