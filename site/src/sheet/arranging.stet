@@ -2,7 +2,7 @@
 import ../guitar/arrangement { Arrangement }
 import ../guitar/shape { CapoFret }
 import ../music/keys { Signature, SongKey }
-import ./lyric { Bracket, Run }
+import ./lyric { Bracket, Run, Sign }
 import ./song { Song }
 
 // The key that the song sounds in when it's played as it's typed.
@@ -23,11 +23,18 @@ pub fn arranged_runs(runs: [Run], arrangement: Arrangement) -> List<Run> {
       and if run.chord() is some(typed) { result[i].chord() == arrangement.held(typed) }
   }
 
+  // An optional chord moves like any other, and no chord gains or loses its parentheses.
+  claim every i, run in runs {
+    if run.bracket?.sign is some(:chord(typed, is_optional)) {
+      result[i].bracket?.sign == Sign.chord(arrangement.held(typed), is_optional)
+    }
+  }
+
   runs.map(run => arranged_run(run, arrangement))
 }
 
 fn arranged_run(run: Run, arrangement: Arrangement) -> Run {
   bracket = run.bracket else return run
-  typed = bracket.chord() else return run
-  Run { ..run, bracket: Bracket { ..bracket, sign: :chord(arrangement.held(typed)) } }
+  :chord(typed, is_optional) = bracket.sign else return run
+  Run { ..run, bracket: Bracket { ..bracket, sign: :chord(arrangement.held(typed), is_optional) } }
 }

@@ -41,7 +41,7 @@ fn read_chord_line(line: Str) -> List<Placed>? {
     column += display_width(name) + 1
   }
 
-  if found.any(placed => read_sign(placed.name) is :chord(_)) { found } else { none }
+  if found.any(placed => read_sign(placed.name) is :chord(_, _)) { found } else { none }
 }
 
 fn is_bare_lyric(line: Str) -> Bool {

@@ -4,8 +4,9 @@ import ../music/chord { Chord }
 // A place in the song's text. Lines count from 0, and `start` and `end` are bytes of that line.
 pub data Span { line: Size, start: Size, end: Size }
 
-// What's between a pair of brackets. Only a chord is transposed.
-pub type Sign = chord(Chord) | cue(Text) | unknown(Text)
+// What's between a pair of brackets. Only a chord is transposed. An optional chord is one in
+// parentheses, such as "(F)".
+pub type Sign = chord(chord: Chord, is_optional: Bool) | cue(Text) | unknown(Text)
 
 // The span includes the brackets themselves.
 pub data Bracket { span: Span, sign: Sign }
@@ -15,13 +16,13 @@ pub data Run { bracket: Bracket?, text: Text }
 
 pub fn Sign.name(self) -> Text {
   match self {
-    :chord(chord) => chord.name()
+    :chord(chord, is_optional) => if is_optional { "({chord.name()})" } else { chord.name() }
     :cue(text) | :unknown(text) => text
   }
 }
 
 pub fn Bracket.chord(self) -> Chord? {
-  if @sign is :chord(chord) { chord } else { none }
+  if @sign is :chord(chord, _) { chord } else { none }
 }
 
 pub fn Run.chord(self) -> Chord? { (try @bracket).chord() }
@@ -51,7 +52,8 @@ pub fn read_runs(text: Str, line: Size, from: Size = 0) -> List<Run> {
 }
 
 pub fn read_sign(text: Str) -> Sign {
-  if Chord.parse(text) is some(chord) { return :chord(chord) }
+  inside = text.trim().strip_prefix("(")?.strip_suffix(")")
+  if Chord.parse(inside else text) is some(chord) { return :chord(chord, inside is not none) }
   if text.strip_prefix("*") is some(cue) { return :cue(cue) }
   is_bar_line = text.bytes.all(byte => "|:/%.- ".has(byte))
   if is_bar_line or is_repeat_count(text) or text is "N.C." | "NC" { return :cue(text) }

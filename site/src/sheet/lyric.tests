@@ -12,6 +12,12 @@ test "cues are told from mistyped chords" {
   expect read_sign(each("am", "H7", "Gmjaor", "x")) is :unknown(_)
 }
 
+test "one chord in one pair of parentheses is optional" {
+  expect read_sign(each("(F)", " (Bb/D) ", "(Am7(b5))")) is :chord(_, true)
+  expect read_sign(each("F", "C(add9)")) is :chord(_, false)
+  expect read_sign(each("(F", "((F))", "(F G)", "(Hm)", "()")) is :unknown(_)
+}
+
 type Typed = open | close | chord | word | accent | space
 
 table keys_for(typed: Typed) -> Str {

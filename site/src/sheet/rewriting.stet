@@ -1,6 +1,7 @@
 // Rewrites a song's text to have the chords that its sheet shows.
 import ../guitar/arrangement { Arrangement }
 import ../music/note { to_ascii }
+import ./lyric { Sign }
 import ./reader { read_directive, read_song }
 
 pub fn write_arrangement(text: Str, arrangement: Arrangement) -> Text {
@@ -9,8 +10,8 @@ pub fn write_arrangement(text: Str, arrangement: Arrangement) -> Text {
 
   // Going backward leaves the spans that are still to come where they were.
   for bracket in reverse read_song(text).brackets() {
-    typed = bracket.chord() else continue
-    name = to_ascii(arrangement.held(typed).name())
+    :chord(typed, is_optional) = bracket.sign else continue
+    name = to_ascii(Sign.chord(arrangement.held(typed), is_optional).name())
     edit line = lines[bracket.span.line]
     line = "{line[..bracket.span.start]}[{name}]{line[bracket.span.end..]}"
   }

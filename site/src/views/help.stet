@@ -9,6 +9,7 @@ const notation = [
     "A[G]mazing [D/F#]grace",
     "A chord goes just before its syllable. Type # for sharp and b for flat.",
   ),
+  ("[(F)]", "An optional chord. It's transposed like any other, and keeps its parentheses."),
   (
     "Chorus:",
     "Begins a section, which lasts until a blank line. So do Intro, Verse 1, Bridge and the like. A heading with nothing under it repeats that section.",
