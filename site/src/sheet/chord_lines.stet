@@ -6,6 +6,9 @@ import ./reader { read_directive }
 
 type Placed { column: Int, name: Text }
 
+// `heading` is all that comes before the chords of a line such as "Intro: G C", and is else empty.
+type ChordLine { heading: Text, chords: List<Placed> }
+
 pub fn has_chord_lines(text: Str) -> Bool {
   text.lines().any(line => read_chord_line(line) is not none)
 }
@@ -15,13 +18,15 @@ pub fn move_into_brackets(text: Str) -> Text {
   var moved = List<Text>()
   var at = 0
   while at < lines.size {
-    if read_chord_line(lines[at]) is not some(chords) {
+    if read_chord_line(lines[at]) is not some(line) {
       moved.push(lines[at])
-    } else if lines.get(at + 1) is some(below) and is_bare_lyric(below) {
-      moved.push(merge(chords, with_plain_spaces(below)))
+    } else if line.heading.is_empty()
+        and lines.get(at + 1) is some(below)
+        and is_bare_lyric(below) {
+      moved.push(merge(line.chords, with_plain_spaces(below)))
       at += 1
     } else {
-      moved.push(merge(chords, ""))
+      moved.push(line.heading + merge(line.chords, ""))
     }
 
     at += 1
@@ -30,18 +35,20 @@ pub fn move_into_brackets(text: Str) -> Text {
   moved.join("\n")
 }
 
-// A chord line has at least one chord, and nothing else but cues.
-fn read_chord_line(line: Str) -> List<Placed>? {
+// A chord line has at least one chord, and nothing else but cues. It may begin with a heading.
+fn read_chord_line(line: Str) -> ChordLine? {
   spaced = with_plain_spaces(line)
+  start = read_heading(spaced)?.end else 0
   var found = List<Placed>()
   var column = 0
-  for name in spaced.split(' ') {
+  for name in spaced[start..].split(' ') {
     if read_sign(name) is :unknown(_) { return none }
     if not name.is_empty() { found.push(Placed { column, name }) }
     column += display_width(name) + 1
   }
 
-  if found.any(placed => read_sign(placed.name) is :chord(_, _)) { found } else { none }
+  if not found.any(placed => read_sign(placed.name) is :chord(_, _)) { return none }
+  ChordLine { heading: spaced[..start], chords: found }
 }
 
 fn is_bare_lyric(line: Str) -> Bool {

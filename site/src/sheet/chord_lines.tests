@@ -16,6 +16,15 @@ test "chords with no words under them stay in order" {
   expect move_into_brackets("G | C x2\nD\nChorus:") == "[G] [|] [C] [x2]\n[D]\nChorus:"
 }
 
+test "a heading's chords join neither the words below nor the chords above" {
+  expect move_into_brackets("D\n[Solo] |: G (C) :|\nla") == "[D]\n[Solo] [|:] [G] [(C)] [:|]\nla"
+}
+
+test "a heading with words after it, or with no chord, is left alone" {
+  text = each("Chorus: A day", "[Solo] Am I blue", "Intro: | x2", "Intro: [G] C", "Bridge A")
+  expect not has_chord_lines(text) and move_into_brackets(text) == text
+}
+
 test "ordinary lyrics are left alone" {
   text = each("A day in the life\nAm I blue", "[G] [C]\nla", "---\nla", "")
   expect not has_chord_lines(text) and move_into_brackets(text) == text

@@ -2,7 +2,7 @@
 import ./lyric { is_repeat_count }
 
 // `label` is as it was typed, and `name` is what a repeat is matched by. The line may go on after
-// byte `end`, as it does in "Intro: [G] [C]".
+// byte `end`, as it does in "Intro: [G] [C]" and "[Intro] [G] [C]".
 pub data Heading { label: Text = "", name: Text = "", end: Size = 0 }
 
 // Only these words begin a heading, so that a lyric such as "And she said:" stays a lyric.
@@ -11,12 +11,21 @@ const section_words = "intro verse pre-chorus prechorus chorus refrain bridge so
 pub fn read_heading(line: Str) -> Heading? {
   whole = line.trim().trim_prefix("[").trim_suffix("]").replace(":", "")
   if section_name(whole) is some(name) { return Heading { label: whole, name, end: line.size } }
-  (label, some(rest)) = line.cut(':') else return none
-  Heading {
-    label: label.trim(),
-    name: try section_name(label),
-    end: line.size - rest.trim_start().size,
+  (label, rest) = try cut_label(line)
+  name = try section_name(label)
+  if is_repeat_count(rest) { return Heading { label: "{label} {rest}", name, end: line.size } }
+  Heading { label, name, end: line.size - rest.size }
+}
+
+// Cuts a line after a label that's in square brackets or ends in a colon, or both.
+fn cut_label(line: Str) -> (Str, Str)? {
+  if line.trim_start().strip_prefix("[") is some(opened) {
+    (label, some(rest)) = opened.cut(']') else return none
+    return (label.trim_suffix(":").trim(), rest.trim_prefix(":").trim_start())
   }
+
+  (label, some(rest)) = line.cut(':') else return none
+  (label.trim(), rest.trim_start())
 }
 
 fn section_name(label: Str) -> Text? {

@@ -28,6 +28,13 @@ test "a blank line or a heading ends a section" {
   expect outline("And she said:\nBridge over the river") == ["=And she said:/Bridge over the river"]
 }
 
+test "a heading in square brackets may have as much on its line as one with a colon" {
+  heading = each("Chorus:", "[Chorus]", " [Chorus]:", "[Chorus:]")
+  text = "{heading} a: [G]b\n{heading} x2\n{heading} [x2]"
+  expect outline(text) == ["Chorus=a: b", "Chorus x2*=a: b", "Chorus*=/a: b"]
+  expect problem_lines(text) == []
+}
+
 test "a heading by itself repeats the latest section of that name" {
   expect outline("Chorus:\na\n\nchorus\n\nb") == ["Chorus=a", "chorus*=a", "=b"]
   expect outline("Chorus 1:\na\nChorus 2:\nb\nChorus: x2\nChorus 1")

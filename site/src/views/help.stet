@@ -11,7 +11,7 @@ const notation = [
   ),
   ("[(F)]", "An optional chord. It's transposed like any other, and keeps its parentheses."),
   (
-    "Chorus:",
+    "Chorus: or [Chorus]",
     "Begins a section, which lasts until a blank line. So do Intro, Verse 1, Bridge and the like. A heading with nothing under it repeats that section.",
   ),
   (`{title: …} {artist: …}`, "Name the song. Each goes on its own line, as do the next three."),
@@ -19,6 +19,10 @@ const notation = [
   (`{capo: 2}`, "The typed chords are shapes for a capo on this fret."),
   (`{comment: Slowly}`, "A note to the band."),
   ("[N.C.] [x2] [*softly]", "Cues, which stand over the words and are never transposed."),
+  (
+    "Intro: G | (C) D x2",
+    "If a pasted line has only chords and cues, with or without a heading, the page offers to put them in brackets. Any other word makes it a lyric, which isn't transposed.",
+  ),
 ]
 
 pub view Help() {
