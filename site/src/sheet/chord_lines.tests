@@ -30,6 +30,11 @@ test "ordinary lyrics are left alone" {
   expect not has_chord_lines(text) and move_into_brackets(text) == text
 }
 
+test "words stay on the sheet, even if trimming them would make a note or a directive" {
+  song = read_song(move_into_brackets("     G\n" + each(" # 1 hit", "\{whispered}\u{a0}")))
+  expect song.brackets().size == 1 and song.problems.is_empty()
+}
+
 table Suffix      | text: Str {
   major           | ""
   minor           | "m"
