@@ -142,3 +142,36 @@ test "a pasted song keeps its words and chords in order, and all its chords move
   expect song.problems.is_empty()
   expect has_chord_lines(text) == not signs.is_empty() and not has_chord_lines(moved)
 }
+
+// These are what the reader tells one kind of line from another by.
+table Stroke | text: Str {
+  word       | "la"
+  hash       | "#"
+  open       | "\{"
+  close      | "}"
+  colon      | ":"
+  space      | " "
+  tab        | "\t"
+  unbreaking | "\u{a0}"
+}
+
+fn letters_shown(text: Str) -> Text {
+  var shown = ""
+  for line in read_song(text).sections.flat_map(section => section.lines) {
+    if line is :lyric(runs, _) { shown.add(runs.map(run => run.text).join("")) }
+  }
+
+  shown.replace("\u{a0}", "").words().list().join("")
+}
+
+test "whatever is under a chord, brackets lose neither it nor the chord" {
+  var lines: List<Text> = [""]
+  for _ in 0..4 {
+    lines = lines.flat_map(line => Stroke.all.map(stroke => line + stroke.text))
+    for text in lines.flat_map(line => [0, 2, 20].map(column => "{" ".repeat(column)}G\n{line}")) {
+      moved = move_into_brackets(text)
+      expect (text, "G" + letters_shown(moved)) == (text, letters_shown(text))
+      expect read_song(moved).brackets().size == 1
+    }
+  }
+}
