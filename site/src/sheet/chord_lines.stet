@@ -53,7 +53,8 @@ fn read_chord_line(line: Str) -> ChordLine? {
 
 fn is_bare_lyric(line: Str) -> Bool {
   if line.is_blank() or line.has('[') or line.starts_with("# ") { return false }
-  read_chord_line(line) is none and read_heading(line) is none and read_directive(line) is none
+  if read_directive(with_plain_spaces(line)) is not none { return false }
+  read_chord_line(line) is none and read_heading(line) is none
 }
 
 const tab_width = 8
@@ -88,5 +89,7 @@ fn merge(chords: [Placed], lyric: Str) -> Text {
 
   for late in waiting { merged.add(" [{late.name}]") }
 
-  merged.trim()
+  // A line that begins with "# " is a note, which the sheet leaves out.
+  trimmed = merged.trim()
+  if trimmed.starts_with("# ") { " {trimmed}" } else { trimmed }
 }
