@@ -122,3 +122,18 @@ test "an optional chord is transposed, found and rewritten in its parentheses" {
     expect tab.value(source) == "\{key: A}\n[A]Hello [(D)]there [D]you"
   }
 }
+
+test "a pasted capo and key are obeyed, and are rewritten with the chords" {
+  tab = open_with("Capo 2\nKey: G\n[G]a [C]b")
+  expect tab.texts(css(".facts li")) == ["Key of A major", "Capo 2, with G shapes"]
+  expect tab.count(css(".lyric")) == 1 and chords(tab) == "G C"
+  tab.click(css("button[data-fret='0']"))
+  expect chords(tab) == "A D"
+  tab.click("Rewrite the text")
+  expect tab.value(source) == "\{key: A}\n[A]a [D]b"
+}
+
+test "lyrics that only begin like a chord, a key or a capo stay lyrics" {
+  tab = open_with("Chorus: A day in the life\nAm I blue\nKey: to my heart\nCapo di tutti")
+  expect tab.count(css(".chorus .lyric")) == 4 and tab.count(css(".offer, .problems li")) == 0
+}
