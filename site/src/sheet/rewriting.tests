@@ -1,8 +1,10 @@
 import ../guitar/shape { CapoFret }
 import ../music/chord { Chord }
-import ../music/keys { Signature }
+import ../music/keys { Signature, SongKey }
 import ../music/note { Note }
 import ./arranging { arrange }
+import ./chord_lines { move_into_brackets }
+import ./plain_text { to_plain_text }
 
 fn heard_pitches(text: Str, signature: Signature?, capo: CapoFret?) -> List<(Int, Int)> {
   read = read_song(text)
@@ -21,4 +23,64 @@ test "the rewritten text sounds as the arrangement did" (
   rewritten = write_arrangement(text, arrange(read_song(text), signature, capo))
   expect heard_pitches(rewritten, none, none) == heard_pitches(text, signature, capo)
   expect read_song(rewritten).given_capo == capo
+}
+
+table Capitals | capo: Str | key_word: Str {
+  lower        | "capo"    | "key"
+  first        | "Capo"    | "Key"
+  upper        | "CAPO"    | "KEY"
+}
+
+table Gap    | text: Str {
+  space      | " "
+  wide       | " \t "
+  unbreaking | "\u{a0}"
+}
+
+table Other | text: Str {
+  blank     | ""
+  title     | "\{t: T}"
+  heading   | "Chorus:"
+  chords    | "G  Em"
+  words     | "la la"
+  lyric     | "[D]la [(Bm)]la"
+}
+
+type Setting = capo(fret: CapoFret, has_colon: Bool) | any_capo(Int) | song_key(SongKey, Bool)
+type TypedLine = other(Other) | setting(Setting, Capitals, Gap, is_padded: Bool)
+
+// The line without braces, and with them.
+fn TypedLine.both_ways(self) -> (Text, Text) {
+  match self {
+    :other(other) => (other.text, other.text)
+    :setting(setting, capitals, gap, is_padded) => {
+      (word, value) = match setting {
+        :capo(fret, has_colon) => (capitals.capo + if has_colon { ":" } else { "" }, "{fret}")
+        :any_capo(number) => ("{capitals.capo}", "{number}")
+        :song_key(named, true) => ("{capitals.key_word}:", named.full_name())
+        :song_key(named, false) => ("{capitals.key_word}:", named.name())
+      }
+
+      padding = if is_padded { gap.text } else { "" }
+      ("{padding}{word}{gap.text}{value}{padding}", "\{{word} {value}}")
+    }
+  }
+}
+
+// The sheet, the problems and the rewritten text, once any chord lines are in brackets.
+fn outcome(lines: [Text], signature: Signature?, capo: CapoFret?) -> (Text, List<Text>, Text) {
+  text = move_into_brackets(lines.join("\n"))
+  read = read_song(text)
+  arrangement = arrange(read, signature, capo)
+  problems = read.problems.map(problem => "{problem.span.line}: {problem.message}")
+  (to_plain_text(read, arrangement), problems, write_arrangement(text, arrangement))
+}
+
+test "a key or a capo means the same with braces and without, wherever it stands" (
+  typed: List<TypedLine>,
+  signature: Signature?,
+  capo: CapoFret?,
+) {
+  expect outcome(typed.map(line => line.both_ways().0), signature, capo)
+    == outcome(typed.map(line => line.both_ways().1), signature, capo)
 }
