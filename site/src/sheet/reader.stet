@@ -27,11 +27,25 @@ pub fn read_song(text: Str) -> Song {
   reader.song
 }
 
-// Reads a line such as "{key: G}" as its name and its value.
-pub fn read_directive(line: Str) -> (Text, Str)? {
-  inside = try (try line.trim().strip_prefix("\{")).strip_suffix("}")
+// Reads a line such as "{key: G}" or "Key: G" as its name and its value.
+pub fn read_directive(line: Str) -> (Text, Text)? {
+  inside = line.trim().strip_prefix("\{")?.strip_suffix("}") else return read_bare_directive(line)
   (name, value) = inside.trim().cut_in(ascii_set(": "))
   (name.lower_ascii(), (value else "").trim().trim_prefix(":").trim())
+}
+
+// Pasted songs give their key and capo without braces, and often with non-breaking spaces. It's the
+// value that tells such a line from a lyric like "Key: to my heart".
+fn read_bare_directive(line: Str) -> (Text, Text)? {
+  spaced = line.replace("\u{a0}", " ").replace("\t", " ")
+  has_colon = spaced.has(':')
+  (word, some(rest)) = spaced.trim().cut(if has_colon { ':' } else { ' ' }) else return none
+  (name, value) = (word.trim().lower_ascii(), rest.trim())
+  match name {
+    "capo" if value.to_float() is not none => (name, value)
+    "key" if has_colon and SongKey.parse(value) is not none => (name, value)
+    else => none
+  }
 }
 
 fn Reader.read_line(edit self, line: Str) {

@@ -22,6 +22,17 @@ test "directives describe the song" {
   expect read.sections.is_empty() and read.problems.is_empty()
 }
 
+test "other wordings of a key or a capo stay lyrics" {
+  line =
+    each("Capo", "Capo2", "Capo 2nd fret", "Capo II", "Key G", "Key of G", "Key: H", "Key: G C")
+  expect outline(line) == ["={line}"] and problem_lines(line) == []
+}
+
+test "a capo on no fret of ours is a mistake, even without braces" {
+  line = "Capo " + each("8", "-1", "2.5", "99999999999999999999")
+  expect outline(line) == [] and problem_lines(line) == [0]
+}
+
 test "a blank line or a heading ends a section" {
   expect outline("a\n\{c: slow}\n\n\nb\n[Verse 2]\nc\nIntro: d")
     == ["=a/(slow)", "=b", "Verse 2=c", "Intro=d"]
