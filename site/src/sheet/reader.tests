@@ -54,6 +54,24 @@ test "a heading by itself repeats the latest section of that name" {
     == ["Chorus=a/b", "=c", "Chorus*=a/b", "=d"]
 }
 
+test "a repeat takes the section with exactly its name, though another is later" {
+  expect outline("Chorus:\n[C]one\n\nChorus 2:\n[G]two\n\nChorus:\n\nchorus 2 x2")
+    == ["Chorus=one", "Chorus 2=two", "Chorus*=one", "chorus 2 x2*=two"]
+}
+
+test "a section in braces is repeated by its label, or else as the latest chorus" {
+  (repeat, shown) = each(
+    (`{chorus: Chorus 1}`, "Chorus 1*=one"),
+    ("Chorus 1:", "Chorus 1*=one"),
+    (`{chorus}`, "Chorus*=two"),
+    ("Chorus:", "Chorus*=two"),
+    (`{chorus: Last time}`, "Last time*=two"),
+  )
+
+  text = "\{soc: Chorus 1}\n[C]one\n\{eoc}\n\{soc: Chorus 2}\n[G]two\n\{eoc}\n{repeat}"
+  expect outline(text) == ["Chorus 1=one", "Chorus 2=two", shown] and problem_lines(text) == []
+}
+
 test "a comment or a cue goes with its own repeat, and no other" {
   expect outline("Chorus:\na\nChorus:\n\{c: softly}\nChorus: [x2]\nChorus:")
     == ["Chorus=a", "Chorus*=(softly)/a", "Chorus*=/a", "Chorus*=a"]

@@ -16,6 +16,11 @@ test "a chorus that's typed once is drawn wherever it's named" {
   expect tab.texts(css(".chorus h2")) == ["Chorus", "Chorus again"]
 }
 
+test "each repeat is drawn with its own chorus's words" {
+  tab = open_with("Chorus:\n[C]one\n\nChorus 2:\n[G]two\n\nChorus:\n\nchorus 2 x2")
+  expect tab.texts(css(".syllable")) == ["one", "two", "one", "two"]
+}
+
 test "an empty sheet says what to type" {
   tab = open_with(" ")
   expect tab.texts(css("h1")) == ["Untitled song"]
