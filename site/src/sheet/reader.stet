@@ -153,7 +153,20 @@ fn Reader.end_section(edit self) {
   @is_fenced = false
 }
 
+// A section that's typed out under just this name.
+spec fn is_namesake(section: Section, heading: Heading) -> Bool {
+  section.has_music() and not section.is_repeat and section.heading.name == heading.name
+}
+
 fn Reader.earlier_section(self) -> Size? {
+  // A repeat never takes another section when an earlier one has exactly its name, and of several
+  // it takes the latest. "Verse" alone begins a new verse.
+  claim every i, earlier in @song.sections {
+    if is_namesake(earlier, @section.heading) and @section.heading.name != "verse" {
+      result is some(taken) and taken >= i and is_namesake(@song.sections[taken], @section.heading)
+    }
+  }
+
   @song.sections.find_last_where(
     earlier => earlier.has_music()
       and not earlier.is_repeat

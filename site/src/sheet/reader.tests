@@ -100,3 +100,70 @@ test "a repeated chorus adds no brackets and no chords" {
 test "any text can be read" (text: Text, before: Bool) {
   _ = read_song(if before { "\{{text}}\nChorus:{text}\n[{text}]" } else { text }).written_key()
 }
+
+type Family = chorus | bridge | verse
+
+// A name that has no family is only a heading in braces.
+table Name | label: Str | in_capitals: Str | family: Family? {
+  chorus   | "Chorus"   | "CHORUS"         | :chorus
+  chorus_1 | "Chorus 1" | "CHORUS  1"      | :chorus
+  chorus_2 | "Chorus 2" | "CHORUS 2"       | :chorus
+  bridge   | "Bridge"   | "BRIDGE"         | :bridge
+  verse_1  | "Verse 1"  | "VERSE 1"        | :verse
+  last     | "Último"   | "úLTIMO"         | none
+}
+
+table Count | text: Str {
+  once      | ""
+  twice     | " x2"
+  thrice    | " (3X)"
+}
+
+type Form = colon | square | bare | braces(Family)
+data Part { name: Name, form: Form, is_in_capitals: Bool, count: Count, is_repeat: Bool }
+
+fn Part.fence(self) -> Family? {
+  if @form is :braces(family) { return family }
+  if @name.family is none { Family.chorus } else { none }
+}
+
+fn Part.text(self, words: Str) -> Text {
+  label = (if @is_in_capitals { @name.in_capitals } else { @name.label }) + @count.text
+  body = if @is_repeat { "" } else { "{words}\n" }
+  match @fence() {
+    some(:chorus) if @is_repeat => "\{chorus: {label}}\n"
+    some(family) => "\{start_of_{family.name}: {label}}\n{body}\{end_of_{family.name}}\n"
+    none if @form is :colon => "{label}:\n{body}"
+    none if @form is :square => "[{label}]\n{body}"
+    none => "{label}\n{body}"
+  }
+}
+
+// Which of the earlier parts a repeat should show.
+fn Part.source(self, earlier: [Part]) -> Size? {
+  if earlier.find_last_where(part => not part.is_repeat and part.name == @name) is some(index) {
+    return index
+  }
+
+  // Failing that, any of its family will do, unless it's a verse or a heading with a number.
+  family = try if @name is :chorus | :bridge and @fence() is none { @name.family } else { @fence() }
+  if family is :verse { return none }
+  earlier.find_last_where(
+    part => not part.is_repeat
+      and if part.fence() is some(fence) { fence == family } else { part.name.family == family }
+  )
+}
+
+test "every repeat shows the section that it names, however the two were typed" (
+  parts: List<Part>,
+) {
+  var text = "", expected = List<Text>()
+  for index, part in parts {
+    text.add(part.text("words {index}") + "\n")
+    source: Size? = if part.is_repeat { part.source(parts[..index]) } else { index }
+    expected.push(source.map(at => "words {at}") else "")
+  }
+
+  expect outline(text).map(section => "{section.cut('=').1 else ""}") == expected
+  expect problem_lines(text).size == expected.count(words => words.is_empty())
+}
