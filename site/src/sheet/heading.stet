@@ -1,20 +1,40 @@
 // Recognizes the line that begins a section, such as "Chorus:", "[Verse 2]" or "Chorus x2".
+import unicode { name_key }
 import ./lyric { is_repeat_count }
 
-// `label` is as it was typed, and `name` is what a repeat is matched by. The line may go on after
-// byte `end`, as it does in "Intro: [G] [C]" and "[Intro] [G] [C]".
-pub data Heading { label: Text = "", name: Text = "", end: Size = 0 }
+pub data Heading {
+  // As it was typed.
+  label: Text = "",
+  // What a repeat is matched by: the label, without its capitals or its count.
+  name: Text = "",
+  // What's matched if no section has that name. For "{soc: Last time}" it's "chorus", and for a
+  // heading without braces it's the name again.
+  loose_name: Text = "",
+  // The line may go on after this byte, as it does in "Intro: [G] [C]" and "[Intro] [G] [C]".
+  end: Size = 0,
+}
 
 // Only these words begin a heading, so that a lyric such as "And she said:" stays a lyric.
 const section_words = "intro verse pre-chorus prechorus chorus refrain bridge solo instrumental interlude tag outro coda ending"
 
 pub fn read_heading(line: Str) -> Heading? {
   whole = line.trim().trim_prefix("[").trim_suffix("]").replace(":", "")
-  if section_name(whole) is some(name) { return Heading { label: whole, name, end: line.size } }
+  if section_name(whole) is some(name) { return Heading { label: whole, name, loose_name: name, end: line.size } }
   (label, rest) = try cut_label(line)
   name = try section_name(label)
-  if is_repeat_count(rest) { return Heading { label: "{label} {rest}", name, end: line.size } }
-  Heading { label, name, end: line.size - rest.size }
+  heading = Heading { label, name, loose_name: name, end: line.size - rest.size }
+  if not is_repeat_count(rest) { return heading }
+  Heading { ..heading, label: "{label} {rest}", end: line.size }
+}
+
+// The heading that a directive gives, as "{soc: Last time}" does for the kind "Chorus".
+pub fn fenced_heading(kind: Str, label: Str) -> Heading {
+  words = name_words(name_key(label).replace(":", " "))
+  Heading {
+    label: if label.is_empty() { kind } else { label },
+    name: if words.is_empty() { kind.lower_ascii() } else { words.join(" ") },
+    loose_name: kind.lower_ascii(),
+  }
 }
 
 // Cuts a line after a label that's in square brackets or ends in a colon, or both.
@@ -28,19 +48,26 @@ fn cut_label(line: Str) -> (Str, Str)? {
   (label.trim(), rest.trim_start())
 }
 
+fn name_words(label: Str) -> List<Str> {
+  label.words().list().filter(word => not is_repeat_count(word))
+}
+
 fn section_name(label: Str) -> Text? {
   lower = label.lower_ascii()
-  words = lower.words().list().filter(word => not is_repeat_count(word))
+  words = name_words(lower)
   kind = try words.first()
   is_plain = words.size == 1 or (words.size == 2 and words[1].parse_digits(10) is not none)
   if is_plain and section_words.words().list().has(kind) { words.join(" ") } else { none }
 }
 
 pub fn Heading.is_chorus(self) -> Bool {
-  @name.starts_with("chorus") or @name.starts_with("refrain")
+  @loose_name.starts_with("chorus") or @loose_name.starts_with("refrain")
 }
 
-// "Chorus" can repeat "Chorus 2". Each verse has its own words, so it's only repeated by number.
-pub fn Heading.can_repeat(self, earlier: Heading) -> Bool {
-  @name != "verse" and (earlier.name == @name or earlier.name.starts_with("{@name} "))
+// Each verse has its own words, so "Verse" alone repeats nothing.
+pub fn Heading.is_new_verse(self) -> Bool { @name == "verse" and @loose_name == "verse" }
+
+// "Chorus" can make do with "Chorus 2", but no verse can stand in for another.
+pub fn Heading.can_fall_back_on(self, earlier: Heading) -> Bool {
+  @loose_name != "verse" and (earlier.loose_name == @loose_name or earlier.loose_name.starts_with("{@loose_name} "))
 }

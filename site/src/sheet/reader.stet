@@ -2,7 +2,7 @@
 // isn't understood becomes a problem to show to its writer.
 import ../guitar/shape { CapoFret, highest_capo }
 import ../music/keys { SongKey }
-import ./heading { Heading, read_heading }
+import ./heading { Heading, fenced_heading, read_heading }
 import ./lyric { Span, read_runs }
 import ./song { Problem, Section, Song }
 
@@ -122,11 +122,7 @@ fn Reader.read_capo(edit self, value: Str) {
 }
 
 fn Reader.begin_fenced(edit self, kind: Str, label: Str) {
-  @begin_section(Heading {
-    label: if label.is_empty() { kind } else { label },
-    name: kind.lower_ascii(),
-  })
-
+  @begin_section(fenced_heading(kind, label))
   @is_fenced = true
 }
 
@@ -162,15 +158,20 @@ fn Reader.earlier_section(self) -> Size? {
   // A repeat never takes another section when an earlier one has exactly its name, and of several
   // it takes the latest. "Verse" alone begins a new verse.
   claim every i, earlier in @song.sections {
-    if is_namesake(earlier, @section.heading) and @section.heading.name != "verse" {
+    if is_namesake(earlier, @section.heading) and not @section.heading.is_new_verse() {
       result is some(taken) and taken >= i and is_namesake(@song.sections[taken], @section.heading)
     }
   }
 
+  heading = @section.heading
+  if heading.is_new_verse() { return none }
+  exact = @song.sections.find_last_where(
+    earlier => earlier.heading.name == heading.name and earlier.can_be_repeated()
+  )
+
+  if exact is not none { return exact }
   @song.sections.find_last_where(
-    earlier => earlier.has_music()
-      and not earlier.is_repeat
-      and @section.heading.can_repeat(earlier.heading)
+    earlier => earlier.can_be_repeated() and heading.can_fall_back_on(earlier.heading)
   )
 }
 

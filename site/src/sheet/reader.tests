@@ -72,6 +72,17 @@ test "a section in braces is repeated by its label, or else as the latest chorus
   expect outline(text) == ["Chorus 1=one", "Chorus 2=two", shown] and problem_lines(text) == []
 }
 
+test "a directive with no label, or just a count, is named for its kind" {
+  (first, repeat) =
+    (each("Chorus:", `{soc}`, `{soc: x2}`, `{soc: Chorus:}`), each(`{chorus}`, `{chorus: x2}`))
+  expect outline("{first}\na\n\{soc: Last time}\nb\n{repeat}")[2].ends_with("*=a")
+}
+
+test "a verse with no number is a new one, unless a repeat asks for it by name" {
+  expect outline("Verse:\na\n\nVerse:") == ["Verse=a", "Verse="]
+  expect outline("Verse:\na\nChorus:\nb\n\{chorus: Verse}") == ["Verse=a", "Chorus=b", "Verse*=a"]
+}
+
 test "a comment or a cue goes with its own repeat, and no other" {
   expect outline("Chorus:\na\nChorus:\n\{c: softly}\nChorus: [x2]\nChorus:")
     == ["Chorus=a", "Chorus*=(softly)/a", "Chorus*=/a", "Chorus*=a"]

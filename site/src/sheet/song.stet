@@ -38,6 +38,8 @@ pub fn Section.has_music(self) -> Bool {
   )
 }
 
+pub fn Section.can_be_repeated(self) -> Bool { not @is_repeat and @has_music() }
+
 fn Section.brackets(self) -> List<Bracket> {
   var found = List<Bracket>()
   for line in @lines {

@@ -12,7 +12,7 @@ const notation = [
   ("[(F)]", "An optional chord. It's transposed like any other, and keeps its parentheses."),
   (
     "Chorus: or [Chorus]",
-    "Begins a section, which lasts until a blank line. So do Intro, Verse 1, Bridge and the like. A heading with nothing under it repeats that section.",
+    "Begins a section, which lasts until a blank line. So do Intro, Verse 1, Bridge and the like. A heading with nothing under it repeats the latest section with exactly that name. If there's none, “Chorus” repeats the latest chorus, such as Chorus 2.",
   ),
   (`{title: …} {artist: …}`, "Name the song. Each goes on its own line, as do the next three."),
   (`{key: Em} or Key: Em`, "The key of the chords as they're typed. Without it, the key is guessed."),
