@@ -1,5 +1,5 @@
 // Recognizes the line that begins a section, such as "Chorus:", "[Verse 2]" or "Chorus x2".
-import unicode { name_key }
+import unicode { fold_simple }
 import ./lyric { is_repeat_count }
 
 pub data Heading {
@@ -15,7 +15,7 @@ pub data Heading {
 }
 
 // Only these words begin a heading, so that a lyric such as "And she said:" stays a lyric.
-const section_words = "intro verse pre-chorus prechorus chorus refrain bridge solo instrumental interlude tag outro coda ending"
+const section_words = ["intro", "verse", "pre-chorus", "prechorus", "chorus", "refrain", "bridge", "solo", "instrumental", "interlude", "tag", "outro", "coda", "ending"]
 
 pub fn read_heading(line: Str) -> Heading? {
   whole = line.trim().trim_prefix("[").trim_suffix("]").replace(":", "")
@@ -29,7 +29,7 @@ pub fn read_heading(line: Str) -> Heading? {
 
 // The heading that a directive gives, as "{soc: Last time}" does for the kind "Chorus".
 pub fn fenced_heading(kind: Str, label: Str) -> Heading {
-  words = name_words(name_key(label).replace(":", " "))
+  words = name_words(fold_simple(label).replace(":", " "))
   Heading {
     label: if label.is_empty() { kind } else { label },
     name: if words.is_empty() { kind.lower_ascii() } else { words.join(" ") },
@@ -54,10 +54,13 @@ fn name_words(label: Str) -> List<Str> {
 
 fn section_name(label: Str) -> Text? {
   lower = label.lower_ascii()
+
+  // Every line is tried at each keystroke, so most are turned away before they're cut into words.
+  if not section_words.any(word => lower.contains(word)) { return none }
   words = name_words(lower)
   kind = try words.first()
   is_plain = words.size == 1 or (words.size == 2 and words[1].parse_digits(10) is not none)
-  if is_plain and section_words.words().list().has(kind) { words.join(" ") } else { none }
+  if is_plain and section_words.has(kind) { words.join(" ") } else { none }
 }
 
 pub fn Heading.is_chorus(self) -> Bool {

@@ -171,7 +171,7 @@ fn Reader.earlier_section(self) -> Size? {
 
   if exact is not none { return exact }
   @song.sections.find_last_where(
-    earlier => earlier.can_be_repeated() and heading.can_fall_back_on(earlier.heading)
+    earlier => heading.can_fall_back_on(earlier.heading) and earlier.can_be_repeated()
   )
 }
 
