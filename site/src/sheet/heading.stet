@@ -15,11 +15,17 @@ pub data Heading {
 }
 
 // Only these words begin a heading, so that a lyric such as "And she said:" stays a lyric.
-const section_words = ["intro", "verse", "pre-chorus", "prechorus", "chorus", "refrain", "bridge", "solo", "instrumental", "interlude", "tag", "outro", "coda", "ending"]
+const section_words = [
+  "intro", "verse", "pre-chorus", "prechorus", "chorus", "refrain", "bridge", "solo",
+  "instrumental", "interlude", "tag", "outro", "coda", "ending",
+]
 
 pub fn read_heading(line: Str) -> Heading? {
   whole = line.trim().trim_prefix("[").trim_suffix("]").replace(":", "")
-  if section_name(whole) is some(name) { return Heading { label: whole, name, loose_name: name, end: line.size } }
+  if section_name(whole) is some(name) {
+    return Heading { label: whole, name, loose_name: name, end: line.size }
+  }
+
   (label, rest) = try cut_label(line)
   name = try section_name(label)
   heading = Heading { label, name, loose_name: name, end: line.size - rest.size }
@@ -72,5 +78,6 @@ pub fn Heading.is_new_verse(self) -> Bool { @name == "verse" and @loose_name == 
 
 // "Chorus" can make do with "Chorus 2", but no verse can stand in for another.
 pub fn Heading.can_fall_back_on(self, earlier: Heading) -> Bool {
-  @loose_name != "verse" and (earlier.loose_name == @loose_name or earlier.loose_name.starts_with("{@loose_name} "))
+  @loose_name != "verse"
+    and (earlier.loose_name == @loose_name or earlier.loose_name.starts_with("{@loose_name} "))
 }

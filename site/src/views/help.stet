@@ -15,8 +15,14 @@ const notation = [
     "Begins a section, which lasts until a blank line. So do Intro, Verse 1, Bridge and the like. A heading with nothing under it repeats the latest section with exactly that name. If there's none, “Chorus” repeats the latest chorus, such as Chorus 2.",
   ),
   (`{title: …} {artist: …}`, "Name the song. Each goes on its own line, as do the next three."),
-  (`{key: Em} or Key: Em`, "The key of the chords as they're typed. Without it, the key is guessed."),
-  (`{capo: 2} or Capo 2`, "The typed chords are shapes for a capo on this fret. “Capo: 2” works too. Other wordings of a key or a capo stay lyrics."),
+  (
+    `{key: Em} or Key: Em`,
+    "The key of the chords as they're typed. Without it, the key is guessed.",
+  ),
+  (
+    `{capo: 2} or Capo 2`,
+    "The typed chords are shapes for a capo on this fret. “Capo: 2” works too. Other wordings of a key or a capo stay lyrics.",
+  ),
   (`{comment: Slowly}`, "A note to the band."),
   ("[N.C.] [x2] [*softly]", "Cues, which stand over the words and are never transposed."),
   (
