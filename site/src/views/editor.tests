@@ -1,4 +1,4 @@
-import test_tabs { css }
+import test_tabs { BrowserTab, css }
 import ../helpers { chords, open_with, source }
 
 with test_tabs
@@ -136,4 +136,44 @@ test "a pasted capo and key are obeyed, and are rewritten with the chords" {
 test "lyrics that only begin like a chord, a key or a capo stay lyrics" {
   tab = open_with("Chorus: A day in the life\nAm I blue\nKey: to my heart\nCapo di tutti")
   expect tab.count(css(".chorus .lyric")) == 4 and tab.count(css(".offer, .problems li")) == 0
+}
+
+fn facts(tab: BrowserTab) -> List<Text> { tab.texts(css(".facts li")) }
+
+test "a pasted key may be the one that the capo's shapes sound in" {
+  top = each("Key: A\nCapo: 2", "Key: A\n\{capo: 2}", "Capo: 2\nKey: A", "Key: G\nCapo: 2")
+  tab = open_with("{top}\n[G]a [C]b [D]c [Em]d")
+  expect facts(tab) == ["Key of A major", "Capo 2, with G shapes"] and chords(tab) == "G C D Em"
+  expect tab.count(css(".lyric")) == 1 and tab.count(css(".problems li")) == 0
+  tab.click(css("button[data-fret='0']"))
+  expect chords(tab) == "A D E F♯m"
+  tab.click("Rewrite the text")
+  expect tab.value(source) == "\{key: A}\n[A]a [D]b [E]c [F#m]d"
+  expect facts(tab) == ["Key of A major"] and chords(tab) == "A D E F♯m"
+}
+
+test "a pasted minor key is weighed against chords that have no third" {
+  tab = open_with("Key: F#m\nCapo 2\n[Em7]a [G]b [Dsus4]c [A7sus4]d")
+  expect facts(tab) == ["Key of F♯ minor", "Capo 2, with Em shapes"]
+  tab.click(css("button[data-fret='0']"))
+  expect chords(tab) == "F♯m7 A Esus4 B7sus4"
+}
+
+test "when the chords fit both keys, the wording decides" {
+  tab = open_with("Key: C\nCapo 5\n[G]a [C]b")
+  expect facts(tab) == ["Key of F major", "Capo 5, with C shapes"] and chords(tab) == "G C"
+}
+
+test "a key in braces is that of the typed chords, however badly they fit" {
+  tab = open_with("\{key: A}\nCapo 2\n[G]a [C]b [D]c [Em]d")
+  expect facts(tab) == ["Key of B major", "Capo 2, with A shapes"]
+}
+
+test "the key that a song sounds in keeps the name that it was pasted with" {
+  tab = open_with("Key: Gb\nCapo 4\n[D]a [G]b [A]c")
+  expect facts(tab) == ["Key of G♭ major", "Capo 4, with D shapes"]
+  expect tab.is_visible("The original key")
+  tab.click(css("button[data-fret='2']"))
+  tab.click("Rewrite the text")
+  expect facts(tab) == ["Key of G♭ major", "Capo 2, with E shapes"] and chords(tab) == "E A B"
 }
