@@ -1,0 +1,112 @@
+import ../music/chord { Chord }
+import ../music/note { Note }
+import ./reader { read_song }
+import ./rewriting { write_arrangement }
+
+// The third is in semitones above the root.
+table Kind        | suffix: Str | third: Int? {
+  major           | ""          | 4
+  minor           | "m"         | 3
+  major7          | "maj7"      | 4
+  flat_five       | "7b5"       | 4
+  half_diminished | "m7b5"      | 3
+  diminished      | "dim"       | 3
+  power           | "5"         | none
+  suspended       | "sus2"      | none
+  ninth_suspended | "9sus4"     | none
+  hollow          | "7(no3)"    | none
+}
+
+data TypedChord { root: Note, kind: Kind, bass: Note?, is_optional: Bool }
+
+fn TypedChord.text(self) -> Text {
+  name = Chord { root: @root, suffix: @kind.suffix, bass: @bass }.name()
+  if @is_optional { "[({name})]la " } else { "[{name}]la " }
+}
+
+fn TypedChord.is_in_scale(self, tonic: Int, is_minor: Bool) -> Bool {
+  scale = if is_minor { [0, 2, 3, 5, 7, 8, 10] } else { [0, 2, 4, 5, 7, 9, 11] }
+  [0, @kind.third else 0].all(tone => scale.has((@root.pitch() + tone - tonic).floor_mod(12)))
+}
+
+table KeyLine | before: Str | after: Str {
+  braces      | "\{key: "   | "}"
+  colon       | "Key: "     | ""
+}
+
+type Repeats = Int where 0 <= it <= 3
+
+data Chart {
+  key_line: KeyLine,
+  named: SongKey,
+  capo: CapoFret,
+  is_capo_first: Bool,
+  verse: List<TypedChord>,
+  chorus: List<TypedChord>,
+  repeats: Repeats,
+}
+
+fn Chart.text(self) -> Text {
+  var lines: List<Text> = [
+    "{@key_line.before}{@named.name()}{@key_line.after}",
+    "Verse: la " + @verse.map(chord => chord.text()).join(""),
+    "Chorus: la " + @chorus.map(chord => chord.text()).join(""),
+    "\nChorus:".repeat(@repeats),
+  ]
+
+  lines.insert(if @is_capo_first { 0 } else { lines.size }, "Capo {@capo}")
+  lines.join("\n")
+}
+
+fn Chart.played(self) -> List<TypedChord> {
+  var played = copy @verse
+  for _ in 0..=@repeats { played.extend(@chorus) }
+
+  played
+}
+
+fn Chart.sounds_as_named(self) -> Bool {
+  tonic = Int(@named.tonic().pitch())
+  in_named = @played().count(chord => chord.is_in_scale(tonic, @named.is_minor))
+  in_lowered = @played().count(chord => chord.is_in_scale(tonic - @capo, @named.is_minor))
+  @key_line is not :braces and in_lowered > in_named
+}
+
+fn shown(song: Song, arrangement: Arrangement) -> List<Chord> {
+  var chords = List<Chord>()
+  for line in song.sections.flat_map(section => section.lines) {
+    :lyric(runs, _) = line else continue
+    chords.append(arranged_runs(runs, arrangement).filter_map(run => run.chord()))
+  }
+
+  chords
+}
+
+test "a chart's sheet has the typed pitches, and names the key that they sound in" (chart: Chart) {
+  song = read_song(chart.text())
+  arrangement = arrange(song, none, none)
+  expect song.problems.is_empty() and arrangement.capo == chart.capo
+  expect shown(song, arrangement).map(chord => (chord.root.pitch(), chord.lowest().pitch()))
+    == chart.played().map(chord => (chord.root.pitch(), (chord.bass else chord.root).pitch()))
+  if chart.sounds_as_named() {
+    expect arrangement.chosen == chart.named
+  } else {
+    expect arrangement.chosen == chart.named.moved(chart.capo)
+  }
+}
+
+test "rewriting a chart changes neither its sheet's key, its capo nor its chords" (
+  chart: Chart,
+  signature: Signature?,
+  capo: CapoFret?,
+) {
+  song = read_song(chart.text())
+  before = arrange(song, signature, capo)
+  rewritten = read_song(write_arrangement(chart.text(), before))
+  after = arrange(rewritten, none, none)
+
+  // It's the songbook that remembers whether the key is called F♯ or G♭.
+  expect before.chosen.semitones_to(after.chosen) == 0
+  expect (after.shape_key(), after.capo) == (before.shape_key(), before.capo)
+  expect shown(rewritten, after) == shown(song, before) and rewritten.problems.is_empty()
+}
