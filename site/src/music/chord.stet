@@ -1,7 +1,7 @@
 // Reading chord names, and transposing them.
 import ./keys { SongKey, sharp_sixth, transpose_note }
-import ./note { Fifths, Note, Pitch, read_note, to_ascii }
-import ./quality { has_minor_third, is_suffix }
+import ./note { Fifths, Note, Pitch, pitch_of, read_note, to_ascii }
+import ./quality { has_minor_third, is_suffix, third_of }
 
 pub data Chord { root: Note, suffix: Text = "", bass: Note? = none }
 
@@ -23,6 +23,13 @@ pub fn Chord.name(self) -> Text {
 pub fn Chord.lowest(self) -> Note { @bass else @root }
 
 pub fn Chord.without_bass(self) -> Chord { Chord { ..self, bass: none } }
+
+// Only the root and the third have to be in the key's scale, however they're spelled.
+pub fn Chord.fits(self, song_key: SongKey) -> Bool {
+  if not song_key.has_pitch(@root.pitch()) { return false }
+  third = third_of(@suffix) else return true
+  song_key.has_pitch(pitch_of(@root.pitch() + third))
+}
 
 // `other` is the same kind of chord, with its root and its bass both this many semitones higher.
 pub spec fn Chord.rises_to(self, other: Chord, semitones: Int) -> Bool {

@@ -76,6 +76,13 @@ spec fn scale_note(song_key: SongKey, letter: Letter) -> Note {
   Note { letter }
 }
 
+pub fn SongKey.has_pitch(self, pitch: Pitch) -> Bool {
+  claim result == any letter: Letter { scale_note(self, letter).pitch() == pitch }
+
+  // A minor key has the pitches of the major one with its signature.
+  pitch_of(pitch - 7 * @signature) is 0 | 2 | 4 | 5 | 7 | 9 | 11
+}
+
 // If the key's scale has this note's pitch, then the note has the scale's name for it.
 pub spec fn SongKey.agrees_with(self, spelled: Note) -> Bool {
   opaque

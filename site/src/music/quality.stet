@@ -61,3 +61,13 @@ pub fn has_minor_third(suffix: Str) -> Bool {
   if suffix.starts_with("maj") { return false }
   ["m", "-", "dim", "°", "o7", "ø"].any(sign => suffix.starts_with(sign))
 }
+
+// How many semitones a chord's third is above its root, if it has one. This reads any suffix, and
+// not just those that can be drawn.
+pub fn third_of(suffix: Str) -> Pitch? {
+  plain = suffix.replace("(", "").replace(")", "").replace("*", "")
+  is_left_out = plain.cut_text("add").0 is "5" | "2" | "4"
+    or ["sus", "no3", "omit3"].any(sign => plain.contains(sign))
+  if is_left_out and not plain.contains("add3") { return none }
+  if has_minor_third(plain) { 3 } else { 4 }
+}

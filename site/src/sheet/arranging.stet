@@ -1,15 +1,28 @@
 // Applies a choice of key and capo to a song.
 import ../guitar/arrangement { Arrangement }
 import ../guitar/shape { CapoFret }
+import ../music/chord { Chord }
 import ../music/keys { Signature, SongKey }
 import ./lyric { Bracket, Run, Sign }
 import ./song { Song }
 
 // The key that the song sounds in when it's played as it's typed.
-pub fn original_key(song: Song) -> SongKey { song.written_key().moved(song.given_capo) }
+pub fn original_key(song: Song) -> SongKey {
+  claim song.written_key().semitones_to(result) == song.given_capo
+  claim result.is_minor == song.written_key().is_minor
+
+  // Moving the key down and up again could turn G♭ into F♯.
+  if song.is_key_sounding and song.given_key is some(given) { return given }
+  song.written_key().moved(song.given_capo)
+}
 
 // Whatever hasn't been chosen follows the text.
 pub fn arrange(song: Song, signature: Signature?, capo: CapoFret?) -> Arrangement {
+  // Until a key or a capo is chosen, the sheet has the typed pitches, however the key was read.
+  claim if signature is none and capo is none {
+    result.capo == song.given_capo and every typed: Chord { typed.rises_to(result.held(typed), 0) }
+  }
+
   written = song.written_key()
   chosen = SongKey { ..written, signature: signature else original_key(song).signature }
   Arrangement { written, chosen, capo: capo else song.given_capo }

@@ -110,3 +110,17 @@ test "rewriting a chart changes neither its sheet's key, its capo nor its chords
   expect (after.shape_key(), after.capo) == (before.shape_key(), before.capo)
   expect shown(rewritten, after) == shown(song, before) and rewritten.problems.is_empty()
 }
+
+fn sounding_name(text: Str) -> Text { original_key(read_song(text)).name() }
+
+test "a chord counts as often as the sheet shows it" {
+  // F only fits C, and D only fits G.
+  expect sounding_name("Key: C\nCapo 5\n[F] [D]") == "F"
+  expect sounding_name("Key: C\nCapo 5\n[F] [D] [(D)]") == "C"
+  expect sounding_name("Key: C\nCapo 5\n[F]\nChorus: [D]\nChorus:") == "C"
+}
+
+test "a second key line is ignored, and so is its wording" {
+  expect sounding_name("\{key: A}\nKey: A\nCapo 2\n[G] [C]") == "B"
+  expect sounding_name("Key: A\n\{key: A}\nCapo 2\n[G] [C]") == "A"
+}

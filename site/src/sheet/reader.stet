@@ -6,6 +6,11 @@ import ./heading { Heading, fenced_heading, read_heading }
 import ./lyric { Span, read_runs }
 import ./song { Problem, Section, Song }
 
+// How a directive was typed: as "{key: G}" is, or as "Key: G" is.
+pub type Wording = braces | bare
+
+pub data Directive { name: Text, value: Text, wording: Wording }
+
 type Reader {
   song: Song = Song {},
   section: Section = Section {},
@@ -14,6 +19,7 @@ type Reader {
   heading_span: Span = Span { line: 0, start: 0, end: 0 },
   // A section that a directive began goes on past blank lines.
   is_fenced: Bool = false,
+  key_wording: Wording = :braces,
 }
 
 pub fn read_song(text: Str) -> Song {
@@ -24,26 +30,45 @@ pub fn read_song(text: Str) -> Song {
   }
 
   reader.end_section()
+  reader.song.is_key_sounding = names_sounding_key(reader.song, reader.key_wording)
   reader.song
 }
 
-// Reads a line such as "{key: G}" or "Key: G" as its name and its value.
-pub fn read_directive(line: Str) -> (Text, Text)? {
+// Some charts name the key of their shapes, and others the key that the capo raises those to. So
+// unless the key is in braces, the chords decide.
+fn names_sounding_key(song: Song, wording: Wording) -> Bool {
+  if wording is :braces or song.given_capo == 0 { return false }
+  named = song.given_key else return false
+  lowered = named.moved(-song.given_capo)
+  chords = song.chords()
+  chords.count(chord => chord.fits(lowered)) > chords.count(chord => chord.fits(named))
+}
+
+// Reads a line such as "{key: G}" or "Key: G".
+pub fn read_directive(line: Str) -> Directive? {
   inside = line.trim().strip_prefix("\{")?.strip_suffix("}") else return read_bare_directive(line)
   (name, value) = inside.trim().cut_in(ascii_set(": "))
-  (name.lower_ascii(), (value else "").trim().trim_prefix(":").trim())
+  Directive {
+    name: name.lower_ascii(),
+    value: (value else "").trim().trim_prefix(":").trim(),
+    wording: :braces,
+  }
 }
 
 // Pasted songs give their key and capo without braces, and often with non-breaking spaces. It's the
 // value that tells such a line from a lyric like "Key: to my heart".
-fn read_bare_directive(line: Str) -> (Text, Text)? {
+fn read_bare_directive(line: Str) -> Directive? {
   spaced = line.replace("\u{a0}", " ").replace("\t", " ")
   has_colon = spaced.has(':')
   (word, some(rest)) = spaced.trim().cut(if has_colon { ':' } else { ' ' }) else return none
   (name, value) = (word.trim().lower_ascii(), rest.trim())
   match name {
-    "capo" if value.to_float() is not none => (name, value)
-    "key" if has_colon and SongKey.parse(value) is not none => (name, value)
+    "capo" if value.to_float() is not none => Directive { name, value, wording: :bare }
+    "key" if has_colon and SongKey.parse(value) is not none => Directive {
+      name,
+      value,
+      wording: :bare,
+    }
     else => none
   }
 }
@@ -51,8 +76,8 @@ fn read_bare_directive(line: Str) -> (Text, Text)? {
 fn Reader.read_line(edit self, line: Str) {
   if line.is_empty() {
     @read_blank_line()
-  } else if read_directive(line) is some((name, value)) {
-    @obey(name, value)
+  } else if read_directive(line) is some(directive) {
+    @obey(directive)
   } else if read_heading(line) is some(heading) {
     @begin_section(heading)
     if heading.end < line.size { @read_lyric(line, heading.end) }
@@ -82,11 +107,12 @@ fn Reader.read_lyric(edit self, line: Str, from: Size) {
   @section.lines.push(:lyric(runs, @span.line))
 }
 
-fn Reader.obey(edit self, name: Str, value: Str) {
+fn Reader.obey(edit self, directive: Directive) {
+  Directive { name, value, wording } = directive
   match name {
     "title" | "t" => @song.title = value
     "artist" | "subtitle" | "st" => @song.artist = value
-    "key" => @read_key(value)
+    "key" => @read_key(value, wording)
     "capo" => @read_capo(value)
     "time" => @song.details.push("{value} time")
     "tempo" => @song.details.push("Tempo {value}")
@@ -103,13 +129,14 @@ fn Reader.obey(edit self, name: Str, value: Str) {
   }
 }
 
-fn Reader.read_key(edit self, value: Str) {
+fn Reader.read_key(edit self, value: Str, wording: Wording) {
   if @song.given_key is not none {
     @report_line("The song already has a key, so this one is ignored.")
     return
   }
 
   @song.given_key = SongKey.parse(value)
+  @key_wording = wording
   if @song.given_key is none { @report_line("Give the key as a name such as G, Bb or F#m.") }
 }
 

@@ -16,7 +16,7 @@ pub fn write_arrangement(text: Str, arrangement: Arrangement) -> Text {
     line = "{line[..bracket.span.start]}[{name}]{line[bracket.span.end..]}"
   }
 
-  lines.retain(line => read_directive(line) is not some(("key" | "capo", _)))
+  lines.retain(line => read_directive(line)?.name is not some("key" | "capo"))
   below_title = lines.find_where(line => not is_title(line)) else lines.size
   if arrangement.capo > 0 { lines.insert(below_title, "\{capo: {arrangement.capo}}") }
   lines.insert(below_title, "\{key: {to_ascii(arrangement.shape_key().name())}}")
@@ -24,5 +24,5 @@ pub fn write_arrangement(text: Str, arrangement: Arrangement) -> Text {
 }
 
 fn is_title(line: Str) -> Bool {
-  read_directive(line) is some(("title" | "t" | "artist" | "subtitle" | "st", _))
+  read_directive(line)?.name is some("title" | "t" | "artist" | "subtitle" | "st")
 }

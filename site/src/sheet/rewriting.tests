@@ -49,8 +49,8 @@ table Other | text: Str {
 type Setting = capo(fret: CapoFret, has_colon: Bool) | any_capo(Int) | song_key(SongKey, Bool)
 type TypedLine = other(Other) | setting(Setting, Capitals, Gap, is_padded: Bool)
 
-// The line without braces, and with them.
-fn TypedLine.both_ways(self) -> (Text, Text) {
+// The line without braces, and with them. A key in braces is lowered by this many semitones.
+fn TypedLine.both_ways(self, lowering: Int = 0) -> (Text, Text) {
   match self {
     :other(other) => (other.text, other.text)
     :setting(setting, capitals, gap, is_padded) => {
@@ -62,7 +62,12 @@ fn TypedLine.both_ways(self) -> (Text, Text) {
       }
 
       padding = if is_padded { gap.text } else { "" }
-      ("{padding}{word}{gap.text}{value}{padding}", "\{{word} {value}}")
+      braced = match setting {
+        :song_key(named, _) if lowering > 0 => named.moved(-lowering).name()
+        else => value
+      }
+
+      ("{padding}{word}{gap.text}{value}{padding}", "\{{word} {braced}}")
     }
   }
 }
@@ -76,11 +81,18 @@ fn outcome(lines: [Text], signature: Signature?, capo: CapoFret?) -> (Text, List
   (to_plain_text(read, arrangement), problems, write_arrangement(text, arrangement))
 }
 
-test "a key or a capo means the same with braces and without, wherever it stands" (
+test "a key or a capo without braces means what one with them does, wherever it stands" (
   typed: List<TypedLine>,
   signature: Signature?,
   capo: CapoFret?,
 ) {
-  expect outcome(typed.map(line => line.both_ways().0), signature, capo)
-    == outcome(typed.map(line => line.both_ways().1), signature, capo)
+  bare = typed.map(line => line.both_ways().0)
+
+  // Braces can't name the key that's heard, so there the shapes' key is typed, and the other is
+  // chosen. It's arranging.tests that checks which of the two a line names.
+  read = read_song(move_into_brackets(bare.join("\n")))
+  heard = if read.is_key_sounding { read.given_key } else { none }
+  lowering = if heard is none { 0 } else { read.given_capo }
+  braced = typed.map(line => line.both_ways(lowering: lowering).1)
+  expect outcome(bare, signature, capo) == outcome(braced, signature else heard?.signature, capo)
 }

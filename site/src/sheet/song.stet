@@ -18,6 +18,8 @@ pub data Song {
   title: Text = "",
   artist: Text = "",
   given_key: SongKey? = none,
+  // The given key is the one that's heard with the capo on, and not that of the typed chords.
+  is_key_sounding: Bool = false,
   // The text's chords are shapes to hold with a capo on this fret.
   given_capo: CapoFret = 0,
   // Facts such as the tempo, which are only shown.
@@ -55,11 +57,15 @@ pub fn Song.brackets(self) -> List<Bracket> {
 }
 
 // The chords in the order that they're played, with the repeats.
-fn Song.chords(self) -> List<Chord> {
+pub fn Song.chords(self) -> List<Chord> {
   @sections.flat_map(section => section.brackets().filter_map(bracket => bracket.chord()))
 }
 
-pub fn Song.written_key(self) -> SongKey { @given_key else guess_key(@chords()) }
+// The key of the chords as they're typed.
+pub fn Song.written_key(self) -> SongKey {
+  given = @given_key else return guess_key(@chords())
+  if @is_key_sounding { given.moved(-@given_capo) } else { given }
+}
 
 // Two spellings of one chord, such as A♯ and B♭, count as one.
 pub fn Song.distinct_chords(self) -> List<Chord> {
