@@ -23,13 +23,27 @@ test "directives describe the song" {
 }
 
 test "other wordings of a key or a capo stay lyrics" {
-  line =
-    each("Capo", "Capo2", "Capo 2nd fret", "Capo II", "Key G", "Key of G", "Key: H", "Key: G C")
+  line = each("Capo", "Capo2", "Capo II", "Key G", "Key of G", "Key: H", "Key: G C")
+  expect outline(line) == ["={line}"] and problem_lines(line) == []
+}
+
+test "a capo line with an ordinal has all of its words, and no others" {
+  line = "Capo " + each(
+    "on 2",
+    "2nd",
+    "2 fret",
+    "th fret",
+    "-1st fret",
+    "second fret",
+    "on the 2nd fret",
+    "2nd fret please",
+  )
   expect outline(line) == ["={line}"] and problem_lines(line) == []
 }
 
 test "a capo on no fret of ours is a mistake, even without braces" {
-  line = "Capo " + each("8", "-1", "2.5", "99999999999999999999")
+  line = "Capo "
+    + each("8", "-1", "2.5", "99999999999999999999", "21st fret", "99999999999999999999th fret")
   expect outline(line) == [] and problem_lines(line) == [0]
 }
 

@@ -141,7 +141,14 @@ test "lyrics that only begin like a chord, a key or a capo stay lyrics" {
 fn facts(tab: BrowserTab) -> List<Text> { tab.texts(css(".facts li")) }
 
 test "a pasted key may be the one that the capo's shapes sound in" {
-  top = each("Key: A\nCapo: 2", "Key: A\n\{capo: 2}", "Capo: 2\nKey: A", "Key: G\nCapo: 2")
+  top = each(
+    "Key: A\nCapo: 2",
+    "Key: A\n\{capo: 2}",
+    "Capo: 2\nKey: A",
+    "Key: G\nCapo: 2",
+    "Key: A\nCapo: 2nd fret",
+    "Key: A\ncapo on 2nd Fret",
+  )
   tab = open_with("{top}\n[G]a [C]b [D]c [Em]d")
   expect facts(tab) == ["Key of A major", "Capo 2, with G shapes"] and chords(tab) == "G C D Em"
   expect tab.count(css(".lyric")) == 1 and tab.count(css(".problems li")) == 0
@@ -176,4 +183,12 @@ test "the key that a song sounds in keeps the name that it was pasted with" {
   tab.click(css("button[data-fret='2']"))
   tab.click("Rewrite the text")
   expect facts(tab) == ["Key of G♭ major", "Capo 2, with E shapes"] and chords(tab) == "E A B"
+}
+
+test "a line with no fret or key is a lyric, and a fret that's too high is a problem" {
+  tab = open_with("Key of my heart\nCapo on the table\nCapo II")
+  expect tab.count(css(".lyric")) == 3 and tab.count(css(".problems li")) == 0
+  tab.type(source, each("Capo 9th fret", `{capo: 9}`))
+  expect tab.texts(css(".problems li")) == ["Line 1: Give the capo as a fret from 0 to 7."]
+  expect tab.count(css(".lyric")) == 0
 }
