@@ -46,7 +46,35 @@ table Other | text: Str {
   lyric     | "[D]la [(Bm)]la"
 }
 
-type Setting = capo(fret: CapoFret, has_colon: Bool) | any_capo(Int) | song_key(SongKey, Bool)
+table Link | text: Str {
+  nothing  | ""
+  colon    | ":"
+  on       | " on"
+  both     | ": on"
+}
+
+fn ordinal(number: Size) -> Text {
+  ending = match number % 10 {
+    1 if number % 100 != 11 => "st"
+    2 if number % 100 != 12 => "nd"
+    3 if number % 100 != 13 => "rd"
+    else => "th"
+  }
+
+  "{number}{ending}"
+}
+
+fn styled(words: Str, capitals: Capitals, gap: Gap) -> Text {
+  spaced = words.replace(" ", gap.text)
+  if capitals is :upper { spaced.upper_ascii() } else { spaced }
+}
+
+type Setting =
+  | capo(fret: CapoFret, has_colon: Bool)
+  | any_capo(Int)
+  | nth_fret(Size, Link)
+  | song_key(SongKey, Bool)
+
 type TypedLine = other(Other) | setting(Setting, Capitals, Gap, is_padded: Bool)
 
 // The line without braces, and with them. A key in braces is lowered by this many semitones.
@@ -57,17 +85,22 @@ fn TypedLine.both_ways(self, lowering: Int = 0) -> (Text, Text) {
       (word, value) = match setting {
         :capo(fret, has_colon) => (capitals.capo + if has_colon { ":" } else { "" }, "{fret}")
         :any_capo(number) => ("{capitals.capo}", "{number}")
+        :nth_fret(number, link) => (
+          styled(capitals.capo + link.text, capitals, gap),
+          styled("{ordinal(number)} fret", capitals, gap),
+        )
         :song_key(named, true) => ("{capitals.key_word}:", named.full_name())
         :song_key(named, false) => ("{capitals.key_word}:", named.name())
       }
 
       padding = if is_padded { gap.text } else { "" }
       braced = match setting {
-        :song_key(named, _) if lowering > 0 => named.moved(-lowering).name()
-        else => value
+        :nth_fret(number, _) => "capo: {number}"
+        :song_key(named, _) if lowering > 0 => "key: {named.moved(-lowering).name()}"
+        else => "{word} {value}"
       }
 
-      ("{padding}{word}{gap.text}{value}{padding}", "\{{word} {braced}}")
+      ("{padding}{word}{gap.text}{value}{padding}", "\{{braced}}")
     }
   }
 }
