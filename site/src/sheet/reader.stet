@@ -63,7 +63,7 @@ fn read_bare_directive(line: Str) -> Directive? {
   (word, some(rest)) = spaced.trim().cut(if has_colon { ':' } else { ' ' }) else return none
   (name, value) = (word.trim().lower_ascii(), rest.trim())
   match name {
-    "capo" if value.to_float() is not none => Directive { name, value, wording: :bare }
+    "capo" => Directive { name, value: try fret_number(value), wording: :bare }
     "key" if has_colon and SongKey.parse(value) is not none => Directive {
       name,
       value,
@@ -71,6 +71,17 @@ fn read_bare_directive(line: Str) -> Directive? {
     }
     else => none
   }
+}
+
+// The "2" of "2", "2nd fret" or "on 2nd fret". It needn't be a fret of ours.
+fn fret_number(text: Str) -> Text? {
+  if text.to_float() is not none { return text }
+  lower = text.lower_ascii()
+  [ordinal, "fret"] = lower.trim_prefix("on ").words().list() else return none
+  ending = try ["st", "nd", "rd", "th"].first_where(ending => ordinal.ends_with(ending))
+  digits = ordinal.trim_suffix(ending)
+  if digits.is_empty() or not digits.bytes.all(byte => byte.is_digit()) { return none }
+  digits
 }
 
 fn Reader.read_line(edit self, line: Str) {

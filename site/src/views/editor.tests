@@ -141,22 +141,27 @@ test "lyrics that only begin like a chord, a key or a capo stay lyrics" {
 fn facts(tab: BrowserTab) -> List<Text> { tab.texts(css(".facts li")) }
 
 test "a pasted key may be the one that the capo's shapes sound in" {
-  top = each(
+  set_time_limit(120s)
+  tops = [
     "Key: A\nCapo: 2",
     "Key: A\n\{capo: 2}",
     "Capo: 2\nKey: A",
     "Key: G\nCapo: 2",
     "Key: A\nCapo: 2nd fret",
     "Key: A\ncapo on 2nd Fret",
-  )
-  tab = open_with("{top}\n[G]a [C]b [D]c [Em]d")
-  expect facts(tab) == ["Key of A major", "Capo 2, with G shapes"] and chords(tab) == "G C D Em"
-  expect tab.count(css(".lyric")) == 1 and tab.count(css(".problems li")) == 0
-  tab.click(css("button[data-fret='0']"))
-  expect chords(tab) == "A D E F♯m"
-  tab.click("Rewrite the text")
-  expect tab.value(source) == "\{key: A}\n[A]a [D]b [E]c [F#m]d"
-  expect facts(tab) == ["Key of A major"] and chords(tab) == "A D E F♯m"
+  ]
+
+  tab = open_with("")
+  for top in tops {
+    tab.type(source, "{top}\n[G]a [C]b [D]c [Em]d")
+    expect facts(tab) == ["Key of A major", "Capo 2, with G shapes"] and chords(tab) == "G C D Em"
+    expect tab.count(css(".lyric")) == 1 and tab.count(css(".problems li")) == 0
+    tab.click(css("button[data-fret='0']"))
+    expect chords(tab) == "A D E F♯m"
+    tab.click("Rewrite the text")
+    expect tab.value(source) == "\{key: A}\n[A]a [D]b [E]c [F#m]d"
+    expect facts(tab) == ["Key of A major"] and chords(tab) == "A D E F♯m"
+  }
 }
 
 test "a pasted minor key is weighed against chords that have no third" {
