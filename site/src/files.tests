@@ -1,4 +1,4 @@
-import test_tabs { css, open_tab }
+import test_tabs { css, open_tab, role }
 import ./helpers { chords, open_with, source }
 
 with test_tabs
@@ -11,6 +11,21 @@ test "the copied sheet has the chosen key, the capo and the repeats" {
   tab.click("Copy the sheet as plain text")
   chorus = "\nChorus:\n A      D    A\nAmazing grace\n"
   expect tab.copied() == "Grace\nKey of Bb major\nCapo 1\n{chorus}{chorus}"
+}
+
+test "the copied sheet can be pasted back, with its key and its capo" {
+  tab = open_with("\{key: G}\n[G]Hello [C]there [D]you")
+  tab.type("Key", "B♭ major")
+  tab.click(css("button[data-fret='3']"))
+  tab.click("More")
+  tab.click("Copy the sheet as plain text")
+  tab.click(role(:button, "New song"))
+  tab.type(source, "")
+  tab.paste(source, tab.copied() else panic("nothing was copied"))
+  tab.click("Put them in brackets")
+  expect tab.texts(css(".facts li")) == ["Key of B♭ major", "Capo 3, with G shapes"]
+  expect chords(tab) == "G C D"
+  expect tab.texts(css(".syllable")) == ["Untitled", "song", "Hello", "there", "you"]
 }
 
 test "a dropped file becomes a song, which can be downloaded again" {

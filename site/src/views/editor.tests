@@ -149,6 +149,8 @@ test "a pasted key may be the one that the capo's shapes sound in" {
     "Key: G\nCapo: 2",
     "Key: A\nCapo: 2nd fret",
     "Key: A\ncapo on 2nd Fret",
+    "Key of A major\nCapo: 2",
+    "Key of G\nCapo: 2",
   ]
 
   tab = open_with("")
@@ -174,6 +176,8 @@ test "a pasted minor key is weighed against chords that have no third" {
 test "when the chords fit both keys, the wording decides" {
   tab = open_with("Key: C\nCapo 5\n[G]a [C]b")
   expect facts(tab) == ["Key of F major", "Capo 5, with C shapes"] and chords(tab) == "G C"
+  tab.type(source, "Key of C major\nCapo 5\n[G]a [C]b")
+  expect facts(tab) == ["Key of C major", "Capo 5, with G shapes"] and chords(tab) == "G C"
 }
 
 test "a key in braces is that of the typed chords, however badly they fit" {
