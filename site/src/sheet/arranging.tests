@@ -1,5 +1,7 @@
 import ../music/chord { Chord }
 import ../music/note { Note }
+import ./chord_lines { move_into_brackets }
+import ./plain_text { to_plain_text }
 import ./reader { read_song }
 import ./rewriting { write_arrangement }
 
@@ -32,6 +34,7 @@ fn TypedChord.is_in_scale(self, tonic: Int, is_minor: Bool) -> Bool {
 table KeyLine | before: Str | after: Str {
   braces      | "\{key: "   | "}"
   colon       | "Key: "     | ""
+  key_of      | "Key of "   | ""
 }
 
 type Repeats = Int where 0 <= it <= 3
@@ -69,6 +72,7 @@ fn Chart.sounds_as_named(self) -> Bool {
   tonic = Int(@named.tonic().pitch())
   in_named = @played().count(chord => chord.is_in_scale(tonic, @named.is_minor))
   in_lowered = @played().count(chord => chord.is_in_scale(tonic - @capo, @named.is_minor))
+  if in_lowered == in_named { return @key_line is :key_of }
   @key_line is not :braces and in_lowered > in_named
 }
 
@@ -123,4 +127,16 @@ test "a chord counts as often as the sheet shows it" {
 test "a second key line is ignored, and so is its wording" {
   expect sounding_name("\{key: A}\nKey: A\nCapo 2\n[G] [C]") == "B"
   expect sounding_name("Key: A\n\{key: A}\nCapo 2\n[G] [C]") == "A"
+}
+
+test "any sheet's plain-text copy has a key line and a capo line that are read back" (
+  chart: Chart,
+  signature: Signature?,
+  capo: CapoFret?,
+) {
+  song = read_song(chart.text())
+  arrangement = arrange(song, signature, capo)
+  pasted = read_song(move_into_brackets(to_plain_text(song, arrangement)))
+  expect pasted.given_key == arrangement.chosen and pasted.given_capo == arrangement.capo
+  expect pasted.chords() == shown(song, arrangement) and pasted.problems.is_empty()
 }

@@ -73,7 +73,7 @@ type Setting =
   | capo(fret: CapoFret, has_colon: Bool)
   | any_capo(Int)
   | nth_fret(Size, Link)
-  | song_key(SongKey, Bool)
+  | song_key(named: SongKey, is_full: Bool, has_colon: Bool)
 
 type TypedLine = other(Other) | setting(Setting, Capitals, Gap, is_padded: Bool)
 
@@ -89,14 +89,17 @@ fn TypedLine.both_ways(self, lowering: Int = 0) -> (Text, Text) {
           styled(capitals.capo + link.text, capitals, gap),
           styled("{ordinal(number)} fret", capitals, gap),
         )
-        :song_key(named, true) => ("{capitals.key_word}:", named.full_name())
-        :song_key(named, false) => ("{capitals.key_word}:", named.name())
+        :song_key(named, is_full, has_colon) => (
+          styled(capitals.key_word + if has_colon { ":" } else { " of" }, capitals, gap),
+          if is_full { named.full_name() } else { named.name() },
+        )
       }
 
       padding = if is_padded { gap.text } else { "" }
       braced = match setting {
         :nth_fret(number, _) => "capo: {number}"
-        :song_key(named, _) if lowering > 0 => "key: {named.moved(-lowering).name()}"
+        :song_key(named, _, has_colon) if lowering > 0 or not has_colon =>
+          "key: {named.moved(-lowering).name()}"
         else => "{word} {value}"
       }
 
