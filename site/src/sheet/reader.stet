@@ -6,8 +6,8 @@ import ./heading { Heading, fenced_heading, read_heading }
 import ./lyric { Span, read_runs }
 import ./song { Problem, Section, Song }
 
-// How a directive was typed: as "{key: G}" is, or as "Key: G" is.
-pub type Wording = braces | bare
+// How a directive was typed: as "{key: G}" is, as "Key: G" is, or as "Key of G" is.
+pub type Wording = braces | bare | key_of
 
 pub data Directive { name: Text, value: Text, wording: Wording }
 
@@ -41,7 +41,9 @@ fn names_sounding_key(song: Song, wording: Wording) -> Bool {
   named = song.given_key else return false
   lowered = named.moved(-song.given_capo)
   chords = song.chords()
-  chords.count(chord => chord.fits(lowered)) > chords.count(chord => chord.fits(named))
+  in_named = chords.count(chord => chord.fits(named))
+  in_lowered = chords.count(chord => chord.fits(lowered))
+  if in_lowered == in_named { wording is :key_of } else { in_lowered > in_named }
 }
 
 // Reads a line such as "{key: G}" or "Key: G".
@@ -64,13 +66,15 @@ fn read_bare_directive(line: Str) -> Directive? {
   (name, value) = (word.trim().lower_ascii(), rest.trim())
   match name {
     "capo" => Directive { name, value: try fret_number(value), wording: :bare }
-    "key" if has_colon and SongKey.parse(value) is not none => Directive {
-      name,
-      value,
-      wording: :bare,
-    }
+    "key" if has_colon => key_directive(value, :bare)
+    "key" if value.lower_ascii().starts_with("of ") => key_directive(value[3..], :key_of)
     else => none
   }
+}
+
+fn key_directive(value: Str, wording: Wording) -> Directive? {
+  if SongKey.parse(value) is none { return none }
+  Directive { name: "key", value, wording }
 }
 
 // The "2" of "2", "2nd fret" or "on 2nd fret". It needn't be a fret of ours.

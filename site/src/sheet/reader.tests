@@ -23,7 +23,19 @@ test "directives describe the song" {
 }
 
 test "other wordings of a key or a capo stay lyrics" {
-  line = each("Capo", "Capo2", "Capo II", "Key G", "Key of", "Key of G C", "Key of: G", "Key: of G", "Key in G", "Key: H", "Key: G C")
+  line = each(
+    "Capo",
+    "Capo2",
+    "Capo II",
+    "Key G",
+    "Key of",
+    "Key of G C",
+    "Key of: G",
+    "Key: of G",
+    "Key in G",
+    "Key: H",
+    "Key: G C",
+  )
   expect outline(line) == ["={line}"] and problem_lines(line) == []
 }
 

@@ -156,6 +156,9 @@ test "a pasted key may be the one that the capo's shapes sound in" {
   tab = open_with("")
   for top in tops {
     tab.type(source, "{top}\n[G]a [C]b [D]c [Em]d")
+
+    // This reads the song as it was saved, and clears the toasts before they cover the frets.
+    tab.reload()
     expect facts(tab) == ["Key of A major", "Capo 2, with G shapes"] and chords(tab) == "G C D Em"
     expect tab.count(css(".lyric")) == 1 and tab.count(css(".problems li")) == 0
     tab.click(css("button[data-fret='0']"))
