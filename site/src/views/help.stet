@@ -14,14 +14,15 @@ const notation = [
     "Chorus: or [Chorus]",
     "Begins a section, which lasts until a blank line. So do Intro, Verse 1, Bridge and the like. A heading with nothing under it repeats the latest section with exactly that name. If there's none, “Chorus” repeats the latest chorus, such as Chorus 2.",
   ),
-  (`{title: …} {artist: …}`, "Name the song. Each goes on its own line, as do the next three."),
+  (`{title: …} {artist: …}`, "Name the song. Each goes on its own line, as do the next four."),
+  (`{key: Em}`, "The key of the chords as they're typed. With no key line, the key is guessed."),
   (
-    `{key: Em} or Key: Em`,
-    "The key of the chords as they're typed. Without it, the key is guessed.",
+    "Key: A or Key of A",
+    "With a capo line, the typed chords are either in this key, or in this key lowered by the capo: whichever more of the sheet's chords fit, counting each as often as it appears. A chord fits if its root and any third are in the key signature's scale. In a tie, “Key:” names the key of the typed chords, and “Key of” the key that they sound in. Braces settle the matter: replace the line with \{key: …}.",
   ),
   (
     `{capo: 2} or Capo 2`,
-    "The typed chords are shapes for a capo on this fret. “Capo: 2” works too. Other wordings of a key or a capo stay lyrics.",
+    "The typed chords are shapes for a capo on this fret. “Capo: 2”, “Capo 2nd fret”, “Capo: 2nd fret” and “Capo on 2nd fret” work too. Other wordings of a key or a capo stay lyrics.",
   ),
   (`{comment: Slowly}`, "A note to the band."),
   ("[N.C.] [x2] [*softly]", "Cues, which stand over the words and are never transposed."),
