@@ -36,7 +36,16 @@ pub fn Arrangement.held(self, typed: Chord) -> Chord {
 
 pub type Fingering = whole(Shape) | without_bass(Shape) | unknown
 
-pub fn Fingering.is_easy(self) -> Bool { self is :whole(shape) and shape.is_easy }
+pub fn Fingering.is_easy(self) -> Bool {
+  // An easy shape is the whole chord, with an open string and no barre.
+  claim if result {
+    self is :whole(shape) and shape.frets.has(0) and every high in 0..6 {
+      every low in 0..high { shape.fingers[low] == 0 or shape.fingers[low] != shape.fingers[high] }
+    }
+  }
+
+  self is :whole(shape) and shape.is_easy
+}
 
 spec fn sounds_as(shape: Shape, capo: CapoFret, chord: Chord) -> Bool {
   sound_of(chord) is some(sound) and plays(shape.frets, capo, sound)

@@ -73,6 +73,12 @@ pub fn plays(frets: Frets, capo: CapoFret, sound: Sound) -> Bool {
 pub type Finger = Int where 0 <= it <= 4
 
 pub data Shape { sound: Sound, frets: Frets, fingers: [Finger; 6], is_easy: Bool }
+  where not is_easy or is_open_chord(frets, fingers)
+
+// Some string rings open, and no finger holds two.
+pub fn is_open_chord(frets: Frets, fingers: [Finger; 6]) -> Bool {
+  frets.has(0) and fingers.all(finger => finger == 0 or fingers.count(other => other == finger) == 1)
+}
 
 // A capo raises whatever chord a shape plays by a semitone for each fret.
 pub proof fn capo_raises(frets: Frets, open: Sound, capo: CapoFret, raised: Sound) {

@@ -2,7 +2,7 @@
 // thickest string to the thinnest.
 import ../music/chord { Chord }
 import ../music/note { Pitch }
-import ./shape { Finger, Fret, Frets, Shape, Sound, plays, sound_of }
+import ./shape { Finger, Fret, Frets, Shape, Sound, is_open_chord, plays, sound_of }
 
 // Open chords, which need no barre.
 const easy_shapes = """
@@ -18,7 +18,7 @@ const easy_shapes = """
   Asus4 x02230 001230, D7sus4 xx0213 000214, E7sus4 020200 020300, A7sus4 x02030 002030
   C6 x32210 042310, D6 xx0202 000102, E6 022120 023140, G6 320000 210000
   Dm6 xx0201 000201, Em6 022020 012030, Am6 x02212 002314
-  Cadd9 x32030 021030, Eadd9 022102 023104, Fadd9 xx3213 003214, Gadd9 3x0203 200103
+  Cadd9 x32030 021030, Eadd9 022102 023104, Gadd9 3x0203 200103
   Aadd9 x02420 001420, E9 020102 020103, G9 3x0201 300201
   D5 xx023x 000130, E5 022xxx 012000, G5 3x0033 200034, A5 x022xx 001200
   C/E 032010 032010, C/G 332010 342010, D/F# 2x0232 100243, D/A x00232 000132
@@ -70,7 +70,7 @@ fn list_shapes() -> List<Shape> {
 fn slide(shape: Shape, distance: Pitch) -> Shape {
   var frets = shape.frets
   for edit fret in frets { fret = fret.map(at => at + distance) }
-  Shape { ..shape, frets, sound: shape.sound.moved(distance) }
+  Shape { ..shape, frets, sound: shape.sound.moved(distance), is_easy: false }
 }
 
 fn read_shapes(list: Str, is_easy: Bool) -> List<Shape> {
@@ -87,5 +87,6 @@ fn read_shape(entry: Str, is_easy: Bool) -> Shape? {
     fingers[string] = try finger_digits[string].to_digit(10)
   }
 
+  if is_easy and not is_open_chord(frets, fingers) { return none }
   Shape { sound: try sound_of(try Chord.parse(name)), frets, fingers, is_easy }
 }

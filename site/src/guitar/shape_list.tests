@@ -58,3 +58,12 @@ test "a hand can hold every shape, and an easy one has no barre" {
     }
   }
 }
+
+test "the easy shapes are the open chords with no barre, but for one stretch" {
+  for listed in shapes {
+    has_barre = presses(listed).any(press => press.first != press.last)
+    frets = describe_frets(listed)
+    is_easy = listed.frets.has(0) and not has_barre and frets != "4 x 2 4 0 0"
+    expect (frets, listed.is_easy) == (frets, is_easy)
+  }
+}

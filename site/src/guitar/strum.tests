@@ -15,7 +15,7 @@ test "the top string sounds 440 Hz at the third fret above a capo on the second"
     sound: Sound { root: 7, quality: :power, bass: 7 },
     frets: [none, none, none, none, none, 3],
     fingers: [0; 6],
-    is_easy: true,
+    is_easy: false,
   }
 
   expect period_of(strum_wave(one_string, 2), 60, 160) == sample_rate / 440
