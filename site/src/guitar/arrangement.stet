@@ -40,7 +40,9 @@ pub fn Fingering.is_easy(self) -> Bool {
   // An easy shape is the whole chord, with an open string and no barre.
   claim if result {
     self is :whole(shape) and shape.frets.has(0) and every high in 0..6 {
-      every low in 0..high { shape.fingers[low] == 0 or shape.fingers[low] != shape.fingers[high] }
+      every low in 0..high {
+        shape.fingers[low] == 0 or shape.fingers[low] != shape.fingers[high]
+      }
     }
   }
 
@@ -51,12 +53,17 @@ spec fn sounds_as(shape: Shape, capo: CapoFret, chord: Chord) -> Bool {
   sound_of(chord) is some(sound) and plays(shape.frets, capo, sound)
 }
 
+spec fn listed_shape(chord: Chord) -> Shape? { find_shape(try sound_of(chord)) }
+
 pub fn Arrangement.fingering(self, typed: Chord) -> Fingering {
   claim match result {
     :whole(shape) => sounds_as(shape, @capo, @heard(typed))
     :without_bass(shape) => sounds_as(shape, @capo, @heard(typed).without_bass())
-    :unknown => true
+    :unknown => listed_shape(@held(typed).without_bass()) is none
   }
+
+  // If the list has a shape for the chord that the sheet names, then that's the one.
+  claim listed_shape(@held(typed)) == if result is :whole(shape) { some(shape) } else { none }
 
   heard = @heard(typed)
   if shape_under_capo(heard, @capo) is some(shape) { return :whole(shape) }

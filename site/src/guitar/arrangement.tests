@@ -1,4 +1,6 @@
 import ../music/helpers { chord_named, chords_named, key_named }
+import ../music/note { Note }
+import ../music/quality { Quality }
 
 const g_to_b_flat = Arrangement { written: key_named("G"), chosen: key_named("Bb"), capo: 1 }
 
@@ -19,4 +21,47 @@ test "a shape is the one that the sheet names" (arrangement: Arrangement) {
   typed = chord_named(each("C", "F#m7", "Bb/D", "Ebdim7"))
   expect arrangement.fingering(typed) is :whole(shape)
     and sound_of(arrangement.held(typed)) == shape.sound
+}
+
+// Each kind of chord on C, as a theory book spells it. These share nothing with Quality's table.
+const spellings = [
+  ("", "C E G"), ("m", "C Eb G"), ("5", "C G"), ("sus2", "C D G"), ("sus4", "C F G"),
+  ("6", "C E G A"), ("m6", "C Eb G A"), ("7", "C E G Bb"), ("maj7", "C E G B"),
+  ("m7", "C Eb G Bb"), ("7sus4", "C F G Bb"), ("add9", "C E G D"), ("9", "C E G Bb D"),
+  ("aug", "C E G#"), ("dim", "C Eb Gb"), ("dim7", "C Eb Gb Bbb"), ("m7b5", "C Eb Gb Bb"),
+]
+
+expect spellings.size == Quality.all.size
+
+// In semitones above the C that's below the guitar. The strings are a fourth apart, but for one
+// third.
+fn strummed(shape: Shape, capo: CapoFret) -> List<Int> {
+  var notes = List<Int>(), open = 0
+  for string, interval in [4, 5, 5, 5, 4, 5] {
+    open += interval
+    if shape.frets[string] is some(fret) { notes.push(open + capo + fret) }
+  }
+
+  notes
+}
+
+test "every kind of chord, on every root and under every capo, is drawn with its own notes" {
+  (suffix, spelling) = each(spellings)
+  tones = chords_named(spelling).map(tone => Int(tone.root.pitch()))
+  notes = List.filled_by(12, fifths => Note.at(fifths))
+  for capo in 0..=7 {
+    arrangement = Arrangement { written: SongKey {}, chosen: SongKey {}, capo }
+    for (root, bass) in notes.flat_map(root => notes.map(bass => (root, bass))) {
+      (shape, lowest) = match arrangement.fingering(Chord { root, suffix, bass }) {
+        :whole(shape) => (shape, bass)
+        :without_bass(shape) if bass != root => (shape, root)
+        else => panic("a chord that's known has no shape")
+      }
+
+      heard = strummed(shape, capo).map(note => (note - root.pitch()).floor_mod(12))
+      expect heard.all(tone => tones.has(tone))
+      expect tones.all(tone => heard.has(tone) or (tone == 7 and tones.size > 3))
+      expect strummed(shape, capo).min().map(note => note % 12) == Int(lowest.pitch())
+    }
+  }
 }

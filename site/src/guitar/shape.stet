@@ -77,7 +77,8 @@ pub data Shape { sound: Sound, frets: Frets, fingers: [Finger; 6], is_easy: Bool
 
 // Some string rings open, and no finger holds two.
 pub fn is_open_chord(frets: Frets, fingers: [Finger; 6]) -> Bool {
-  frets.has(0) and fingers.all(finger => finger == 0 or fingers.count(other => other == finger) == 1)
+  frets.has(0)
+    and fingers.all(finger => finger == 0 or fingers.count(other => other == finger) == 1)
 }
 
 // A capo raises whatever chord a shape plays by a semitone for each fret.

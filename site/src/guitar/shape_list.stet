@@ -2,6 +2,7 @@
 // thickest string to the thinnest.
 import ../music/chord { Chord }
 import ../music/note { Pitch }
+import ../music/quality { Quality }
 import ./shape { Finger, Fret, Frets, Shape, Sound, is_open_chord, plays, sound_of }
 
 // Open chords, which need no barre.
@@ -57,6 +58,17 @@ pub fn find_shape(sound: Sound) -> Shape? {
 
   // The notes are checked here, so that a slip in the lists above can never be drawn.
   shapes.first_where(shape => shape.sound == sound and plays(shape.frets, 0, sound))
+}
+
+// A proof can't read the lists, so the build tries every case for it.
+const is_complete: Bool = Quality.all.all(is_on_every_root)
+const is_in_tune: Bool = shapes.all(shape => plays(shape.frets, 0, shape.sound))
+
+// Only a slash chord can be missing, and none that's listed is turned away.
+claim is_complete and is_in_tune
+
+fn is_on_every_root(quality: Quality) -> Bool {
+  every root in 0..12 { find_shape(Sound { root, quality, bass: root }) is not none }
 }
 
 // The shapes to prefer come first.

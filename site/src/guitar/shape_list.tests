@@ -1,5 +1,4 @@
 import ../music/helpers { chord_named }
-import ../music/quality { Quality }
 import ./diagram { describe_frets, frets_shown, presses }
 
 fn sound_named(name: Str) -> Sound { sound_of(chord_named(name)) else panic("unknown quality") }
@@ -66,4 +65,8 @@ test "the easy shapes are the open chords with no barre, but for one stretch" {
     is_easy = listed.frets.has(0) and not has_barre and frets != "4 x 2 4 0 0"
     expect (frets, listed.is_easy) == (frets, is_easy)
   }
+}
+
+test "a chord that has an easy shape gets that one" {
+  for listed in shapes.filter(shape => shape.is_easy) { expect find_shape(listed.sound) == listed }
 }
