@@ -134,6 +134,12 @@ test "a repeated chorus adds no brackets and no chords" {
   expect read.distinct_chords().map(chord => chord.name()) == ["F", "B♭", "F/A"]
 }
 
+test "two names for one chord count as one" {
+  read = read_song("[Am] [Amin] [A-] [A] [Dsus] [Dsus4] [Dsus2] [E7#9] [E7b9] [(E7#9)]")
+  expect read.distinct_chords().map(chord => chord.name())
+    == ["Am", "A", "Dsus", "Dsus2", "E7♯9", "E7♭9"]
+}
+
 test "any text can be read" (text: Text, before: Bool) {
   _ = read_song(if before { "\{{text}}\nChorus:{text}\n[{text}]" } else { text }).written_key()
 }
