@@ -27,13 +27,73 @@ pub fn Bracket.chord(self) -> Chord? {
 
 pub fn Run.chord(self) -> Chord? { (try @bracket).chord() }
 
+// The part of the line that a run was read from.
+pub spec fn Run.as_typed(self, text: Str) -> [u8] {
+  bracket = @bracket else return @text.bytes
+  bracket.as_typed(text) + @text.bytes
+}
+
+pub spec fn Bracket.as_typed(self, text: Str) -> [u8] {
+  if @span.start <= @span.end <= text.size { text.bytes[@span.start..@span.end] } else { [] }
+}
+
+// The span is just one pair of brackets, and the sign is what's between them.
+spec fn Bracket.is_typed_in(self, text: Str) -> Bool {
+  (open, close) = (@span.start, @span.end - 1)
+  open < close < text.size
+    and text[open] == '['
+    and text[close] == ']'
+    and every at in open + 1..close { text[at] != '[' and text[at] != ']' }
+    and @sign == read_sign(text[open + 1..close])
+}
+
+// The run's words begin at the letter after its bracket.
+spec fn Run.is_in_place(self, text: Str, line: Size) -> Bool {
+  bracket = @bracket else return true
+  bracket.span.line == line
+    and bracket.is_typed_in(text)
+    and appears_at(text, @text, bracket.span.end)
+}
+
+spec fn has_no_pair(text: [u8]) -> Bool {
+  every close in 0..text.size {
+    every open in 0..close { text[open] != '[' or text[close] != ']' }
+  }
+}
+
 // Reads the line from byte `from` on. A bracket that has no partner is left among the words.
 pub fn read_runs(text: Str, line: Size, from: Size = 0) -> List<Run> {
+  require from <= text.size
+
+  // No letter is lost, added or moved.
+  claim result.flat_map(run => run.as_typed(text)) == text.bytes[from..]
+  claim every run in result { run.is_in_place(text, line) }
+
+  // No chord is left among the words.
+  claim every run in result { has_no_pair(run.text) }
+
   var runs = List<Run>()
   var bracket: Bracket? = none
   var run_start = from
   var opened: Size? = none
   for at in from..text.size {
+    invariant from <= run_start <= at
+    invariant runs.flat_map(run => run.as_typed(text)) + Run { bracket, text: "" }.as_typed(text)
+      == text.bytes[from..run_start]
+    invariant every run in runs { run.is_in_place(text, line) }
+    invariant every run in runs { has_no_pair(run.text) }
+    invariant if bracket is some(last) {
+      last.span.line == line and last.span.end == run_start and last.is_typed_in(text)
+    }
+
+    invariant has_no_pair(text.bytes[run_start..at])
+    invariant match opened {
+      some(open) => run_start <= open < at
+        and text[open] == '['
+        and every i in open + 1..at { text[i] != '[' and text[i] != ']' }
+      none => every i in run_start..at { text[i] != '[' }
+    }
+
     if text[at] == '[' { opened = at }
     if text[at] != ']' { continue }
     start = opened.take() else continue
@@ -47,9 +107,13 @@ pub fn read_runs(text: Str, line: Size, from: Size = 0) -> List<Run> {
   }
 
   runs.push(Run { bracket, text: text[run_start..] })
-  runs.retain(run => run.bracket is not none or not run.text.is_empty())
+  prove runs.flat_map(run => run.as_typed(text)) == text.bytes[from..]
+  proof filter_flat_map(runs, run => not run.is_empty(), run => run.as_typed(text))
+  runs.retain(run => not run.is_empty())
   runs
 }
+
+fn Run.is_empty(self) -> Bool { @bracket is none and @text.is_empty() }
 
 pub fn read_sign(text: Str) -> Sign {
   inside = text.trim().strip_prefix("(")?.strip_suffix(")")

@@ -73,13 +73,19 @@ pub fn Song.written_key(self) -> SongKey {
 spec fn are_alike(a: Chord, b: Chord) -> Bool {
   a.root.pitch() == b.root.pitch()
     and a.lowest().pitch() == b.lowest().pitch()
-    and (a.suffix == b.suffix or (quality_of(a.suffix) is some(kind) and quality_of(b.suffix) == kind))
+    and (a.suffix == b.suffix
+      or (quality_of(a.suffix) is some(kind) and quality_of(b.suffix) == kind))
 }
 
 pub fn Song.distinct_chords(self) -> List<Chord> {
   claim every chord in result { @chords().has(chord) }
-  claim every chord in @chords() { any kept in result { are_alike(kept, chord) } }
-  claim every j in 0..result.size { every i in 0..j { not are_alike(result[i], result[j]) } }
+  claim every chord in @chords() {
+    any kept in result { are_alike(kept, chord) }
+  }
+
+  claim every j in 0..result.size {
+    every i in 0..j { not are_alike(result[i], result[j]) }
+  }
 
   chords = @chords()
   var distinct = Map<Identity, Chord>()
