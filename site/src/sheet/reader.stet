@@ -21,8 +21,37 @@ type Reader {
   is_fenced: Bool = false,
   key_wording: Wording = :braces,
 }
+  claim repeats_are_right(@song.sections) and not @section.is_repeat
+
+spec fn repeats_are_right(sections: [Section]) -> Bool {
+  every at, section in sections { is_right_after(section, sections[..at]) }
+}
+
+// A repeat ends with all the lines of an earlier section, after any comments and cues of its own.
+// And a heading is never left empty if there's one with its name to repeat.
+spec fn is_right_after(section: Section, earlier: [Section]) -> Bool {
+  heading = section.heading
+  if section.is_repeat {
+    return any taken, source in earlier {
+      has_lines_of(section, source) and is_right_choice(taken, earlier, heading)
+    }
+  }
+
+  section.has_music() or heading.label.is_empty() or is_right_choice(none, earlier, heading)
+}
+
+spec fn has_lines_of(repeat: Section, source: Section) -> Bool {
+  own = repeat.lines.size - source.lines.size
+  source.has_music()
+    and not source.is_repeat
+    and own >= 0
+    and repeat.lines[own..] == source.lines
+    and every at in 0..own { not repeat.lines[at].has_music() }
+}
 
 pub fn read_song(text: Str) -> Song {
+  claim repeats_are_right(result.sections)
+
   var reader = Reader {}
   for index, line in text.lines() {
     reader.span = Span { line: index, start: 0, end: line.size }
@@ -196,13 +225,20 @@ spec fn is_namesake(section: Section, heading: Heading) -> Bool {
   section.has_music() and not section.is_repeat and section.heading.name == heading.name
 }
 
-fn Reader.earlier_section(self) -> Size? {
-  // A repeat never takes another section when an earlier one has exactly its name, and of several
-  // it takes the latest. "Verse" alone begins a new verse.
-  claim every i, earlier in @song.sections {
-    if is_namesake(earlier, @section.heading) and not @section.heading.is_new_verse() {
-      result is some(taken) and taken >= i and is_namesake(@song.sections[taken], @section.heading)
+// A repeat never takes another section when an earlier one has exactly its name, and of several it
+// takes the latest. "Verse" alone begins a new verse.
+spec fn is_right_choice(choice: Int?, earlier: [Section], heading: Heading) -> Bool {
+  every i, section in earlier {
+    if is_namesake(section, heading) and not heading.is_new_verse() {
+      choice is some(taken) and i <= taken < earlier.size and is_namesake(earlier[taken], heading)
     }
+  }
+}
+
+fn Reader.earlier_section(self) -> Size? {
+  claim is_right_choice(result, @song.sections, @section.heading)
+  claim if result is some(taken) {
+    taken < @song.sections.size and @song.sections[taken].can_be_repeated()
   }
 
   heading = @section.heading

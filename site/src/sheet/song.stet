@@ -35,12 +35,11 @@ pub fn Song.name(self) -> Text {
 }
 
 // Comments and cues alone don't make a section, and may go with a repeat.
-pub fn Section.has_music(self) -> Bool {
-  @lines.any(
-    line => line is :lyric(runs, _)
-      and runs.any(run => run.chord() is not none or not run.text.is_blank())
-  )
+pub fn Line.has_music(self) -> Bool {
+  self is :lyric(runs, _) and runs.any(run => run.chord() is not none or not run.text.is_blank())
 }
+
+pub fn Section.has_music(self) -> Bool { @lines.any(line => line.has_music()) }
 
 pub fn Section.can_be_repeated(self) -> Bool { not @is_repeat and @has_music() }
 
