@@ -19,7 +19,9 @@ const last_opened = "last-opened"
 var open_id = Storage.get(:local, last_opened) else ""
 
 pub live saved = @songs[@book.value.index_of(@open_id)]
-pub live text = @saved.text
+
+// Text that's pasted from a file may begin with an invisible byte order mark.
+pub live text: Text = @saved.text.trim_prefix("\u{feff}")
 pub live song = read_song(@text)
 pub live chords = @song.distinct_chords()
 pub live original_key = arranging.original_key(@song)

@@ -48,7 +48,8 @@ spec fn Bracket.is_typed_in(self, text: Str) -> Bool {
 }
 
 // The run's words begin at the letter after its bracket.
-spec fn Run.is_in_place(self, text: Str, line: Size) -> Bool {
+pub spec fn Run.is_in_place(self, text: Str, line: Size) -> Bool {
+  opaque
   bracket = @bracket else return true
   bracket.span.line == line
     and bracket.is_typed_in(text)

@@ -4,7 +4,7 @@ import ../guitar/shape { CapoFret, highest_capo }
 import ../music/keys { SongKey }
 import ./heading { Heading, fenced_heading, read_heading }
 import ./lyric { Span, read_runs }
-import ./song { Problem, Section, Song }
+import ./song { Line, Problem, Section, Song }
 
 // How a directive was typed: as "{key: G}" is, as "Key: G" is, or as "Key of G" is.
 pub type Wording = braces | bare | key_of
@@ -12,6 +12,8 @@ pub type Wording = braces | bare | key_of
 pub data Directive { name: Text, value: Text, wording: Wording }
 
 type Reader {
+  // The text's lines, which only the claims look at.
+  typed: [Str],
   song: Song = Song {},
   section: Section = Section {},
   // The line that's being read, and the one that began the section.
@@ -22,6 +24,8 @@ type Reader {
   key_wording: Wording = :braces,
 }
   claim repeats_are_right(@song.sections) and not @section.is_repeat
+  claim every section in @song.sections { are_in_place(section.lines, @typed) }
+  claim are_in_place(@section.lines, @typed)
 
 spec fn repeats_are_right(sections: [Section]) -> Bool {
   every at, section in sections { is_right_after(section, sections[..at]) }
@@ -49,11 +53,25 @@ spec fn has_lines_of(repeat: Section, source: Section) -> Bool {
     and every at in 0..own { not repeat.lines[at].has_music() }
 }
 
+// Each bracket's span leads to where it was typed.
+spec fn are_in_place(shown: [Line], typed: [Str]) -> Bool {
+  every line in shown {
+    if line is :lyric(runs, number) {
+      number < typed.size
+        and every run in runs { run.is_in_place(typed[number].trim_end(), number) }
+    }
+  }
+}
+
 pub fn read_song(text: Str) -> Song {
   claim repeats_are_right(result.sections)
+  claim every section in result.sections { are_in_place(section.lines, lines_of(text)) }
 
-  var reader = Reader {}
-  for index, line in text.lines() {
+  lines = lines_of(text)
+  var reader = Reader { typed: lines }
+  for index, line in lines {
+    invariant reader.typed == lines
+
     reader.span = Span { line: index, start: 0, end: line.size }
     reader.read_line(line.trim_end())
   }
@@ -61,6 +79,13 @@ pub fn read_song(text: Str) -> Song {
   reader.end_section()
   reader.song.is_key_sounding = names_sounding_key(reader.song, reader.key_wording)
   reader.song
+}
+
+// `lines()` would drop a byte order mark, and so shift the first line's spans.
+pub fn lines_of(text: Str) -> List<Str> {
+  claim result == text.parts('\n')
+
+  text.split('\n').list()
 }
 
 // Some charts name the key of their shapes, and others the key that the capo raises those to. So
@@ -118,6 +143,9 @@ fn fret_number(text: Str) -> Text? {
 }
 
 fn Reader.read_line(edit self, line: Str) {
+  proved require @span.line < @typed.size and line == @typed[@span.line].trim_end()
+  claim @typed == old @typed
+
   if line.is_empty() {
     @read_blank_line()
   } else if read_directive(line) is some(directive) {
@@ -137,6 +165,9 @@ fn Reader.read_blank_line(edit self) {
 }
 
 fn Reader.read_lyric(edit self, line: Str, from: Size) {
+  proved require @span.line < @typed.size and line == @typed[@span.line].trim_end()
+  claim @typed == old @typed
+
   runs = read_runs(line, @span.line, from: from)
   for run in runs {
     if run.bracket is some(bracket) and bracket.sign is :unknown(name) {

@@ -57,9 +57,27 @@ pub fn Song.brackets(self) -> List<Bracket> {
   @sections.filter(section => not section.is_repeat).flat_map(section => section.brackets())
 }
 
+spec fn chords_in(line: Line) -> [Chord] {
+  :lyric(runs, _) = line else return []
+  runs.filter_map(run => run.chord())
+}
+
+fn Section.chords(self) -> List<Chord> {
+  claim result == @lines.flat_map(chords_in)
+
+  var found = List<Chord>()
+  for line in @lines {
+    if line is :lyric(runs, _) { found.append(runs.filter_map(run => run.chord())) }
+  }
+
+  found
+}
+
 // The chords in the order that they're played, with the repeats.
 pub fn Song.chords(self) -> List<Chord> {
-  @sections.flat_map(section => section.brackets().filter_map(bracket => bracket.chord()))
+  claim result == @sections.flat_map(section => section.lines.flat_map(chords_in))
+
+  @sections.flat_map(section => section.chords())
 }
 
 // The key of the chords as they're typed.

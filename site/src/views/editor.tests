@@ -69,6 +69,19 @@ test "the text can be rewritten to match the sheet, which stays as it was" {
   expect tab.texts(css(".paper")) == sheet and not tab.is_visible("Rewrite the text")
 }
 
+test "a byte order mark in pasted text doesn't shift the first line's chords" {
+  tab = open_with("\u{feff}Oh [G]hello [C]you")
+  tab.type("Key", "A major")
+  if each(false, true) {
+    tab.click(css(".chord", text: "D"))
+    tab.press("backspace")
+    expect tab.value(source) == "Oh [G]hello you"
+  } else {
+    tab.click("Rewrite the text")
+    expect tab.value(source) == "\{key: A}\nOh [A]hello [D]you"
+  }
+}
+
 test "the sheet scrolls to the line that's being typed" {
   tab = open_with("[C]la\n".repeat(60))
   tab.press("z")
