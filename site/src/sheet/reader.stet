@@ -100,6 +100,17 @@ fn names_sounding_key(song: Song, wording: Wording) -> Bool {
   if in_lowered == in_named { wording is :key_of } else { in_lowered > in_named }
 }
 
+// A note is a line that begins with "# ", which the sheet leaves out.
+pub type LineKind = blank | note | directive(Directive) | heading(Heading) | lyric
+
+pub fn kind_of(typed: Str) -> LineKind {
+  line = typed.trim_end()
+  if line.is_empty() { return :blank }
+  if read_directive(line) is some(directive) { return :directive(directive) }
+  if read_heading(line) is some(heading) { return :heading(heading) }
+  if line.starts_with("# ") { :note } else { :lyric }
+}
+
 // Reads a line such as "{key: G}" or "Key: G".
 pub fn read_directive(line: Str) -> Directive? {
   inside = line.trim().strip_prefix("\{")?.strip_suffix("}") else return read_bare_directive(line)
@@ -146,15 +157,15 @@ fn Reader.read_line(edit self, line: Str) {
   proved require @span.line < @typed.size and line == @typed[@span.line].trim_end()
   claim @typed == old @typed
 
-  if line.is_empty() {
-    @read_blank_line()
-  } else if read_directive(line) is some(directive) {
-    @obey(directive)
-  } else if read_heading(line) is some(heading) {
-    @begin_section(heading)
-    if heading.end < line.size { @read_lyric(line, heading.end) }
-  } else if not line.starts_with("# ") {
-    @read_lyric(line, 0)
+  match kind_of(line) {
+    :blank => @read_blank_line()
+    :note => {}
+    :directive(directive) => @obey(directive)
+    :heading(heading) => {
+      @begin_section(heading)
+      if heading.end < line.size { @read_lyric(line, heading.end) }
+    }
+    :lyric => @read_lyric(line, 0)
   }
 }
 

@@ -1,27 +1,88 @@
 // Rewrites a song's text to have the chords that its sheet shows.
 import ../guitar/arrangement { Arrangement }
 import ../music/note { to_ascii }
-import ./lyric { Sign }
-import ./reader { read_directive, read_song }
+import ./lyric { Run, Sign, read_runs }
+import ./reader { kind_of, lines_of, read_directive }
 
 pub fn write_arrangement(text: Str, arrangement: Arrangement) -> Text {
-  var lines = List<Text>()
-  for line in text.split('\n') { lines.push(line) }
-
-  // Going backward leaves the spans that are still to come where they were.
-  for bracket in reverse read_song(text).brackets() {
-    :chord(typed, is_optional) = bracket.sign else continue
-    name = to_ascii(Sign.chord(arrangement.held(typed), is_optional).name())
-    edit line = lines[bracket.span.line]
-    line = "{line[..bracket.span.start]}[{name}]{line[bracket.span.end..]}"
+  // The key and capo lines are replaced, and every other line is kept, in order.
+  spec kept = kept_lines(lines_of(text), arrangement)
+  claim any at in 0..=kept.size {
+    result == (kept[..at] + settings(arrangement) + kept[at..]).join("\n")
   }
 
-  lines.retain(line => read_directive(line)?.name is not some("key" | "capo"))
+  lines = kept_lines(lines_of(text), arrangement)
   below_title = lines.find_where(line => not is_title(line)) else lines.size
-  if arrangement.capo > 0 { lines.insert(below_title, "\{capo: {arrangement.capo}}") }
-  lines.insert(below_title, "\{key: {to_ascii(arrangement.shape_key().name())}}")
-  lines.join("\n")
+  (lines[..below_title] + settings(arrangement) + lines[below_title..]).join("\n")
 }
+
+fn settings(arrangement: Arrangement) -> List<Text> {
+  var lines: List<Text> = ["\{key: {to_ascii(arrangement.shape_key().name())}}"]
+  if arrangement.capo > 0 { lines.push("\{capo: {arrangement.capo}}") }
+  lines
+}
+
+fn kept_lines(lines: [Str], arrangement: Arrangement) -> List<Text> {
+  spec others = lines.filter(line => not is_setting(line))
+  claim result.size == others.size
+  claim every i, line in others { result[i] == rewrite_line(line, arrangement) }
+
+  lines.filter(line => not is_setting(line)).map(line => rewrite_line(line, arrangement))
+}
+
+fn rewrite_line(line: Str, arrangement: Arrangement) -> Text {
+  // Only what's in a chord's brackets changes, and it becomes the chord that the sheet shows.
+  claim match kind_of(line) {
+    :lyric => is_respelled(result, line, 0, arrangement)
+    :heading(heading) => is_respelled(result, line, heading.end, arrangement)
+    else => result == line
+  }
+
+  match kind_of(line) {
+    :lyric => respell(line, 0, arrangement)
+    :heading(heading) => respell(line, heading.end, arrangement)
+    else => line
+  }
+}
+
+spec fn is_respelled(written: Str, line: Str, from: Size, arrangement: Arrangement) -> Bool {
+  from <= line.size
+    and written
+      == line.bytes[..from]
+        + read_runs(line, 0, from: from).flat_map(run => respelled(run, line, arrangement))
+}
+
+spec fn respelled(run: Run, line: Str, arrangement: Arrangement) -> [u8] {
+  some(:chord(typed, is_optional)) = run.bracket?.sign else return run.as_typed(line)
+  in_brackets(:chord(arrangement.held(typed), is_optional)).bytes + run.text.bytes
+}
+
+fn respell(line: Str, from: Size, arrangement: Arrangement) -> Text {
+  claim is_respelled(result, line, from, arrangement)
+
+  runs = read_runs(line, 0, from: from)
+  var written: Text = line[..from]
+  for at, run in runs {
+    invariant written
+      == line.bytes[..from] + runs[..at].flat_map(done => respelled(done, line, arrangement))
+
+    if run.bracket is some(bracket) {
+      match bracket.sign {
+        :chord(typed, is_optional) =>
+          written.add(in_brackets(:chord(arrangement.held(typed), is_optional)))
+        else => written.add(line[bracket.span.start..bracket.span.end])
+      }
+    }
+
+    written.add(run.text)
+  }
+
+  written
+}
+
+fn in_brackets(sign: Sign) -> Text { "[{to_ascii(sign.name())}]" }
+
+fn is_setting(line: Str) -> Bool { read_directive(line)?.name is some("key" | "capo") }
 
 fn is_title(line: Str) -> Bool {
   read_directive(line)?.name is some("title" | "t" | "artist" | "subtitle" | "st")

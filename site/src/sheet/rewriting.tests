@@ -5,6 +5,7 @@ import ../music/note { Note }
 import ./arranging { arrange }
 import ./chord_lines { move_into_brackets }
 import ./plain_text { to_plain_text }
+import ./reader { read_song }
 
 fn heard_pitches(text: Str, signature: Signature?, capo: CapoFret?) -> List<(Int, Int)> {
   read = read_song(text)
@@ -131,4 +132,46 @@ test "a key or a capo without braces means what one with them does, wherever it 
   lowering = if heard is none { 0 } else { read.given_capo }
   braced = typed.map(line => line.both_ways(lowering: lowering).1)
   expect outcome(bare, signature, capo) == outcome(braced, signature else heard?.signature, capo)
+}
+
+// What may be typed on a line, and what it should be once the song has gone from G to A.
+table Scrap | in_g: Str     | in_a: Str {
+  word      | "Am é🎸"      | "Am é🎸"
+  spaces    | " \t\u{a0} "  | " \t\u{a0} "
+  mark      | "\u{feff}"    | "\u{feff}"
+  chord     | "[G]"         | "[A]"
+  longer    | "[Em7]"       | "[F#m7]"
+  shorter   | "[ B♭/F ]"    | "[C/G]"
+  optional  | "[(C)]"       | "[(D)]"
+  cue       | "[*G softly]" | "[*G softly]"
+  mistake   | "[Hm]"        | "[Hm]"
+  unclosed  | "[G [D]"      | "[G [E]"
+  unopened  | "G]"          | "G]"
+}
+
+// What stands around the scraps of a line, and whether they're then on the sheet as a lyric.
+table Frame | before: Str  | after: Str | is_sung: Bool {
+  bare      | ""           | ""         | true
+  heading   | " Chorus: "  | ""         | true
+  square    | "[Solo]"     | " "        | true
+  note      | "# To do: "  | ""         | false
+  comment   | "\{c: "      | "}"        | false
+  unknown   | "\{define: " | "}"        | false
+}
+
+test "rewriting changes nothing but the chords, the key and the capo" (
+  lines: List<(Frame, List<Scrap>)>,
+  place: Size,
+) {
+  var typed = List<Text>(), expected: List<Text> = [`{key: A}`, `{capo: 3}`]
+  for (frame, scraps) in lines {
+    (in_g, in_a) =
+      (scraps.map(scrap => scrap.in_g).join(""), scraps.map(scrap => scrap.in_a).join(""))
+    typed.push(frame.before + in_g + frame.after)
+    expected.push(frame.before + (if frame.is_sung { in_a } else { in_g }) + frame.after)
+  }
+
+  typed.insert(place % (typed.size + 1), "Capo 1\n\{key: G}")
+  text = typed.join("\n")
+  expect write_arrangement(text, arrange(read_song(text), 0, 3)) == expected.join("\n")
 }
