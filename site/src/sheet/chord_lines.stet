@@ -2,7 +2,8 @@
 import unicode { display_width, graphemes }
 import ./heading { read_heading }
 import ./lyric { read_sign }
-import ./reader { read_directive }
+import ./reader { lines_of, read_directive }
+import ./ink { ink_of, is_woven }
 
 type Placed { column: Int, name: Text }
 
@@ -13,35 +14,93 @@ pub fn has_chord_lines(text: Str) -> Bool {
   text.lines().any(line => read_chord_line(line) is not none)
 }
 
+spec fn chord_ink(line: Str) -> [u8] {
+  if read_chord_line(line) is none { [] } else { ink_of(line) }
+}
+
+spec fn word_ink(line: Str) -> [u8] {
+  if read_chord_line(line) is none { ink_of(line) } else { [] }
+}
+
+// Nothing is lost or added, the chords keep their order, and so does all the rest.
+spec fn keeps_all(written: [u8], typed: [Str]) -> Bool {
+  is_woven(written, typed.flat_map(chord_ink), typed.flat_map(word_ink))
+}
+
 pub fn move_into_brackets(text: Str) -> Text {
-  lines = text.split('\n').list()
+  claim keeps_all(ink_of(result), lines_of(text))
+
+  lines = lines_of(text)
   var moved = List<Text>()
   var at = 0
   while at < lines.size {
-    if read_chord_line(lines[at]) is not some(line) {
-      moved.push(lines[at])
-    } else if line.heading.is_empty()
-        and lines.get(at + 1) is some(below)
-        and is_bare_lyric(below) {
-      moved.push(merge(line.chords, with_plain_spaces(below)))
-      at += 1
-    } else {
-      moved.push(line.heading + merge(line.chords, ""))
-    }
+    invariant 0 <= at <= lines.size
+    invariant keeps_all(moved.flat_map(line => ink_of(line)), lines[..at])
 
-    at += 1
+    (written, used) = move_first_line(lines[at..])
+    proof keeps_both(
+      moved.flat_map(line => ink_of(line)),
+      lines[..at],
+      ink_of(written),
+      lines[at..][..used],
+    )
+    prove lines[..at] + lines[at..][..used] == lines[..at + used]
+    moved.push(written)
+    at += used
   }
 
+  proof ink.survives_joining(moved.map(line => line.bytes), '\n')
   moved.join("\n")
 }
 
+proof fn keeps_both(written: [u8], typed: [Str], more_written: [u8], more_typed: [Str]) {
+  require keeps_all(written, typed) and keeps_all(more_written, more_typed)
+  claim keeps_all(written + more_written, typed + more_typed)
+
+  ink.weaves_join(
+    written,
+    typed.flat_map(chord_ink),
+    typed.flat_map(word_ink),
+    more_written,
+    more_typed.flat_map(chord_ink),
+    more_typed.flat_map(word_ink),
+  )
+}
+
+// Returns what the first line becomes, and how many lines went into that.
+fn move_first_line(lines: [Str]) -> (Text, Size) {
+  require not lines.is_empty()
+  claim 1 <= result.1 <= lines.size and keeps_all(ink_of(result.0), lines[..result.1])
+  claim if read_chord_line(lines[0]) is none { result.0 == lines[0] and result.1 == 1 }
+
+  proof ink.weaves_alone(ink_of(lines[0]))
+  prove lines[..1] == [lines[0]]
+  line = read_chord_line(lines[0]) else return (lines[0], 1)
+  if line.heading.is_empty() and lines.get(1) is some(below) and is_bare_lyric(below) {
+    prove lines[..2] == [lines[0]] + [lines[1]]
+    return (merge(line.chords, with_plain_spaces(below)), 2)
+  }
+
+  (line.heading + merge(line.chords, ""), 1)
+}
+
+spec fn ink_of_names(chords: [Placed]) -> [u8] { chords.flat_map(chord => ink_of(chord.name)) }
+
 // A chord line has at least one chord, and nothing else but cues. It may begin with a heading.
 fn read_chord_line(line: Str) -> ChordLine? {
+  claim if result is some(read) {
+    ink_of(read.heading) + ink_of_names(read.chords) == ink_of(line)
+  }
+
   spaced = with_plain_spaces(line)
   start = read_heading(spaced)?.end else 0
   var found = List<Placed>()
   var column = 0
-  for name in spaced[start..].split(' ') {
+  names = spaced[start..].split(' ').list()
+  proof ink.survives_splitting(spaced[start..], ' ')
+  for at, name in names {
+    invariant ink_of_names(found) == names[..at].flat_map(done => ink_of(done))
+
     if read_sign(name) is :unknown(_) { return none }
     if not name.is_empty() { found.push(Placed { column, name }) }
     column += display_width(name) + 1
@@ -61,10 +120,19 @@ const tab_width = 8
 
 // Text that's copied from a web page often has tabs or non-breaking spaces.
 fn with_plain_spaces(line: Str) -> Text {
+  claim ink_of(result) == ink_of(line)
+
   var spaced = ""
-  for index, part in line.split('\t').list() {
+  parts = line.split('\t').list()
+  proof ink.survives_splitting(line, '\t')
+  for index, part in parts {
+    invariant ink_of(spaced) == parts[..index].flat_map(done => ink_of(done))
+
+    proof ink.survives_plain_spaces(part)
     if index > 0 {
-      spaced.add(" ".repeat(tab_width - display_width(spaced) % tab_width))
+      count = tab_width - display_width(spaced) % tab_width
+      proof ink.spaces_have_none(count)
+      spaced.add(" ".repeat(count))
     }
 
     spaced.add(part.replace("\u{a0}", " "))
@@ -74,22 +142,53 @@ fn with_plain_spaces(line: Str) -> Text {
 }
 
 fn merge(chords: [Placed], lyric: Str) -> Text {
-  var merged = ""
-  var waiting = chords
-  var column = 0
-  for letter in graphemes(lyric) {
-    column += display_width(letter)
-    while waiting.first() is some(next) and next.column < column {
-      merged.add("[{next.name}]")
-      waiting = waiting[1..]
-    }
+  claim is_woven(ink_of(result), ink_of_names(chords), ink_of(lyric))
 
-    merged.add(letter)
+  starts = letters_under(chords, lyric)
+  var merged = ""
+  var copied = 0
+  for at, chord in chords {
+    invariant 0 <= copied <= lyric.size
+    invariant is_woven(ink_of(merged), ink_of_names(chords[..at]), ink_of(lyric.bytes[..copied]))
+
+    start = starts.get(at) else lyric.size
+    words = lyric[copied..start]
+    gap = if at < starts.size { "" } else { " " }
+    proof ink.weaves_on(
+      ink_of(merged),
+      ink_of_names(chords[..at]),
+      ink_of(lyric.bytes[..copied]),
+      ink_of(chord.name),
+      ink_of(words),
+    )
+    merged.add("{words}{gap}[{chord.name}]")
+    copied = start
   }
 
-  for late in waiting { merged.add(" [{late.name}]") }
+  proof ink.weaves_on(
+    ink_of(merged),
+    ink_of_names(chords),
+    ink_of(lyric.bytes[..copied]),
+    [],
+    ink_of(lyric.bytes[copied..]),
+  )
+  merged.add(lyric[copied..])
 
   // A line that begins with "# " is a note, which the sheet leaves out.
   trimmed = merged.trim()
+  proof ink.survives_trimming(merged)
   if trimmed.starts_with("# ") { " {trimmed}" } else { trimmed }
+}
+
+// Where the letter under each chord begins. The chords that are past the last letter are left out.
+fn letters_under(chords: [Placed], lyric: Str) -> List<Size> {
+  var starts = List<Size>()
+  var column = 0, start = 0
+  for letter in graphemes(lyric) {
+    column += display_width(letter)
+    while chords.get(starts.size) is some(next) and next.column < column { starts.push(start) }
+    start += letter.size
+  }
+
+  starts
 }

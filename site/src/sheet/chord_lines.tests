@@ -175,3 +175,34 @@ test "whatever is under a chord, brackets lose neither it nor the chord" {
     }
   }
 }
+
+table Glyph | text: Str      | columns: Int {
+  narrow    | "o"            | 1
+  space     | " "            | 1
+  accented  | "e\u{301}"     | 1
+  wide      | "空"           | 2
+  joined    | "👩\u{200d}🎤" | 2
+}
+
+// A chord may begin over either half of a wide letter.
+type Above = nothing | at_start | at_end
+
+test "any chord goes just before the letter that's under its first column" (
+  letters: List<(Glyph, Above)>,
+) {
+  var chords = "", lyric = "o", expected = "o", column = 1
+  for index, (glyph, above) in letters {
+    start = if above is :at_end { column + glyph.columns - 1 } else { column }
+    if above is not :nothing and start > chords.size {
+      name = ["G", "Am", "(D7)"][index % 3]
+      chords = chords.pad_end(start) + name
+      expected.add("[{name}]")
+    }
+
+    lyric.add(glyph.text)
+    expected.add(glyph.text)
+    column += glyph.columns
+  }
+
+  expect move_into_brackets("{chords.pad_end(column + 5)}C\n{lyric}o") == "{expected}o [C]"
+}
