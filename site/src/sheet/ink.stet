@@ -23,13 +23,21 @@ pub proof fn weaves_alone(text: [u8]) {
   if text.size > 0 { weaves_alone(text[..text.size - 1]) }
 }
 
-pub proof fn weaves_join(whole: [u8], chords: [u8], words: [u8], more: [u8], more_chords: [u8], more_words: [u8]) {
+pub proof fn weaves_join(
+  whole: [u8],
+  chords: [u8],
+  words: [u8],
+  more: [u8],
+  more_chords: [u8],
+  more_words: [u8],
+) {
   require is_woven(whole, chords, words) and is_woven(more, more_chords, more_words)
   claim is_woven(whole + more, chords + more_chords, words + more_words)
 
   last = more.last() else return
   rest = more[..more.size - 1]
-  if more_chords.last() == last and is_woven(rest, more_chords[..more_chords.size - 1], more_words) {
+  if more_chords.last() == last
+      and is_woven(rest, more_chords[..more_chords.size - 1], more_words) {
     weaves_join(whole, chords, words, rest, more_chords[..more_chords.size - 1], more_words)
   } else {
     weaves_join(whole, chords, words, rest, more_chords, more_words[..more_words.size - 1])
@@ -61,9 +69,7 @@ pub proof fn survives_splitting(text: [u8], space: u8) {
   survives_joining(text.parts(space), space)
 }
 
-pub proof fn survives_trimming(text: [u8]) {
-  claim ink_of(text.trim()) == ink_of(text)
-}
+pub proof fn survives_trimming(text: [u8]) { claim ink_of(text.trim()) == ink_of(text) }
 
 pub proof fn survives_plain_spaces(text: [u8]) {
   claim ink_of(text.replace("\u{a0}", " ")) == ink_of(text)

@@ -43,22 +43,34 @@ fn lay_out(runs: [Run], columns: Int) -> List<Text> {
 }
 
 fn Row.followed_by(self, word: Word) -> Row {
-  var chords = @chords, words = @words
+  var row = self
   for index, piece in word.pieces {
     if piece.bracket is some(bracket) {
-      // The syllable waits until its chord is clear of the one before.
-      fill = if index > 0 and word.goes_on_after(index - 1) { '-' } else { ' ' }
-      if not chords.is_empty() {
-        words = pad_end(words, display_width(chords) + 1, fill: fill)
-      }
-
-      chords = pad_end(chords, display_width(words)) + to_ascii(bracket.sign.name())
+      row.line_up(if index > 0 and word.goes_on_after(index - 1) { '-' } else { ' ' })
+      row.chords.add(to_ascii(bracket.sign.name()).replace("\t", " "))
     }
 
-    words.add(piece.text)
+    // A tab's width would depend on where the copy is pasted.
+    row.words.add(piece.text.replace("\t", " "))
   }
 
-  Row { chords, words }
+  row
+}
+
+type Fill = Char where it is ' ' | '-'
+
+// Pads both lines, so that a syllable waits until its chord is clear of the one before.
+fn Row.line_up(edit self, fill: Fill) {
+  // These are only tested, since a proof doesn't know how wide a text is.
+  tested claim display_width(@chords) == display_width(@words)
+  tested claim (old @chords).is_empty() or @chords.starts_with(old @chords + " ")
+  tested claim @words.starts_with(old @words)
+
+  if not @chords.is_empty() {
+    @words = pad_end(@words, display_width(@chords) + 1, fill: fill)
+  }
+
+  @chords = pad_end(@chords, display_width(@words))
 }
 
 fn Row.width(self) -> Int {

@@ -1,4 +1,6 @@
+import ./arranging { arrange }
 import ./lyric { read_runs }
+import ./reader { read_song }
 
 fn laid_out(line: Str, columns: Int) -> List<Text> { lay_out(read_runs(line, 0), columns) }
 
@@ -8,3 +10,98 @@ expect laid_out("[F#m7]go[E]ing", 72) == ["F#m7 E", "go---ing"]
 expect laid_out("été 空 [G]la", 72) == ["       G", "été 空 la"]
 expect laid_out("[G][C] [D]", 72) == ["G C D"]
 expect laid_out("[(Bb)]go[C]ing", 72) == ["(Bb) C", "go---ing"]
+expect laid_out("\t[G]la\t[C]la", 72) == [" G  C", " la la"]
+
+table Glyph | text: Str {
+  narrow    | "o"
+  long      | "through"
+  space     | " "
+  tab       | "\t"
+  accented  | "e\u{301}"
+  wide      | "空"
+  emoji     | "🎸"
+}
+
+table Name | text: Str {
+  short    | "G"
+  long     | "F#m7b5/C"
+  optional | "(Bb)"
+  cue      | "N.C."
+}
+
+// Each chord is typed before a "*", which stands for its syllable.
+type Typed = glyph(Glyph) | chord(Name)
+type Columns = Int where 1 <= it <= 72
+
+// The columns that text takes in a fixed-width font, worked out without the unicode library.
+fn columns_of(text: Str) -> Int {
+  var column = 0
+  for letter in text.chars {
+    column += match letter {
+      '\t' => 8 - column % 8
+      '\u{301}' => 0
+      '空' | '🎸' => 2
+      else => 1
+    }
+  }
+
+  column
+}
+
+// Each name on a line of chords, with its column.
+fn names_on(line: Str) -> List<(Text, Int)> {
+  var names = List<(Text, Int)>(), column = 0
+  for name in line.split(' ') {
+    if not name.is_empty() { names.push((name, column)) }
+    column += name.size + 1
+  }
+
+  names.filter(((name, _)) => Name.all.any(known => known.text == name))
+}
+
+fn star_columns(line: Str) -> List<Int> {
+  List
+    .filled_by(line.size, at => at)
+    .filter(at => line[at] == '*')
+    .map(at => columns_of(line[..at]))
+}
+
+test "at any width, each chord is in its syllable's column, and nothing is lost" (
+  typed: List<Typed>,
+  columns: Columns,
+) {
+  var line = "", sung = "", played = List<Text>()
+  for part in typed {
+    match part {
+      :glyph(glyph) => {
+        line.add(glyph.text)
+        sung.add(glyph.text)
+      }
+      :chord(name) => {
+        line.add("[{name.text}]*")
+        sung.add("*")
+        played.push(name.text)
+      }
+    }
+  }
+
+  rows = laid_out(line, columns)
+  var names = List<Text>(), words = ""
+  for index, row in rows {
+    found = names_on(row)
+    if found.is_empty() {
+      words.add(row.replace("-", "") + " ")
+    } else {
+      expect found.map(name => name.1) == star_columns(rows[index + 1])
+      names.append(found.map(name => name.0))
+    }
+  }
+
+  expect names == played and words.words().list() == sung.words().list()
+}
+
+test "the copy wraps at 72 columns, by the widths of the new key's chords" {
+  song = read_song("\{key: C}\n" + "[Em]la ".repeat(19))
+  expect to_plain_text(song, arrange(song, 2, none)).lines()[3..]
+    == ["F#m ".repeat(18).trim(), "la  ".repeat(18).trim(), "F#m", "la"]
+}
