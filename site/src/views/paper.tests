@@ -1,5 +1,6 @@
-import test_tabs { css }
+import test_tabs { BrowserTab, css }
 import ../helpers { chords, open_with }
+import ../songbook { samples }
 
 with test_tabs
 
@@ -33,6 +34,22 @@ const awkward_song = """
   [Am]さくらさくら[Dm]やよいの空は[E7]見わたす限り [C] [G] [Am] [F] [Cadd9][Gsus4]
   """
 
+fn expect_chords_in_place(tab: BrowserTab, count: Int, width: Int) {
+  names = tab.bounding_boxes(css(".chord"))
+  syllables = tab.bounding_boxes(css(".chord + .syllable"))
+  words = tab.bounding_boxes(css(".syllable"))
+  expect names.size == count and syllables.size == count
+  expect not tab.overflows_horizontally(css(".lyric, .chord"))
+  for i, name in names {
+    expect (name.x - syllables[i].x).abs() < 0.5
+    expect (name.y + name.height - syllables[i].y).abs() < 0.5
+    expect name.x >= 0.0 and name.x + name.width <= F64(width)
+    with_gap = test_tabs.BoundingBox { ..name, width: name.width + 4.0 }
+    expect not names[i + 1..].any(later => later.overlaps(with_gap))
+    expect not words.any(word => word.overlaps(name))
+  }
+}
+
 test "at any width, a chord sits on its syllable and clear of every other" {
   set_time_limit(120s)
   tab = open_with(awkward_song)
@@ -43,15 +60,62 @@ test "at any width, a chord sits on its syllable and clear of every other" {
 
   for width in [260, 320, 390, 480, 600, 700, 760, 1000, 1100, 1280, 1900] {
     tab.resize(width, 900)
-    names = tab.bounding_boxes(css(".chord"))
-    syllables = tab.bounding_boxes(css(".chord + .syllable"))
-    expect names.size == 22 and syllables.size == 22
-    expect not tab.overflows_horizontally(css(".lyric"))
-    for i, name in names {
-      expect (name.x - syllables[i].x).abs() < 0.5
-      expect (name.y + name.height - syllables[i].y).abs() < 0.5
-      with_gap = test_tabs.BoundingBox { ..name, width: name.width + 4.0 }
-      expect not names[i + 1..].any(later => later.overlaps(with_gap))
+    expect_chords_in_place(tab, 22, width)
+  }
+}
+
+// A repeat, cues, optional and mistyped chords, a tab, an indent, and a cue that's wider than a
+// phone.
+const cluttered_song = """
+  Chorus: [(Am7)]i[(D7/F#)]l[G]l, [N.C.]oh\t[Hm]no [x2]
+      [C]🎸é[Cadd9]🎸 [*hold this until the singer has come back in]and [F]then[|][G7]
+
+  Chorus:
+  """
+
+// Each song, with the number of signs on its sheet.
+fn songs_to_measure() -> List<(Text, Int)> {
+  [(awkward_song, 22), (cluttered_song, 24), (samples.songs[0].text, 60)]
+}
+
+test "in every key, a chord keeps its syllable as its name grows or shrinks" {
+  set_time_limit(120s)
+  (text, count) = each(songs_to_measure())
+  tab = open_with(text)
+  first_letters = letters_under_chords(tab)
+  var sheets = Set<Text>()
+  for _ in 0..12 {
+    tab.click("Up a semitone")
+    sheets.add(chords(tab))
+    expect letters_under_chords(tab) == first_letters
+    for width in [300, 1280] {
+      tab.resize(width, 900)
+      expect_chords_in_place(tab, count, width)
     }
+  }
+
+  expect sheets.size == 12
+}
+
+fn letters_under_chords(tab: BrowserTab) -> List<Char?> {
+  tab.texts(css(".chord + .syllable")).map(syllable => syllable.chars.first())
+}
+
+test "in print, a chord sits on its syllable and stays on the paper" {
+  set_time_limit(120s)
+  (text, count) = each(songs_to_measure())
+  tab = open_with(text)
+  tab.click(css("button[data-fret='4']"))
+  if each(false, true) {
+    tab.click("Rehearse")
+    tab.type("Text size", "44")
+  }
+
+  tab.set_printing(true)
+
+  // What's inside the margins of A6, A5, A4, Letter, and A4 on its side.
+  for width in [320, 483, 718, 740, 1047] {
+    tab.resize(width, 900)
+    expect_chords_in_place(tab, count, width)
   }
 }
