@@ -46,6 +46,15 @@ pub fn Songbook.find(self, id: Str) -> edit SavedSong? {
 
 // Returns false, and changes nothing, unless the song still has the text that's expected.
 pub fn Songbook.swap(edit self, expected: SavedSong, wanted: SavedSong) -> Bool {
+  spec before = old @songs
+  claim result == any song in before { song.id == expected.id and song.text == expected.text }
+  claim if result { @songs.has(wanted) } else { identical(self, old self) }
+
+  // No other song is overwritten, and nor is anything that has been typed since.
+  claim @songs.size == before.size and every i, song in before {
+    @songs[i] == song or (song.id == expected.id and song.text == expected.text)
+  }
+
   index = @songs.find_where(song => song.id == expected.id and song.text == expected.text)
     else return false
   @songs[index] = wanted
@@ -54,6 +63,10 @@ pub fn Songbook.swap(edit self, expected: SavedSong, wanted: SavedSong) -> Bool 
 
 // Adds a song, unless it's there already.
 pub fn Songbook.insert(edit self, index: Size, song: SavedSong) {
+  claim if (old @songs).any(other => other.id == song.id) { identical(self, old self) } else {
+    @songs.find(song) is some(at) and @songs.without(at) == old @songs
+  }
+
   if @songs.any(other => other.id == song.id) { return }
   @songs.insert(min(index, @songs.size), song)
 }
@@ -61,6 +74,7 @@ pub fn Songbook.insert(edit self, index: Size, song: SavedSong) {
 // If no song would be left, a new one is begun under `spare_id`.
 pub fn Songbook.remove(edit self, id: Str, spare_id: Str) {
   claim every song in old @songs { song.id == id or @songs.has(song) }
+  claim id == spare_id or every song in @songs { song.id != id }
 
   others = @songs.filter(song => song.id != id)
   @songs = if others.is_empty() { [SavedSong { id: spare_id, text: new_text }] } else { others }
