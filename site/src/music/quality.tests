@@ -15,3 +15,24 @@ test "a chord that can't be drawn may have a third too" {
     expect third_of(suffix) is none
   }
 }
+
+test "each other way to write a kind of chord means the usual one" {
+  (usual, others) = each(
+    ("", "maj M"),
+    ("m", "min -"),
+    ("sus4", "sus"),
+    ("m6", "min6"),
+    ("maj7", "Maj7 M7 Δ Δ7"),
+    ("m7", "min7 -7"),
+    ("7sus4", "7sus"),
+    ("add9", "add2 (add9)"),
+    ("aug", "+"),
+    ("dim", "°"),
+    ("dim7", "°7 o7"),
+    ("m7b5", "m7(b5) m7-5 ø ø7"),
+  )
+
+  for other in others.words() {
+    expect is_suffix(other) and quality_of(other) is some(kind) and quality_of(usual) == kind
+  }
+}
