@@ -69,6 +69,7 @@ pub fn read_runs(text: Str, line: Size, from: Size = 0) -> List<Run> {
   // No letter is lost, added or moved.
   claim result.flat_map(run => run.as_typed(text)) == text.bytes[from..]
   claim every run in result { run.is_in_place(text, line) }
+  claim every i in 1..result.size { result[i].bracket is not none }
 
   // No chord is left among the words.
   claim every run in result { has_no_pair(run.text) }
@@ -79,6 +80,8 @@ pub fn read_runs(text: Str, line: Size, from: Size = 0) -> List<Run> {
   var opened: Size? = none
   for at in from..text.size {
     invariant from <= run_start <= at
+    invariant (bracket is none) == runs.is_empty()
+    invariant every i in 1..runs.size { runs[i].bracket is not none }
     invariant runs.flat_map(run => run.as_typed(text)) + Run { bracket, text: "" }.as_typed(text)
       == text.bytes[from..run_start]
     invariant every run in runs { run.is_in_place(text, line) }
