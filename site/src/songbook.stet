@@ -63,7 +63,9 @@ pub fn Songbook.swap(edit self, expected: SavedSong, wanted: SavedSong) -> Bool 
 
 // Adds a song, unless it's there already.
 pub fn Songbook.insert(edit self, index: Size, song: SavedSong) {
-  claim if (old @songs).any(other => other.id == song.id) { identical(self, old self) } else {
+  claim if (old @songs).any(other => other.id == song.id) {
+    identical(self, old self)
+  } else {
     @songs.find(song) is some(at) and @songs.without(at) == old @songs
   }
 

@@ -34,7 +34,6 @@ pub fn move_into_brackets(text: Str) -> Text {
   var moved = List<Text>()
   var at = 0
   while at < lines.size {
-    invariant 0 <= at <= lines.size
     invariant keeps_all(moved.flat_map(line => ink_of(line)), lines[..at])
 
     (written, used) = move_first_line(lines[at..])
@@ -74,10 +73,8 @@ fn move_first_line(lines: [Str]) -> (Text, Size) {
   claim if read_chord_line(lines[0]) is none { result.0 == lines[0] and result.1 == 1 }
 
   proof ink.weaves_alone(ink_of(lines[0]))
-  prove lines[..1] == [lines[0]]
   line = read_chord_line(lines[0]) else return (lines[0], 1)
   if line.heading.is_empty() and lines.get(1) is some(below) and is_bare_lyric(below) {
-    prove lines[..2] == [lines[0]] + [lines[1]]
     return (merge(line.chords, with_plain_spaces(below)), 2)
   }
 

@@ -48,6 +48,7 @@ pub proof fn weaves_on(whole: [u8], chords: [u8], words: [u8], chord: [u8], word
   require is_woven(whole, chords, words)
   claim is_woven(whole + word + chord, chords + chord, words + word)
 
+  // The word is woven on first, and then the chord.
   weaves_alone(word)
   weaves_alone(chord)
   weaves_join(whole, chords, words, word, [], word)
@@ -65,6 +66,7 @@ pub proof fn survives_splitting(text: [u8], space: u8) {
   require not is_ink(space)
   claim text.parts(space).flat_map(ink_of) == ink_of(text)
 
+  // The parts join up to the text, and joining keeps their ink.
   parts_rejoin(text, text.parts(space), [space])
   survives_joining(text.parts(space), space)
 }
