@@ -18,7 +18,6 @@ function textSizes(pdf) {
     .map(texts => texts.map(text => Number(text[1])));
 }
 
-// Each syllable of the song has to have the chord G.
 async function checkPages(tab, song, paper) {
   const { data } = await tab("Page.printToPDF", paper);
   const pages = textSizes(Buffer.from(data, "base64"));
@@ -29,15 +28,31 @@ async function checkPages(tab, song, paper) {
   // The diagram's caption is in the chords' type too.
   chords[0] -= 1;
   assert.ok(pages.length > 1);
-  assert.equal(syllables.reduce((sum, count) => sum + count), song.split("[G]").length - 1);
+  assert.equal(chords.reduce((sum, count) => sum + count), song.chords);
   assert.deepEqual(
-    chords,
+    chords.map(count => count * song.syllablesEach),
     syllables,
     `On ${JSON.stringify(paper)}, the pages have ${chords} chords, and ${syllables} syllables.`,
   );
 }
 
+// Short lines, lines that wrap, one line and one word that fill pages, and a repeated chorus.
+const songs = [
+  { text: "o o[G]o\n".repeat(80), chords: 80, syllablesEach: 3 },
+  { text: ("[G]o ".repeat(50) + "\n").repeat(15), chords: 750, syllablesEach: 1 },
+  { text: "[G]o ".repeat(1100), chords: 1100, syllablesEach: 1 },
+  { text: "[G]o".repeat(1100), chords: 1100, syllablesEach: 1 },
+  { text: "Chorus:\n" + "[G]o\n".repeat(30) + "Chorus:", chords: 60, syllablesEach: 1 },
+];
+
+// From A4 down, in steps that move the page's end through the whole height of a line.
+const heights = Array.from({ length: 7 }, (_, step) => (1169 - 8 * step) / 100);
+
 await withSite(process.env.SITE, async openSong => {
-  const song = "[G]o\n".repeat(80);
-  await checkPages(await openSong(song), song, { paperWidth: 8.27, paperHeight: 11.69 });
+  for (const song of songs) {
+    const tab = await openSong(song.text);
+    for (const paperHeight of heights) {
+      await checkPages(tab, song, { paperWidth: 8.27, paperHeight });
+    }
+  }
 });
