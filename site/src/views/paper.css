@@ -66,6 +66,9 @@ h2 small { margin-left: 0.8em; font-size: 1em; font-weight: 400 }
 .syllable { display: flex; min-height: 1.3em; white-space: pre-wrap }
 .chord { align-self: flex-start; margin-inline-end: 0.55em }
 
+/* A printed page ends between two lines if it can, and never between a chord and its syllable. */
+.lyric, .word, .piece { break-inside: avoid }
+
 .lyric { row-gap: 0.15em; scroll-margin: 3em; margin: 0.4em 0 0; font: 1em/1.3 var(--font-lyric) }
 .instrumental .syllable { height: 0; min-height: 0 }
 
