@@ -28,6 +28,11 @@ test "a misspelled chord is put right" {
   expect transpose("A# D/Gb", "C", "D") == "C E/G♯"
 }
 
+test "when a root changes its name, any bass follows it" {
+  expect transpose("G#/A# C#/D# A#/D#", "C", "C") == "A♭/B♭ D♭/E♭ B♭/E♭"
+  expect transpose("Ab/Bb Db/Eb Ab/G", "C", "Db") == "A/B D/E A/G♯"
+}
+
 test "chord names read back as they were typed" {
   name = each("C", "F#m7b5", "Bb13(#11)", "C6/9", "C6/9/E", "DmMaj7", "E7#9", "Gsus4/Bb", "AΔ7")
   expect to_ascii(chord_named(name).name()) == name
