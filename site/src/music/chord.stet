@@ -1,7 +1,7 @@
 // Reading chord names, and transposing them.
 import ./keys { SongKey, sharp_sixth, transpose_note }
-import ./note { Fifths, Note, Pitch, pitch_of, read_note, to_ascii }
-import ./quality { has_minor_third, is_suffix, third_of }
+import ./note { Accidental, Fifths, Letter, Note, Pitch, pitch_of, read_note, to_ascii }
+import ./quality { has_minor_third, is_suffix, quality_of, third_of }
 
 pub data Chord { root: Note, suffix: Text = "", bass: Note? = none }
 
@@ -39,12 +39,43 @@ pub spec fn Chord.rises_to(self, other: Chord, semitones: Int) -> Bool {
     and (other.bass is none) == (@bass is none)
 }
 
+// How many letters up an interval goes, as it's taught: C up to E♭ is a third, so it isn't D♯.
+table is_interval(semitones: Pitch, letters: Int, is_diminished: Bool) -> Bool {
+  0 or 1      | 0 | _    => true
+  1 or 2      | 1 | _    => true
+  3 or 4      | 2 | _    => true
+  5 or 6      | 3 | _    => true
+  6 or 7 or 8 | 4 | _    => true
+  8 or 9      | 5 | _    => true
+  10 or 11    | 6 | _    => true
+  9           | 6 | true => true
+  _           | _ | _    => false
+}
+
+// The bass has a letter that suits its interval, unless that would take a double sharp or flat.
+pub spec fn Chord.has_bass_named_from_root(self) -> Bool {
+  opaque
+  bass = @lowest()
+  any letter: Letter {
+    is_interval(
+      @root.semitones_to(bass),
+      (Int(letter) - Int(@root.letter) + 7) % 7,
+      @is_diminished(),
+    )
+      and (bass.letter == letter
+        or every accidental: Accidental { Note { letter, accidental }.pitch() != bass.pitch() })
+  }
+}
+
+fn Chord.is_diminished(self) -> Bool { quality_of(@suffix) is some(:diminished | :diminished7) }
+
 const sharp_fourth = 6
 
 pub fn Chord.transposed(self, from: SongKey, to: SongKey) -> Chord {
   require from.is_minor == to.is_minor
   claim @rises_to(result, from.semitones_to(to))
   claim to.agrees_with(result.root)
+  claim result.has_bass_named_from_root()
 
   // Outside the scale, major chords are borrowed from the flat side, as B♭ is in C. Minor and
   // diminished ones may also lead up to the next note, as A♯dim does.
