@@ -25,7 +25,7 @@ pub fn Arrangement.heard(self, typed: Chord) -> Chord {
 // The chord whose shape the guitarist holds, which is the one that the sheet shows.
 pub fn Arrangement.held(self, typed: Chord) -> Chord {
   claim result.rises_to(@heard(typed), @capo)
-  claim @shape_key().agrees_with(result.root) and result.has_bass_named_from_root()
+  claim @shape_key().agrees_with(result.root)
 
   held = typed.transposed(@written, @shape_key())
   proof steps_add_up(@written.tonic(), @shape_key().tonic(), @chosen.tonic())

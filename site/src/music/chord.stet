@@ -1,6 +1,6 @@
 // Reading chord names, and transposing them.
-import ./keys { SongKey, sharp_sixth, transpose_note }
-import ./note { Accidental, Fifths, Letter, Note, Pitch, pitch_of, read_note, to_ascii }
+import ./keys { SongKey, flat_fifth, sharp_sixth, transpose_note }
+import ./note { Accidental, Letter, Note, Pitch, pitch_of, read_note, respell_within, to_ascii }
 import ./quality { has_minor_third, is_suffix, quality_of, third_of }
 
 pub data Chord { root: Note, suffix: Text = "", bass: Note? = none }
@@ -53,15 +53,10 @@ table is_interval(semitones: Pitch, letters: Int, is_diminished: Bool) -> Bool {
 }
 
 // The bass has a letter that suits its interval, unless that would take a double sharp or flat.
-pub spec fn Chord.has_bass_named_from_root(self) -> Bool {
+spec fn is_named_from(root: Note, bass: Note, is_diminished: Bool) -> Bool {
   opaque
-  bass = @lowest()
   any letter: Letter {
-    is_interval(
-      @root.semitones_to(bass),
-      (Int(letter) - Int(@root.letter) + 7) % 7,
-      @is_diminished(),
-    )
+    is_interval(root.semitones_to(bass), (Int(letter) - Int(root.letter) + 7) % 7, is_diminished)
       and (bass.letter == letter
         or every accidental: Accidental { Note { letter, accidental }.pitch() != bass.pitch() })
   }
@@ -75,29 +70,28 @@ pub fn Chord.transposed(self, from: SongKey, to: SongKey) -> Chord {
   require from.is_minor == to.is_minor
   claim @rises_to(result, from.semitones_to(to))
   claim to.agrees_with(result.root)
-  claim result.has_bass_named_from_root()
+  claim if result.bass is some(named) { is_named_from(result.root, named, @is_diminished()) }
 
   // Outside the scale, major chords are borrowed from the flat side, as B♭ is in C. Minor and
   // diminished ones may also lead up to the next note, as A♯dim does.
   sharpest = if has_minor_third(@suffix) { sharp_sixth } else { sharp_fourth }
   root = transpose_note(@root, from, to, sharpest: sharpest)
   typed_bass = @bass else return Chord { root, suffix: @suffix }
-  Chord { root, suffix: @suffix, bass: spelled_from(root, transpose_note(typed_bass, from, to)) }
+  bass = spelled_from(root, transpose_note(typed_bass, from, to), @is_diminished())
+  Chord { root, suffix: @suffix, bass }
 }
 
-// A bass note that's the root's third, fifth or seventh is named for that, whatever the key. So
-// it's A/C♯ even where the key has a D♭.
-fn spelled_from(root: Note, bass: Note) -> Note {
+// These are counted along the line of fifths from a chord's root.
+const diminished_seventh = -9
+const sharp_fifth = 8
+
+// A bass note is named for its interval from the root, whatever the key. So it's A/C♯ even where
+// the key has a D♭.
+fn spelled_from(root: Note, bass: Note, is_diminished: Bool) -> Note {
   claim result.pitch() == bass.pitch()
+  claim is_named_from(root, result, is_diminished)
 
-  distance = fifths_to_chord_tone(root.semitones_to(bass)) else return bass
-  Note.at(root.fifths() + distance)
-}
-
-table fifths_to_chord_tone(semitones: Pitch) -> Fifths? {
-  3    => -3
-  4    => 4
-  7    => 1
-  10   => -2
-  else => none
+  distance = bass.fifths() - root.fifths()
+  if is_diminished and distance == diminished_seventh { return bass }
+  Note.at(root.fifths() + respell_within(distance, flat_fifth, sharp_fifth))
 }

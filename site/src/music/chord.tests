@@ -33,6 +33,11 @@ test "when a root changes its name, any bass follows it" {
   expect transpose("Ab/Bb Db/Eb Ab/G", "C", "Db") == "A/B D/E A/G♯"
 }
 
+test "a bass keeps its name if that's one of two for its interval" {
+  names = "D♯dim7/C Cdim7/A C/F♯ Cdim/G♭ Caug/G♯ C/A♭"
+  expect transpose(names, "C", "C") == names
+}
+
 test "chord names read back as they were typed" {
   name = each("C", "F#m7b5", "Bb13(#11)", "C6/9", "C6/9/E", "DmMaj7", "E7#9", "Gsus4/Bb", "AΔ7")
   expect to_ascii(chord_named(name).name()) == name

@@ -53,6 +53,7 @@ spec fn is_respelled(written: Str, line: Str, from: Size, arrangement: Arrangeme
 }
 
 spec fn respelled(run: Run, line: Str, arrangement: Arrangement) -> [u8] {
+  opaque
   some(:chord(typed, is_optional)) = run.bracket?.sign else return run.as_typed(line)
   in_brackets(:chord(arrangement.held(typed), is_optional)).bytes + run.text.bytes
 }
@@ -66,6 +67,7 @@ fn respell(line: Str, from: Size, arrangement: Arrangement) -> Text {
     invariant written
       == line.bytes[..from] + runs[..at].flat_map(done => respelled(done, line, arrangement))
 
+    spec before = written
     if run.bracket is some(bracket) {
       match bracket.sign {
         :chord(typed, is_optional) =>
@@ -75,6 +77,10 @@ fn respell(line: Str, from: Size, arrangement: Arrangement) -> Text {
     }
 
     written.add(run.text)
+    prove written == before.bytes + respelled(run, line, arrangement)
+    prove runs[..at + 1].flat_map(done => respelled(done, line, arrangement))
+      == runs[..at].flat_map(done => respelled(done, line, arrangement))
+        + respelled(run, line, arrangement)
   }
 
   written
