@@ -119,6 +119,11 @@ test "a song that changes key is named for the one that it starts in" {
   expect read_song(text).written_key().name() == "G" and problem_lines(text) == [2]
 }
 
+test "a song whose capo moves has the one that it starts with" {
+  text = "Capo 2\n[G]a\n\nCapo 4\n[G]a"
+  expect read_song(text).given_capo == 2 and problem_lines(text) == [3]
+}
+
 test "a blank line may follow a new heading" {
   expect outline("[Verse]\n\na\n\n[Verse]\n\nb") == ["Verse=a", "Verse=b"]
 }
