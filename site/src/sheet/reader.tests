@@ -124,6 +124,37 @@ test "a song whose capo moves has the one that it starts with" {
   expect read_song(text).given_capo == 2 and problem_lines(text) == [3]
 }
 
+type Setting = song_key(SongKey) | capo(CapoFret) | bad_key | bad_capo
+
+fn Setting.text(self, has_braces: Bool) -> Text {
+  bare = match self {
+    :song_key(named) => "Key: {named.name()}"
+    :capo(fret) => "Capo: {fret}"
+    :bad_capo => "Capo: 9"
+    :bad_key => return `{key: G mixolydian}`
+  }
+
+  if has_braces { "\{{bare}}" } else { bare }
+}
+
+test "the first key and capo that can be read are obeyed, and each other is a problem" (
+  typed: List<(Setting, Bool)>,
+) {
+  text = typed.map(((setting, has_braces)) => setting.text(has_braces)).join("\n")
+  var first_key: SongKey? = none, first_capo: CapoFret? = none, ignored = List<Int>()
+  for number, (setting, _) in typed {
+    match setting {
+      :song_key(named) if first_key is none => first_key = named
+      :capo(fret) if first_capo is none => first_capo = fret
+      else => ignored.push(number)
+    }
+  }
+
+  read = read_song(text)
+  expect (read.given_key, read.given_capo) == (first_key, first_capo else 0)
+  expect problem_lines(text) == ignored
+}
+
 test "a blank line may follow a new heading" {
   expect outline("[Verse]\n\na\n\n[Verse]\n\nb") == ["Verse=a", "Verse=b"]
 }
