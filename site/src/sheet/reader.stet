@@ -22,6 +22,7 @@ type Reader {
   // A section that a directive began goes on past blank lines.
   is_fenced: Bool = false,
   key_wording: Wording = :braces,
+  has_capo: Bool = false,
 }
   claim repeats_are_right(@song.sections) and not @section.is_repeat
   claim every section in @song.sections { are_in_place(section.lines, @typed) }
@@ -227,8 +228,11 @@ fn Reader.read_key(edit self, value: Str, wording: Wording) {
 }
 
 fn Reader.read_capo(edit self, value: Str) {
-  if value.to_int() is some(number) and CapoFret.of(number) is some(fret) {
+  if @has_capo {
+    @report_line("The song already has a capo, so this one is ignored.")
+  } else if value.to_int() is some(number) and CapoFret.of(number) is some(fret) {
     @song.given_capo = fret
+    @has_capo = true
   } else {
     @report_line("Give the capo as a fret from 0 to {highest_capo}.")
   }
