@@ -26,6 +26,13 @@ test "the rewritten text sounds as the arrangement did" (
   expect read_song(rewritten).given_capo == capo
 }
 
+test "a key or capo line that the sheet doesn't obey is kept" {
+  line = each("Capo 9", `{capo: 2 on the record, 4 live}`, `{key: G mixolydian}`, "Key: Bb")
+  text = "\{key: G}\n[G]a\n{line}\n[C]b"
+  expect write_arrangement(text, arrange(read_song(text), 3, none))
+    == "\{key: A}\n[A]a\n{line}\n[D]b"
+}
+
 table Capitals | capo: Str | key_word: Str {
   lower        | "capo"    | "key"
   first        | "Capo"    | "Key"
