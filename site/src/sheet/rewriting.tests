@@ -141,6 +141,23 @@ test "a key or a capo without braces means what one with them does, wherever it 
   expect outcome(bare, signature, capo) == outcome(braced, signature else heard?.signature, capo)
 }
 
+fn lines_with_problems(text: Str) -> List<Text> {
+  read_song(text).problems.map(problem => lines_of(text)[problem.span.line])
+}
+
+test "a line that was ignored is still there after rewriting, and is still ignored" (
+  typed: List<TypedLine>,
+  signature: Signature?,
+  capo: CapoFret?,
+) {
+  text = typed.map(line => line.both_ways().0).join("\n")
+  before = arrange(read_song(text), signature, capo)
+  rewritten = write_arrangement(text, before)
+  expect lines_with_problems(rewritten) == lines_with_problems(text)
+  after = arrange(read_song(rewritten), none, none)
+  expect (after.shape_key(), after.capo) == (before.shape_key(), before.capo)
+}
+
 // What may be typed on a line, and what it should be once the song has gone from G to A.
 table Scrap | in_g: Str     | in_a: Str {
   word      | "Am é🎸"      | "Am é🎸"
@@ -157,13 +174,14 @@ table Scrap | in_g: Str     | in_a: Str {
 }
 
 // What stands around the scraps of a line, and whether they're then on the sheet as a lyric.
-table Frame | before: Str  | after: Str | is_sung: Bool {
-  bare      | ""           | ""         | true
-  heading   | " Chorus: "  | ""         | true
-  square    | "[Solo]"     | " "        | true
-  note      | "# To do: "  | ""         | false
-  comment   | "\{c: "      | "}"        | false
-  unknown   | "\{define: " | "}"        | false
+table Frame | before: Str    | after: Str | is_sung: Bool {
+  bare      | ""             | ""         | true
+  heading   | " Chorus: "    | ""         | true
+  square    | "[Solo]"       | " "        | true
+  note      | "# To do: "    | ""         | false
+  comment   | "\{c: "        | "}"        | false
+  unknown   | "\{define: "   | "}"        | false
+  bad_key   | "\{key: G or " | "}"        | false
 }
 
 test "rewriting changes nothing but the chords, the key and the capo" (
