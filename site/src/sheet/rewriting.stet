@@ -2,32 +2,62 @@
 import ../guitar/arrangement { Arrangement }
 import ../music/note { to_ascii }
 import ./lyric { Run, Sign, read_runs }
-import ./reader { kind_of, lines_of, read_directive }
+import ./reader { kind_of, lines_of, read_directive, read_song }
 
 pub fn write_arrangement(text: Str, arrangement: Arrangement) -> Text {
-  // The key and capo lines are replaced, and every other line is kept, in order.
-  spec kept = kept_lines(lines_of(text), arrangement)
+  // The key and capo lines that were obeyed are replaced, and every other line is kept, in order.
+  spec kept = kept_lines(text, arrangement)
   claim any at in 0..=kept.size {
-    result == (kept[..at] + settings(arrangement) + kept[at..]).join("\n")
+    result == (kept[..at] + settings(arrangement, kept) + kept[at..]).join("\n")
   }
 
-  lines = kept_lines(lines_of(text), arrangement)
+  lines = kept_lines(text, arrangement)
   below_title = lines.find_where(line => not is_title(line)) else lines.size
-  (lines[..below_title] + settings(arrangement) + lines[below_title..]).join("\n")
+  (lines[..below_title] + settings(arrangement, lines) + lines[below_title..]).join("\n")
 }
 
-fn settings(arrangement: Arrangement) -> List<Text> {
+fn settings(arrangement: Arrangement, kept: [Text]) -> List<Text> {
   var lines: List<Text> = ["\{key: {to_ascii(arrangement.shape_key().name())}}"]
-  if arrangement.capo > 0 { lines.push("\{capo: {arrangement.capo}}") }
+
+  // A capo line that was ignored would be obeyed if it became the first.
+  if arrangement.capo > 0 or kept.any(line => could_set_capo(line)) {
+    lines.push("\{capo: {arrangement.capo}}")
+  }
+
   lines
 }
 
-fn kept_lines(lines: [Str], arrangement: Arrangement) -> List<Text> {
-  spec others = lines.filter(line => not is_setting(line))
-  claim result.size == others.size
-  claim every i, line in others { result[i] == rewrite_line(line, arrangement) }
+fn kept_lines(text: Str, arrangement: Arrangement) -> List<Text> {
+  claim result.size == numbers_to_keep(text).size
+  claim every i, number in numbers_to_keep(text) {
+    result[i] == rewrite_line(lines_of(text)[number], arrangement)
+  }
 
-  lines.filter(line => not is_setting(line)).map(line => rewrite_line(line, arrangement))
+  lines = lines_of(text)
+  numbers_to_keep(text).map(number => rewrite_line(lines[number], arrangement))
+}
+
+fn numbers_to_keep(text: Str) -> List<Size> {
+  claim every number in result { number < lines_of(text).size }
+  claim every i in 1..result.size { result[i - 1] < result[i] }
+  claim every number, line in lines_of(text) {
+    result.has(number) == (not is_setting(line) or read_song(text).has_problem_on(number))
+  }
+
+  song = read_song(text)
+  lines = lines_of(text)
+  var numbers = List<Size>()
+  for number, line in lines {
+    invariant every kept in numbers { kept < number }
+    invariant every i in 1..numbers.size { numbers[i - 1] < numbers[i] }
+    invariant every done in 0..number {
+      numbers.has(done) == (not is_setting(lines[done]) or song.has_problem_on(done))
+    }
+
+    if not is_setting(line) or song.has_problem_on(number) { numbers.push(number) }
+  }
+
+  numbers
 }
 
 fn rewrite_line(line: Str, arrangement: Arrangement) -> Text {
@@ -89,6 +119,10 @@ fn respell(line: Str, from: Size, arrangement: Arrangement) -> Text {
 fn in_brackets(sign: Sign) -> Text { "[{to_ascii(sign.name())}]" }
 
 fn is_setting(line: Str) -> Bool { read_directive(line)?.name is some("key" | "capo") }
+
+fn could_set_capo(line: Str) -> Bool {
+  read_directive(line)?.name == "capo" and read_song(line).problems.is_empty()
+}
 
 fn is_title(line: Str) -> Bool {
   read_directive(line)?.name is some("title" | "t" | "artist" | "subtitle" | "st")

@@ -5,7 +5,6 @@ import ../music/note { Note }
 import ./arranging { arrange }
 import ./chord_lines { move_into_brackets }
 import ./plain_text { to_plain_text }
-import ./reader { read_song }
 
 fn heard_pitches(text: Str, signature: Signature?, capo: CapoFret?) -> List<(Int, Int)> {
   read = read_song(text)
@@ -122,7 +121,15 @@ fn outcome(lines: [Text], signature: Signature?, capo: CapoFret?) -> (Text, List
   read = read_song(text)
   arrangement = arrange(read, signature, capo)
   problems = read.problems.map(problem => "{problem.span.line}: {problem.message}")
-  (to_plain_text(read, arrangement), problems, write_arrangement(text, arrangement))
+
+  // A line that's ignored keeps its own wording.
+  rewritten = write_arrangement(text, arrangement)
+  var new_lines = lines_of(rewritten)
+  for problem in read_song(rewritten).problems {
+    if is_setting(new_lines[problem.span.line]) { new_lines[problem.span.line] = "ignored" }
+  }
+
+  (to_plain_text(read, arrangement), problems, new_lines.join("\n"))
 }
 
 test "a key or a capo without braces means what one with them does, wherever it stands" (

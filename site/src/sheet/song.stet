@@ -34,6 +34,10 @@ pub fn Song.name(self) -> Text {
   if @title.is_empty() { "Untitled song" } else { @title }
 }
 
+pub fn Song.has_problem_on(self, line: Size) -> Bool {
+  @problems.any(problem => problem.span.line == line)
+}
+
 // Comments and cues alone don't make a section, and may go with a repeat.
 pub fn Line.has_music(self) -> Bool {
   self is :lyric(runs, _) and runs.any(run => run.chord() is not none or not run.text.is_blank())
