@@ -105,3 +105,9 @@ test "the copy wraps at 72 columns, by the widths of the new key's chords" {
   expect to_plain_text(song, arrange(song, 2, none)).lines()[3..]
     == ["F#m ".repeat(18).trim(), "la  ".repeat(18).trim(), "F#m", "la"]
 }
+
+test "chords that have no words don't stand over the next line's" {
+  song = read_song("Intro: [G] [C]\nHello there")
+  expect to_plain_text(song, arrange(song, none, none)).lines()[3..]
+    == ["Intro:", "G C", "", "Hello there"]
+}
