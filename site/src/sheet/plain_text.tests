@@ -1,4 +1,5 @@
 import ./arranging { arrange }
+import ./chord_lines { move_into_brackets }
 import ./lyric { read_runs }
 import ./reader { read_song }
 
@@ -110,4 +111,32 @@ test "chords that have no words don't stand over the next line's" {
   song = read_song("Intro: [G] [C]\nHello there")
   expect to_plain_text(song, arrange(song, none, none)).lines()[3..]
     == ["Intro:", "G C", "", "Hello there"]
+}
+
+// The last of these wraps, and leaves a chord alone on a row.
+table SongLine | text: Str {
+  chords       | "[G] [C]"
+  words        | "hello there"
+  both         | "[Am]la [D]di"
+  comment      | "\{c: softly}"
+  blank        | ""
+  wrapped      | "[Em]la la la la la la la la la la la la la la la la la la la la la la la la [D7]"
+}
+
+fn chords_with_letters(song: Song) -> List<(Text, Char?)> {
+  var found = List<(Text, Char?)>()
+  for line in song.sections.flat_map(section => section.lines) {
+    :lyric(runs, _) = line else continue
+    found.append(runs.filter_map(run => ((try run.chord()).name(), run.text.trim().chars.first())))
+  }
+
+  found
+}
+
+test "any song's copy reads back with each chord on the letter that it had, or on none" (
+  lines: List<SongLine>,
+) {
+  song = read_song(lines.map(line => line.text).join("\n"))
+  pasted = read_song(move_into_brackets(to_plain_text(song, arrange(song, none, none))))
+  expect chords_with_letters(pasted) == chords_with_letters(song)
 }
