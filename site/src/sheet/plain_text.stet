@@ -18,12 +18,15 @@ pub fn to_plain_text(song: Song, arrangement: Arrangement) -> Text {
   for section in song.sections {
     lines.push("")
     if not section.heading.label.is_empty() { lines.push("{section.heading.label}:") }
+    var rows = List<Row>()
     for line in section.lines {
       match line {
-        :lyric(runs, _) => lines.append(lay_out(arranged_runs(runs, arrangement), page_columns))
-        :comment(comment) => lines.push("({comment})")
+        :lyric(runs, _) => rows.append(lay_out(arranged_runs(runs, arrangement), page_columns))
+        :comment(comment) => rows.push(Row { words: "({comment})" })
       }
     }
+
+    lines.append(write_rows(rows))
   }
 
   lines.join("\n") + "\n"
@@ -31,15 +34,16 @@ pub fn to_plain_text(song: Song, arrangement: Arrangement) -> Text {
 
 type Row { chords: Text = "", words: Text = "" }
 
-fn lay_out(runs: [Run], columns: Int) -> List<Text> {
-  var lines = List<Text>()
+fn lay_out(runs: [Run], columns: Int) -> List<Row> {
+  var rows = List<Row>()
   var row = Row {}
   for word in words_of(runs) {
-    if row.followed_by(word).width() > columns { lines.append(replace(edit row, Row {}).lines()) }
+    if row.followed_by(word).width() > columns { rows.push(replace(edit row, Row {})) }
     row = row.followed_by(word)
   }
 
-  lines + row.lines()
+  rows.push(row)
+  rows
 }
 
 fn Row.followed_by(self, word: Word) -> Row {
@@ -77,7 +81,21 @@ fn Row.width(self) -> Int {
   max(display_width(@chords), display_width(@words.trim_end()))
 }
 
-fn Row.lines(self) -> List<Text> {
-  both: List<Text> = [@chords, @words.trim_end()]
-  both.filter(line => not line.is_empty())
+// A blank line keeps chords that have no words from standing over those of the next row.
+fn write_rows(rows: [Row]) -> List<Text> {
+  var lines = List<Text>()
+  var ends_with_chords = false
+  for row in rows {
+    if not row.chords.is_blank() {
+      lines.push(row.chords)
+      ends_with_chords = true
+    }
+
+    if row.words.is_blank() { continue }
+    if ends_with_chords and row.chords.is_blank() { lines.push("") }
+    lines.push(row.words.trim_end())
+    ends_with_chords = false
+  }
+
+  lines
 }

@@ -3,7 +3,9 @@ import ./chord_lines { move_into_brackets }
 import ./lyric { read_runs }
 import ./reader { read_song }
 
-fn laid_out(line: Str, columns: Int) -> List<Text> { lay_out(read_runs(line, 0), columns) }
+fn laid_out(line: Str, columns: Int) -> List<Text> {
+  write_rows(lay_out(read_runs(line, 0), columns))
+}
 
 expect laid_out("A[G]mazing [C]grace", 72) == [" G      C", "Amazing grace"]
 expect laid_out("A[G]mazing [C]grace", 12) == [" G", "Amazing", "C", "grace"]
