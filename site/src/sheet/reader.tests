@@ -159,6 +159,12 @@ test "a blank line may follow a new heading" {
   expect outline("[Verse]\n\na\n\n[Verse]\n\nb") == ["Verse=a", "Verse=b"]
 }
 
+test "a non-breaking space hides neither a blank line nor a heading" {
+  expect outline("Chorus:\na\n\u{a0}\nb\n\u{a0}\nChorus:") == ["Chorus=a", "=b", "Chorus*=a"]
+  expect outline("Chorus:\na\nVerse\u{a0}2:\nb\n\{chorus}\u{a0}")
+    == ["Chorus=a", "Verse 2=b", "Chorus*=a"]
+}
+
 test "each mistake is reported on its own line" {
   expect problem_lines("\{key: H}\n\{capo: 12}\n\{colour}\n\{chorus}\n[G]ok\n[Gx]a\n[G b")
     == [0, 1, 2, 3, 5, 6]
