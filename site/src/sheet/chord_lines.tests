@@ -3,6 +3,7 @@ import ../music/keys { Signature }
 import ../music/note { Note }
 import ./arranging { arrange, arranged_runs }
 import ./lyric { Run }
+import ./plain_text { to_plain_text }
 import ./reader { read_song }
 
 test "each chord goes in front of the letter that was under it" {
@@ -205,4 +206,53 @@ test "any chord goes just before the letter that's under its first column" (
   }
 
   expect move_into_brackets("{chords.pad_end(column + 5)}C\n{lyric}o") == "{expected}o [C]"
+}
+
+table Spaced | text: Str {
+  blank      | "  "
+  chorus     | " Chorus 2: "
+  square     | " [Verse 1] "
+  repeat     | "Chorus: x2 "
+  intro      | "Intro 2: G C "
+  sung       | " [Verse 2] é [D]la "
+  fence      | " \{soc: Chorus 2} "
+  unfence    | "\{ eoc } "
+  song_key   | "\{key: E minor} "
+  capo       | "Capo 2 "
+  chords     | " G  C "
+  words      | "la la "
+}
+
+// What the sheet says, apart from the kind of each space.
+fn sheet_of(text: Str) -> (Text, Size) {
+  song = read_song(text)
+  (
+    to_plain_text(song, arrange(song, none, none))
+      .replace("\u{a0}", " ")
+      .lines()
+      .map(line => line.trim_end())
+      .join("\n"),
+    song.problems.size,
+  )
+}
+
+test "a pasted song is read in the same way, whichever of its spaces are non-breaking" (
+  lines: List<(Spaced, u8)>,
+) {
+  var plain = "", pasted = ""
+  for (line, bits) in lines {
+    plain.add("{line.text}\n")
+    for index, part in line.text.split(' ').list() {
+      if index > 0 {
+        pasted.add(if (bits >> index) % 2 == 1 { "\u{a0}" } else { " " })
+      }
+
+      pasted.add(part)
+    }
+
+    pasted.add("\n")
+  }
+
+  expect sheet_of(pasted) == sheet_of(plain)
+  expect sheet_of(move_into_brackets(pasted)) == sheet_of(move_into_brackets(plain))
 }
