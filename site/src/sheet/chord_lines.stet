@@ -2,7 +2,7 @@
 import unicode { display_width, graphemes }
 import ./heading { read_heading }
 import ./lyric { read_sign }
-import ./reader { lines_of, read_directive }
+import ./reader { kind_of, lines_of }
 import ./ink { ink_of, is_woven }
 
 type Placed { column: Int, name: Text }
@@ -108,9 +108,7 @@ fn read_chord_line(line: Str) -> ChordLine? {
 }
 
 fn is_bare_lyric(line: Str) -> Bool {
-  if line.is_blank() or line.has('[') or line.starts_with("# ") { return false }
-  if read_directive(with_plain_spaces(line)) is not none { return false }
-  read_chord_line(line) is none and read_heading(line) is none
+  kind_of(line) is :lyric and not line.has('[') and read_chord_line(line) is none
 }
 
 const tab_width = 8

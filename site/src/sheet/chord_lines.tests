@@ -31,9 +31,13 @@ test "ordinary lyrics are left alone" {
   expect not has_chord_lines(text) and move_into_brackets(text) == text
 }
 
-test "words stay on the sheet, even if trimming them would make a note or a directive" {
-  song = read_song(move_into_brackets("     G\n" + each(" # 1 hit", "\{whispered}\u{a0}")))
+test "words stay on the sheet, even if trimming them would make a note" {
+  song = read_song(move_into_brackets("     G\n # 1 hit"))
   expect song.brackets().size == 1 and song.problems.is_empty()
+}
+
+test "chords never go into a directive" {
+  expect move_into_brackets("     G\n\{whispered}\u{a0}") == "[G]\n\{whispered}\u{a0}"
 }
 
 table Suffix      | text: Str {

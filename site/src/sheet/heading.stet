@@ -20,7 +20,14 @@ const section_words = [
   "instrumental", "interlude", "tag", "outro", "coda", "ending",
 ]
 
+// Pasted songs often have non-breaking spaces, which take more bytes than plain ones.
 pub fn read_heading(line: Str) -> Heading? {
+  spaced = line.replace("\u{a0}", " ")
+  heading = try read_spaced_heading(spaced)
+  Heading { ..heading, end: line.first_chars(spaced[..heading.end].char_count()).size }
+}
+
+fn read_spaced_heading(line: Str) -> Heading? {
   whole = line.trim().trim_prefix("[").trim_suffix("]").replace(":", "")
   if section_name(whole) is some(name) {
     return Heading { label: whole, name, loose_name: name, end: line.size }

@@ -106,14 +106,15 @@ pub type LineKind = blank | note | directive(Directive) | heading(Heading) | lyr
 
 pub fn kind_of(typed: Str) -> LineKind {
   line = typed.trim_end()
-  if line.is_empty() { return :blank }
+  if line.is_blank() { return :blank }
   if read_directive(line) is some(directive) { return :directive(directive) }
   if read_heading(line) is some(heading) { return :heading(heading) }
   if line.starts_with("# ") { :note } else { :lyric }
 }
 
-// Reads a line such as "{key: G}" or "Key: G".
-pub fn read_directive(line: Str) -> Directive? {
+// Reads a line such as "{key: G}" or "Key: G". Pasted songs often have non-breaking spaces.
+pub fn read_directive(typed: Str) -> Directive? {
+  line = typed.replace("\u{a0}", " ").replace("\t", " ")
   inside = line.trim().strip_prefix("\{")?.strip_suffix("}") else return read_bare_directive(line)
   (name, value) = inside.trim().cut_in(ascii_set(": "))
   Directive {
@@ -123,12 +124,11 @@ pub fn read_directive(line: Str) -> Directive? {
   }
 }
 
-// Pasted songs give their key and capo without braces, and often with non-breaking spaces. It's the
-// value that tells such a line from a lyric like "Key: to my heart".
+// Pasted songs give their key and capo without braces. It's the value that tells such a line from a
+// lyric like "Key: to my heart".
 fn read_bare_directive(line: Str) -> Directive? {
-  spaced = line.replace("\u{a0}", " ").replace("\t", " ")
-  has_colon = spaced.has(':')
-  (word, some(rest)) = spaced.trim().cut(if has_colon { ':' } else { ' ' }) else return none
+  has_colon = line.has(':')
+  (word, some(rest)) = line.trim().cut(if has_colon { ':' } else { ' ' }) else return none
   (name, value) = (word.trim().lower_ascii(), rest.trim())
   match name {
     "capo" => Directive { name, value: try fret_number(value), wording: :bare }
