@@ -12,6 +12,16 @@ test "each chord goes in front of the letter that was under it" {
   expect move_into_brackets("\u{a0}G\tC\nAmazing grace") == "A[G]mazing [C]grace"
 }
 
+test "chords go into words that share their line with a cue or a heading" {
+  expect move_into_brackets("G     C\nHello there [x2]") == "[G]Hello [C]there [x2]"
+  expect move_into_brackets("        G     C\nChorus: Hello there") == "Chorus: [G]Hello [C]there"
+}
+
+test "chords stay out of a heading, and of a line that has its own chords or no words" {
+  below = each("Chorus: Hello", "Hello [D]there", "[x2]", "[Second chorus]", "Hello [there")
+  expect move_into_brackets("G       C\n{below}") == "[G] [C]\n{below}"
+}
+
 test "chords with no words under them stay in order" {
   expect move_into_brackets("G     C  D\nla") == "[G]la [C] [D]"
   expect move_into_brackets("G | C x2\nD\nChorus:") == "[G] [|] [C] [x2]\n[D]\nChorus:"
