@@ -22,6 +22,11 @@ test "chords stay out of a heading, and of a line that has its own chords or no 
   expect move_into_brackets("G       C\n{below}") == "[G] [C]\n{below}"
 }
 
+test "a chord that's over the middle of a cue goes after it" {
+  column = each(4..=7)
+  expect move_into_brackets("{" ".repeat(column)}G\nla [x2] di") == "la [x2][G] di"
+}
+
 test "chords with no words under them stay in order" {
   expect move_into_brackets("G     C  D\nla") == "[G]la [C] [D]"
   expect move_into_brackets("G | C x2\nD\nChorus:") == "[G] [|] [C] [x2]\n[D]\nChorus:"
@@ -203,10 +208,15 @@ table Glyph | text: Str      | columns: Int {
 type Above = nothing | at_start | at_end
 
 test "any chord goes just before the letter that's under its first column" (
-  letters: List<(Glyph, Above)>,
+  lead: Lead,
+  letters: List<(Cue?, Glyph, Above)>,
 ) {
-  var chords = "", lyric = "o", expected = "o", column = 1
-  for index, (glyph, above) in letters {
+  var chords = "", lyric = "{lead.text}o", expected = copy lyric, column = Int(lyric.size)
+  for index, (cue, glyph, above) in letters {
+    bracketed = cue.map(sign => "[{sign.text}]") else ""
+    lyric.add(bracketed)
+    expected.add(bracketed)
+    column += bracketed.size
     start = if above is :at_end { column + glyph.columns - 1 } else { column }
     if above is not :nothing and start > chords.size {
       name = ["G", "Am", "(D7)"][index % 3]
@@ -219,7 +229,8 @@ test "any chord goes just before the letter that's under its first column" (
     column += glyph.columns
   }
 
-  expect move_into_brackets("{chords.pad_end(column + 5)}C\n{lyric}o") == "{expected}o [C]"
+  expect move_into_brackets("{chords.pad_end(column + 5)}C\n{lyric}o")
+    == "{expected}o [C]".trim_start()
 }
 
 table Spaced | text: Str {
