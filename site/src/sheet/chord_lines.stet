@@ -1,7 +1,7 @@
 // Most songs on the web have their chords on lines above the words. This moves them into brackets.
 import unicode { display_width, graphemes }
 import ./heading { read_heading }
-import ./lyric { read_sign }
+import ./lyric { read_runs, read_sign }
 import ./reader { kind_of, lines_of }
 import ./ink { ink_of, is_woven }
 
@@ -74,7 +74,7 @@ fn move_first_line(lines: [Str]) -> (Text, Size) {
 
   proof ink.weaves_alone(ink_of(lines[0]))
   line = read_chord_line(lines[0]) else return (lines[0], 1)
-  if line.heading.is_empty() and lines.get(1) is some(below) and is_bare_lyric(below) {
+  if line.heading.is_empty() and lines.get(1) is some(below) and can_take(line.chords, below) {
     return (merge(line.chords, with_plain_spaces(below)), 2)
   }
 
@@ -107,8 +107,20 @@ fn read_chord_line(line: Str) -> ChordLine? {
   ChordLine { heading: spaced[..start], chords: found }
 }
 
-fn is_bare_lyric(line: Str) -> Bool {
-  kind_of(line) is :lyric and not line.has('[') and read_chord_line(line) is none
+// The line below has words, and no chords of its own. If it has a heading, no chord is over that.
+fn can_take(chords: [Placed], below: Str) -> Bool {
+  start: Size = match kind_of(below) {
+    :lyric => 0
+    :heading(heading) => heading.end
+    else => return false
+  }
+
+  heading_width = display_width(with_plain_spaces(below[..start]).trim_end())
+  runs = read_runs(below, 0, from: start)
+  chords.all(chord => chord.column >= heading_width)
+    and runs.any(run => not run.text.is_blank())
+    and runs.all(run => run.chord() is none and not run.text.has('['))
+    and read_chord_line(below) is none
 }
 
 const tab_width = 8
@@ -175,13 +187,19 @@ fn merge(chords: [Placed], lyric: Str) -> Text {
   if trimmed.starts_with("# ") { " {trimmed}" } else { trimmed }
 }
 
-// Where the letter under each chord begins. The chords that are past the last letter are left out.
+// Where the letter under each chord begins. The chords that are past the last letter are left out,
+// and one that's over the middle of a cue goes after it.
 fn letters_under(chords: [Placed], lyric: Str) -> List<Size> {
   var starts = List<Size>()
-  var column = 0, start = 0
+  var column = 0, start = 0, is_in_cue = false
   for letter in graphemes(lyric) {
     column += display_width(letter)
-    while chords.get(starts.size) is some(next) and next.column < column { starts.push(start) }
+    while not is_in_cue and chords.get(starts.size) is some(next) and next.column < column {
+      starts.push(start)
+    }
+
+    if letter.has('[') { is_in_cue = true }
+    if letter.has(']') { is_in_cue = false }
     start += letter.size
   }
 
