@@ -170,6 +170,11 @@ test "each mistake is reported on its own line" {
     == [0, 1, 2, 3, 5, 6]
 }
 
+test "a chord in braces is listed as one that won't be transposed" {
+  line = each(`{c: Intro [G] [C]}`, `{c: soft} [G]la [C]la {c: loud}`)
+  expect problem_lines("[G]a\n{line}") == [1, 1]
+}
+
 test "a repeated chorus adds no brackets and no chords" {
   read = read_song("Chorus:\n[F]a [Bb]b [A#]c [F/A]d [x2]\n\nChorus:")
   expect read.brackets().size == 5
