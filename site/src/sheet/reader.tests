@@ -175,6 +175,30 @@ test "a chord in braces is listed as one that won't be transposed" {
   expect problem_lines("[G]a\n{line}") == [1, 1]
 }
 
+test "wherever a chord is typed, but for a note, it's either transposed or listed as a problem" {
+  name = each(
+    "title",
+    "artist",
+    "st",
+    "key",
+    "capo",
+    "time",
+    "tempo",
+    "c",
+    "soc",
+    "sob",
+    "eoc",
+    "chorus",
+    "x",
+  )
+  (before, after) = each(("\{", "}"), (" \{ ", " } "), ("\{", ""), ("", ""))
+  line = "{before}{name}: é [F#m]{after}"
+  read = read_song("Chorus:\na\n\n{line}\nb")
+  start = line.cut('[').0.size
+  spans = read.brackets().map(bracket => bracket.span) + read.problems.map(problem => problem.span)
+  expect spans.count(span => span == Span { line: 3, start, end: start + 5 }) == 1
+}
+
 test "a repeated chorus adds no brackets and no chords" {
   read = read_song("Chorus:\n[F]a [Bb]b [A#]c [F/A]d [x2]\n\nChorus:")
   expect read.brackets().size == 5
