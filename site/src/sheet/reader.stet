@@ -161,7 +161,10 @@ fn Reader.read_line(edit self, line: Str) {
   match kind_of(line) {
     :blank => @read_blank_line()
     :note => {}
-    :directive(directive) => @obey(directive)
+    :directive(directive) => {
+      @obey(directive)
+      @report_chords_in(line)
+    }
     :heading(heading) => {
       @begin_section(heading)
       if heading.end < line.size { @read_lyric(line, heading.end) }
@@ -192,6 +195,14 @@ fn Reader.read_lyric(edit self, line: Str, from: Size) {
   }
 
   @section.lines.push(:lyric(runs, @span.line))
+}
+
+fn Reader.report_chords_in(edit self, directive: Str) {
+  for run in read_runs(directive, @span.line) {
+    if run.bracket is some(bracket) and bracket.chord() is some(chord) {
+      @report(bracket.span, "“{chord.name()}” is inside braces, so it won't be transposed.")
+    }
+  }
 }
 
 fn Reader.obey(edit self, directive: Directive) {
