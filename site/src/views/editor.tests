@@ -57,6 +57,29 @@ test "Undo never throws away what was typed since" {
   expect tab.is_visible("The text has changed since, so that wasn't undone.")
 }
 
+test "Undo keeps a key or a capo that was chosen since" {
+  tab = open_with("\{key: G}\nG\nla")
+  tab.click("Put them in brackets")
+  tab.type("Key", "A major")
+  tab.click(css(".neck [data-fret='2']"))
+  tab.click("Undo")
+  expect tab.value(source) == "\{key: G}\nG\nla"
+  expect facts(tab) == ["Key of A major", "Capo 2, with G shapes"]
+}
+
+test "a rewrite that another tab has overtaken isn't called done" {
+  tab = open_with("G\nla")
+  tab.store(
+    :local,
+    "songbook",
+    `{"songs": [{"id": "auld-lang-syne", "text": "G\nnewer"}]}`,
+    is_heard: false,
+  )
+  tab.click("Put them in brackets")
+  expect tab.value(source) == "G\nnewer" and not tab.is_visible("Undo")
+  expect tab.is_visible("Another tab has changed the text, so it wasn't rewritten.")
+}
+
 test "the text can be rewritten to match the sheet, which stays as it was" {
   tab = open_with("\{t: T}\n\{key: Eb}\nChorus:\n[Eb]a [Bb/D]b [x2]\n\nChorus:")
   expect not tab.is_visible("Rewrite the text")
