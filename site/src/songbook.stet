@@ -55,6 +55,12 @@ pub fn Songbook.swap(edit self, expected: SavedSong, wanted: SavedSong) -> Bool 
     @songs[i] == song or (song.id == expected.id and song.text == expected.text)
   }
 
+  // A key or a capo that has been chosen since is kept.
+  claim every i, song in before {
+    (song.signature == expected.signature or @songs[i].signature == song.signature)
+      and (song.capo == expected.capo or @songs[i].capo == song.capo)
+  }
+
   index = @songs.find_where(song => song.id == expected.id and song.text == expected.text)
     else return false
   @songs[index] = wanted
