@@ -101,7 +101,11 @@ action rewrite(after: SavedSong, notice: Text) {
   overlap if running
 
   before = copy @saved
-  _ = @book.change(it => it.swap(before, after))
+  if not @book.change(it => it.swap(before, after)) {
+    toasts.show("Another tab has changed the text, so it wasn't rewritten.", kind: :warning)
+    return
+  }
+
   if not await toasts.show_with_button(notice, "Undo") { return }
   if not @book.change(it => it.swap(after, before)) {
     toasts.show("The text has changed since, so that wasn't undone.", kind: :warning)

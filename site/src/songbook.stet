@@ -48,7 +48,14 @@ pub fn Songbook.find(self, id: Str) -> edit SavedSong? {
 pub fn Songbook.swap(edit self, expected: SavedSong, wanted: SavedSong) -> Bool {
   spec before = old @songs
   claim result == any song in before { song.id == expected.id and song.text == expected.text }
-  claim if result { @songs.has(wanted) } else { identical(self, old self) }
+  claim if result {
+    any i, song in before {
+      song.id == expected.id and @songs[i].text == wanted.text
+        and (song.signature != expected.signature or @songs[i].signature == wanted.signature)
+        and (song.capo != expected.capo or @songs[i].capo == wanted.capo)
+        and @songs[i].id == song.id
+    }
+  } else { identical(self, old self) }
 
   // No other song is overwritten, and nor is anything that has been typed since.
   claim @songs.size == before.size and every i, song in before {
@@ -63,7 +70,10 @@ pub fn Songbook.swap(edit self, expected: SavedSong, wanted: SavedSong) -> Bool 
 
   index = @songs.find_where(song => song.id == expected.id and song.text == expected.text)
     else return false
-  @songs[index] = wanted
+  edit song = @songs[index]
+  song.text = wanted.text
+  if song.signature == expected.signature { song.signature = wanted.signature }
+  if song.capo == expected.capo { song.capo = wanted.capo }
   true
 }
 
