@@ -28,6 +28,14 @@ test "an empty sheet says what to type" {
   expect tab.has_text(css(".paper"), "Type some lyrics")
 }
 
+test "a Hebrew line runs from the right, with each chord at its syllable's first letter" {
+  tab = open_with("[Am]הבה נגי[E]לה")
+  [first, second, third] = tab.bounding_boxes(css(".syllable")) else panic("not three syllables")
+  expect first.x > second.x > third.x
+  name = tab.bounding_box(css(".chord", text: "Am"))
+  expect (name.x + name.width - first.x - first.width).abs() < 0.5
+}
+
 const awkward_song = """
   [Cmaj7]I [F#m7b5]a[Bbsus4]m [G]on[D/F#][Em7] my way to the [A7sus4]fair, and [C]back again
   Su[C]percali[Gmaj7/B]fragi[Am7]listicexpi[Fmaj7]ali[G7sus4]dociousandthensomemoreletters
