@@ -42,10 +42,33 @@ const awkward_song = """
   [Am]さくらさくら[Dm]やよいの空は[E7]見わたす限り [C] [G] [Am] [F] [Cadd9][Gsus4]
   """
 
-fn expect_chords_in_place(tab: BrowserTab, count: Int, width: Int) {
-  names = tab.bounding_boxes(css(".chord"))
-  syllables = tab.bounding_boxes(css(".chord + .syllable"))
-  words = tab.bounding_boxes(css(".syllable"))
+const hebrew_song = """
+  [Am]הבה נגילה [E7]הבה נגי[F#m7b5]לה [(G/B)]ו[Cadd9]נשמחה, הבה נרננה [Dm]ונשמחה [x2]
+  """
+
+type Direction = from_left | from_right
+
+// A song that runs from the right is measured in a mirror.
+fn boxes(
+  tab: BrowserTab,
+  selector: Str,
+  width: Int,
+  direction: Direction,
+) -> List<test_tabs.BoundingBox> {
+  found = tab.bounding_boxes(css(selector))
+  if direction is :from_left { return found }
+  found.map(box => test_tabs.BoundingBox { ..box, x: F64(width) - box.x - box.width })
+}
+
+fn expect_chords_in_place(tab: BrowserTab, count: Int, width: Int, direction: Direction) {
+  names = boxes(tab, ".chord", width, direction)
+  syllables = boxes(tab, ".chord + .syllable", width, direction)
+  words = boxes(tab, ".syllable", width, direction)
+  for i in 1..words.size {
+    before = words[i - 1]
+    expect words[i].x > before.x + before.width - 0.5 or words[i].y > before.y
+  }
+
   expect names.size == count and syllables.size == count
   expect not tab.overflows_horizontally(css(".lyric, .chord"))
   for i, name in names {
@@ -68,7 +91,7 @@ test "at any width, a chord sits on its syllable and clear of every other" {
 
   for width in [260, 320, 390, 480, 600, 700, 760, 1000, 1100, 1280, 1900] {
     tab.resize(width, 900)
-    expect_chords_in_place(tab, 22, width)
+    expect_chords_in_place(tab, 22, width, :from_left)
   }
 }
 
@@ -82,13 +105,18 @@ const cluttered_song = """
   """
 
 // Each song, with the number of signs on its sheet.
-fn songs_to_measure() -> List<(Text, Int)> {
-  [(awkward_song, 22), (cluttered_song, 24), (samples.songs[0].text, 60)]
+fn songs_to_measure() -> List<(Text, Int, Direction)> {
+  [
+    (awkward_song, 22, :from_left),
+    (cluttered_song, 24, :from_left),
+    (samples.songs[0].text, 60, :from_left),
+    (hebrew_song, 7, :from_right),
+  ]
 }
 
 test "in every key, a chord keeps its syllable as its name grows or shrinks" {
   set_time_limit(120s)
-  (text, count) = each(songs_to_measure())
+  (text, count, direction) = each(songs_to_measure())
   tab = open_with(text)
   first_letters = letters_under_chords(tab)
   var sheets = Set<Text>()
@@ -98,7 +126,7 @@ test "in every key, a chord keeps its syllable as its name grows or shrinks" {
     expect letters_under_chords(tab) == first_letters
     for width in [300, 1280] {
       tab.resize(width, 900)
-      expect_chords_in_place(tab, count, width)
+      expect_chords_in_place(tab, count, width, direction)
     }
   }
 
@@ -111,7 +139,7 @@ fn letters_under_chords(tab: BrowserTab) -> List<Char?> {
 
 test "in print, a chord sits on its syllable and stays on the paper" {
   set_time_limit(120s)
-  (text, count) = each(songs_to_measure())
+  (text, count, direction) = each(songs_to_measure())
   tab = open_with(text)
   tab.click(css("button[data-fret='4']"))
   if each(false, true) {
@@ -124,6 +152,6 @@ test "in print, a chord sits on its syllable and stays on the paper" {
   // What's inside the margins of A6, A5, A4, Letter, and A4 on its side.
   for width in [320, 483, 718, 740, 1047] {
     tab.resize(width, 900)
-    expect_chords_in_place(tab, count, width)
+    expect_chords_in_place(tab, count, width, direction)
   }
 }
