@@ -63,7 +63,12 @@ view SongSection(section: Section) {
 }
 
 view Lyric(number: Size, runs: List<Run>) {
-  <p class="lyric" data-line={number} class.instrumental={runs.all(run => run.text.is_blank())}>
+  <p
+    class="lyric"
+    dir="auto"
+    data-line={number}
+    class.instrumental={runs.all(run => run.text.is_blank())}
+  >
     for i, word in words_of(runs) key i {
       <span class="word">
         for j, piece in word.pieces key j {
@@ -88,6 +93,7 @@ view ChordName(bracket: Bracket) {
     disabled={screen.is_rehearsing}
     on.click={cursor.select(bracket.span)}
   >
-    {bracket.sign.name()}
+    // This keeps the name's letters from deciding which way the line runs.
+    <bdi>{bracket.sign.name()}</bdi>
   </button>
 }
