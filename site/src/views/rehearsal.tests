@@ -1,5 +1,5 @@
 import test_tabs { BrowserTab, css, open_tab, wait }
-import ../helpers { source }
+import ../helpers { open_with, source }
 
 with test_tabs
 
@@ -50,4 +50,11 @@ test "a stray tap on a chord doesn't end the rehearsal" {
   tab.pointer_down()
   tab.pointer_up()
   expect tab.is_visible("Done")
+}
+
+test "a rehearsal's sheet takes the focus, so that the keys can scroll it" {
+  tab = open_with("la\n".repeat(100))
+  tab.click("Rehearse")
+  tab.press("shift+tab")
+  expect tab.is_focused(css(".desk"))
 }
