@@ -49,6 +49,19 @@ test "the shortcuts work, but not while typing" {
   expect tab.is_visible(source) and not tab.is_visible("Typing a song")
 }
 
+test "Tab reaches the sheet's scrolling box on every screen, even with no chord in it" {
+  tab = open_with("la\n".repeat(100))
+  tab.resize(each(390, 1280), 800)
+  if each(false, true) { tab.click("Rehearse") }
+  for _ in 0..30 {
+    if tab.count(css(".desk:focus")) == 1 { break }
+    if tab.count(css("#source:focus")) == 1 { tab.press("escape") }
+    tab.press("tab")
+  }
+
+  expect tab.is_focused(css(".desk"))
+}
+
 test "random use breaks nothing" {
   set_time_limit(120s)
   open_tab("/").run_random_steps(80)
