@@ -17,7 +17,7 @@ pub view Rehearsal() {
     @is_scrolling = false
   }
 
-  <main class="desk" tabindex="-1" style.--sheet-size="{@text_pixels}px"><Paper/></main>
+  <main class="desk" tabindex="0" style.--sheet-size="{@text_pixels}px"><Paper/></main>
   <footer>
     <button class="primary" autofocus on.click={@is_scrolling = not @is_scrolling}>
       if @is_scrolling {
