@@ -205,6 +205,14 @@ test "a repeated chorus adds no brackets and no chords" {
   expect read.distinct_chords().map(chord => chord.name()) == ["F", "B♭", "F/A"]
 }
 
+test "a small text can't make an enormous sheet" {
+  read = read_song("Chorus:\n" + "[G]la la\n".repeat(300) + "Chorus:\n".repeat(300) + "Tag: end")
+
+  // The chorus is 2,700 bytes, so its 38th repeat is the one that passes 100,000.
+  expect read.sections.sum(section => section.lines.size) == 39 * 300 + 1
+  expect read.problems.size == 300 - 38
+}
+
 test "two names for one chord count as one" {
   read = read_song("[Am] [Amin] [A-] [A] [Dsus] [Dsus4] [Dsus2] [E7#9] [E7b9] [(E7#9)]")
   expect read.distinct_chords().map(chord => chord.name())
