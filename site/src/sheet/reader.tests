@@ -213,6 +213,18 @@ test "a small text can't make an enormous sheet" {
   expect read.problems.size == 300 - 38
 }
 
+test "whatever is repeated, a sheet is at most 100 KB longer than twice its text" {
+  chorus =
+    each("la\n".repeat(300), "la ".repeat(300), "[G]".repeat(300), "la\n\{c: {"o".repeat(900)}}")
+  text = "Chorus:\n{chorus}\n" + each("Chorus:\n", "\{chorus}\n", "[Chorus] x2\n\n").repeat(500)
+  shown = read_song(text).sections.flat_map(section => section.lines).sum(line => match line {
+    :lyric(runs, _) => runs.sum(run => (run.bracket?.sign.name().size else 0) + run.text.size)
+    :comment(comment) => comment.size
+  })
+
+  expect shown <= 2 * text.size + 100_000
+}
+
 test "two names for one chord count as one" {
   read = read_song("[Am] [Amin] [A-] [A] [Dsus] [Dsus4] [Dsus2] [E7#9] [E7b9] [(E7#9)]")
   expect read.distinct_chords().map(chord => chord.name())
