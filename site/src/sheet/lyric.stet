@@ -27,6 +27,11 @@ pub fn Bracket.chord(self) -> Chord? {
 
 pub fn Run.chord(self) -> Chord? { (try @bracket).chord() }
 
+pub fn Run.byte_count(self) -> Int {
+  bracket = @bracket else return @text.size
+  bracket.span.end - bracket.span.start + @text.size
+}
+
 // The part of the line that a run was read from.
 pub spec fn Run.as_typed(self, text: Str) -> [u8] {
   bracket = @bracket else return @text.bytes

@@ -11,6 +11,9 @@ pub type Wording = braces | bare | key_of
 
 pub data Directive { name: Text, value: Text, wording: Wording }
 
+// A sheet could otherwise grow with the square of its text, until the page couldn't open.
+const most_repeated_bytes = 100_000
+
 type Reader {
   // The text's lines, which only the claims look at.
   typed: [Str],
@@ -23,7 +26,9 @@ type Reader {
   is_fenced: Bool = false,
   key_wording: Wording = :braces,
   has_capo: Bool = false,
+  repeated_bytes: Int = 0,
 }
+  claim @repeated_bytes == bytes_repeated_in(@song.sections)
   claim repeats_are_right(@song.sections) and not @section.is_repeat
   claim every section in @song.sections { are_in_place(section.lines, @typed) }
   claim are_in_place(@section.lines, @typed)
@@ -33,7 +38,7 @@ spec fn repeats_are_right(sections: [Section]) -> Bool {
 }
 
 // A repeat ends with all the lines of an earlier section, after any comments and cues of its own.
-// And a heading is never left empty if there's one with its name to repeat.
+// And a heading is never left empty if there's one with its name to repeat, and room to repeat it.
 spec fn is_right_after(section: Section, earlier: [Section]) -> Bool {
   heading = section.heading
   if section.is_repeat {
@@ -42,7 +47,14 @@ spec fn is_right_after(section: Section, earlier: [Section]) -> Bool {
     }
   }
 
-  section.has_music() or heading.label.is_empty() or is_right_choice(none, earlier, heading)
+  section.has_music()
+    or heading.label.is_empty()
+    or is_right_choice(none, earlier, heading)
+    or bytes_repeated_in(earlier) > 100_000
+}
+
+spec fn bytes_repeated_in(sections: [Section]) -> Int {
+  sections.sum(section => if section.is_repeat { section.byte_count() } else { 0 })
 }
 
 spec fn has_lines_of(repeat: Section, source: Section) -> Bool {
@@ -264,15 +276,19 @@ fn Reader.begin_section(edit self, heading: Heading) {
 fn Reader.end_section(edit self) {
   label = copy @section.heading.label
   if not @section.has_music() and not label.is_empty() {
-    if @earlier_section() is some(index) {
-      @section.lines.extend(@song.sections[index].lines)
-      @section.is_repeat = true
-    } else {
-      @report(@heading_span, "“{label}” has no lines, and there's no earlier one to repeat.")
+    match @earlier_section() {
+      some(index) if @repeated_bytes <= most_repeated_bytes => {
+        @section.lines.extend(@song.sections[index].lines)
+        @section.is_repeat = true
+      }
+      some(_) => @report(@heading_span, "“{label}” isn't written out, since the sheet is too long.")
+      none =>
+        @report(@heading_span, "“{label}” has no lines, and there's no earlier one to repeat.")
     }
   }
 
   finished = replace(edit @section, Section {})
+  if finished.is_repeat { @repeated_bytes += finished.byte_count() }
   if not finished.lines.is_empty() or not label.is_empty() { @song.sections.push(finished) }
   @is_fenced = false
 }

@@ -47,6 +47,14 @@ pub fn Section.has_music(self) -> Bool { @lines.any(line => line.has_music()) }
 
 pub fn Section.can_be_repeated(self) -> Bool { not @is_repeat and @has_music() }
 
+// About how much text it would take to type its lines out.
+pub fn Section.byte_count(self) -> Int {
+  @lines.size + @lines.sum(line => match line {
+    :lyric(runs, _) => runs.sum(run => run.byte_count())
+    :comment(comment) => comment.size
+  })
+}
+
 fn Section.brackets(self) -> List<Bracket> {
   var found = List<Bracket>()
   for line in @lines {
