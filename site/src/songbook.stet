@@ -35,6 +35,7 @@ pub const new_text = "\{title: {new_title}}\n\nVerse 1:\n"
 // The first song stands in for one that has been deleted.
 pub fn Songbook.index_of(self, id: Str) -> Size {
   claim result < @songs.size
+  claim if @songs.any(song => song.id == id) { @songs[result].id == id }
 
   @songs.find_where(song => song.id == id) else 0
 }
