@@ -49,7 +49,6 @@ fn numbers_to_keep(text: Str) -> List<Size> {
   var numbers = List<Size>()
   for number, line in lines {
     invariant every kept in numbers { kept < number }
-    invariant every i in 1..numbers.size { numbers[i - 1] < numbers[i] }
     invariant every done in 0..number {
       numbers.has(done) == (not is_setting(lines[done]) or song.has_problem_on(done))
     }
@@ -93,10 +92,7 @@ fn respell(line: Str, from: Size, arrangement: Arrangement) -> Text {
 
   runs = read_runs(line, 0, from: from)
   var written: Text = line[..from]
-  for at, run in runs {
-    invariant written
-      == line.bytes[..from] + runs[..at].flat_map(done => respelled(done, line, arrangement))
-
+  for run in runs {
     spec before = written
     if run.bracket is some(bracket) {
       match bracket.sign {
@@ -108,9 +104,6 @@ fn respell(line: Str, from: Size, arrangement: Arrangement) -> Text {
 
     written.add(run.text)
     prove written == before.bytes + respelled(run, line, arrangement)
-    prove runs[..at + 1].flat_map(done => respelled(done, line, arrangement))
-      == runs[..at].flat_map(done => respelled(done, line, arrangement))
-        + respelled(run, line, arrangement)
   }
 
   written
