@@ -51,12 +51,15 @@ pub fn Songbook.swap(edit self, expected: SavedSong, wanted: SavedSong) -> Bool 
   claim result == any song in before { song.id == expected.id and song.text == expected.text }
   claim if result {
     any i, song in before {
-      song.id == expected.id and @songs[i].text == wanted.text
+      song.id == expected.id
+        and @songs[i].text == wanted.text
         and (song.signature != expected.signature or @songs[i].signature == wanted.signature)
         and (song.capo != expected.capo or @songs[i].capo == wanted.capo)
         and @songs[i].id == song.id
     }
-  } else { identical(self, old self) }
+  } else {
+    identical(self, old self)
+  }
 
   // No other song is overwritten, and nor is anything that has been typed since.
   claim @songs.size == before.size and every i, song in before {

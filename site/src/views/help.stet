@@ -24,7 +24,7 @@ const notation = [
     `{capo: 2} or Capo 2`,
     "The typed chords are shapes for a capo on this fret. “Capo: 2”, “Capo 2nd fret”, “Capo: 2nd fret” and “Capo on 2nd fret” work too. Other wordings of a key or a capo stay lyrics.",
   ),
-  (`{comment: Slowly}`, "A note to the band."),
+  (`{comment: Slowly}`, "A note to the band. Chords in it aren't transposed."),
   ("[N.C.] [x2] [*softly]", "Cues, which stand over the words and are never transposed."),
   (
     "Intro: G | (C) D x2",
