@@ -1,5 +1,5 @@
 import test_tabs { BrowserTab, css }
-import ../helpers { chords, open_with }
+import ../helpers { chords, open_with, source }
 import ../songbook { samples }
 
 with test_tabs
@@ -20,6 +20,35 @@ test "a chorus that's typed once is drawn wherever it's named" {
 test "each repeat is drawn with its own chorus's words" {
   tab = open_with("Chorus:\n[C]one\n\nChorus 2:\n[G]two\n\nChorus:\n\nchorus 2 x2")
   expect tab.texts(css(".syllable")) == ["one", "two", "one", "two"]
+}
+
+test "in a chart with a blank line under every heading, a second chorus has just its own words" {
+  rest = "[G]one\n\n[Chorus]\n\n[D]two\n\n[Chorus]"
+  tab = open_with("[Chorus]\n\n{rest}")
+  expect tab.texts(css(".song-section h2")) == ["Chorus", "Chorus", "Chorus again"]
+  expect chords(tab) == "G D D"
+  tab.type(source, "[Chorus]\n{rest}")
+  expect chords(tab) == "G G D G"
+}
+
+test "a heading just above a directive of its own kind is that section's label" {
+  tab = open_with("""
+    Chorus:
+    \{soc}
+    [G]old
+    \{eoc}
+    Chorus 2:
+    \{soc}
+    [D]new
+    \{eoc}
+    Chorus:
+    \{sov}
+    [C]end
+    \{eov}
+    """)
+
+  expect tab.texts(css(".song-section h2")) == ["Chorus", "Chorus 2", "Chorus again", "Verse"]
+  expect chords(tab) == "G D G C" and tab.count(css(".problems li")) == 0
 }
 
 test "an empty sheet says what to type" {
