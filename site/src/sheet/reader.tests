@@ -301,3 +301,51 @@ test "every repeat shows the section that it names, however the two were typed" 
   expect outline(text).map(section => "{section.cut('=').1 else ""}") == expected
   expect problem_lines(text).size == expected.count(words => words.is_empty())
 }
+
+// None of these can stand in for another.
+table Title | label: Str | family: Family {
+  chorus_1  | "Chorus 1" | :chorus
+  chorus_2  | "Chorus 2" | :chorus
+  refrain   | "Refrain"  | :chorus
+  bridge    | "Bridge"   | :bridge
+  verse_1   | "Verse 1"  | :verse
+}
+
+type Opening = heading | directive | heading_above_directive
+type Blanks = Int where 0 <= it <= 2
+
+// The blank lines come between its opening and its words.
+data Stanza { title: Title, opening: Opening, is_short: Bool, blanks: Blanks, has_words: Bool }
+
+fn Stanza.text(self, words: Str) -> Text {
+  (label, family) = (@title.label, @title.family.name)
+  start = if @is_short { "so{family[..1]}" } else { "start_of_{family}" }
+  body = "\n".repeat(@blanks) + if @has_words { "{words}\n" } else { "" }
+  match @opening {
+    :heading => if @is_short { "{label}:\n{body}" } else { "[{label}]\n{body}" }
+    :directive => "\{{start}: {label}}\n{body}\{end_of_{family}}\n"
+    :heading_above_directive => "{label}:\n\{{start}}\n{body}\{end_of_{family}}\n"
+  }
+}
+
+test "however a chart is spaced and labelled, its sheet has just the repeats that it asks for" (
+  stanzas: List<Stanza>,
+) {
+  var text = "", expected = List<Text>(), latest = Map<Title, (Text, Blanks)>()
+  for index, stanza in stanzas {
+    (label, words) = (stanza.title.label, "words {index}")
+    text.add(stanza.text(words))
+    earlier = copy latest.get(stanza.title)
+    is_cut_off = stanza.opening is :heading and stanza.blanks > 0 and earlier?.1 == 0
+    if stanza.has_words and not is_cut_off {
+      expected.push("{label}={words}")
+      latest[stanza.title] = (words, stanza.blanks)
+    } else {
+      expected.push(if earlier is some((repeated, _)) { "{label}*={repeated}" } else { "{label}=" })
+      if stanza.has_words { expected.push("={words}") }
+    }
+  }
+
+  expect outline(text) == expected
+  expect problem_lines(text).size == expected.count(section => section.ends_with("="))
+}
