@@ -80,6 +80,11 @@ pub fn Heading.is_chorus(self) -> Bool {
   @loose_name.starts_with("chorus") or @loose_name.starts_with("refrain")
 }
 
+// The kind is a directive's, which is "Chorus", "Verse" or "Bridge".
+pub fn Heading.is_of_kind(self, kind: Str) -> Bool {
+  if kind == "Chorus" { @is_chorus() } else { @loose_name.starts_with(kind.lower_ascii()) }
+}
+
 // Each verse has its own words, so "Verse" alone repeats nothing.
 pub fn Heading.is_new_verse(self) -> Bool { @name == "verse" and @loose_name == "verse" }
 

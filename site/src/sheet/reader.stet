@@ -15,7 +15,7 @@ pub data Directive { name: Text, value: Text, wording: Wording }
 const most_repeated_bytes = 100_000
 
 type Reader {
-  // The text's lines, which only the claims look at.
+  // The text's lines.
   typed: [Str],
   song: Song = Song {},
   section: Section = Section {},
@@ -185,10 +185,30 @@ fn Reader.read_line(edit self, line: Str) {
   }
 }
 
-// A heading that has nothing to repeat waits for its lines, even across a blank one.
 fn Reader.read_blank_line(edit self) {
-  is_waiting = not @section.has_music() and @earlier_section() is none
-  if not @is_fenced and not is_waiting { @end_section() }
+  if @is_under_heading() and not @section.has_music() { @section.is_spaced = true }
+  if not @is_fenced and not @is_waiting() { @end_section() }
+}
+
+fn Reader.is_under_heading(self) -> Bool {
+  not @section.heading.label.is_empty() and @span.line == @heading_span.line + 1
+}
+
+// A heading waits for its lines across blank ones if it has nothing to repeat, or if the section
+// that it would repeat was typed in that way too.
+fn Reader.is_waiting(self) -> Bool {
+  if @section.has_music() { return false }
+  earlier = @earlier_section() else return true
+
+  // The first of the blank lines looks ahead for them all.
+  @section.is_spaced
+    and @song.sections[earlier].is_spaced
+    and (not @is_under_heading() or begins_with_music(@typed[@span.line..]))
+}
+
+fn begins_with_music(lines: [Str]) -> Bool {
+  first = lines.first_where(line => not line.is_blank()) else return false
+  kind_of(first) is :lyric and Line.lyric(read_runs(first, 0), 0).has_music()
 }
 
 fn Reader.read_lyric(edit self, line: Str, from: Size) {
@@ -232,7 +252,7 @@ fn Reader.obey(edit self, directive: Directive) {
     "start_of_bridge" | "sob" => @begin_fenced("Bridge", value)
     "end_of_chorus" | "eoc" | "end_of_verse" | "eov" | "end_of_bridge" | "eob" => @end_section()
     "chorus" => {
-      @begin_fenced("Chorus", value)
+      @begin_section(fenced_heading("Chorus", value))
       @end_section()
     }
     else => @report_line("“\{{name}}” isn't understood, so it's left off the sheet.")
@@ -261,8 +281,16 @@ fn Reader.read_capo(edit self, value: Str) {
   }
 }
 
+// A heading of the same kind that's alone on the line above serves as the label.
 fn Reader.begin_fenced(edit self, kind: Str, label: Str) {
-  @begin_section(fenced_heading(kind, label))
+  is_under_lone_heading = @is_under_heading() and not @is_fenced and @section.lines.is_empty()
+  if label.is_empty() and is_under_lone_heading and @section.heading.is_of_kind(kind) {
+    above = replace(edit @section, Section {})
+    @begin_section(fenced_heading(kind, above.heading.label))
+  } else {
+    @begin_section(fenced_heading(kind, label))
+  }
+
   @is_fenced = true
 }
 

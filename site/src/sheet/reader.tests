@@ -159,6 +159,36 @@ test "a blank line may follow a new heading" {
   expect outline("[Verse]\n\na\n\n[Verse]\n\nb") == ["Verse=a", "Verse=b"]
 }
 
+test "a spaced heading is still a repeat unless words or chords come next" {
+  first = "Chorus:\n\na\n\n"
+  expect outline("{first}Chorus:\n\n\n[G]") == ["Chorus=a", "Chorus="]
+  expect outline("{first}Chorus:\n\nVerse: b") == ["Chorus=a", "Chorus*=a", "Verse=b"]
+  expect outline("{first}Chorus:\n\n\{c: slow}\nb") == ["Chorus=a", "Chorus*=a", "=(slow)/b"]
+  expect outline("{first}Chorus:\n\{c: slow}\n\nb") == ["Chorus=a", "Chorus*=(slow)/a", "=b"]
+  expect outline("{first}Chorus:\n\n[x2]\nb") == ["Chorus=a", "Chorus*=a", "=/b"]
+  expect outline("{first}\{chorus}\n\nb") == ["Chorus=a", "Chorus*=a", "=b"]
+}
+
+test "the blank line that ends a one-line section isn't one under its heading" {
+  expect outline("Chorus: a\n\nChorus:\n\nb") == ["Chorus=a", "Chorus*=a", "=b"]
+}
+
+test "a heading labels no directive that's labelled, of another kind or further down" {
+  above = each(
+    "Chorus:\n\{soc: Chorus}",
+    "Chorus:\n\n\{soc}",
+    "Chorus: [x2]\n\{soc}",
+    "Chorus:\n\{sob}",
+    "Pre-chorus:\n\{soc}",
+    "\{soc}\n\{soc}",
+    "\{chorus}\n\{soc}",
+    "Chorus:\n\{chorus}",
+  )
+
+  sections = read_song("Chorus: a\nPre-chorus: b\n{above}").sections
+  expect sections.size == 4 and sections[2].is_repeat
+}
+
 test "a non-breaking space hides neither a blank line nor a heading" {
   expect outline("Chorus:\na\n\u{a0}\nb\n\u{a0}\nChorus:") == ["Chorus=a", "=b", "Chorus*=a"]
   expect outline("Chorus:\na\nVerse\u{a0}2:\nb\n\{chorus}\u{a0}")
@@ -302,7 +332,6 @@ test "every repeat shows the section that it names, however the two were typed" 
   expect problem_lines(text).size == expected.count(words => words.is_empty())
 }
 
-// None of these can stand in for another.
 table Title | label: Str | family: Family {
   chorus_1  | "Chorus 1" | :chorus
   chorus_2  | "Chorus 2" | :chorus
@@ -328,20 +357,32 @@ fn Stanza.text(self, words: Str) -> Text {
   }
 }
 
+// Which of the earlier sections a stanza would repeat.
+fn Stanza.source(self, typed_out: [(Stanza, Text)]) -> (Stanza, Text)? {
+  if typed_out.last_where(((earlier, _)) => earlier.title == @title) is some(found) { return found }
+  if @opening is :heading or @title.family is :verse { return none }
+
+  // A directive makes do with the latest of its kind, which a refrain only is in braces.
+  typed_out.last_where(
+    ((earlier, _)) => earlier.title.family == @title.family
+      and (earlier.title is not :refrain or earlier.opening is not :heading)
+  )
+}
+
 test "however a chart is spaced and labelled, its sheet has just the repeats that it asks for" (
   stanzas: List<Stanza>,
 ) {
-  var text = "", expected = List<Text>(), latest = Map<Title, (Text, Blanks)>()
+  var text = "", expected = List<Text>(), typed_out = List<(Stanza, Text)>()
   for index, stanza in stanzas {
     (label, words) = (stanza.title.label, "words {index}")
     text.add(stanza.text(words))
-    earlier = copy latest.get(stanza.title)
-    is_cut_off = stanza.opening is :heading and stanza.blanks > 0 and earlier?.1 == 0
+    source = stanza.source(typed_out)
+    is_cut_off = stanza.opening is :heading and stanza.blanks > 0 and source?.0.blanks == 0
     if stanza.has_words and not is_cut_off {
       expected.push("{label}={words}")
-      latest[stanza.title] = (words, stanza.blanks)
+      typed_out.push((stanza, words))
     } else {
-      expected.push(if earlier is some((repeated, _)) { "{label}*={repeated}" } else { "{label}=" })
+      expected.push(if source is some((_, repeated)) { "{label}*={repeated}" } else { "{label}=" })
       if stanza.has_words { expected.push("={words}") }
     }
   }

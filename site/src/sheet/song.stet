@@ -12,7 +12,13 @@ import ./lyric { Bracket, Run, Span }
 pub type Line = lyric(runs: List<Run>, number: Size) | comment(Text)
 
 // A repeat has the lines of the section that it repeats, so its spans lead back to those.
-pub data Section { heading: Heading = Heading {}, lines: List<Line> = [], is_repeat: Bool = false }
+pub data Section {
+  heading: Heading = Heading {},
+  lines: List<Line> = [],
+  is_repeat: Bool = false,
+  // It was typed with a blank line between its heading and its lines.
+  is_spaced: Bool = false,
+}
 
 pub data Problem { span: Span, message: Text }
 

@@ -14,6 +14,14 @@ const notation = [
     "Chorus: or [Chorus]",
     "Begins a section, which lasts until a blank line. So do Intro, Verse 1, Bridge and the like. A heading with nothing under it repeats the latest section with exactly that name. If there's none, “Chorus” repeats the latest chorus, such as Chorus 2.",
   ),
+  (
+    "[Chorus], a blank line, words",
+    "The words are the heading's own if the section that it would repeat also had a blank line under its heading. To repeat a chorus there anyway, type \{chorus}.",
+  ),
+  (
+    `{soc} … {eoc}`,
+    "A chorus that goes on past blank lines. \{sov} begins a verse, and \{sob} a bridge. A heading of the same kind, alone on the line just above, is its label.",
+  ),
   (`{title: …} {artist: …}`, "Name the song. Each goes on its own line, as do the next four."),
   (`{key: Em}`, "The key of the chords as they're typed. With no key line, the key is guessed."),
   (
