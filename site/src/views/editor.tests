@@ -159,6 +159,19 @@ test "an optional chord is transposed, found and rewritten in its parentheses" {
   }
 }
 
+test "tablature is neither bracketed nor transposed" {
+  tablature = "D--2--2-\nA-3-----\nE-------"
+  tab = open_with("\{key: G}\n{tablature}\n\nG   C\none two")
+  tab.click("Put them in brackets")
+  tab.type("Key", "A major")
+  expect tab.value(source) == "\{key: G}\n{tablature}\n\n[G]one [C]two"
+  expect tab.texts(css(".lyric"))[..3].join("\n") == tablature
+  expect chords(tab) == "A D" and tab.texts(css("figcaption")) == ["A", "D"]
+  tab.type(source, "G--- C---")
+  tab.click("Put them in brackets")
+  expect tab.value(source) == "[G---] [C---]"
+}
+
 test "a pasted capo and key are obeyed, and are rewritten with the chords" {
   tab = open_with("Capo 2\nKey: G\n[G]a [C]b")
   expect tab.texts(css(".facts li")) == ["Key of A major", "Capo 2, with G shapes"]
