@@ -281,3 +281,20 @@ test "a pasted song is read in the same way, whichever of its spaces are non-bre
   expect sheet_of(pasted) == sheet_of(plain)
   expect sheet_of(move_into_brackets(pasted)) == sheet_of(move_into_brackets(plain))
 }
+
+type Fret = Int where 0 <= it <= 13
+type Frets = List<Fret?> where it.size <= 8
+
+test "whatever its string and frets, a word with four hyphens is left as it was typed" (
+  string: Note,
+  frets: Frets,
+  margin: Gap?,
+) {
+  word = string.name() + frets.map(fret => "-{fret.map(number => "{number}") else ""}").join("")
+  line = "{margin?.text else ""}{word}{margin?.text else ""}"
+  if frets.size >= 4 {
+    expect not has_chord_lines(line) and move_into_brackets(line) == line
+  } else {
+    expect has_chord_lines(line) == (Chord.parse(word) is not none)
+  }
+}
