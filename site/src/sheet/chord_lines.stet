@@ -90,6 +90,7 @@ fn read_chord_line(line: Str) -> ChordLine? {
   }
 
   spaced = with_plain_spaces(line)
+  if is_tablature(spaced) { return none }
   start = read_heading(spaced)?.end else 0
   var found = List<Placed>()
   var column = 0
@@ -106,6 +107,9 @@ fn read_chord_line(line: Str) -> ChordLine? {
   if not found.any(placed => read_sign(placed.name) is :chord(_, _)) { return none }
   ChordLine { heading: spaced[..start], chords: found }
 }
+
+// One string's frets, such as "D--2--2-", can also be read as a chord's name.
+fn is_tablature(line: Str) -> Bool { line.count("-") >= 4 and not line.trim().has(' ') }
 
 // The line below has words, and no chords of its own. If it has a heading, no chord is over that.
 fn can_take(chords: [Placed], below: Str) -> Bool {

@@ -38,6 +38,7 @@ const notation = [
     "Intro: G | (C) D x2",
     "If a pasted line has only chords and cues, with or without a heading, the page offers to put them in brackets. Any other word makes it a lyric, which isn't transposed.",
   ),
+  ("D--2--2-", "A line that's one word with four or more hyphens is tablature, and stays as it is."),
 ]
 
 pub view Help() {
