@@ -26,3 +26,14 @@ test "twelve steps come back to the start" {
   for _ in 0..13 { tab.click("Up a semitone") }
   expect chords(tab) == "Am E7/G♯" and tab.is_visible("The original key")
 }
+
+test "no key is named or can be chosen until a pasted song is bracketed" {
+  tab = open_with("Am  Dm  E7    Am\none two three four")
+  expect tab.texts(css(".facts li")) == []
+  expect ["Key", "Up a semitone", "Down a semitone"].all(control => tab.is_disabled(control))
+  tab.press_in("Help", each("u", "d"))
+  tab.click("Put them in brackets")
+  expect tab.texts(css(".facts li")) == ["Key of A minor"]
+  tab.type("Key", "D minor")
+  expect chords(tab) == "Dm Gm A7 Dm"
+}
