@@ -1,4 +1,4 @@
-import test_tabs { css }
+import test_tabs { BrowserTab, css }
 import ../helpers { chords, open_with, source }
 
 with test_tabs
@@ -36,4 +36,33 @@ test "no key is named or can be chosen until a pasted song is bracketed" {
   expect tab.texts(css(".facts li")) == ["Key of A minor"]
   tab.type("Key", "D minor")
   expect chords(tab) == "Dm Gm A7 Dm"
+}
+
+// The sheet, the tools and the offer under the text.
+fn names_a_key(tab: BrowserTab) -> Bool {
+  shown = tab.texts(css(".paper, .tools, .offer")).join(" ")
+  shown.words().list().any(word => SongKey.parse(word.trim_suffix(",")) is not none)
+}
+
+test "a song with no chord and no key names none anywhere, and keeps an earlier choice" {
+  set_time_limit(120s)
+  tab = open_with("[G]la")
+  tab.type("Key", "A major")
+  if each(false, true) { tab.click(css("button[data-fret='2']")) }
+  expect names_a_key(tab)
+  for text in ["", "la [x2] [Hm]", "Capo 3\nla", "\{key: H}\nla", "# [G]la"] {
+    tab.type(source, text)
+    expect not names_a_key(tab) and not tab.is_visible("Reset")
+    tab.press_in("Help", "u")
+    tab.click("More")
+    tab.click("Copy the sheet as plain text")
+    copied = tab.copied() else panic("nothing was copied")
+    expect not copied.contains("Key") and not copied.contains("shapes")
+  }
+
+  // The choice is a signature, which has three sharps.
+  tab.type(source, "\{key: Em}")
+  expect tab.value("Key") == "F♯m" and tab.is_visible("Reset")
+  tab.type(source, "[G]la")
+  expect tab.value("Key") == "A"
 }
