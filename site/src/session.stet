@@ -24,6 +24,7 @@ pub live saved = @songs[@book.value.index_of(@open_id)]
 pub live text: Text = @saved.text.trim_prefix("\u{feff}")
 pub live song = read_song(@text)
 pub live chords = @song.distinct_chords()
+pub live has_key = @song.has_key()
 pub live original_key = arranging.original_key(@song)
 pub live arrangement = arranging.arrange(@song, @saved.signature, @saved.capo)
 pub live chosen_key = @arrangement.chosen
@@ -41,6 +42,7 @@ pub fn set_text(typed: Str) {
 
 // Choosing the original key isn't remembered, so that the key goes on following the text.
 pub fn choose_key(choice: SongKey) {
+  if not @has_key { return }
   id = @saved.id
   signature: Signature? = if choice == @original_key { none } else { choice.signature }
   @book.change(it => if edit it.find(id) is some(found) { found.signature = signature })

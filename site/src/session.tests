@@ -33,7 +33,7 @@ test "each song keeps its own text, key and capo through a reload" {
   tab.press("z")
   tab.reload()
   expect tab.value(source) == "\{title: z}\n\nVerse 1:\n"
-  expect tab.texts(css(".facts li")) == ["Key of C major"]
+  expect tab.texts(css(".facts li")) == []
   go_to(tab, "Amazing Grace")
   expect tab.texts(css(".facts li")) == ["Key of A major", "Capo 2, with G shapes", "3/4 time"]
   expect tab.value(source) == samples.songs[1].text

@@ -12,7 +12,7 @@ const page_columns = 72
 pub fn to_plain_text(song: Song, arrangement: Arrangement) -> Text {
   var lines: List<Text> = [song.name()]
   if not song.artist.is_empty() { lines.push(song.artist) }
-  lines.push("Key of {to_ascii(arrangement.chosen.full_name())}")
+  if song.has_key() { lines.push("Key of {to_ascii(arrangement.chosen.full_name())}") }
   if arrangement.capo > 0 { lines.push("Capo {arrangement.capo}") }
   lines.extend(song.details)
   for section in song.sections {

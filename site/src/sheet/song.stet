@@ -98,6 +98,9 @@ pub fn Song.chords(self) -> List<Chord> {
   @sections.flat_map(section => section.chords())
 }
 
+// Until it has, the written key is only a stand-in, which mustn't be shown or chosen from.
+pub fn Song.has_key(self) -> Bool { @given_key is not none or not @chords().is_empty() }
+
 // The key of the chords as they're typed.
 pub fn Song.written_key(self) -> SongKey {
   given = @given_key else return guess_key(@chords())

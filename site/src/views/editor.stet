@@ -46,7 +46,7 @@ view Offer() {
       "Some chords seem to be on lines of their own."
       <button class="small" on.click={session.bracket_chord_lines()}>"Put them in brackets"</button>
     </p>
-  } else if session.arrangement.shape_key() != session.arrangement.written {
+  } else if session.has_key and session.arrangement.shape_key() != session.arrangement.written {
     <p class="offer">
       "The text's chords are in {session.arrangement.written.name()}, "
       "and the sheet's are in {session.arrangement.shape_key().name()}."

@@ -23,7 +23,7 @@ const notation = [
     "A chorus that goes on past blank lines. \{sov} begins a verse, and \{sob} a bridge. A heading of the same kind, alone on the line just above, is its label.",
   ),
   (`{title: …} {artist: …}`, "Name the song. Each goes on its own line, as do the next four."),
-  (`{key: Em}`, "The key of the chords as they're typed. With no key line, the key is guessed."),
+  (`{key: Em}`, "The key of the chords as they're typed. With no key line, the key is guessed from the chords in brackets, and none can be chosen until there's one."),
   (
     "Key: A or Key of A",
     "With a capo line, the typed chords are either in this key, or in this key lowered by the capo: whichever more of the sheet's chords fit, counting each as often as it appears. A chord fits if its root and any third are in the key signature's scale. In a tie, “Key:” names the key of the typed chords, and “Key of” the key that they sound in. Braces settle the matter: replace the line with \{key: …}.",

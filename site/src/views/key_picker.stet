@@ -21,23 +21,30 @@ pub view KeyPicker() {
         class="icon"
         aria-label="Down a semitone"
         data-tip="Down a semitone"
+        disabled={not session.has_key}
         on.click={session.step_key(-1)}
       >
         <Icon name={icons.minus}/>
       </button>
       <select
         aria-label="Key"
-        value={session.chosen_key.name()}
+        disabled={not session.has_key}
+        value={if session.has_key { session.chosen_key.name() } else { "" }}
         on.change={if SongKey.parse(value) is some(choice) { session.choose_key(choice) }}
       >
-        for choice in @choices key choice.name() {
-          <option value={choice.name()}>{choice.full_name()}</option>
+        if session.has_key {
+          for choice in @choices key choice.name() {
+            <option value={choice.name()}>{choice.full_name()}</option>
+          }
+        } else {
+          <option value="">"No key yet"</option>
         }
       </select>
       <button
         class="icon"
         aria-label="Up a semitone"
         data-tip="Up a semitone"
+        disabled={not session.has_key}
         on.click={session.step_key(1)}
       >
         <Icon name={icons.plus}/>
@@ -47,7 +54,7 @@ pub view KeyPicker() {
       <span class="distance" role="status">
         {describe_move(session.original_key, session.chosen_key)}
       </span>
-      if session.chosen_key != session.original_key {
+      if session.has_key and session.chosen_key != session.original_key {
         <button class="link" on.click={session.choose_key(session.original_key)}>"Reset"</button>
       }
     </p>
@@ -55,6 +62,7 @@ pub view KeyPicker() {
 }
 
 fn describe_move(from: SongKey, to: SongKey) -> Text {
+  if not session.has_key { return "Put a chord in brackets first" }
   up = from.semitones_to(to)
   match up {
     0 if session.song.given_key is none => "Guessed from the chords"

@@ -31,11 +31,11 @@ pub view Paper() {
 
 view Facts() {
   <ul class="facts">
-    <li>"Key of " <b>{session.chosen_key.full_name()}</b></li>
+    if session.has_key { <li>"Key of " <b>{session.chosen_key.full_name()}</b></li> }
     if session.arrangement.capo > 0 {
       <li>
         <b>"Capo {session.arrangement.capo}"</b>
-        ", with {session.arrangement.shape_key().name()} shapes"
+        if session.has_key { ", with {session.arrangement.shape_key().name()} shapes" }
       </li>
     }
     for i, detail in session.song.details key i { <li>{detail}</li> }
