@@ -129,7 +129,7 @@ test "a second key line is ignored, and so is its wording" {
   expect sounding_name("Key: A\n\{key: A}\nCapo 2\n[G] [C]") == "A"
 }
 
-test "any sheet's plain-text copy has a key line and a capo line that are read back" (
+test "any sheet's plain-text copy comes back with the same key, capo and chords" (
   chart: Chart,
   signature: Signature?,
   capo: CapoFret?,
@@ -139,4 +139,7 @@ test "any sheet's plain-text copy has a key line and a capo line that are read b
   pasted = read_song(move_into_brackets(to_plain_text(song, arrangement)))
   expect pasted.given_key == arrangement.chosen and pasted.given_capo == arrangement.capo
   expect pasted.chords() == shown(song, arrangement) and pasted.problems.is_empty()
+  after = arrange(pasted, none, none)
+  expect (after.chosen, after.capo) == (arrangement.chosen, arrangement.capo)
+  expect shown(pasted, after) == shown(song, arrangement)
 }
