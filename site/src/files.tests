@@ -7,10 +7,8 @@ test "the copied sheet has the chosen key, the capo and the repeats" {
   tab = open_with("\{t: Grace}\nChorus:\nA[G]mazing [C]grace[G]\n\nChorus:")
   tab.type("Key", "B♭ major")
   tab.click(css("button[data-fret='1']"))
-  tab.click("More")
-  tab.click("Copy the sheet as plain text")
   chorus = "\nChorus:\n A      D    A\nAmazing grace\n"
-  expect tab.copied() == "Grace\nKey of Bb major\nCapo 1\n{chorus}{chorus}"
+  expect copy_of(tab) == "Grace\nKey of Bb major\nCapo 1, with A shapes\n{chorus}{chorus}"
 }
 
 test "the copied sheet can be pasted back, with its key and its capo" {

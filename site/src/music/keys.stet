@@ -32,6 +32,11 @@ pub fn SongKey.semitones_to(self, other: SongKey) -> Pitch {
   @tonic().semitones_to(other.tonic())
 }
 
+// F♯ major sounds like G♭ major, but not like F♯ minor.
+pub fn SongKey.sounds_like(self, other: SongKey) -> Bool {
+  @is_minor == other.is_minor and @semitones_to(other) == 0
+}
+
 // Of two names for the new key, this takes the one with fewer accidentals. At six each, it takes
 // the more usual ones, which are F♯ major and E♭ minor.
 pub fn SongKey.moved(self, semitones: Int) -> SongKey {

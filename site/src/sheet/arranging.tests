@@ -129,6 +129,45 @@ test "a second key line is ignored, and so is its wording" {
   expect sounding_name("Key: A\n\{key: A}\nCapo 2\n[G] [C]") == "A"
 }
 
+table ShapesLine | capo: Str     | link: Str   | ending: Str {
+  plain          | "Capo "       | ", with "   | " shapes"
+  untidy         | " CAPO\u{a0}" | ",\tWith  " | "\u{a0}SHAPES "
+}
+
+test "a capo line's shapes give the typed chords' key, and a key line has to agree" (
+  chart: Chart,
+  shapes: SongKey,
+  line: ShapesLine,
+  agreeing: Bool?,
+) {
+  // A key that's drawn freely seldom agrees.
+  named =
+    agreeing.map(is_heard => shapes.moved(if is_heard { chart.capo } else { 0 })) else chart.named
+  capo_line = "{line.capo}{chart.capo}{line.link}{shapes.name()}{line.ending}"
+  text = Chart { ..chart, named }.text().replace("Capo {chart.capo}", capo_line)
+  song = read_song(text)
+  arrangement = arrange(song, none, none)
+  typed_key = if chart.key_line is :braces { named } else { shapes }
+  expect typed_key.semitones_to(arrangement.written) == 0 and arrangement.capo == chart.capo
+  expect typed_key.is_minor == arrangement.chosen.is_minor
+  rise = typed_key.semitones_to(named)
+  is_obeyed = named.is_minor == typed_key.is_minor and (rise == 0 or rise == chart.capo)
+  ignored: List<Int> = if is_obeyed { [] } else { [Int(chart.is_capo_first)] }
+  expect song.problems.map(problem => problem.span.line) == ignored
+  if is_obeyed and rise == chart.capo { expect arrangement.chosen == named }
+
+  rewritten = read_song(write_arrangement(text, arrangement))
+  expect rewritten.written_key() == arrangement.shape_key() and rewritten.given_capo == chart.capo
+  expect rewritten.problems.size == ignored.size
+}
+
+test "with shapes, the first key line that isn't ignored still counts" {
+  expect sounding_name("Capo 5, with E minor shapes") == "Am"
+  expect sounding_name("Key of Gb\nCapo 4, with D shapes") == "G♭"
+  expect sounding_name("Key of C\nCapo 5, with G shapes\n\{key: A}") == "C"
+  expect sounding_name("Key of E\nCapo 5, with G shapes\n\{key: A}") == "D"
+}
+
 test "any sheet's plain-text copy comes back with the same key, capo and chords" (
   chart: Chart,
   signature: Signature?,

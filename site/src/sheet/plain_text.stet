@@ -12,8 +12,15 @@ const page_columns = 72
 pub fn to_plain_text(song: Song, arrangement: Arrangement) -> Text {
   var lines: List<Text> = [song.name()]
   if not song.artist.is_empty() { lines.push(song.artist) }
-  if song.has_key() { lines.push("Key of {to_ascii(arrangement.chosen.full_name())}") }
-  if arrangement.capo > 0 { lines.push("Capo {arrangement.capo}") }
+  if song.has_key() {
+    lines.push("Key of {to_ascii(arrangement.chosen.full_name())}")
+  }
+
+  if arrangement.capo > 0 {
+    shapes = ", with {to_ascii(arrangement.shape_key().name())} shapes"
+    lines.push("Capo {arrangement.capo}{if song.has_key() { shapes } else { "" }}")
+  }
+
   lines.extend(song.details)
   for section in song.sections {
     lines.push("")

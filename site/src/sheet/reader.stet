@@ -9,7 +9,11 @@ import ./song { Line, Problem, Section, Song }
 // How a directive was typed: as "{key: G}" is, as "Key: G" is, or as "Key of G" is.
 pub type Wording = braces | bare | key_of
 
-pub data Directive { name: Text, value: Text, wording: Wording }
+// Only a line such as "Capo 5, with G shapes" has shapes.
+pub data Directive { name: Text, value: Text, wording: Wording, shapes: SongKey? = none }
+
+// The key of a capo line's shapes, and the one that the capo raises them to.
+data Shapes { held: SongKey, heard: SongKey }
 
 // A sheet could otherwise grow with the square of its text, until the page couldn't open.
 const most_repeated_bytes = 100_000
@@ -17,6 +21,8 @@ const most_repeated_bytes = 100_000
 type Reader {
   // The text's lines.
   typed: [Str],
+  // They're found beforehand, since a key line that has to agree with them may come first.
+  shapes: Shapes?,
   song: Song = Song {},
   section: Section = Section {},
   // The line that's being read, and the one that began the section.
@@ -81,7 +87,7 @@ pub fn read_song(text: Str) -> Song {
   claim every section in result.sections { are_in_place(section.lines, lines_of(text)) }
 
   lines = lines_of(text)
-  var reader = Reader { typed: lines }
+  var reader = Reader { typed: lines, shapes: find_shapes(lines) }
   for index, line in lines {
     invariant reader.typed == lines
 
@@ -90,7 +96,7 @@ pub fn read_song(text: Str) -> Song {
   }
 
   reader.end_section()
-  reader.song.is_key_sounding = names_sounding_key(reader.song, reader.key_wording)
+  reader.settle_key()
   reader.song
 }
 
@@ -101,10 +107,34 @@ pub fn lines_of(text: Str) -> List<Str> {
   text.split('\n').list()
 }
 
+// Only the first capo line that has a fret of ours counts.
+fn find_shapes(lines: [Str]) -> Shapes? {
+  for line in lines {
+    directive = read_directive(line) else continue
+    if directive.name == "capo" and read_fret(directive.value) is some(fret) {
+      return directive.shapes.map(held => Shapes { held, heard: held.moved(fret) })
+    }
+  }
+
+  none
+}
+
+// The typed chords are in the key that's in braces, or else in that of the capo line's shapes.
+fn Reader.settle_key(edit self) {
+  if @song.given_key is not none and @key_wording is :braces { return }
+  if @shapes is some(shapes) {
+    // It's the key line that says whether the key is called F♯ or G♭.
+    @song.is_key_sounding = @song.given_key is some(named) and named.sounds_like(shapes.heard)
+    if not @song.is_key_sounding { @song.given_key = shapes.held }
+  } else {
+    @song.is_key_sounding = names_sounding_key(@song, @key_wording)
+  }
+}
+
 // Some charts name the key of their shapes, and others the key that the capo raises those to. So
-// unless the key is in braces, the chords decide.
+// the chords decide.
 fn names_sounding_key(song: Song, wording: Wording) -> Bool {
-  if wording is :braces or song.given_capo == 0 { return false }
+  if song.given_capo == 0 { return false }
   named = song.given_key else return false
   lowered = named.moved(-song.given_capo)
   chords = song.chords()
@@ -143,6 +173,7 @@ fn read_bare_directive(line: Str) -> Directive? {
   (word, some(rest)) = line.trim().cut(if has_colon { ':' } else { ' ' }) else return none
   (name, value) = (word.trim().lower_ascii(), rest.trim())
   match name {
+    "capo" if not has_colon and value.has(',') => capo_with_shapes(value)
     "capo" => Directive { name, value: try fret_number(value), wording: :bare }
     "key" if has_colon => key_directive(value, :bare)
     "key" if value.lower_ascii().starts_with("of ") => key_directive(value[3..], :key_of)
@@ -153,6 +184,16 @@ fn read_bare_directive(line: Str) -> Directive? {
 fn key_directive(value: Str, wording: Wording) -> Directive? {
   if SongKey.parse(value) is none { return none }
   Directive { name: "key", value, wording }
+}
+
+// Reads the "5, with G shapes" of a capo line.
+fn capo_with_shapes(text: Str) -> Directive? {
+  (number, some(rest)) = text.cut(',') else return none
+  (first, some(others)) = rest.trim().cut(' ') else return none
+  (name, some(last)) = others.cut_last(' ') else return none
+  is_worded = first.equals_no_case_ascii("with") and last.equals_no_case_ascii("shapes")
+  if not is_worded or number.to_float() is none { return none }
+  Directive { name: "capo", value: number, wording: :bare, shapes: try SongKey.parse(name) }
 }
 
 // The "2" of "2", "2nd fret" or "on 2nd fret". It needn't be a fret of ours.
@@ -238,7 +279,7 @@ fn Reader.report_chords_in(edit self, directive: Str) {
 }
 
 fn Reader.obey(edit self, directive: Directive) {
-  Directive { name, value, wording } = directive
+  Directive { name, value, wording, .. } = directive
   match name {
     "title" | "t" => @song.title = value
     "artist" | "subtitle" | "st" => @song.artist = value
@@ -265,15 +306,31 @@ fn Reader.read_key(edit self, value: Str, wording: Wording) {
     return
   }
 
-  @song.given_key = SongKey.parse(value)
+  named = SongKey.parse(value) else {
+    @report_line("Give the key as a name such as G, Bb or F#m.")
+    return
+  }
+
+  if wording is not :braces and @shapes is some(shapes) and not shapes.agree_with(named) {
+    (held, heard) = (shapes.held.name(), shapes.heard.name())
+    @report_line("The capo line's {held} shapes sound in {heard}, so this key is ignored.")
+    return
+  }
+
+  @song.given_key = named
   @key_wording = wording
-  if @song.given_key is none { @report_line("Give the key as a name such as G, Bb or F#m.") }
 }
+
+fn Shapes.agree_with(self, named: SongKey) -> Bool {
+  named.sounds_like(@held) or named.sounds_like(@heard)
+}
+
+fn read_fret(value: Str) -> CapoFret? { CapoFret.of(try value.to_int()) }
 
 fn Reader.read_capo(edit self, value: Str) {
   if @has_capo {
     @report_line("The song already has a capo, so this one is ignored.")
-  } else if value.to_int() is some(number) and CapoFret.of(number) is some(fret) {
+  } else if read_fret(value) is some(fret) {
     @song.given_capo = fret
     @has_capo = true
   } else {

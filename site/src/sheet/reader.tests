@@ -53,6 +53,26 @@ test "a capo line with an ordinal has all of its words, and no others" {
   expect outline(line) == ["={line}"] and problem_lines(line) == []
 }
 
+test "a capo line with shapes has all of its words, and no others" {
+  line = "Capo" + each(
+    " 5,",
+    " 5, with shapes",
+    " 5, with H shapes",
+    " 5, with G",
+    " 5, G shapes",
+    " 5 with G shapes",
+    " V, with G shapes",
+    ": 5, with G shapes",
+    " 5, with G shapes please",
+  )
+  expect outline(line) == ["={line}"] and problem_lines(line) == []
+}
+
+test "a capo line that's ignored gives no key" {
+  text = each("Capo 9, with G shapes", "Capo 2\nCapo 5, with G shapes")
+  expect not read_song(text).has_key() and problem_lines(text) == [text.count("\n")]
+}
+
 test "a capo on no fret of ours is a mistake, even without braces" {
   line = "Capo "
     + each("8", "-1", "2.5", "99999999999999999999", "21st fret", "99999999999999999999th fret")

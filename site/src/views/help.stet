@@ -22,15 +22,19 @@ const notation = [
     `{soc} … {eoc}`,
     "A chorus that goes on past blank lines. \{sov} begins a verse, and \{sob} a bridge. A heading of the same kind, alone on the line just above, is its label.",
   ),
-  (`{title: …} {artist: …}`, "Name the song. Each goes on its own line, as do the next four."),
+  (`{title: …} {artist: …}`, "Name the song. Each goes on its own line, as do the next five."),
   (`{key: Em}`, "The key of the chords as they're typed. With no key line, the key is guessed from the chords in brackets, and none can be chosen until there's one."),
   (
     "Key: A or Key of A",
-    "With a capo line, the typed chords are either in this key, or in this key lowered by the capo: whichever more of the sheet's chords fit, counting each as often as it appears. A chord fits if its root and any third are in the key signature's scale. In a tie, “Key:” names the key of the typed chords, and “Key of” the key that they sound in. Braces settle the matter: replace the line with \{key: …}.",
+    "With a capo line that names no shapes, the typed chords are either in this key, or in this key lowered by the capo: whichever more of the sheet's chords fit, counting each as often as it appears. A chord fits if its root and any third are in the key signature's scale. In a tie, “Key:” names the key of the typed chords, and “Key of” the key that they sound in. Braces settle the matter: replace the line with \{key: …}.",
   ),
   (
     `{capo: 2} or Capo 2`,
     "The typed chords are shapes for a capo on this fret. “Capo: 2”, “Capo 2nd fret”, “Capo: 2nd fret” and “Capo on 2nd fret” work too. Other wordings of a key or a capo stay lyrics.",
+  ),
+  (
+    "Capo 5, with G shapes",
+    "The capo, and the key of the typed chords, unless \{key: …} gives that. A key line without braces has to name that key or the one that it sounds in, or else it's ignored.",
   ),
   (`{comment: Slowly}`, "A note to the band. Chords in it aren't transposed."),
   ("[N.C.] [x2] [*softly]", "Cues, which stand over the words and are never transposed."),
