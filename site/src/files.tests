@@ -61,6 +61,14 @@ test "a key line that disagrees with a copy's shapes is a problem" {
     == ["Line 2: The capo line's G shapes sound in C, so this key is ignored."]
 }
 
+test "the chords of a copied line with a cue come back as chords" {
+  tab = open_with("\{key: G}\n[G]one [*let ring]two [D]three")
+  paste_and_bracket(tab, copy_of(tab))
+  tab.type("Key", "A major")
+  expect chords(tab) == "A let_ring E"
+  expect tab.texts(css(".chord + .syllable")) == ["one", "two", "three"]
+}
+
 test "a dropped file becomes a song, which can be downloaded again" {
   tab = open_tab("/")
   tab.add_file("song.cho", "text/plain", "\u{feff}\{t: Tune}\r\n[D]la".bytes)

@@ -142,3 +142,19 @@ test "any song's copy reads back with each chord on the letter that it had, or o
   pasted = read_song(move_into_brackets(to_plain_text(song, arrange(song, none, none))))
   expect chords_with_letters(pasted) == chords_with_letters(song)
 }
+
+test "no row of a copy comes back as something else" {
+  song = read_song(
+    each(
+      "[*G]one",
+      "[G] [C]\n[N.C.]one",
+      "[G]Solo",
+      "Chorus: [G]one\n\nOutro: Chorus",
+      "[G]# 1 hit",
+      "[C-7-5-9-13]one",
+    )
+  )
+
+  pasted = read_song(move_into_brackets(to_plain_text(song, arrange(song, none, none))))
+  expect chords_with_letters(pasted) == chords_with_letters(song)
+}
