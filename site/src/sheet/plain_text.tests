@@ -1,3 +1,5 @@
+import ../guitar/shape { CapoFret }
+import ../music/keys { Signature }
 import ./arranging { arrange }
 import ./chord_lines { move_into_brackets }
 import ./lyric { read_runs }
@@ -157,4 +159,65 @@ test "no row of a copy comes back as something else" {
 
   pasted = read_song(move_into_brackets(to_plain_text(song, arrange(song, none, none))))
   expect chords_with_letters(pasted) == chords_with_letters(song)
+}
+
+// Whatever may be typed on a line, apart from words that look like a chord line.
+table Scrap      | text: Str {
+  space          | " "
+  tab            | "\t"
+  chord          | "[G]"
+  long_chord     | "[F#m7b5/C]"
+  optional       | "[(Bb)]"
+  hyphenated     | "[C-7-5-9-13]"
+  cue            | "[*softly]"
+  spaced_cue     | "[*let\u{a0}it ring\t]"
+  chord_like_cue | "[*Am]"
+  bars           | "[| :]"
+  silence        | "[N.C.]"
+  empty_cue      | "[]"
+  heading        | "Chorus"
+  lead           | "Tag: "
+  hash           | "# "
+  braces         | "\{chorus}"
+  wide           | "空"
+  hebrew         | "שָׁלוֹם"
+  row_full       | "la la la la la la la la la la la la la la la la la la la la la la la la "
+}
+
+// A none stands for a letter that's different from its neighbours.
+type Scraps = List<Scrap?> where it.size <= 6
+
+// Each chord as it's shown, with the letter that it's over.
+fn sheet_of(song: Song, arrangement: Arrangement) -> List<(Text, Char?)> {
+  var found = List<(Text, Char?)>()
+  for line in song.sections.flat_map(section => section.lines) {
+    :lyric(runs, _) = line else continue
+    for run in arranged_runs(runs, arrangement) {
+      some(:chord(chord, is_optional)) = run.bracket?.sign else continue
+      found.push(("{chord.name()} {is_optional}", run.text.first_chars(1).trim().chars.first()))
+    }
+  }
+
+  found
+}
+
+test "the copy of any sheet with no problems comes back with each chord over its letter" (
+  lines: List<Scraps>,
+  signature: Signature?,
+  capo: CapoFret?,
+) {
+  var text = "Chorus: [D]la\n"
+  for scraps in lines {
+    var line = ""
+    for index, scrap in scraps { line.add(scrap?.text else "uvwxyz"[index..index + 1]) }
+
+    if read_song(text + line).problems.is_empty() { text.add("{line}\n") }
+  }
+
+  song = read_song(text)
+  before = arrange(song, signature, capo)
+  pasted = read_song(move_into_brackets(to_plain_text(song, before)))
+  after = arrange(pasted, none, none)
+  expect sheet_of(pasted, after) == sheet_of(song, before) and pasted.problems.is_empty()
+  expect (after.chosen, after.capo) == (before.chosen, before.capo)
 }
