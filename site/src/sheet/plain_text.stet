@@ -3,7 +3,9 @@ import unicode { display_width, pad_end }
 import ../guitar/arrangement { Arrangement }
 import ../music/note { to_ascii }
 import ./arranging { arranged_runs }
-import ./lyric { Run }
+import ./chord_lines { has_chord_lines }
+import ./lyric { Run, Sign, read_sign }
+import ./reader { kind_of }
 import ./song { Song }
 import ./wrapping { Word, words_of }
 
@@ -28,7 +30,10 @@ pub fn to_plain_text(song: Song, arrangement: Arrangement) -> Text {
     var rows = List<Row>()
     for line in section.lines {
       match line {
-        :lyric(runs, _) => rows.append(lay_out(arranged_runs(runs, arrangement), page_columns))
+        :lyric(runs, _) => {
+          laid_out = lay_out(arranged_runs(runs, arrangement), page_columns)
+          rows.append(laid_out.map(row => row.safe_to_paste()))
+        }
         :comment(comment) => rows.push(Row { words: "({comment})" })
       }
     }
@@ -39,7 +44,13 @@ pub fn to_plain_text(song: Song, arrangement: Arrangement) -> Text {
   lines.join("\n") + "\n"
 }
 
-type Row { chords: Text = "", words: Text = "" }
+type Row {
+  chords: Text = "",
+  words: Text = "",
+  // Both lines in one, with the signs in brackets.
+  bracketed: Text = "",
+  has_mistake: Bool = false,
+}
 
 fn lay_out(runs: [Run], columns: Int) -> List<Row> {
   var rows = List<Row>()
@@ -58,14 +69,34 @@ fn Row.followed_by(self, word: Word) -> Row {
   for index, piece in word.pieces {
     if piece.bracket is some(bracket) {
       row.line_up(if index > 0 and word.goes_on_after(index - 1) { '-' } else { ' ' })
-      row.chords.add(to_ascii(bracket.sign.name()).replace("\t", " "))
+      name = written_name(bracket.sign)
+      row.chords.add(name)
+      row.bracketed.add("[{name}]")
+      if bracket.sign is :unknown(_) { row.has_mistake = true }
     }
 
     // A tab's width would depend on where the copy is pasted.
-    row.words.add(piece.text.replace("\t", " "))
+    text = piece.text.replace("\t", " ")
+    row.words.add(text)
+    row.bracketed.add(text)
   }
 
   row
+}
+
+// A cue that needed a star keeps it, and is one word, so that its line is still a chord line.
+fn written_name(sign: Sign) -> Text {
+  name = to_ascii(sign.name())
+  if sign is :cue(cue) and read_sign(cue) != sign { return "*" + unicode.words(name).join("_") }
+  name.replace("\t", " ")
+}
+
+// Cues with no chord would be read back as words, and words such as "Solo" as a heading. So such a
+// row is written with brackets, and begins with an empty pair if that's what makes it a lyric.
+fn Row.safe_to_paste(self) -> Row {
+  are_chords_fine = @chords.is_blank() or has_chord_lines(@chords) or @has_mistake
+  if are_chords_fine and kind_of(@words) is :lyric | :blank { return self }
+  Row { words: if kind_of(@bracketed) is :lyric { @bracketed } else { "[]{@bracketed}" } }
 }
 
 type Fill = Char where it is ' ' | '-'

@@ -117,6 +117,20 @@ test "chords that have no words don't stand over the next line's" {
     == ["Intro:", "G C", "", "Hello there"]
 }
 
+test "a cue stands over its words, or among them if its row has no chord" {
+  song = read_song("[G]one [*let ring]two [x2]\n[*softly]three [N.C.]four\n[Hm]five\nTag: Solo")
+  expect to_plain_text(song, arrange(song, none, none)).lines()[3..] == [
+    "G   *let_ring x2",
+    "one two",
+    "[*softly]three [N.C.]four",
+    "Hm",
+    "five",
+    "",
+    "Tag:",
+    "[]Solo",
+  ]
+}
+
 // The last of these wraps, and leaves a chord alone on a row.
 table SongLine | text: Str {
   chords       | "[G] [C]"

@@ -37,7 +37,7 @@ const notation = [
     "The capo, and the key of the typed chords, unless \{key: …} gives that. A key line without braces has to name that key or the one that it sounds in, or else it's ignored.",
   ),
   (`{comment: Slowly}`, "A note to the band. Chords in it aren't transposed."),
-  ("[N.C.] [x2] [*softly]", "Cues, which stand over the words and are never transposed."),
+  ("[N.C.] [x2] [*softly]", "Cues, which stand over the words and are never transposed. The plain-text copy writes [*let ring] as *let_ring, so that it can be pasted back."),
   (
     "Intro: G | (C) D x2",
     "If a pasted line has only chords and cues, with or without a heading, the page offers to put them in brackets. Any other word makes it a lyric, which isn't transposed.",
