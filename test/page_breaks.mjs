@@ -1,5 +1,6 @@
 #!/usr/bin/env node
-// Prints songs to PDF, and checks that no page ends between a chord and its syllable.
+// Prints songs to PDF, and checks that each begins on page 1, and that no page ends between a chord
+// and its syllable.
 import assert from "node:assert/strict";
 import { inflateSync } from "node:zlib";
 import { withSite } from "./support/chromium.mjs";
@@ -18,6 +19,7 @@ function textSizes(pdf) {
     .map(texts => texts.map(text => Number(text[1])));
 }
 
+// Returns how many syllables are on each page.
 async function checkPages(tab, song, paper) {
   const { data } = await tab("Page.printToPDF", paper);
   const pages = textSizes(Buffer.from(data, "base64"));
@@ -25,34 +27,49 @@ async function checkPages(tab, song, paper) {
     pixels => pages.map(sizes => sizes.filter(size => Math.abs(size - pixels) < 0.01).length),
   );
 
-  // The diagram's caption is in the chords' type too.
-  chords[0] -= 1;
-  assert.ok(pages.length > 1);
+  // The diagrams' captions are in the chords' type too.
+  chords[0] -= new Set(song.text.match(/\[\w+\]/g)).size;
   assert.equal(chords.reduce((sum, count) => sum + count), song.chords);
   assert.deepEqual(
-    chords.map(count => count * song.syllablesEach),
+    chords.map(count => count * song.syllables / song.chords),
     syllables,
     `On ${JSON.stringify(paper)}, the pages have ${chords} chords, and ${syllables} syllables.`,
   );
+
+  return syllables;
 }
 
 // Short lines, lines that wrap, one line and one word that fill pages, and a repeated chorus.
 const songs = [
-  { text: "o o[G]o\n".repeat(80), chords: 80, syllablesEach: 3 },
-  { text: ("[G]o ".repeat(50) + "\n").repeat(15), chords: 750, syllablesEach: 1 },
-  { text: "[G]o ".repeat(1100), chords: 1100, syllablesEach: 1 },
-  { text: "[G]o".repeat(1100), chords: 1100, syllablesEach: 1 },
-  { text: "Chorus:\n" + "[G]o\n".repeat(30) + "Chorus:", chords: 60, syllablesEach: 1 },
+  { text: "o o[G]o\n".repeat(80), chords: 80, syllables: 240 },
+  { text: ("[G]o ".repeat(50) + "\n").repeat(15), chords: 750, syllables: 750 },
+  { text: "[G]o ".repeat(1100), chords: 1100, syllables: 1100 },
+  { text: "[G]o".repeat(1100), chords: 1100, syllables: 1100 },
+  { text: "Chorus:\n" + "[G]o\n".repeat(30) + "Chorus:", chords: 60, syllables: 60 },
 ];
 
 // From A4 down, in steps that move the page's end through the whole height of a line.
 const heights = Array.from({ length: 7 }, (_, step) => (1169 - 8 * step) / 100);
 
+const a4 = { paperWidth: 8.27, paperHeight: 11.69 };
+const letter = { paperWidth: 8.5, paperHeight: 11 };
+
 await withSite(process.env.SITE, async openSong => {
+  for (const lines of [20, 40]) {
+    const text = "{title: Long}\n" + "[G]Row the [C]boat a[D]shore\n".repeat(lines);
+    const tab = await openSong(text);
+    for (const paper of [a4, letter]) {
+      const song = { text, chords: 3 * lines, syllables: 5 * lines };
+      const [onFirstPage] = await checkPages(tab, song, paper);
+      assert.ok(onFirstPage > 0, `Page 1 has none of ${lines} lines.`);
+    }
+  }
+
   for (const song of songs) {
     const tab = await openSong(song.text);
     for (const paperHeight of heights) {
-      await checkPages(tab, song, { paperWidth: 8.27, paperHeight });
+      const pages = await checkPages(tab, song, { ...a4, paperHeight });
+      assert.ok(pages.length > 1);
     }
   }
 });
