@@ -19,7 +19,7 @@ function textSizes(pdf) {
     .map(texts => texts.map(text => Number(text[1])));
 }
 
-// Returns how many syllables are on each page.
+// Returns how many pages there are.
 async function checkPages(tab, song, paper) {
   const { data } = await tab("Page.printToPDF", paper);
   const pages = textSizes(Buffer.from(data, "base64"));
@@ -36,7 +36,8 @@ async function checkPages(tab, song, paper) {
     `On ${JSON.stringify(paper)}, the pages have ${chords} chords, and ${syllables} syllables.`,
   );
 
-  return syllables;
+  assert.ok(syllables[0] > 0, `Page 1 has none of ${JSON.stringify(song.text.slice(0, 30))}…`);
+  return pages.length;
 }
 
 // Short lines, lines that wrap, one line and one word that fill pages, and a repeated chorus.
@@ -57,19 +58,15 @@ const letter = { paperWidth: 8.5, paperHeight: 11 };
 await withSite(process.env.SITE, async openSong => {
   for (const lines of [20, 40]) {
     const text = "{title: Long}\n" + "[G]Row the [C]boat a[D]shore\n".repeat(lines);
+    const song = { text, chords: 3 * lines, syllables: 5 * lines };
     const tab = await openSong(text);
-    for (const paper of [a4, letter]) {
-      const song = { text, chords: 3 * lines, syllables: 5 * lines };
-      const [onFirstPage] = await checkPages(tab, song, paper);
-      assert.ok(onFirstPage > 0, `Page 1 has none of ${lines} lines.`);
-    }
+    for (const paper of [a4, letter]) await checkPages(tab, song, paper);
   }
 
   for (const song of songs) {
     const tab = await openSong(song.text);
     for (const paperHeight of heights) {
-      const pages = await checkPages(tab, song, { ...a4, paperHeight });
-      assert.ok(pages.length > 1);
+      assert.ok(await checkPages(tab, song, { ...a4, paperHeight }) > 1);
     }
   }
 });
