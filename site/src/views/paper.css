@@ -69,6 +69,11 @@ h2 small { margin-left: 0.8em; font-size: 1em; font-weight: 400 }
 /* A printed page ends between two lines if it can, and never between a chord and its syllable. */
 .lyric, .word, .piece { break-inside: avoid }
 
+/* The song begins under the diagrams, even if its first section or line can't end on that page. */
+.song-section:first-of-type,
+.song-section:first-of-type .lyric:first-of-type,
+.song-section:first-of-type .lyric:first-of-type .word { break-inside: auto }
+
 .lyric { row-gap: 0.15em; scroll-margin: 3em; margin: 0.4em 0 0; font: 1em/1.3 var(--font-lyric) }
 .instrumental .syllable { height: 0; min-height: 0 }
 
