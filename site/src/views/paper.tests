@@ -65,6 +65,18 @@ test "a Hebrew line runs from the right, with each chord at its syllable's first
   expect (name.x + name.width - first.x - first.width).abs() < 0.5
 }
 
+test "a Hebrew phrase in an English line runs from the right" {
+  tab = open_with("[G]We sing [C]שלום [D]עליכם tonight")
+  [sing, first, second, tonight] = ["sing", "שלום", "עליכם", "tonight"].map(
+    word => tab.bounding_box(css(".syllable", text: word))
+  ) else panic("not four words")
+  expect sing.x < second.x < first.x < tonight.x
+  for (chord, word) in [("C", first), ("D", second)] {
+    name = tab.bounding_box(css(".chord", text: chord))
+    expect (name.x + name.width - word.x - word.width).abs() < 0.5
+  }
+}
+
 const awkward_song = """
   [Cmaj7]I [F#m7b5]a[Bbsus4]m [G]on[D/F#][Em7] my way to the [A7sus4]fair, and [C]back again
   Su[C]percali[Gmaj7/B]fragi[Am7]listicexpi[Fmaj7]ali[G7sus4]dociousandthensomemoreletters
