@@ -196,3 +196,55 @@ test "in print, a chord sits on its syllable and stays on the paper" {
     expect_chords_in_place(tab, count, width, direction)
   }
 }
+
+// Each way that four words can run, as two syllables each.
+fn mixed_lines() -> List<List<Direction>> {
+  List.filled_by(16, bits => List.filled_by(8, at => {
+    if (bits >> (at / 2)) % 2 == 0 { Direction.from_left } else { Direction.from_right }
+  }))
+}
+
+fn mixed_text(line: [Direction], gap: Str) -> Text {
+  var text = ""
+  for at, direction in line {
+    syllable = if direction is :from_left { "lala" } else { "שלום" }
+    text.add(if at % 2 == 0 { "[F#m7b5]{syllable}" } else { "[G]{syllable}{gap}" })
+  }
+
+  text
+}
+
+fn start_of(box: test_tabs.BoundingBox, direction: Direction) -> F64 {
+  if direction is :from_left { box.x } else { box.x + box.width }
+}
+
+test "however a line mixes directions, it reads in order, with each chord at its first letter" {
+  set_time_limit(120s)
+  gap = each(" ", ", ", "")
+  tab = open_with(mixed_lines().map(line => mixed_text(line, gap)).join("\n"))
+  for width in [260, 390, 480, 1280] {
+    tab.resize(width, 900)
+    expect not tab.overflows_horizontally(css(".lyric, .chord"))
+    all_names = tab.bounding_boxes(css(".chord"))
+    all_syllables = tab.bounding_boxes(css(".chord + .syllable"))
+    for number, line in mixed_lines() {
+      (names, syllables) = (all_names[8 * number..], all_syllables[8 * number..])
+      for i, direction in line {
+        (name, syllable) = (names[i], syllables[i])
+        expect (start_of(name, direction) - start_of(syllable, direction)).abs() < 0.5
+        expect (name.y + name.height - syllable.y).abs() < 0.5
+        with_gaps = test_tabs.BoundingBox { ..name, x: name.x - 4.0, width: name.width + 8.0 }
+        for j in i + 1..line.size {
+          is_one_phrase = line[i..=j].all(other => other == direction)
+          reading = if is_one_phrase { direction } else { line[0] }
+          expect not names[j].overlaps(with_gaps)
+          if (syllables[j].y - syllable.y).abs() < 5.0 {
+            expect (syllables[j].x > syllable.x) == (reading is :from_left)
+          } else {
+            expect syllables[j].y > syllable.y
+          }
+        }
+      }
+    }
+  }
+}
