@@ -40,12 +40,14 @@ async function checkPages(tab, song, paper) {
   return pages.length;
 }
 
-// Short lines, lines that wrap, one line and one word that fill pages, and a repeated chorus.
+// Short lines, lines that wrap, one line, one word and one phrase against its line that fill pages,
+// and a repeated chorus.
 const songs = [
   { text: "o o[G]o\n".repeat(80), chords: 80, syllables: 240 },
   { text: ("[G]o ".repeat(50) + "\n").repeat(15), chords: 750, syllables: 750 },
   { text: "[G]o ".repeat(1100), chords: 1100, syllables: 1100 },
   { text: "[G]o".repeat(1100), chords: 1100, syllables: 1100 },
+  { text: "[G]ש" + "[G]o ".repeat(1100), chords: 1101, syllables: 1101 },
   { text: "Chorus:\n" + "[G]o\n".repeat(30) + "Chorus:", chords: 60, syllables: 60 },
 ];
 

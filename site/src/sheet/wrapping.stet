@@ -3,9 +3,10 @@
 // A line is cut into pieces, and each is drawn as one box, with its chord above its text. A box is
 // as wide as the wider of the two, so a chord can neither leave its syllable nor reach the next
 // chord. The pieces are then grouped into words, and the line wraps between those.
+import ./direction { has_direction, turns_in }
 import ./lyric { Bracket, Run }
 
-pub data Word { pieces: List<Run> }
+pub data Word { pieces: List<Run> = [] }
 
 // Whether this piece and the next spell one word, so that any gap between them needs a dash.
 pub fn Word.goes_on_after(self, index: Size) -> Bool {
@@ -38,9 +39,7 @@ pub fn words_of(runs: [Run]) -> List<Word> {
   group(pieces)
 }
 
-spec fn Word.ends_in_space(self) -> Bool {
-  @pieces.last() is some(last) and last.text.ends_with(" ")
-}
+fn Word.ends_in_space(self) -> Bool { @pieces.last() is some(last) and last.text.ends_with(" ") }
 
 fn group(pieces: [Run]) -> List<Word> {
   claim result.flat_map(word => word.pieces) == pieces
@@ -89,4 +88,77 @@ fn next_word(text: Str, from: Int) -> Size {
   }
 
   text.size
+}
+
+// What the sheet wraps as one, which is usually just a word. A phrase that runs against its line
+// is a box of words, and keeps what touches it on each side, such as a quote or a comma.
+pub data Cluster { word: Word = Word {}, phrase: List<Word> = [], tail: Word = Word {} }
+
+spec fn Cluster.pieces(self) -> [Run] {
+  @word.pieces + @phrase.flat_map(word => word.pieces) + @tail.pieces
+}
+
+pub fn clusters_of(runs: [Run]) -> List<Cluster> {
+  // Nothing is lost or moved, and each chord's piece begins with the letter that it was typed at.
+  claim result.flat_map(cluster => cluster.pieces()).flat_map(columns) == runs.flat_map(columns)
+
+  var clusters = List<Cluster>()
+  for at, stretch in cut_at(runs, turns_in(runs)) {
+    words = words_of(stretch)
+    if at % 2 == 1 {
+      add_phrase(edit clusters, words)
+    } else {
+      for word in words { add_word(edit clusters, word) }
+    }
+  }
+
+  clusters
+}
+
+// A tail has no letters, since it stays beside its phrase even when that wraps.
+fn add_word(edit clusters: List<Cluster>, word: Word) {
+  if clusters.last() is some(last)
+      and not last.phrase.is_empty()
+      and last.tail.pieces.is_empty()
+      and not word.pieces.any(piece => has_direction(piece.text)) {
+    clusters[clusters.size - 1].tail = word
+  } else {
+    clusters.push(Cluster { word })
+  }
+}
+
+fn add_phrase(edit clusters: List<Cluster>, phrase: List<Word>) {
+  if clusters.last() is some(last) and last.phrase.is_empty() and not last.word.ends_in_space() {
+    clusters[clusters.size - 1].phrase = phrase
+  } else {
+    clusters.push(Cluster { phrase })
+  }
+}
+
+// Cuts a line at these bytes of its words. A chord at a cut goes with what follows.
+fn cut_at(runs: [Run], cuts: [Size]) -> List<List<Run>> {
+  var stretches = List<List<Run>>()
+  var unfinished = List<Run>()
+  var offset = 0
+  for run in runs {
+    var start = 0
+    while cuts.get(stretches.size) is some(cut) and cut - offset < max(run.text.size, 1) {
+      if cut - offset > start {
+        unfinished.push(part_of(run, start, cut - offset))
+        start = cut - offset
+      }
+
+      stretches.push(replace(edit unfinished, []))
+    }
+
+    unfinished.push(part_of(run, start, run.text.size))
+    offset += run.text.size
+  }
+
+  stretches.push(unfinished)
+  stretches
+}
+
+fn part_of(run: Run, start: Size, end: Size) -> Run {
+  Run { bracket: if start == 0 { run.bracket } else { none }, text: run.text[start..end] }
 }

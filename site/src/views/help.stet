@@ -7,7 +7,7 @@ import ../screen
 const notation = [
   (
     "A[G]mazing [D/F#]grace",
-    "A chord goes just before its syllable. Type # for sharp and b for flat.",
+    "A chord goes just before its syllable. Type # for sharp and b for flat. Hebrew or Arabic reads from the right, even within an English line.",
   ),
   ("[(F)]", "An optional chord. It's transposed like any other, and keeps its parentheses."),
   (
@@ -30,11 +30,11 @@ const notation = [
   ),
   (
     `{capo: 2} or Capo 2`,
-    "The typed chords are shapes for a capo on this fret. “Capo: 2”, “Capo 2nd fret”, “Capo: 2nd fret” and “Capo on 2nd fret” work too. Other wordings of a key or a capo stay lyrics.",
+    "The typed chords are shapes for a capo on this fret. “Capo: 2”, “Capo 2nd fret”, “Capo: 2nd fret” and “Capo on 2nd fret” work too.",
   ),
   (
     "Capo 5, with G shapes",
-    "The capo, and the key of the typed chords, unless \{key: …} gives that. A key line without braces has to name that key or the one that it sounds in, or else it's ignored.",
+    "The capo, and the key of the typed chords, unless \{key: …} gives that. A key line without braces has to name that key or the one that it sounds in, or else it's ignored. Other wordings of a key or a capo stay lyrics.",
   ),
   (`{comment: Slowly}`, "A note to the band. Chords in it aren't transposed."),
   ("[N.C.] [x2] [*softly]", "Cues, which stand over the words and are never transposed. The plain-text copy writes [*let ring] as *let_ring, so that it can be pasted back."),

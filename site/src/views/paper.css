@@ -61,10 +61,17 @@ h2 small { margin-left: 0.8em; font-size: 1em; font-weight: 400 }
 
 /* These four rules keep a chord on its syllable, as sheet/wrapping.stet explains. A word only wraps
    between its own pieces if it's wider than the whole line. */
-.lyric, .word { display: flex; flex-wrap: wrap; align-items: flex-end }
+.lyric, .phrase, .word { display: flex; flex-wrap: wrap; align-items: flex-end }
 .piece { display: flex; flex-direction: column }
 .syllable { display: flex; min-height: 1.3em; white-space: pre-wrap }
 .chord { align-self: flex-start; margin-inline-end: 0.55em }
+
+/* A phrase that runs against its line wraps inside its own box. Its first chord is at the far end,
+   so what follows has to leave a gap. */
+.turn { display: grid; grid-template-columns: auto auto; align-items: end }
+.phrase { row-gap: 0.15em }
+.tail { min-width: 0.45em }
+.tail:has(.chord) { margin-inline-start: 0.45em }
 
 /* A printed page ends between two lines if it can, and never between a chord and its syllable. */
 .lyric, .word, .piece { break-inside: avoid }

@@ -4,9 +4,10 @@ import ../cursor
 import ../screen
 import ../session
 import ../sheet/arranging { arranged_runs }
+import ../sheet/direction { line_direction }
 import ../sheet/lyric { Bracket, Run }
 import ../sheet/song { Section }
-import ../sheet/wrapping { words_of }
+import ../sheet/wrapping { Word, clusters_of }
 import ./fingerings { Fingerings }
 
 pub view Paper() {
@@ -63,23 +64,39 @@ view SongSection(section: Section) {
 }
 
 view Lyric(number: Size, runs: List<Run>) {
+  live direction = line_direction(runs)
+
   <p
     class="lyric"
-    dir="auto"
+    dir={@direction.name}
     data-line={number}
     class.instrumental={runs.all(run => run.text.is_blank())}
   >
-    for i, word in words_of(runs) key i {
+    for i, cluster in clusters_of(runs) key i {
       <span class="word">
-        for j, piece in word.pieces key j {
-          <span class="piece" class.mid-word={word.goes_on_after(j)}>
-            if piece.bracket is some(bracket) { <ChordName bracket={bracket}/> }
-            <span class="syllable">{piece.text}</span>
+        <Pieces word={cluster.word}/>
+        if not cluster.phrase.is_empty() {
+          <span class="turn">
+            <span class="phrase" dir={@direction.opposite().name}>
+              for j, word in cluster.phrase key j {
+                <span class="word"><Pieces word={word}/></span>
+              }
+            </span>
+            <span class="word tail"><Pieces word={cluster.tail}/></span>
           </span>
         }
       </span>
     }
   </p>
+}
+
+view Pieces(word: Word) {
+  for i, piece in word.pieces key i {
+    <span class="piece" class.mid-word={word.goes_on_after(i)}>
+      if piece.bracket is some(bracket) { <ChordName bracket={bracket}/> }
+      <span class="syllable">{piece.text}</span>
+    </span>
+  }
 }
 
 view ChordName(bracket: Bracket) {
@@ -93,7 +110,7 @@ view ChordName(bracket: Bracket) {
     disabled={screen.is_rehearsing}
     on.click={cursor.select(bracket.span)}
   >
-    // This keeps the name's letters from deciding which way the line runs.
+    // This keeps the name in order in a line that runs from the right.
     <bdi>{bracket.sign.name()}</bdi>
   </button>
 }

@@ -77,6 +77,12 @@ test "a Hebrew phrase in an English line runs from the right" {
   }
 }
 
+test "a chord just after a phrase is clear of the phrase's first one" {
+  tab = open_with("Oh [C]שלום[D] you")
+  [first, next] = tab.bounding_boxes(css(".chord")) else panic("not two chords")
+  expect next.x > first.x + first.width + 4.0
+}
+
 const awkward_song = """
   [Cmaj7]I [F#m7b5]a[Bbsus4]m [G]on[D/F#][Em7] my way to the [A7sus4]fair, and [C]back again
   Su[C]percali[Gmaj7/B]fragi[Am7]listicexpi[Fmaj7]ali[G7sus4]dociousandthensomemoreletters
