@@ -93,5 +93,7 @@ fn leading_punctuation(text: Str) -> Size {
 
 fn has_unclosed_pair(text: Str) -> Bool {
   text.count("\"") % 2 == 1
-    or [("(", ")"), ("“", "”"), ("«", "»")].any(((open, close)) => text.count(open) > text.count(close))
+    or [("(", ")"), ("“", "”"), ("«", "»")].any(
+      ((open, close)) => text.count(open) > text.count(close)
+    )
 }

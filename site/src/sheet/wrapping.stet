@@ -93,41 +93,55 @@ fn next_word(text: Str, from: Int) -> Size {
 // What the sheet wraps as one, which is usually just a word. A phrase that runs against its line
 // is a box of words, and keeps what touches it on each side, such as a quote or a comma.
 pub data Cluster { word: Word = Word {}, phrase: List<Word> = [], tail: Word = Word {} }
+  where tail.pieces.is_empty() or not phrase.is_empty()
 
-spec fn Cluster.pieces(self) -> [Run] {
-  @word.pieces + @phrase.flat_map(word => word.pieces) + @tail.pieces
+spec fn pieces_in(clusters: [Cluster]) -> [Run] {
+  clusters.flat_map(
+    cluster => cluster.word.pieces
+      + cluster.phrase.flat_map(word => word.pieces)
+      + cluster.tail.pieces
+  )
 }
 
 pub fn clusters_of(runs: [Run]) -> List<Cluster> {
   // Nothing is lost or moved, and each chord's piece begins with the letter that it was typed at.
-  claim result.flat_map(cluster => cluster.pieces()).flat_map(columns) == runs.flat_map(columns)
+  claim pieces_in(result).flat_map(columns) == runs.flat_map(columns)
 
   var clusters = List<Cluster>()
-  for at, stretch in cut_at(runs, turns_in(runs)) {
+  stretches = cut_at(runs, turns_in(runs))
+  for at, stretch in stretches {
+    invariant pieces_in(clusters).flat_map(columns)
+      == stretches[..at].flat_map(done => done.flat_map(columns))
+
     words = words_of(stretch)
-    if at % 2 == 1 {
-      add_phrase(edit clusters, words)
-    } else {
-      for word in words { add_word(edit clusters, word) }
-    }
+    if at % 2 == 1 { add_phrase(edit clusters, words) } else { add_words(edit clusters, words) }
   }
 
   clusters
 }
 
-// A tail has no letters, since it stays beside its phrase even when that wraps.
-fn add_word(edit clusters: List<Cluster>, word: Word) {
-  if clusters.last() is some(last)
-      and not last.phrase.is_empty()
-      and last.tail.pieces.is_empty()
-      and not word.pieces.any(piece => has_direction(piece.text)) {
-    clusters[clusters.size - 1].tail = word
-  } else {
-    clusters.push(Cluster { word })
+fn add_words(edit clusters: List<Cluster>, words: [Word]) {
+  claim pieces_in(clusters) == pieces_in(old clusters) + words.flat_map(word => word.pieces)
+
+  for at, word in words {
+    invariant pieces_in(clusters)
+      == pieces_in(old clusters) + words[..at].flat_map(done => done.pieces)
+
+    // A tail has no letters, since it stays beside its phrase even when that wraps.
+    if clusters.last() is some(last)
+        and not last.phrase.is_empty()
+        and last.tail.pieces.is_empty()
+        and not word.pieces.any(piece => has_direction(piece.text)) {
+      clusters[clusters.size - 1].tail = word
+    } else {
+      clusters.push(Cluster { word })
+    }
   }
 }
 
 fn add_phrase(edit clusters: List<Cluster>, phrase: List<Word>) {
+  claim pieces_in(clusters) == pieces_in(old clusters) + phrase.flat_map(word => word.pieces)
+
   if clusters.last() is some(last) and last.phrase.is_empty() and not last.word.ends_in_space() {
     clusters[clusters.size - 1].phrase = phrase
   } else {
@@ -137,12 +151,21 @@ fn add_phrase(edit clusters: List<Cluster>, phrase: List<Word>) {
 
 // Cuts a line at these bytes of its words. A chord at a cut goes with what follows.
 fn cut_at(runs: [Run], cuts: [Size]) -> List<List<Run>> {
+  claim result.flat_map(stretch => stretch.flat_map(columns)) == runs.flat_map(columns)
+
   var stretches = List<List<Run>>()
   var unfinished = List<Run>()
   var offset = 0
-  for run in runs {
+  for at, run in runs {
+    invariant stretches.flat_map(done => done.flat_map(columns)) + unfinished.flat_map(columns)
+      == runs[..at].flat_map(columns)
+
     var start = 0
     while cuts.get(stretches.size) is some(cut) and cut - offset < max(run.text.size, 1) {
+      invariant 0 <= start < max(run.text.size, 1)
+      invariant stretches.flat_map(done => done.flat_map(columns)) + unfinished.flat_map(columns)
+        == runs[..at].flat_map(columns) + columns(run)[..start]
+
       if cut - offset > start {
         unfinished.push(part_of(run, start, cut - offset))
         start = cut - offset
@@ -160,5 +183,7 @@ fn cut_at(runs: [Run], cuts: [Size]) -> List<List<Run>> {
 }
 
 fn part_of(run: Run, start: Size, end: Size) -> Run {
+  claim if start < end <= run.text.size { columns(result) == columns(run)[start..end] }
+
   Run { bracket: if start == 0 { run.bracket } else { none }, text: run.text[start..end] }
 }

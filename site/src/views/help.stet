@@ -23,7 +23,10 @@ const notation = [
     "A chorus that goes on past blank lines. \{sov} begins a verse, and \{sob} a bridge. A heading of the same kind, alone on the line just above, is its label.",
   ),
   (`{title: …} {artist: …}`, "Name the song. Each goes on its own line, as do the next five."),
-  (`{key: Em}`, "The key of the chords as they're typed. With no key line, the key is guessed from the chords in brackets, and none can be chosen until there's one."),
+  (
+    `{key: Em}`,
+    "The key of the chords as they're typed. With no key line, the key is guessed from the chords in brackets, and none can be chosen until there's one.",
+  ),
   (
     "Key: A or Key of A",
     "With a capo line that names no shapes, the typed chords are either in this key, or in this key lowered by the capo: whichever more of the sheet's chords fit, counting each as often as it appears. A chord fits if its root and any third are in the key signature's scale. In a tie, “Key:” names the key of the typed chords, and “Key of” the key that they sound in. Braces settle the matter: replace the line with \{key: …}.",
@@ -37,12 +40,18 @@ const notation = [
     "The capo, and the key of the typed chords, unless \{key: …} gives that. A key line without braces has to name that key or the one that it sounds in, or else it's ignored. Other wordings of a key or a capo stay lyrics.",
   ),
   (`{comment: Slowly}`, "A note to the band. Chords in it aren't transposed."),
-  ("[N.C.] [x2] [*softly]", "Cues, which stand over the words and are never transposed. The plain-text copy writes [*let ring] as *let_ring, so that it can be pasted back."),
+  (
+    "[N.C.] [x2] [*softly]",
+    "Cues, which stand over the words and are never transposed. The plain-text copy writes [*let ring] as *let_ring, so that it can be pasted back.",
+  ),
   (
     "Intro: G | (C) D x2",
     "If a pasted line has only chords and cues, with or without a heading, the page offers to put them in brackets. Any other word makes it a lyric, which isn't transposed.",
   ),
-  ("D--2--2-", "A line that's one word with four or more hyphens is tablature, and stays as it is."),
+  (
+    "D--2--2-",
+    "A line that's one word with four or more hyphens is tablature, and stays as it is.",
+  ),
 ]
 
 pub view Help() {
