@@ -82,14 +82,43 @@ spec fn are_in_place(shown: [Line], typed: [Str]) -> Bool {
   }
 }
 
+// What a line of the text has to put on the sheet. Cues alone may go with a repeat.
+spec fn music_on(typed: Str, number: Size) -> [Line] {
+  line = typed.trim_end()
+  from: Size = match kind_of(line) {
+    :lyric => 0
+    :heading(heading) if heading.end < line.size => heading.end
+    else => return []
+  }
+
+  music_in([Line.lyric(read_runs(line, number, from: from), number)])
+}
+
+spec fn music_typed(lines: [Str], count: Size) -> [Line] {
+  if count == 0 or count > lines.size { return [] }
+  music_typed(lines, count - 1) + music_on(lines[count - 1], count - 1)
+}
+
+spec fn music_outside_repeats(sections: [Section]) -> [Line] {
+  sections.flat_map(section => if section.is_repeat { [] } else { music_in(section.lines) })
+}
+
+spec fn music_in(lines: [Line]) -> [Line] { lines.filter(line => line.has_music()) }
+
+spec fn Reader.music(self) -> [Line] {
+  music_outside_repeats(@song.sections) + music_in(@section.lines)
+}
+
 pub fn read_song(text: Str) -> Song {
+  // Outside its repeats, the sheet has each line of words or chords once, and in order.
+  claim music_outside_repeats(result.sections) == music_typed(lines_of(text), lines_of(text).size)
   claim repeats_are_right(result.sections)
   claim every section in result.sections { are_in_place(section.lines, lines_of(text)) }
 
   lines = lines_of(text)
   var reader = Reader { typed: lines, shapes: find_shapes(lines) }
   for index, line in lines {
-    invariant reader.typed == lines
+    invariant reader.typed == lines and reader.music() == music_typed(lines, index)
 
     reader.span = Span { line: index, start: 0, end: line.size }
     reader.read_line(line.trim_end())
@@ -210,6 +239,7 @@ fn fret_number(text: Str) -> Text? {
 fn Reader.read_line(edit self, line: Str) {
   proved require @span.line < @typed.size and line == @typed[@span.line].trim_end()
   claim @typed == old @typed
+  claim @music() == old @music() + music_on(@typed[old @span.line], old @span.line)
 
   match kind_of(line) {
     :blank => @read_blank_line()
@@ -227,6 +257,8 @@ fn Reader.read_line(edit self, line: Str) {
 }
 
 fn Reader.read_blank_line(edit self) {
+  claim @music() == old @music()
+
   if @is_under_heading() and not @section.has_music() { @section.is_spaced = true }
   if not @is_fenced and not @is_waiting() { @end_section() }
 }
@@ -255,6 +287,9 @@ fn begins_with_music(lines: [Str]) -> Bool {
 fn Reader.read_lyric(edit self, line: Str, from: Size) {
   proved require @span.line < @typed.size and line == @typed[@span.line].trim_end()
   claim @typed == old @typed
+  claim @music()
+    == old @music()
+      + music_in([Line.lyric(read_runs(line, old @span.line, from: from), old @span.line)])
 
   runs = read_runs(line, @span.line, from: from)
   for run in runs {
@@ -279,6 +314,8 @@ fn Reader.report_chords_in(edit self, directive: Str) {
 }
 
 fn Reader.obey(edit self, directive: Directive) {
+  claim @music() == old @music()
+
   Directive { name, value, wording, .. } = directive
   match name {
     "title" | "t" => @song.title = value
@@ -340,6 +377,8 @@ fn Reader.read_capo(edit self, value: Str) {
 
 // A heading of the same kind that's alone on the line above serves as the label.
 fn Reader.begin_fenced(edit self, kind: Str, label: Str) {
+  claim @music() == old @music()
+
   is_under_lone_heading = @is_under_heading() and not @is_fenced and @section.lines.is_empty()
   if label.is_empty() and is_under_lone_heading and @section.heading.is_of_kind(kind) {
     above = replace(edit @section, Section {})
@@ -352,6 +391,8 @@ fn Reader.begin_fenced(edit self, kind: Str, label: Str) {
 }
 
 fn Reader.begin_section(edit self, heading: Heading) {
+  claim @music() == old @music()
+
   @end_section()
   @section.heading = heading
   @heading_span = @span
@@ -359,6 +400,8 @@ fn Reader.begin_section(edit self, heading: Heading) {
 
 // A heading with nothing under it repeats the latest section of that name.
 fn Reader.end_section(edit self) {
+  claim music_outside_repeats(@song.sections) == old @music() and @section.lines.is_empty()
+
   label = copy @section.heading.label
   if not @section.has_music() and not label.is_empty() {
     match @earlier_section() {
