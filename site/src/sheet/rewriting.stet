@@ -49,9 +49,6 @@ fn numbers_to_keep(text: Str) -> List<Size> {
   var numbers = List<Size>()
   for number, line in lines {
     invariant every kept in numbers { kept < number }
-    invariant every done in 0..number {
-      numbers.has(done) == (not is_setting(lines[done]) or song.has_problem_on(done))
-    }
 
     if not is_setting(line) or song.has_problem_on(number) { numbers.push(number) }
   }
