@@ -68,6 +68,8 @@ pub view Help() {
     </dl>
     <h3>"Shortcuts, when you aren't typing"</h3>
     <shortcuts.Sheet commands={commands.all}/>
-    <p class="muted">"Songs are saved as you type, in this browser only."</p>
+    <p class="muted">
+      "Songs are saved as you type, in this browser only. Between two tabs, the later save wins."
+    </p>
   </dialog.Dialog>
 }
