@@ -7,6 +7,7 @@
   box-shadow: 0 1px 2px #0002, 0 10px 30px -10px #0003;
   font-size: var(--sheet-size, 1.125rem);
   overflow-wrap: anywhere;
+  --indent: 1em;
 }
 
 header {
@@ -83,6 +84,13 @@ h2 small { margin-left: 0.8em; font-size: 1em; font-weight: 400 }
 
 .lyric { row-gap: 0.15em; scroll-margin: 3em; margin: 0.4em 0 0; font: 1em/1.3 var(--font-lyric) }
 .instrumental .syllable { height: 0; min-height: 0 }
+
+/* A line is indented, and its first piece reaches back out. The first word has no box, so that its
+   later rows are indented too if it wraps, as a line of Japanese does. */
+.lyric { padding-inline-start: var(--indent) }
+.lyric > .word:first-child { display: contents }
+.lyric > .word:first-child > .piece:first-child { margin-inline-start: calc(-1 * var(--indent)) }
+.lyric > .word:first-child > .piece:first-child .syllable, .comment { text-indent: var(--indent) hanging }
 
 .chord {
   min-width: 0;

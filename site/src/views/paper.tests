@@ -142,6 +142,28 @@ test "at any width, a chord sits on its syllable and clear of every other" {
   }
 }
 
+test "the later rows of a wrapped line are indented, and its first row isn't" {
+  set_time_limit(120s)
+  (line, direction) = each(
+    ("[G]I " + "sing [C]on ".repeat(12), Direction.from_left),
+    ("[Am]さくら".repeat(20), Direction.from_left),
+    ("[Am]הבה נגילה ".repeat(12), Direction.from_right),
+  )
+
+  tab = open_with("{line}\n{line}")
+  tab.resize(320, 900)
+  margin = boxes(tab, ".song-section", 320, direction)[0].x
+  for number in 0..2 {
+    syllables = boxes(tab, ".lyric[data-line='{number}'] .syllable", 320, direction)
+    expect (syllables[0].x - margin).abs() < 0.5 and syllables.any(box => box.y > syllables[0].y)
+    for i in 1..syllables.size {
+      (before, box) = (syllables[i - 1], syllables[i])
+      start = if box.y > before.y { margin + 18.0 } else { before.x + before.width }
+      expect (box.x - start).abs() < 0.5
+    }
+  }
+}
+
 // A repeat, cues, optional and mistyped chords, a tab, an indent, and a cue that's wider than a
 // phone.
 const cluttered_song = """
