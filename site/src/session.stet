@@ -6,6 +6,7 @@ import ./guitar/shape { CapoFret }
 import ./music/keys { Signature, SongKey }
 import ./sheet/arranging
 import ./sheet/chord_lines { move_into_brackets }
+import ./sheet/playing { distinct_chords, play }
 import ./sheet/reader { read_song }
 import ./sheet/rewriting { write_arrangement }
 import ./songbook { SavedSong, samples }
@@ -23,7 +24,8 @@ pub live saved = @songs[@book.value.index_of(@open_id)]
 // Text that's pasted from a file may begin with an invisible byte order mark.
 pub live text: Text = @saved.text.trim_prefix("\u{feff}")
 pub live song = read_song(@text)
-pub live chords = @song.distinct_chords()
+pub live sections = play(@song)
+pub live chords = distinct_chords(@sections)
 pub live has_key = @song.has_key()
 pub live original_key = arranging.original_key(@song)
 pub live arrangement = arranging.arrange(@song, @saved.signature, @saved.capo)

@@ -1,7 +1,9 @@
-// How a song is played: the key that it's typed in, the key that it should sound in, and the capo.
+// How a song is played: the key that it opens in as it's typed, the key that it should open in, and
+// the capo.
 import ../music/chord { Chord }
 import ../music/keys { SongKey }
-import ../music/note { steps_add_up }
+import ../music/note { pitch_of, steps_add_up }
+import ../music/passage { Passage, PlayedChord }
 import ./shape { CapoFret, Shape, capo_raises, plays, sound_of }
 import ./shape_list { find_shape }
 
@@ -15,23 +17,44 @@ pub fn Arrangement.shape_key(self) -> SongKey {
   @chosen.moved(-@capo)
 }
 
-// The chord that the band hears.
-pub fn Arrangement.heard(self, typed: Chord) -> Chord {
-  claim typed.rises_to(result, @written.semitones_to(@chosen))
+// Every passage moves as far as the opening key does.
+pub fn Arrangement.key_in(self, passage: Passage) -> SongKey {
+  claim passage.written.semitones_to(result)
+    == pitch_of(passage.lift + @written.semitones_to(@chosen))
+  claim result.is_minor == passage.written.is_minor
+  claim if passage == Passage { written: @written } { result == @chosen }
 
-  typed.transposed(@written, @chosen)
+  passage.written.moved(passage.lift + @written.semitones_to(@chosen)).named_after(@chosen)
+}
+
+pub fn Arrangement.shape_key_in(self, passage: Passage) -> SongKey {
+  claim result.semitones_to(@key_in(passage)) == @capo
+  claim result.is_minor == passage.written.is_minor
+  claim if passage == Passage { written: @written } { result == @shape_key() }
+
+  @key_in(passage).moved(-@capo).named_after(@shape_key())
+}
+
+// The chord that the band hears.
+pub fn Arrangement.heard(self, chord: PlayedChord) -> Chord {
+  claim chord.typed.rises_to(result, pitch_of(chord.passage.lift + @written.semitones_to(@chosen)))
+  claim @key_in(chord.passage).agrees_with(result.root)
+
+  chord.typed.transposed(chord.passage.written, @key_in(chord.passage))
 }
 
 // The chord whose shape the guitarist holds, which is the one that the sheet shows.
-pub fn Arrangement.held(self, typed: Chord) -> Chord {
-  claim result.rises_to(@heard(typed), @capo)
-  claim @shape_key().agrees_with(result.root)
+pub fn Arrangement.held(self, chord: PlayedChord) -> Chord {
+  claim result.rises_to(@heard(chord), @capo)
+  claim @shape_key_in(chord.passage).agrees_with(result.root)
 
-  held = typed.transposed(@written, @shape_key())
-  proof steps_add_up(@written.tonic(), @shape_key().tonic(), @chosen.tonic())
-  proof steps_add_up(typed.root, held.root, @heard(typed).root)
-  proof steps_add_up(typed.lowest(), held.lowest(), @heard(typed).lowest())
-  held
+  PlayedChord { typed, passage } = chord
+  original_key = @shape_key_in(Passage { written: passage.written })
+  original = typed.transposed(passage.written, original_key)
+  if passage.lift == 0 { return original }
+
+  // A repeat is spelled from its original as that's shown, which is all that a rewritten text has.
+  original.transposed(original_key, @shape_key_in(passage))
 }
 
 pub type Fingering = whole(Shape) | without_bass(Shape) | unknown
@@ -55,17 +78,17 @@ spec fn sounds_as(shape: Shape, capo: CapoFret, chord: Chord) -> Bool {
 
 spec fn listed_shape(chord: Chord) -> Shape? { find_shape(try sound_of(chord)) }
 
-pub fn Arrangement.fingering(self, typed: Chord) -> Fingering {
+pub fn Arrangement.fingering(self, chord: PlayedChord) -> Fingering {
   claim match result {
-    :whole(shape) => sounds_as(shape, @capo, @heard(typed))
-    :without_bass(shape) => sounds_as(shape, @capo, @heard(typed).without_bass())
-    :unknown => listed_shape(@held(typed).without_bass()) is none
+    :whole(shape) => sounds_as(shape, @capo, @heard(chord))
+    :without_bass(shape) => sounds_as(shape, @capo, @heard(chord).without_bass())
+    :unknown => listed_shape(@held(chord).without_bass()) is none
   }
 
   // If the list has a shape for the chord that the sheet names, then that's the one.
-  claim listed_shape(@held(typed)) == if result is :whole(shape) { some(shape) } else { none }
+  claim listed_shape(@held(chord)) == if result is :whole(shape) { some(shape) } else { none }
 
-  heard = @heard(typed)
+  heard = @heard(chord)
   if shape_under_capo(heard, @capo) is some(shape) { return :whole(shape) }
   if shape_under_capo(heard.without_bass(), @capo) is some(shape) { return :without_bass(shape) }
   :unknown

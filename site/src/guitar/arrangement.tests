@@ -1,26 +1,48 @@
-import ../music/helpers { chord_named, chords_named, key_named }
+import ../music/helpers { chord_named, chords_named, key_named, played_in }
 import ../music/note { Note }
 import ../music/quality { Quality }
 
 const g_to_b_flat = Arrangement { written: key_named("G"), chosen: key_named("Bb"), capo: 1 }
 
 test "with a capo, the shapes are lower than what's heard" {
-  typed = chords_named("G C D/F# Em")
+  typed = played_in(key_named("G"), "G C D/F# Em")
   expect typed.map(chord => g_to_b_flat.heard(chord).name()) == ["B♭", "E♭", "F/A", "Gm"]
   expect typed.map(chord => g_to_b_flat.held(chord).name()) == ["A", "D", "E/G♯", "F♯m"]
   expect g_to_b_flat.fingering(typed[0]) is :whole(shape) and shape.frets == [none, 0, 2, 2, 2, 0]
 }
 
-test "a chord that isn't in the list is never passed off as another" {
-  expect g_to_b_flat.fingering(chord_named("G/A")) is :without_bass(_)
-  expect not g_to_b_flat.fingering(chord_named("G/A")).is_easy()
-  expect g_to_b_flat.fingering(chord_named("G7#9")) is :unknown
+test "a later passage moves as far as the opening one, and is spelled for its own key" {
+  c_to_e_flat = Arrangement { written: key_named("C"), chosen: key_named("Eb") }
+  later = played_in(key_named("Db"), "Db Gb Ab Bbm")
+  expect later.map(chord => c_to_e_flat.held(chord).name()) == ["E", "A", "B", "C♯m"]
 }
 
-test "a shape is the one that the sheet names" (arrangement: Arrangement) {
-  typed = chord_named(each("C", "F#m7", "Bb/D", "Ebdim7"))
-  expect arrangement.fingering(typed) is :whole(shape)
-    and sound_of(arrangement.held(typed)) == shape.sound
+test "a lifted passage is that much higher" {
+  passage = Passage { written: key_named("G"), lift: 2 }
+  chord = PlayedChord { typed: chord_named("D/F#"), passage }
+  expect (g_to_b_flat.key_in(passage).name(), g_to_b_flat.heard(chord).name()) == ("C", "G/B")
+  expect (g_to_b_flat.shape_key_in(passage).name(), g_to_b_flat.held(chord).name())
+    == ("B", "F♯/A♯")
+}
+
+test "later shapes keep the signature of the opening shapes" {
+  arrangement = Arrangement { written: key_named("C"), chosen: key_named("Ab"), capo: 2 }
+  passage = Passage { written: key_named("Am") }
+  expect (arrangement.key_in(passage).name(), arrangement.shape_key_in(passage).name())
+    == ("Fm", "D♯m")
+}
+
+test "a chord that isn't in the list is never passed off as another" {
+  [slash, altered] = played_in(key_named("G"), "G/A G7#9") else panic("not two chords")
+  expect g_to_b_flat.fingering(slash) is :without_bass(_)
+  expect not g_to_b_flat.fingering(slash).is_easy()
+  expect g_to_b_flat.fingering(altered) is :unknown
+}
+
+test "a shape is the one that the sheet names" (arrangement: Arrangement, passage: Passage) {
+  chord = PlayedChord { typed: chord_named(each("C", "F#m7", "Bb/D", "Ebdim7")), passage }
+  expect arrangement.fingering(chord) is :whole(shape)
+    and sound_of(arrangement.held(chord)) == shape.sound
 }
 
 // Each kind of chord on C, as a theory book spells it. These share nothing with Quality's table.
@@ -52,7 +74,12 @@ test "every kind of chord, on every root and under every capo, is drawn with its
   for capo in 0..=7 {
     arrangement = Arrangement { written: SongKey {}, chosen: SongKey {}, capo }
     for (root, bass) in notes.flat_map(root => notes.map(bass => (root, bass))) {
-      (shape, lowest) = match arrangement.fingering(Chord { root, suffix, bass }) {
+      chord = PlayedChord {
+        typed: Chord { root, suffix, bass },
+        passage: Passage { written: SongKey {} },
+      }
+
+      (shape, lowest) = match arrangement.fingering(chord) {
         :whole(shape) => (shape, bass)
         :without_bass(shape) if bass != root => (shape, root)
         else => panic("a chord that's known has no shape")

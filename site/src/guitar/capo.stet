@@ -1,5 +1,5 @@
 // Ranks the places for a capo.
-import ../music/chord { Chord }
+import ../music/passage { PlayedChord }
 import ./arrangement { Arrangement }
 import ./shape { CapoFret, highest_capo }
 
@@ -12,7 +12,7 @@ pub fn with_capo(arrangement: Arrangement, capo: CapoFret) -> Arrangement {
   Arrangement { ..arrangement, capo }
 }
 
-fn count_easy(arrangement: Arrangement, chords: [Chord]) -> Size {
+fn count_easy(arrangement: Arrangement, chords: [PlayedChord]) -> Size {
   chords.count(chord => arrangement.fingering(chord).is_easy())
 }
 
@@ -25,7 +25,7 @@ spec fn is_ranked(choices: [CapoChoice]) -> Bool {
 }
 
 // The fret that allows the most easy shapes comes first, and a tie goes to the lower one.
-pub fn rank_capos(arrangement: Arrangement, chords: [Chord]) -> List<CapoChoice> {
+pub fn rank_capos(arrangement: Arrangement, chords: [PlayedChord]) -> List<CapoChoice> {
   claim is_ranked(result) and result.size == highest_capo + 1
   claim every fret: CapoFret { result.any(choice => choice.fret == fret) }
   claim every choice in result {

@@ -1,8 +1,8 @@
-import ../music/helpers { chords_named, key_named }
+import ../music/helpers { key_named, played_in }
 
 fn ranking(names: Str, written: Str, chosen: Str) -> Text {
   arrangement = Arrangement { written: key_named(written), chosen: key_named(chosen) }
-  choices = rank_capos(arrangement, chords_named(names))
+  choices = rank_capos(arrangement, played_in(arrangement.written, names))
   choices.map(choice => "{choice.fret}:{choice.easy_count}").join(" ")
 }
 

@@ -37,15 +37,33 @@ pub fn SongKey.sounds_like(self, other: SongKey) -> Bool {
   @is_minor == other.is_minor and @semitones_to(other) == 0
 }
 
-// Of two names for the new key, this takes the one with fewer accidentals. At six each, it takes
-// the more usual ones, which are F♯ major and E♭ minor.
+// The new key has its usual name, unless it hasn't moved.
 pub fn SongKey.moved(self, semitones: Int) -> SongKey {
   claim @semitones_to(result) == pitch_of(semitones) and result.is_minor == @is_minor
 
   if semitones == 0 { return self }
-  flattest = if @is_minor { -6 } else { -5 }
-  fifths = @signature + pitch_of(7 * pitch_of(semitones))
-  SongKey { ..self, signature: respell_within(fifths, flattest, flattest + 11) }
+  usual_key(@signature + pitch_of(7 * pitch_of(semitones)), @is_minor)
+}
+
+// Of two names for a key, this takes the one with fewer accidentals. At six each, it takes the more
+// usual ones, which are F♯ major and E♭ minor.
+fn usual_key(fifths: Fifths, is_minor: Bool) -> SongKey {
+  flattest = if is_minor { -6 } else { -5 }
+  SongKey { signature: respell_within(fifths, flattest, flattest + 11), is_minor }
+}
+
+// What this key is called in a song that opened in another.
+pub fn SongKey.named_after(self, opening: SongKey) -> SongKey {
+  claim result.sounds_like(self)
+  claim if every pitch: Pitch { @has_pitch(pitch) == opening.has_pitch(pitch) } {
+    result.signature == opening.signature
+  } else {
+    result.signature.abs() <= 6 and result.signature != if @is_minor { 6 } else { -6 }
+  }
+
+  has_same_scale = pitch_of(@signature) == pitch_of(opening.signature)
+  if has_same_scale { return SongKey { ..self, signature: opening.signature } }
+  usual_key(@signature, @is_minor)
 }
 
 // Reads a name such as "Bb", "F#m" or "E minor". A key that has no signature, such as D♯ major, is

@@ -17,6 +17,19 @@ test "stepping by semitones gives each key its usual name" {
   expect minors.join(" ") == "Am G♯m Gm F♯m Fm Em E♭m Dm C♯m Cm Bm B♭m"
 }
 
+test "a later key has its usual name, unless it has the opening key's scale" {
+  (opening, later, name) = each(
+    ("C", "Gb", "F♯"),
+    ("Gb", "C#", "D♭"),
+    ("F#", "Ebm", "D♯m"),
+    ("Ebm", "F#", "G♭"),
+    ("C#", "Db", "C♯"),
+    ("Gb", "Gbm", "F♯m"),
+  )
+
+  expect key_named(later).named_after(key_named(opening)).name() == name
+}
+
 test "both of a key's names read back as that key" (song_key: SongKey) {
   expect SongKey.parse(song_key.name()) == song_key
   expect SongKey.parse(song_key.full_name()) == song_key

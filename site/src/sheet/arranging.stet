@@ -3,6 +3,8 @@ import ../guitar/arrangement { Arrangement }
 import ../guitar/shape { CapoFret }
 import ../music/chord { Chord }
 import ../music/keys { Signature, SongKey }
+import ../music/note { pitch_of }
+import ../music/passage { Passage, PlayedChord }
 import ./lyric { Bracket, Run, Sign }
 import ./song { Song }
 
@@ -27,19 +29,25 @@ pub fn arrange(song: Song, signature: Signature?, capo: CapoFret?) -> Arrangemen
     none => original_key(song)
   }
 
-  // With the capo on, the song's home chord is that of the chosen key.
-  claim result.held(Chord { root: song.written_key().tonic() }).root
-      .semitones_to(result.chosen.tonic())
-    == result.capo
+  // With the capo on, each passage's home chord is that of the key that the sheet gives it.
+  claim every passage: Passage {
+    result.held(PlayedChord { typed: Chord { root: passage.written.tonic() }, passage }).root
+        .semitones_to(result.key_in(passage).tonic())
+      == result.capo
+  }
 
   // Moving the capo alone never changes what the band hears.
   claim if signature is none {
-    every typed: Chord { typed.rises_to(result.heard(typed), song.given_capo) }
+    every chord: PlayedChord {
+      chord.typed.rises_to(result.heard(chord), pitch_of(chord.passage.lift + song.given_capo))
+    }
   }
 
   // Until a key or a capo is chosen, the sheet has the typed pitches, however the key was read.
+  // Only a repeat's lift moves them.
   claim if signature is none and capo is none {
-    result.capo == song.given_capo and every typed: Chord { typed.rises_to(result.held(typed), 0) }
+    result.capo == song.given_capo
+      and every chord: PlayedChord { chord.typed.rises_to(result.held(chord), chord.passage.lift) }
   }
 
   written = song.written_key()
@@ -48,17 +56,20 @@ pub fn arrange(song: Song, signature: Signature?, capo: CapoFret?) -> Arrangemen
 }
 
 // A line as the sheet shows it.
-pub fn arranged_runs(runs: [Run], arrangement: Arrangement) -> List<Run> {
+pub fn arranged_runs(runs: [Run], passage: Passage, arrangement: Arrangement) -> List<Run> {
   claim result.size == runs.size
   claim every i, run in runs {
     result[i].text == run.text
-      and if run.chord() is some(typed) { result[i].chord() == arrangement.held(typed) }
+      and if run.chord() is some(typed) {
+        result[i].chord() == arrangement.held(PlayedChord { typed, passage })
+      }
   }
 
   // An optional chord moves like any other, and no chord gains or loses its parentheses.
   claim every i, run in runs {
     if run.bracket?.sign is some(:chord(typed, is_optional)) {
-      result[i].bracket?.sign == Sign.chord(arrangement.held(typed), is_optional)
+      result[i].bracket?.sign
+        == Sign.chord(arrangement.held(PlayedChord { typed, passage }), is_optional)
     }
   }
 
@@ -67,11 +78,12 @@ pub fn arranged_runs(runs: [Run], arrangement: Arrangement) -> List<Run> {
     result[i].bracket?.span == run.bracket?.span and if run.chord() is none { result[i] == run }
   }
 
-  runs.map(run => arranged_run(run, arrangement))
+  runs.map(run => arranged_run(run, passage, arrangement))
 }
 
-fn arranged_run(run: Run, arrangement: Arrangement) -> Run {
+fn arranged_run(run: Run, passage: Passage, arrangement: Arrangement) -> Run {
   bracket = run.bracket else return run
   :chord(typed, is_optional) = bracket.sign else return run
-  Run { ..run, bracket: Bracket { ..bracket, sign: :chord(arrangement.held(typed), is_optional) } }
+  held = arrangement.held(PlayedChord { typed, passage })
+  Run { ..run, bracket: Bracket { ..bracket, sign: :chord(held, is_optional) } }
 }

@@ -2,6 +2,7 @@ import ../music/chord { Chord }
 import ../music/note { Note }
 import ./chord_lines { move_into_brackets }
 import ./plain_text { to_plain_text }
+import ./playing { play }
 import ./reader { read_song }
 import ./rewriting { write_arrangement }
 
@@ -78,9 +79,9 @@ fn Chart.sounds_as_named(self) -> Bool {
 
 fn shown(song: Song, arrangement: Arrangement) -> List<Chord> {
   var chords = List<Chord>()
-  for line in song.sections.flat_map(section => section.lines) {
-    :lyric(runs, _) = line else continue
-    chords.append(arranged_runs(runs, arrangement).filter_map(run => run.chord()))
+  for played in play(song).flat_map(section => section.lines) {
+    :lyric(runs, _) = played.line else continue
+    chords.append(arranged_runs(runs, played.passage, arrangement).filter_map(run => run.chord()))
   }
 
   chords

@@ -4,6 +4,7 @@ import ../music/note { Note }
 import ./arranging { arrange, arranged_runs }
 import ./lyric { Run }
 import ./plain_text { to_plain_text }
+import ./playing { play }
 import ./reader { read_song }
 
 test "each chord goes in front of the letter that was under it" {
@@ -149,9 +150,9 @@ test "a pasted song keeps its words and chords in order, and all its chords move
   song = read_song(moved)
   arrangement = arrange(song, signature, none)
   var shown = List<Played>(), words = ""
-  for line in song.sections.flat_map(section => section.lines) {
-    :lyric(runs, _) = line else continue
-    shown.append(arranged_runs(runs, arrangement).filter_map(played))
+  for sung in play(song).flat_map(section => section.lines) {
+    :lyric(runs, _) = sung.line else continue
+    shown.append(arranged_runs(runs, sung.passage, arrangement).filter_map(played))
     words.add(runs.map(run => run.text).join("") + " ")
   }
 

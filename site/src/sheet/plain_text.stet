@@ -5,6 +5,7 @@ import ../music/note { to_ascii }
 import ./arranging { arranged_runs }
 import ./chord_lines { has_chord_lines }
 import ./lyric { Run, Sign, read_sign }
+import ./playing { play }
 import ./reader { kind_of }
 import ./song { Song }
 import ./wrapping { Word, words_of }
@@ -24,14 +25,14 @@ pub fn to_plain_text(song: Song, arrangement: Arrangement) -> Text {
   }
 
   lines.extend(song.details)
-  for section in song.sections {
+  for section in play(song) {
     lines.push("")
     if not section.heading.label.is_empty() { lines.push("{section.heading.label}:") }
     var rows = List<Row>()
-    for line in section.lines {
-      match line {
+    for played in section.lines {
+      match played.line {
         :lyric(runs, _) => {
-          laid_out = lay_out(arranged_runs(runs, arrangement), page_columns)
+          laid_out = lay_out(arranged_runs(runs, played.passage, arrangement), page_columns)
           rows.append(laid_out.map(row => row.safe_to_paste()))
         }
         :comment(comment) => rows.push(Row { words: "({comment})" })

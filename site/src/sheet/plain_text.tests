@@ -204,9 +204,9 @@ type Scraps = List<Scrap?> where it.size <= 6
 // Each chord as it's shown, with the letter that it's over.
 fn sheet_of(song: Song, arrangement: Arrangement) -> List<(Text, Char?)> {
   var found = List<(Text, Char?)>()
-  for line in song.sections.flat_map(section => section.lines) {
-    :lyric(runs, _) = line else continue
-    for run in arranged_runs(runs, arrangement) {
+  for played in play(song).flat_map(section => section.lines) {
+    :lyric(runs, _) = played.line else continue
+    for run in arranged_runs(runs, played.passage, arrangement) {
       some(:chord(chord, is_optional)) = run.bracket?.sign else continue
       found.push(("{chord.name()} {is_optional}", run.text.first_chars(1).trim().chars.first()))
     }

@@ -1,3 +1,5 @@
+import ./playing { distinct_chords, play }
+
 // Each section's label and words, with a star on a repeat.
 fn outline(text: Str) -> List<Text> {
   read_song(text).sections.map(section => {
@@ -252,7 +254,7 @@ test "wherever a chord is typed, but for a note, it's either transposed or liste
 test "a repeated chorus adds no brackets and no chords" {
   read = read_song("Chorus:\n[F]a [Bb]b [A#]c [F/A]d [x2]\n\nChorus:")
   expect read.brackets().size == 5
-  expect read.distinct_chords().map(chord => chord.name()) == ["F", "B♭", "F/A"]
+  expect distinct_chords(play(read)).map(chord => chord.typed.name()) == ["F", "B♭", "F/A"]
 }
 
 test "a small text can't make an enormous sheet" {
@@ -277,7 +279,7 @@ test "whatever is repeated, a sheet is at most 100 KB longer than twice its text
 
 test "two names for one chord count as one" {
   read = read_song("[Am] [Amin] [A-] [A] [Dsus] [Dsus4] [Dsus2] [E7#9] [E7b9] [(E7#9)]")
-  expect read.distinct_chords().map(chord => chord.name())
+  expect distinct_chords(play(read)).map(chord => chord.typed.name())
     == ["Am", "A", "Dsus", "Dsus2", "E7♯9", "E7♭9"]
 }
 

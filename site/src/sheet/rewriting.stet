@@ -1,6 +1,7 @@
 // Rewrites a song's text to have the chords that its sheet shows.
 import ../guitar/arrangement { Arrangement }
 import ../music/note { to_ascii }
+import ../music/passage { Passage, PlayedChord }
 import ./lyric { Run, Sign, read_runs }
 import ./reader { kind_of, lines_of, read_directive, read_song }
 
@@ -30,11 +31,14 @@ fn settings(arrangement: Arrangement, kept: [Text]) -> List<Text> {
 fn kept_lines(text: Str, arrangement: Arrangement) -> List<Text> {
   claim result.size == numbers_to_keep(text).size
   claim every i, number in numbers_to_keep(text) {
-    result[i] == rewrite_line(lines_of(text)[number], arrangement)
+    result[i]
+      == rewrite_line(lines_of(text)[number], Passage { written: arrangement.written }, arrangement)
   }
 
   lines = lines_of(text)
-  numbers_to_keep(text).map(number => rewrite_line(lines[number], arrangement))
+  numbers_to_keep(text).map(
+    number => rewrite_line(lines[number], Passage { written: arrangement.written }, arrangement)
+  )
 }
 
 fn numbers_to_keep(text: Str) -> List<Size> {
@@ -56,36 +60,43 @@ fn numbers_to_keep(text: Str) -> List<Size> {
   numbers
 }
 
-fn rewrite_line(line: Str, arrangement: Arrangement) -> Text {
+fn rewrite_line(line: Str, passage: Passage, arrangement: Arrangement) -> Text {
   // Only what's in a chord's brackets changes, and it becomes the chord that the sheet shows.
   claim match kind_of(line) {
-    :lyric => is_respelled(result, line, 0, arrangement)
-    :heading(heading) => is_respelled(result, line, heading.end, arrangement)
+    :lyric => is_respelled(result, line, 0, passage, arrangement)
+    :heading(heading) => is_respelled(result, line, heading.end, passage, arrangement)
     else => result == line
   }
 
   match kind_of(line) {
-    :lyric => respell(line, 0, arrangement)
-    :heading(heading) => respell(line, heading.end, arrangement)
+    :lyric => respell(line, 0, passage, arrangement)
+    :heading(heading) => respell(line, heading.end, passage, arrangement)
     else => line
   }
 }
 
-spec fn is_respelled(written: Str, line: Str, from: Size, arrangement: Arrangement) -> Bool {
+spec fn is_respelled(
+  written: Str,
+  line: Str,
+  from: Size,
+  passage: Passage,
+  arrangement: Arrangement,
+) -> Bool {
   from <= line.size
     and written
       == line.bytes[..from]
-        + read_runs(line, 0, from: from).flat_map(run => respelled(run, line, arrangement))
+        + read_runs(line, 0, from: from).flat_map(run => respelled(run, line, passage, arrangement))
 }
 
-spec fn respelled(run: Run, line: Str, arrangement: Arrangement) -> [u8] {
+spec fn respelled(run: Run, line: Str, passage: Passage, arrangement: Arrangement) -> [u8] {
   opaque
   some(:chord(typed, is_optional)) = run.bracket?.sign else return run.as_typed(line)
-  in_brackets(:chord(arrangement.held(typed), is_optional)).bytes + run.text.bytes
+  in_brackets(:chord(arrangement.held(PlayedChord { typed, passage }), is_optional)).bytes
+    + run.text.bytes
 }
 
-fn respell(line: Str, from: Size, arrangement: Arrangement) -> Text {
-  claim is_respelled(result, line, from, arrangement)
+fn respell(line: Str, from: Size, passage: Passage, arrangement: Arrangement) -> Text {
+  claim is_respelled(result, line, from, passage, arrangement)
 
   runs = read_runs(line, 0, from: from)
   var written: Text = line[..from]
@@ -93,14 +104,15 @@ fn respell(line: Str, from: Size, arrangement: Arrangement) -> Text {
     spec before = written
     if run.bracket is some(bracket) {
       match bracket.sign {
-        :chord(typed, is_optional) =>
-          written.add(in_brackets(:chord(arrangement.held(typed), is_optional)))
+        :chord(typed, is_optional) => written.add(
+          in_brackets(:chord(arrangement.held(PlayedChord { typed, passage }), is_optional))
+        )
         else => written.add(line[bracket.span.start..bracket.span.end])
       }
     }
 
     written.add(run.text)
-    prove written == before.bytes + respelled(run, line, arrangement)
+    prove written == before.bytes + respelled(run, line, passage, arrangement)
   }
 
   written

@@ -5,12 +5,12 @@ import ../music/note { Note }
 import ./arranging { arrange }
 import ./chord_lines { move_into_brackets }
 import ./plain_text { to_plain_text }
+import ./playing { play, played_chords }
 
 fn heard_pitches(text: Str, signature: Signature?, capo: CapoFret?) -> List<(Int, Int)> {
   read = read_song(text)
   arrangement = arrange(read, signature, capo)
-  heard =
-    read.brackets().filter_map(bracket => bracket.chord()).map(typed => arrangement.heard(typed))
+  heard = played_chords(play(read)).map(chord => arrangement.heard(chord))
   heard.map(chord => (Int(chord.root.pitch()), Int(chord.lowest().pitch())))
 }
 

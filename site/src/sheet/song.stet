@@ -3,8 +3,6 @@ import ../guitar/shape { CapoFret }
 import ../music/chord { Chord }
 import ../music/key_guess { guess_key }
 import ../music/keys { SongKey }
-import ../music/note { Pitch }
-import ../music/quality { Quality, quality_of }
 import ./heading { Heading }
 import ./lyric { Bracket, Run, Span }
 
@@ -75,7 +73,7 @@ pub fn Song.brackets(self) -> List<Bracket> {
   @sections.filter(section => not section.is_repeat).flat_map(section => section.brackets())
 }
 
-spec fn chords_in(line: Line) -> [Chord] {
+pub spec fn chords_in(line: Line) -> [Chord] {
   :lyric(runs, _) = line else return []
   runs.filter_map(run => run.chord())
 }
@@ -105,44 +103,4 @@ pub fn Song.has_key(self) -> Bool { @given_key is not none or not @chords().is_e
 pub fn Song.written_key(self) -> SongKey {
   given = @given_key else return guess_key(@chords())
   if @is_key_sounding { given.moved(-@given_capo) } else { given }
-}
-
-// Two names for one chord count as one, as do A♯ and B♭, or Am and Amin.
-spec fn are_alike(a: Chord, b: Chord) -> Bool {
-  a.root.pitch() == b.root.pitch()
-    and a.lowest().pitch() == b.lowest().pitch()
-    and (a.suffix == b.suffix
-      or (quality_of(a.suffix) is some(kind) and quality_of(b.suffix) == kind))
-}
-
-pub fn Song.distinct_chords(self) -> List<Chord> {
-  claim every chord in result { @chords().has(chord) }
-  claim every chord in @chords() {
-    any kept in result { are_alike(kept, chord) }
-  }
-
-  claim every j in 0..result.size {
-    every i in 0..j { not are_alike(result[i], result[j]) }
-  }
-
-  chords = @chords()
-  var distinct = Map<Identity, Chord>()
-  for at, chord in chords {
-    invariant every known, kept in distinct { known == identity_of(kept) and chords.has(kept) }
-    invariant every i in 0..at { distinct.has(identity_of(chords[i])) }
-
-    identity = identity_of(chord)
-    if not distinct.has(identity) { distinct[identity] = chord }
-  }
-
-  distinct.values()
-}
-
-// The suffix is only kept if its quality isn't known.
-data Identity { root: Pitch, bass: Pitch, quality: Quality?, suffix: Text }
-
-fn identity_of(chord: Chord) -> Identity {
-  quality = quality_of(chord.suffix)
-  suffix: Text = if quality is none { chord.suffix } else { "" }
-  Identity { root: chord.root.pitch(), bass: chord.lowest().pitch(), quality, suffix }
 }

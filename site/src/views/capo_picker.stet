@@ -40,8 +40,8 @@ view Choice(choice: CapoChoice, is_best: Bool) {
       <span class="score">"{choice.easy_count} of {session.chords.size} easy"</span>
     </span>
     <span class="shapes">
-      for i, typed in session.chords key i {
-        <span class.easy={@tried.fingering(typed).is_easy()}>{@tried.held(typed).name()}</span>
+      for i, chord in session.chords key i {
+        <span class.easy={@tried.fingering(chord).is_easy()}>{@tried.held(chord).name()}</span>
       }
     </span>
   </button>

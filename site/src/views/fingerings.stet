@@ -1,22 +1,22 @@
 // The row of chord diagrams at the top of the sheet.
 import ../guitar/diagram { Press, describe_frets, frets_shown, presses, top_fret }
 import ../guitar/shape { Shape }
-import ../music/chord { Chord }
+import ../music/passage { PlayedChord }
 import ../session
 import ../speaker
 
 pub view Fingerings() {
   <div class="fingerings">
-    for i, typed in session.chords key i { <Fingering typed={typed}/> }
+    for i, chord in session.chords key i { <Fingering chord={chord}/> }
   </div>
 }
 
-view Fingering(typed: Chord) {
-  live held = session.arrangement.held(typed)
+view Fingering(chord: PlayedChord) {
+  live held = session.arrangement.held(chord)
 
   <figure>
     <figcaption>{@held.name()}</figcaption>
-    match session.arrangement.fingering(typed) {
+    match session.arrangement.fingering(chord) {
       :whole(shape) => <StrumButton name={@held.name()} shape={shape}/>
       :without_bass(shape) => {
         <StrumButton name={@held.without_bass().name()} shape={shape}/>
@@ -25,7 +25,7 @@ view Fingering(typed: Chord) {
       :unknown => <p class="no-shape">"No shape in the list"</p>
     }
     if session.arrangement.capo > 0 {
-      <small>"sounds {session.arrangement.heard(typed).name()}"</small>
+      <small>"sounds {session.arrangement.heard(chord).name()}"</small>
     }
   </figure>
 }

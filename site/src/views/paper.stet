@@ -6,7 +6,7 @@ import ../session
 import ../sheet/arranging { arranged_runs }
 import ../sheet/direction { line_direction }
 import ../sheet/lyric { Bracket, Run }
-import ../sheet/song { Section }
+import ../sheet/playing { PlayedSection }
 import ../sheet/wrapping { Word, clusters_of }
 import ./fingerings { Fingerings }
 
@@ -20,13 +20,13 @@ pub view Paper() {
       <Facts/>
     </header>
     <Fingerings/>
-    if session.song.sections.is_empty() {
+    if session.sections.is_empty() {
       <p class="blank">
         "Type some lyrics, with each chord in brackets just before its syllable, as in "
         <code>"A[G]mazing [C]grace"</code> "."
       </p>
     }
-    for i, section in session.song.sections key i { <SongSection section={section}/> }
+    for i, section in session.sections key i { <SongSection section={section}/> }
   </article>
 }
 
@@ -43,7 +43,7 @@ view Facts() {
   </ul>
 }
 
-view SongSection(section: Section) {
+view SongSection(section: PlayedSection) {
   <section class="song-section" class.chorus={section.heading.is_chorus()}>
     if not section.heading.label.is_empty() {
       <h2>
@@ -51,11 +51,11 @@ view SongSection(section: Section) {
         if section.is_repeat { <small><Icon name={icons.repeat}/>" again"</small> }
       </h2>
     }
-    for i, line in section.lines key i {
-      match line {
+    for i, played in section.lines key i {
+      match played.line {
         :lyric(runs, number) => <Lyric
           number={number}
-          runs={arranged_runs(runs, session.arrangement)}
+          runs={arranged_runs(runs, played.passage, session.arrangement)}
         />
         :comment(comment) => <p class="comment">{comment}</p>
       }
