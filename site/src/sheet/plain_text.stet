@@ -35,7 +35,7 @@ pub fn to_plain_text(song: Song, arrangement: Arrangement) -> Text {
           laid_out = lay_out(arranged_runs(runs, played.passage, arrangement), page_columns)
           rows.append(laid_out.map(row => row.safe_to_paste()))
         }
-        :comment(comment) => rows.push(Row { words: "({comment})" })
+        :comment(comment, _) => rows.push(Row { words: "({comment})" })
       }
     }
 

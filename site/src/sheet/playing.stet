@@ -10,11 +10,14 @@ pub data PlayedLine { line: Line, passage: Passage }
 pub data PlayedSection { heading: Heading, is_repeat: Bool, lines: List<PlayedLine> }
 
 pub fn play(song: Song) -> List<PlayedSection> {
-  passage = Passage { written: song.written_key() }
+  opening = song.written_key()
   song.sections.map(section => PlayedSection {
     heading: section.heading,
     is_repeat: section.is_repeat,
-    lines: section.lines.map(line => PlayedLine { line, passage }),
+    lines: section.lines.map(line => PlayedLine {
+      line,
+      passage: Passage { written: song.changed_key_at(line.number()) else opening },
+    }),
   })
 }
 

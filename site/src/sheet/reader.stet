@@ -4,12 +4,12 @@ import ../guitar/shape { CapoFret, highest_capo }
 import ../music/keys { SongKey }
 import ./heading { Heading, fenced_heading, read_heading }
 import ./lyric { Span, read_runs }
-import ./song { Line, Problem, Section, Song }
+import ./song { Change, Line, Problem, Section, Song }
 
 // How a directive was typed: as "{key: G}" is, as "Key: G" is, or as "Key of G" is.
 pub type Wording = braces | bare | key_of
 
-// Only a line such as "Capo 5, with G shapes" has shapes.
+// Only a line such as "Capo 5, with G shapes" or "Key change: B, with A shapes" has shapes.
 pub data Directive { name: Text, value: Text, wording: Wording, shapes: SongKey? = none }
 
 // The key of a capo line's shapes, and the one that the capo raises them to.
@@ -18,10 +18,13 @@ data Shapes { held: SongKey, heard: SongKey }
 // A sheet could otherwise grow with the square of its text, until the page couldn't open.
 const most_repeated_bytes = 100_000
 
+const unreadable_key = "Give the key as a name such as G, Bb or F#m."
+
 type Reader {
   // The text's lines.
   typed: [Str],
-  // They're found beforehand, since a key line that has to agree with them may come first.
+  // These are found beforehand, since a line that has to agree with them may come first.
+  capo: CapoFret,
   shapes: Shapes?,
   song: Song = Song {},
   section: Section = Section {},
@@ -116,7 +119,8 @@ pub fn read_song(text: Str) -> Song {
   claim every section in result.sections { are_in_place(section.lines, lines_of(text)) }
 
   lines = lines_of(text)
-  var reader = Reader { typed: lines, shapes: find_shapes(lines) }
+  (capo, shapes) = find_capo(lines)
+  var reader = Reader { typed: lines, capo, shapes }
   for index, line in lines {
     invariant reader.typed == lines and reader.music() == music_typed(lines, index)
 
@@ -137,15 +141,15 @@ pub fn lines_of(text: Str) -> List<Str> {
 }
 
 // Only the first capo line that has a fret of ours counts.
-fn find_shapes(lines: [Str]) -> Shapes? {
+fn find_capo(lines: [Str]) -> (CapoFret, Shapes?) {
   for line in lines {
     directive = read_directive(line) else continue
     if directive.name == "capo" and read_fret(directive.value) is some(fret) {
-      return directive.shapes.map(held => Shapes { held, heard: held.moved(fret) })
+      return (fret, directive.shapes.map(held => Shapes { held, heard: held.moved(fret) }))
     }
   }
 
-  none
+  (0, none)
 }
 
 // The typed chords are in the key that's in braces, or else in that of the capo line's shapes.
@@ -166,7 +170,7 @@ fn names_sounding_key(song: Song, wording: Wording) -> Bool {
   if song.given_capo == 0 { return false }
   named = song.given_key else return false
   lowered = named.moved(-song.given_capo)
-  chords = song.chords()
+  chords = song.opening_chords()
   in_named = chords.count(chord => chord.fits(named))
   in_lowered = chords.count(chord => chord.fits(lowered))
   if in_lowered == in_named { wording is :key_of } else { in_lowered > in_named }
@@ -206,6 +210,7 @@ fn read_bare_directive(line: Str) -> Directive? {
     "capo" => Directive { name, value: try fret_number(value), wording: :bare }
     "key" if has_colon => key_directive(value, :bare)
     "key" if value.lower_ascii().starts_with("of ") => key_directive(value[3..], :key_of)
+    _ if name.starts_with("key ") and name[4..].trim() == "change" => change_directive(value)
     else => none
   }
 }
@@ -215,14 +220,27 @@ fn key_directive(value: Str, wording: Wording) -> Directive? {
   Directive { name: "key", value, wording }
 }
 
+// Reads the "B" or the "B major, with A shapes" of a change.
+fn change_directive(text: Str) -> Directive? {
+  (value, rest) = text.cut(',')
+  if SongKey.parse(value) is none { return none }
+  shapes: SongKey? = if rest is some(words) { try read_shapes(words) } else { none }
+  Directive { name: "key change", value, wording: :bare, shapes }
+}
+
 // Reads the "5, with G shapes" of a capo line.
 fn capo_with_shapes(text: Str) -> Directive? {
   (number, some(rest)) = text.cut(',') else return none
-  (first, some(others)) = rest.trim().cut(' ') else return none
+  if number.to_float() is none { return none }
+  Directive { name: "capo", value: number, wording: :bare, shapes: try read_shapes(rest) }
+}
+
+// Reads "with G shapes".
+fn read_shapes(text: Str) -> SongKey? {
+  (first, some(others)) = text.trim().cut(' ') else return none
   (name, some(last)) = others.cut_last(' ') else return none
   is_worded = first.equals_no_case_ascii("with") and last.equals_no_case_ascii("shapes")
-  if not is_worded or number.to_float() is none { return none }
-  Directive { name: "capo", value: number, wording: :bare, shapes: try SongKey.parse(name) }
+  if is_worded { SongKey.parse(name) } else { none }
 }
 
 // The "2" of "2", "2nd fret" or "on 2nd fret". It needn't be a fret of ours.
@@ -302,6 +320,10 @@ fn Reader.read_lyric(edit self, line: Str, from: Size) {
     @report_line("A bracket is missing its partner.")
   }
 
+  if @song.first_chord_line is none and runs.any(run => run.chord() is not none) {
+    @song.first_chord_line = @span.line
+  }
+
   @section.lines.push(:lyric(runs, @span.line))
 }
 
@@ -320,11 +342,13 @@ fn Reader.obey(edit self, directive: Directive) {
   match name {
     "title" | "t" => @song.title = value
     "artist" | "subtitle" | "st" => @song.artist = value
+    "key" | "key change" if @is_placed_to_change(directive) => @change_key(directive)
     "key" => @read_key(value, wording)
+    "key change" => @report_line("There's no chord above this change, so it's ignored.")
     "capo" => @read_capo(value)
     "time" => @song.details.push("{value} time")
     "tempo" => @song.details.push("Tempo {value}")
-    "comment" | "c" => @section.lines.push(:comment(value))
+    "comment" | "c" => @section.lines.push(:comment(value, @span.line))
     "start_of_chorus" | "soc" => @begin_fenced("Chorus", value)
     "start_of_verse" | "sov" => @begin_fenced("Verse", value)
     "start_of_bridge" | "sob" => @begin_fenced("Bridge", value)
@@ -344,7 +368,7 @@ fn Reader.read_key(edit self, value: Str, wording: Wording) {
   }
 
   named = SongKey.parse(value) else {
-    @report_line("Give the key as a name such as G, Bb or F#m.")
+    @report_line(unreadable_key)
     return
   }
 
@@ -360,6 +384,34 @@ fn Reader.read_key(edit self, value: Str, wording: Wording) {
 
 fn Shapes.agree_with(self, named: SongKey) -> Bool {
   named.sounds_like(@held) or named.sounds_like(@heard)
+}
+
+// The song's first key line gives its opening key, even below a chord.
+fn Reader.is_placed_to_change(self, directive: Directive) -> Bool {
+  has_named_key = @song.given_key is not none or not @song.changes.is_empty()
+  @song.first_chord_line is not none and (directive.name == "key change" or has_named_key)
+}
+
+// What a directive says if it's placed to change the key.
+pub fn read_change(directive: Directive, line: Size, capo: CapoFret) -> Change? {
+  if directive.name is not ("key" | "key change") { return none }
+  named = try SongKey.parse(directive.value)
+  is_bare = directive.wording is not :braces
+  shapes = directive.shapes else return Change { line, given_key: named, is_bare }
+  if not shapes.moved(capo).sounds_like(named) { return none }
+  Change { line, given_key: shapes, is_bare: false }
+}
+
+fn Reader.change_key(edit self, directive: Directive) {
+  if read_change(directive, @span.line, @capo) is some(change) {
+    @song.changes.push(change)
+  } else if directive.shapes is some(shapes) {
+    capo = if @capo == 0 { "no capo" } else { "capo {@capo}" }
+    (held, heard) = (shapes.name(), shapes.moved(@capo).name())
+    @report_line("With {capo}, {held} shapes sound in {heard}, so this change is ignored.")
+  } else {
+    @report_line(unreadable_key)
+  }
 }
 
 fn read_fret(value: Str) -> CapoFret? { CapoFret.of(try value.to_int()) }
@@ -395,6 +447,7 @@ fn Reader.begin_section(edit self, heading: Heading) {
 
   @end_section()
   @section.heading = heading
+  @section.heading_line = @span.line
   @heading_span = @span
 }
 

@@ -1,11 +1,11 @@
-import ./playing { distinct_chords, play }
+import ./playing { distinct_chords, play, played_chords }
 
 // Each section's label and words, with a star on a repeat.
 fn outline(text: Str) -> List<Text> {
   read_song(text).sections.map(section => {
     lines = section.lines.map(line => match line {
       :lyric(runs, _) => runs.map(run => run.text).join("")
-      :comment(comment) => "({comment})"
+      :comment(comment, _) => "({comment})"
     })
 
     "{section.heading.label}{if section.is_repeat { "*" } else { "" }}={lines.join("/")}"
@@ -37,6 +37,16 @@ test "other wordings of a key or a capo stay lyrics" {
     "Key in G",
     "Key: H",
     "Key: G C",
+    "Key change",
+    "Key change:",
+    "Key change A",
+    "Keychange: A",
+    "Key change: soon",
+    "Key change: to A",
+    "Key change: A,",
+    "Key change: A, with H shapes",
+    "Key change: A, with G shapes please",
+    "Key: A, with G shapes",
   )
   expect outline(line) == ["={line}"] and problem_lines(line) == []
 }
@@ -138,7 +148,74 @@ test "a comment or a cue goes with its own repeat, and no other" {
 
 test "a song that changes key is named for the one that it starts in" {
   text = "\{key: G}\n[G]a\n\{key: A}\n[A]a"
-  expect read_song(text).written_key().name() == "G" and problem_lines(text) == [2]
+  expect read_song(text).written_key().name() == "G" and problem_lines(text) == []
+}
+
+// The key that each chord is typed in.
+fn typed_keys(text: Str) -> Text {
+  played_chords(play(read_song(text))).map(chord => chord.passage.written.name()).join(" ")
+}
+
+test "a change gives the key of the chords below it, until the next" {
+  line = each(
+    "Key change: Bbm",
+    " KEY \u{a0}CHANGE :B♭ minor ",
+    "Key change: Bbm,\tWith Bb minor SHAPES",
+    "Key: Bbm",
+    "Key of Bb minor",
+    `{key: Bbm}`,
+  )
+
+  text = "\{key: G}\n[G]a\n{line}\n[C]b\n[C]c\nKey change: D\n[C]d"
+  expect typed_keys(text) == "G B♭m B♭m D" and problem_lines(text) == []
+  expect outline(text) == ["=a/b/c/d"]
+}
+
+test "a key line is only a change below both a chord and a key line or change that was obeyed" {
+  (text, keys, problems): (Str, Str, List<Int>) = each(
+    ("\{key: G}\n\{key: A}\n[G]a", "G", [1]),
+    ("\{key: G}\nla [x2]\n\{key: A}\n[G]a", "G", [2]),
+    ("[G]a\n\{key: C}\n[C]b", "C C", []),
+    ("[G]a\n\{key: C}\n[C]b\n\{key: D}\n[D]c", "C C D", []),
+    ("[G]a\nKey change: A\n[A]b\n\{key: C}\n[C]c", "G A C", []),
+    ("Key change: A\n[G]a\n\{key: C}\n[C]b", "C C", [0]),
+    ("\{key: H}\n[G]a\n\{key: C}\n[C]b", "C C", [0]),
+    ("\{key: G}\n[G]a\n\{key: H}\n[C]b", "G G", [2]),
+  )
+
+  expect typed_keys(text) == keys and problem_lines(text) == problems
+}
+
+test "a bare change names the sounding key just if the song's key line does" {
+  (top, change, keys) = each(
+    ("Key: A\nCapo 2", "Key change: B", "G A"),
+    ("Key: A\nCapo 2", "Key of B", "G A"),
+    ("Key: A\nCapo 2", `{key: B}`, "G B"),
+    ("Key: A\nCapo 2, with G shapes", "Key change: B", "G A"),
+    ("Key: G\nCapo 2", "Key change: B", "G B"),
+    ("Key: G\nCapo 2", "Key change: B, with A shapes", "G A"),
+    ("Key: A\nCapo 2", "Key change: B, with A shapes", "G A"),
+    ("Capo 2, with G shapes", "Key change: B", "G B"),
+  )
+
+  expect typed_keys("{top}\n[G]a [C]b\n{change}\n[E]c") == "G {keys}"
+}
+
+test "a change's shapes have to agree with the capo, wherever that's given" {
+  text = "\{key: G}\n[G]a\nKey change: Gb, with E shapes\n[E]b"
+  expect typed_keys("{text}\nCapo 2") == "G E" and problem_lines("{text}\nCapo 2") == []
+  wrong = each(text, "{text}\nCapo 3\n", text.replace("Gb", "Gbm") + "\nCapo 2")
+  expect typed_keys(wrong) == "G G" and problem_lines(wrong) == [2]
+}
+
+test "only the chords above the first change decide the opening key" {
+  later = "Key change: D\n" + "[D] [A] [Bm] ".repeat(5)
+  expect read_song("[G]a [C]b\n{later}").written_key().name() == "G"
+
+  // F only fits C, and D only fits G. A repeat counts if its heading is above the change.
+  top = "Key: C\nCapo 5\n[F]\nChorus: [D]"
+  expect not read_song("{top}\n{later}\nChorus:").is_key_sounding
+  expect read_song("{top}\nChorus:\nKey change: D").is_key_sounding
 }
 
 test "a song whose capo moves has the one that it starts with" {
@@ -271,7 +348,7 @@ test "whatever is repeated, a sheet is at most 100 KB longer than twice its text
   text = "Chorus:\n{chorus}\n" + each("Chorus:\n", "\{chorus}\n", "[Chorus] x2\n\n").repeat(500)
   shown = read_song(text).sections.flat_map(section => section.lines).sum(line => match line {
     :lyric(runs, _) => runs.sum(run => (run.bracket?.sign.name().size else 0) + run.text.size)
-    :comment(comment) => comment.size
+    :comment(comment, _) => comment.size
   })
 
   expect shown <= 2 * text.size + 100_000

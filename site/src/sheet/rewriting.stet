@@ -1,12 +1,15 @@
 // Rewrites a song's text to have the chords that its sheet shows.
 import ../guitar/arrangement { Arrangement }
+import ../music/keys { SongKey }
 import ../music/note { to_ascii }
 import ../music/passage { Passage, PlayedChord }
 import ./lyric { Run, Sign, read_runs }
 import ./reader { kind_of, lines_of, read_directive, read_song }
+import ./song { Song }
 
 pub fn write_arrangement(text: Str, arrangement: Arrangement) -> Text {
-  // The key and capo lines that were obeyed are replaced, and every other line is kept, in order.
+  // The lines that gave the opening key and the capo are replaced, and every other line is kept, in
+  // order.
   spec kept = kept_lines(text, arrangement)
   claim any at in 0..=kept.size {
     result == (kept[..at] + settings(arrangement, kept) + kept[at..]).join("\n")
@@ -18,7 +21,7 @@ pub fn write_arrangement(text: Str, arrangement: Arrangement) -> Text {
 }
 
 fn settings(arrangement: Arrangement, kept: [Text]) -> List<Text> {
-  var lines: List<Text> = ["\{key: {to_ascii(arrangement.shape_key().name())}}"]
+  var lines: List<Text> = [key_line(arrangement.shape_key())]
 
   // A capo line that was ignored would be obeyed if it became the first.
   if arrangement.capo > 0 or kept.any(line => could_set_capo(line)) {
@@ -28,49 +31,56 @@ fn settings(arrangement: Arrangement, kept: [Text]) -> List<Text> {
   lines
 }
 
+fn key_line(song_key: SongKey) -> Text { "\{key: {to_ascii(song_key.name())}}" }
+
 fn kept_lines(text: Str, arrangement: Arrangement) -> List<Text> {
-  claim result.size == numbers_to_keep(text).size
-  claim every i, number in numbers_to_keep(text) {
-    result[i]
-      == rewrite_line(lines_of(text)[number], Passage { written: arrangement.written }, arrangement)
+  spec numbers = numbers_to_keep(text, read_song(text))
+  claim result.size == numbers.size
+  claim every i, number in numbers {
+    result[i] == rewrite_line(lines_of(text)[number], number, read_song(text), arrangement)
   }
 
-  lines = lines_of(text)
-  numbers_to_keep(text).map(
-    number => rewrite_line(lines[number], Passage { written: arrangement.written }, arrangement)
-  )
+  (song, lines) = (read_song(text), lines_of(text))
+  numbers_to_keep(text, song).map(number => rewrite_line(lines[number], number, song, arrangement))
 }
 
-fn numbers_to_keep(text: Str) -> List<Size> {
+fn numbers_to_keep(text: Str, song: Song) -> List<Size> {
   claim every number in result { number < lines_of(text).size }
   claim every i in 1..result.size { result[i - 1] < result[i] }
   claim every number, line in lines_of(text) {
-    result.has(number) == (not is_setting(line) or read_song(text).has_problem_on(number))
+    result.has(number)
+      == (not is_setting(line) or song.has_change_on(number) or song.has_problem_on(number))
   }
 
-  song = read_song(text)
   lines = lines_of(text)
   var numbers = List<Size>()
   for number, line in lines {
     invariant every kept in numbers { kept < number }
 
-    if not is_setting(line) or song.has_problem_on(number) { numbers.push(number) }
+    if not is_setting(line) or song.has_change_on(number) or song.has_problem_on(number) {
+      numbers.push(number)
+    }
   }
 
   numbers
 }
 
-fn rewrite_line(line: Str, passage: Passage, arrangement: Arrangement) -> Text {
-  // Only what's in a chord's brackets changes, and it becomes the chord that the sheet shows.
+fn rewrite_line(line: Str, number: Size, song: Song, arrangement: Arrangement) -> Text {
+  // Only a change and what's in a chord's brackets are altered, to what the sheet shows for them.
+  spec typed_in = Passage { written: song.changed_key_at(number) else arrangement.written }
   claim match kind_of(line) {
-    :lyric => is_respelled(result, line, 0, passage, arrangement)
-    :heading(heading) => is_respelled(result, line, heading.end, passage, arrangement)
+    :lyric => is_respelled(result, line, 0, typed_in, arrangement)
+    :heading(heading) => is_respelled(result, line, heading.end, typed_in, arrangement)
+    :directive(_) if song.has_change_on(number) =>
+      result == key_line(arrangement.shape_key_in(typed_in))
     else => result == line
   }
 
+  passage = Passage { written: song.changed_key_at(number) else arrangement.written }
   match kind_of(line) {
     :lyric => respell(line, 0, passage, arrangement)
     :heading(heading) => respell(line, heading.end, passage, arrangement)
+    :directive(_) if song.has_change_on(number) => key_line(arrangement.shape_key_in(passage))
     else => line
   }
 }

@@ -26,10 +26,23 @@ test "the rewritten text sounds as the arrangement did" (
 }
 
 test "a key or capo line that the sheet doesn't obey is kept" {
-  line = each("Capo 9", `{capo: 2 on the record, 4 live}`, `{key: G mixolydian}`, "Key: Bb")
+  line = each(
+    "Capo 9",
+    `{capo: 2 on the record, 4 live}`,
+    `{key: G mixolydian}`,
+    "Key change: Bb, with G shapes",
+  )
   text = "\{key: G}\n[G]a\n{line}\n[C]b"
   expect write_arrangement(text, arrange(read_song(text), 3, none))
     == "\{key: A}\n[A]a\n{line}\n[D]b"
+}
+
+test "a change is rewritten in its place, and so are the chords below it" {
+  line =
+    each("Key: A", "Key of A major", `{key: A}`, "Key change: A", "Key change: A, with A shapes")
+  text = "\{key: G}\nChorus: [G]a\n{line}\n[A]b\nChorus:"
+  expect write_arrangement(text, arrange(read_song(text), 0, 2))
+    == "\{key: Bb}\n\{capo: 2}\nChorus: [Bb]a\n\{key: C}\n[C]b\nChorus:"
 }
 
 table Capitals | capo: Str | key_word: Str {

@@ -6,12 +6,13 @@ import ../music/keys { SongKey }
 import ./heading { Heading }
 import ./lyric { Bracket, Run, Span }
 
-// A lyric has the number of its line in the text.
-pub type Line = lyric(runs: List<Run>, number: Size) | comment(Text)
+// Each has the number of its line in the text.
+pub type Line = lyric(runs: List<Run>, number: Size) | comment(text: Text, number: Size)
 
 // A repeat has the lines of the section that it repeats, so its spans lead back to those.
 pub data Section {
   heading: Heading = Heading {},
+  heading_line: Size = 0,
   lines: List<Line> = [],
   is_repeat: Bool = false,
   // It was typed with a blank line between its heading and its lines.
@@ -20,14 +21,21 @@ pub data Section {
 
 pub data Problem { span: Span, message: Text }
 
+// A line that gives the key of the chords below it. A bare one has neither braces nor shapes.
+pub data Change { line: Size, given_key: SongKey, is_bare: Bool }
+
 pub data Song {
   title: Text = "",
   artist: Text = "",
+  // The key that it opens in.
   given_key: SongKey? = none,
   // The given key is the one that's heard with the capo on, and not that of the typed chords.
   is_key_sounding: Bool = false,
   // The text's chords are shapes to hold with a capo on this fret.
   given_capo: CapoFret = 0,
+  // These are in the order of their lines, and all below the first chord.
+  changes: List<Change> = [],
+  first_chord_line: Size? = none,
   // Facts such as the tempo, which are only shown.
   details: List<Text> = [],
   sections: List<Section> = [],
@@ -40,6 +48,12 @@ pub fn Song.name(self) -> Text {
 
 pub fn Song.has_problem_on(self, line: Size) -> Bool {
   @problems.any(problem => problem.span.line == line)
+}
+
+pub fn Line.number(self) -> Size {
+  match self {
+    :lyric(_, number) | :comment(_, number) => number
+  }
 }
 
 // Comments and cues alone don't make a section, and may go with a repeat.
@@ -55,7 +69,7 @@ pub fn Section.can_be_repeated(self) -> Bool { not @is_repeat and @has_music() }
 pub fn Section.byte_count(self) -> Int {
   @lines.size + @lines.sum(line => match line {
     :lyric(runs, _) => runs.sum(run => run.byte_count())
-    :comment(comment) => comment.size
+    :comment(comment, _) => comment.size
   })
 }
 
@@ -99,8 +113,31 @@ pub fn Song.chords(self) -> List<Chord> {
 // Until it has, the written key is only a stand-in, which mustn't be shown or chosen from.
 pub fn Song.has_key(self) -> Bool { @given_key is not none or not @chords().is_empty() }
 
-// The key of the chords as they're typed.
+// The chords that are played before the first change.
+pub fn Song.opening_chords(self) -> List<Chord> {
+  end = @changes.first()?.line else return @chords()
+  @sections
+    .filter(section => section.heading_line < end)
+    .flat_map(
+      section => Section { lines: section.lines.filter(line => line.number() < end) }.chords()
+    )
+}
+
+// The key of the opening chords as they're typed.
 pub fn Song.written_key(self) -> SongKey {
-  given = @given_key else return guess_key(@chords())
+  given = @given_key else return guess_key(@opening_chords())
   if @is_key_sounding { given.moved(-@given_capo) } else { given }
+}
+
+// The latest change that's on or above this line.
+fn Song.change_at(self, line: Size) -> Change? {
+  @changes[..@changes.partition_point(change => change.line <= line)].last()
+}
+
+pub fn Song.has_change_on(self, line: Size) -> Bool { @change_at(line)?.line == line }
+
+// The key that this line's chords are typed in, unless that's still the opening one.
+pub fn Song.changed_key_at(self, line: Size) -> SongKey? {
+  Change { given_key, is_bare, .. } = try @change_at(line)
+  if is_bare and @is_key_sounding { given_key.moved(-@given_capo) } else { given_key }
 }

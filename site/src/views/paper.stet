@@ -57,7 +57,7 @@ view SongSection(section: PlayedSection) {
           number={number}
           runs={arranged_runs(runs, played.passage, session.arrangement)}
         />
-        :comment(comment) => <p class="comment">{comment}</p>
+        :comment(comment, _) => <p class="comment">{comment}</p>
       }
     }
   </section>
