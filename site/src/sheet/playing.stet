@@ -1,9 +1,10 @@
 // A song as it's played, with the key of each line, before any choice of key or capo.
+import ../music/keys { SongKey }
 import ../music/note { Pitch, pitch_of }
 import ../music/passage { Passage, PlayedChord }
 import ../music/quality { Quality, quality_of }
 import ./heading { Heading }
-import ./song { Line, Song, chords_in }
+import ./song { Line, Section, Song, chords_in }
 
 pub data PlayedLine { line: Line, passage: Passage }
 
@@ -14,11 +15,41 @@ pub fn play(song: Song) -> List<PlayedSection> {
   song.sections.map(section => PlayedSection {
     heading: section.heading,
     is_repeat: section.is_repeat,
-    lines: section.lines.map(line => PlayedLine {
-      line,
-      passage: Passage { written: song.changed_key_at(line.number()) else opening },
-    }),
+    lines: play_lines(section, song, opening),
   })
+}
+
+fn written_at(line: Size, song: Song, opening: SongKey) -> SongKey {
+  song.changed_key_at(line) else opening
+}
+
+fn play_lines(section: Section, song: Song, opening: SongKey) -> List<PlayedLine> {
+  lift = lift_of(section, song, opening)
+  key_lines = key_lines_of(section)
+  List.filled_by(section.lines.size, at => PlayedLine {
+    line: section.lines[at],
+    passage: Passage { written: written_at(key_lines[at], song, opening), lift },
+  })
+}
+
+// A repeat moves from the key of its first chord to the one that's in force at its heading.
+fn lift_of(section: Section, song: Song, opening: SongKey) -> Pitch {
+  if not section.is_repeat { return 0 }
+  first = section.lines.first_where(line => line.has_chord()) else return 0
+  from = written_at(first.number(), song, opening)
+  to = written_at(section.heading_line, song, opening)
+  if from.is_minor == to.is_minor { from.semitones_to(to) } else { 0 }
+}
+
+// For each of a section's lines, the line of the text whose key it takes. That's its own, except
+// that a repeat only has the changes between its chords.
+fn key_lines_of(section: Section) -> List<Size> {
+  lines = section.lines
+  if not section.is_repeat { return lines.map(line => line.number()) }
+  first =
+    lines.find_where(line => line.has_chord()) else return lines.map(_ => section.heading_line)
+  last = lines.find_last_where(line => line.has_chord()) else panic("there was a first")
+  List.filled_by(lines.size, at => lines[at.clamp(first, last)].number())
 }
 
 fn PlayedLine.chords(self) -> List<PlayedChord> {

@@ -56,6 +56,10 @@ pub fn Line.number(self) -> Size {
   }
 }
 
+pub fn Line.has_chord(self) -> Bool {
+  self is :lyric(runs, _) and runs.any(run => run.chord() is not none)
+}
+
 // Comments and cues alone don't make a section, and may go with a repeat.
 pub fn Line.has_music(self) -> Bool {
   self is :lyric(runs, _) and runs.any(run => run.chord() is not none or not run.text.is_blank())
