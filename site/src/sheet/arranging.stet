@@ -55,6 +55,13 @@ pub fn arrange(song: Song, signature: Signature?, capo: CapoFret?) -> Arrangemen
   Arrangement { written, chosen, capo: capo else song.given_capo }
 }
 
+// What the sheet says where the key changes.
+pub fn mark_text(passage: Passage, arrangement: Arrangement) -> Text {
+  mark = "Key change: {arrangement.key_in(passage).full_name()}"
+  if arrangement.capo == 0 { return mark }
+  "{mark}, with {arrangement.shape_key_in(passage).name()} shapes"
+}
+
 // A line as the sheet shows it.
 pub fn arranged_runs(runs: [Run], passage: Passage, arrangement: Arrangement) -> List<Run> {
   claim result.size == runs.size

@@ -2,7 +2,7 @@
 import unicode { display_width, pad_end }
 import ../guitar/arrangement { Arrangement }
 import ../music/note { to_ascii }
-import ./arranging { arranged_runs }
+import ./arranging { arranged_runs, mark_text }
 import ./chord_lines { has_chord_lines }
 import ./lyric { Run, Sign, read_sign }
 import ./playing { play }
@@ -27,9 +27,15 @@ pub fn to_plain_text(song: Song, arrangement: Arrangement) -> Text {
   lines.extend(song.details)
   for section in play(song) {
     lines.push("")
+    if section.first_mark() is some(passage) { lines.push(to_ascii(mark_text(passage, arrangement))) }
     if not section.heading.label.is_empty() { lines.push("{section.heading.label}:") }
     var rows = List<Row>()
-    for played in section.lines {
+    for at, played in section.lines {
+      if played.is_marked and at > 0 {
+        lines.append(write_rows(replace(edit rows, [])))
+        lines.push(to_ascii(mark_text(played.passage, arrangement)))
+      }
+
       match played.line {
         :lyric(runs, _) => {
           laid_out = lay_out(arranged_runs(runs, played.passage, arrangement), page_columns)

@@ -6,17 +6,45 @@ import ../music/quality { Quality, quality_of }
 import ./heading { Heading }
 import ./song { Line, Section, Song, chords_in }
 
-pub data PlayedLine { line: Line, passage: Passage }
+// Above a line that's marked, the sheet says that the key changes.
+pub data PlayedLine { line: Line, passage: Passage, is_marked: Bool = false }
 
 pub data PlayedSection { heading: Heading, is_repeat: Bool, lines: List<PlayedLine> }
 
+// The mark of a section's first line goes above its heading.
+pub fn PlayedSection.first_mark(self) -> Passage? {
+  first = try @lines.first()
+  if first.is_marked { first.passage } else { none }
+}
+
 pub fn play(song: Song) -> List<PlayedSection> {
   opening = song.written_key()
-  song.sections.map(section => PlayedSection {
-    heading: section.heading,
-    is_repeat: section.is_repeat,
-    lines: play_lines(section, song, opening),
-  })
+  var lines = song.sections.flat_map(section => play_lines(section, song, opening))
+  mark_changes(edit lines, opening)
+  var sections = List<PlayedSection>()
+  var start = 0
+  for section in song.sections {
+    end = start + section.lines.size
+    Section { heading, is_repeat, .. } = section
+    sections.push(PlayedSection { heading, is_repeat, lines: lines[start..end] })
+    start = end
+  }
+
+  sections
+}
+
+// A new key is only marked once a chord is played in it, but the mark goes where it began.
+fn mark_changes(edit lines: List<PlayedLine>, opening: SongKey) {
+  var named = opening
+  var start = 0
+  for at in 0..lines.size {
+    played_key = lines[at].passage.played_key()
+    if not played_key.sounds_like(lines[start].passage.played_key()) { start = at }
+    if lines[at].line.has_chord() and not played_key.sounds_like(named) {
+      lines[start].is_marked = true
+      named = played_key
+    }
+  }
 }
 
 fn written_at(line: Size, song: Song, opening: SongKey) -> SongKey {
@@ -41,11 +69,15 @@ fn lift_of(section: Section, song: Song, opening: SongKey) -> Pitch {
   if from.is_minor == to.is_minor { from.semitones_to(to) } else { 0 }
 }
 
-// For each of a section's lines, the line of the text whose key it takes. That's its own, except
-// that a repeat only has the changes between its chords.
+// For each of a section's lines, the line of the text whose key it takes. A change that's above all
+// of its words and chords counts from its top, and a repeat only has those between its chords.
 fn key_lines_of(section: Section) -> List<Size> {
   lines = section.lines
-  if not section.is_repeat { return lines.map(line => line.number()) }
+  if not section.is_repeat {
+    start = lines.find_where(line => line.has_music()) else 0
+    return List.filled_by(lines.size, at => lines[max(at, start)].number())
+  }
+
   first =
     lines.find_where(line => line.has_chord()) else return lines.map(_ => section.heading_line)
   last = lines.find_last_where(line => line.has_chord()) else panic("there was a first")

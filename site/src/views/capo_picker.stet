@@ -3,6 +3,7 @@ import ../guitar/capo { CapoChoice, rank_capos, with_capo }
 import ../session
 
 live ranking = rank_capos(session.arrangement, session.chords)
+live has_marks = session.sections.any(section => section.lines.any(line => line.is_marked))
 
 pub view CapoPicker() {
   <Neck/>
@@ -10,7 +11,8 @@ pub view CapoPicker() {
     <p class="hint">"Add some chords, and the frets will be ranked here."</p>
   } else {
     <p class="hint">
-      "All of these sound in {session.chosen_key.full_name()}. "
+      "All of these sound in {session.chosen_key.full_name()}"
+      if @has_marks { ", until the key changes. " } else { ". " }
       <span class="easy">"Easy"</span>
       " shapes are open, with no barre."
     </p>

@@ -60,6 +60,23 @@ h2 small { margin-left: 0.8em; font-size: 1em; font-weight: 400 }
 
 .comment { margin: 0.4em 0; color: var(--muted-foreground); font: italic 0.9em var(--font-lyric) }
 
+/* Its border stands out in print too, where there are no backgrounds. */
+.key-change {
+  width: fit-content;
+  margin: 0.7em 0 0.5em;
+  padding: 0.1em 0.6em;
+  border: 2px solid var(--primary);
+  border-radius: 4px;
+  background: color-mix(in srgb, var(--primary) 12%, transparent);
+  color: var(--primary-text);
+  font-size: 0.9em;
+  font-weight: 700;
+  break-inside: avoid;
+}
+
+.key-change:first-child { margin-top: 0.1em }
+.key-change, .key-change + h2 { break-after: avoid }
+
 /* These four rules keep a chord on its syllable, as sheet/wrapping.stet explains. A word only wraps
    between its own pieces if it's wider than the whole line. */
 .lyric, .phrase, .word { display: flex; flex-wrap: wrap; align-items: flex-end }

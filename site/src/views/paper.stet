@@ -1,9 +1,10 @@
 // The song sheet.
 import icons { Icon }
 import ../cursor
+import ../music/passage { Passage }
 import ../screen
 import ../session
-import ../sheet/arranging { arranged_runs }
+import ../sheet/arranging { arranged_runs, mark_text }
 import ../sheet/direction { line_direction }
 import ../sheet/lyric { Bracket, Run }
 import ../sheet/playing { PlayedSection }
@@ -45,6 +46,7 @@ view Facts() {
 
 view SongSection(section: PlayedSection) {
   <section class="song-section" class.chorus={section.heading.is_chorus()}>
+    if section.first_mark() is some(passage) { <Mark passage={passage}/> }
     if not section.heading.label.is_empty() {
       <h2>
         {section.heading.label}
@@ -52,6 +54,7 @@ view SongSection(section: PlayedSection) {
       </h2>
     }
     for i, played in section.lines key i {
+      if played.is_marked and i > 0 { <Mark passage={played.passage}/> }
       match played.line {
         :lyric(runs, number) => <Lyric
           number={number}
@@ -61,6 +64,10 @@ view SongSection(section: PlayedSection) {
       }
     }
   </section>
+}
+
+view Mark(passage: Passage) {
+  <p class="key-change">{mark_text(passage, session.arrangement)}</p>
 }
 
 view Lyric(number: Size, runs: List<Run>) {
