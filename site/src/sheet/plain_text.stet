@@ -27,7 +27,10 @@ pub fn to_plain_text(song: Song, arrangement: Arrangement) -> Text {
   lines.extend(song.details)
   for section in play(song) {
     lines.push("")
-    if section.first_mark() is some(passage) { lines.push(to_ascii(mark_text(passage, arrangement))) }
+    if section.first_mark() is some(passage) {
+      lines.push(to_ascii(mark_text(passage, arrangement)))
+    }
+
     if not section.heading.label.is_empty() { lines.push("{section.heading.label}:") }
     var rows = List<Row>()
     for at, played in section.lines {

@@ -31,6 +31,8 @@ type Reader {
   // The line that's being read, and the one that began the section.
   span: Span = Span { line: 0, start: 0, end: 0 },
   heading_span: Span = Span { line: 0, start: 0, end: 0 },
+  // The line under the heading, not counting changes.
+  line_under_heading: Size = 0,
   // A section that a directive began goes on past blank lines.
   is_fenced: Bool = false,
   key_wording: Wording = :braces,
@@ -282,7 +284,7 @@ fn Reader.read_blank_line(edit self) {
 }
 
 fn Reader.is_under_heading(self) -> Bool {
-  not @section.heading.label.is_empty() and @span.line == @heading_span.line + 1
+  not @section.heading.label.is_empty() and @span.line == @line_under_heading
 }
 
 // A heading waits for its lines across blank ones if it has nothing to repeat, or if the section
@@ -294,12 +296,24 @@ fn Reader.is_waiting(self) -> Bool {
   // The first of the blank lines looks ahead for them all.
   @section.is_spaced
     and @song.sections[earlier].is_spaced
-    and (not @is_under_heading() or begins_with_music(@typed[@span.line..]))
+    and (not @is_under_heading() or @has_music_next())
 }
 
-fn begins_with_music(lines: [Str]) -> Bool {
-  first = lines.first_where(line => not line.is_blank()) else return false
-  kind_of(first) is :lyric and Line.lyric(read_runs(first, 0), 0).has_music()
+// Looks past blank lines and changes.
+fn Reader.has_music_next(self) -> Bool {
+  var is_below_key = @is_below_key()
+  for line in @typed[@span.line..] {
+    match kind_of(line) {
+      :blank => {}
+      :directive(directive)
+        if @is_placed_to_change(directive, is_below_key)
+          and read_change(directive, 0, @capo) is not none => is_below_key = true
+      :lyric => return Line.lyric(read_runs(line, 0), 0).has_music()
+      else => return false
+    }
+  }
+
+  false
 }
 
 fn Reader.read_lyric(edit self, line: Str, from: Size) {
@@ -342,7 +356,8 @@ fn Reader.obey(edit self, directive: Directive) {
   match name {
     "title" | "t" => @song.title = value
     "artist" | "subtitle" | "st" => @song.artist = value
-    "key" | "key change" if @is_placed_to_change(directive) => @change_key(directive)
+    "key" | "key change" if @is_placed_to_change(directive, @is_below_key()) =>
+      @change_key(directive)
     "key" => @read_key(value, wording)
     "key change" => @report_line("There's no chord above this change, so it's ignored.")
     "capo" => @read_capo(value)
@@ -386,10 +401,11 @@ fn Shapes.agree_with(self, named: SongKey) -> Bool {
   named.sounds_like(@held) or named.sounds_like(@heard)
 }
 
+fn Reader.is_below_key(self) -> Bool { @song.given_key is not none or not @song.changes.is_empty() }
+
 // The song's first key line gives its opening key, even below a chord.
-fn Reader.is_placed_to_change(self, directive: Directive) -> Bool {
-  has_named_key = @song.given_key is not none or not @song.changes.is_empty()
-  @song.first_chord_line is not none and (directive.name == "key change" or has_named_key)
+fn Reader.is_placed_to_change(self, directive: Directive, is_below_key: Bool) -> Bool {
+  @song.first_chord_line is not none and (directive.name == "key change" or is_below_key)
 }
 
 // What a directive says if it's placed to change the key.
@@ -405,6 +421,7 @@ pub fn read_change(directive: Directive, line: Size, capo: CapoFret) -> Change? 
 fn Reader.change_key(edit self, directive: Directive) {
   if read_change(directive, @span.line, @capo) is some(change) {
     @song.changes.push(change)
+    if @is_under_heading() { @line_under_heading += 1 }
   } else if directive.shapes is some(shapes) {
     capo = if @capo == 0 { "no capo" } else { "capo {@capo}" }
     (held, heard) = (shapes.name(), shapes.moved(@capo).name())
@@ -435,6 +452,7 @@ fn Reader.begin_fenced(edit self, kind: Str, label: Str) {
   if label.is_empty() and is_under_lone_heading and @section.heading.is_of_kind(kind) {
     above = replace(edit @section, Section {})
     @begin_section(fenced_heading(kind, above.heading.label))
+    @section.heading_line = above.heading_line
   } else {
     @begin_section(fenced_heading(kind, label))
   }
@@ -449,6 +467,7 @@ fn Reader.begin_section(edit self, heading: Heading) {
   @section.heading = heading
   @section.heading_line = @span.line
   @heading_span = @span
+  @line_under_heading = @span.line + 1
 }
 
 // A heading with nothing under it repeats the latest section of that name.

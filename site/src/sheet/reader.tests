@@ -489,3 +489,33 @@ test "however a chart is spaced and labelled, its sheet has just the repeats tha
   expect outline(text) == expected
   expect problem_lines(text).size == expected.count(section => section.ends_with("="))
 }
+
+test "changes may come between any two lines, and the sections stay as they were" (
+  stanzas: List<Stanza>,
+  places: List<(u8, Bool)>,
+) {
+  var text = "\{key: G}\n[G]la\n"
+  for index, stanza in stanzas { text.add(stanza.text("words {index}")) }
+
+  var lines = lines_of(text)
+  for (place, has_braces) in places {
+    lines.insert(
+      2 + Int(place) % (lines.size - 1),
+      if has_braces { `{key: A}` } else { "Key change: B" },
+    )
+  }
+
+  changed = lines.join("\n")
+  expect outline(changed) == outline(text) and read_song(changed).changes.size == places.size
+  expect problem_lines(changed).size == problem_lines(text).size
+}
+
+test "a change doesn't part a heading from what's under it" {
+  (first, change) = ("Chorus:\n\n[G]a\n\n", each("Key change: A", "Key change: B\n\{key: A}"))
+  second = each(
+    "Chorus:\n{change}\n\n[A]b",
+    "Chorus:\n\n{change}\n[A]b",
+    "Chorus:\n{change}\n\{soc}\n[A]b",
+  )
+  expect outline(first + second) == ["Chorus=a", "Chorus=b"] and typed_keys(first + second) == "G A"
+}
