@@ -1,10 +1,11 @@
 // Rewrites a song's text to have the chords that its sheet shows.
 import ../guitar/arrangement { Arrangement }
+import ../guitar/shape { CapoFret }
 import ../music/keys { SongKey }
 import ../music/note { to_ascii }
 import ../music/passage { Passage, PlayedChord }
 import ./lyric { Run, Sign, read_runs }
-import ./reader { kind_of, lines_of, read_directive, read_song }
+import ./reader { Directive, kind_of, lines_of, read_change, read_directive, read_song }
 import ./song { Song }
 
 pub fn write_arrangement(text: Str, arrangement: Arrangement) -> Text {
@@ -67,12 +68,15 @@ fn numbers_to_keep(text: Str, song: Song) -> List<Size> {
 
 fn rewrite_line(line: Str, number: Size, song: Song, arrangement: Arrangement) -> Text {
   // Only a change and what's in a chord's brackets are altered, to what the sheet shows for them.
+  // A line that was ignored becomes a note if it would now be obeyed.
   spec typed_in = Passage { written: song.changed_key_at(number) else arrangement.written }
   claim match kind_of(line) {
     :lyric => is_respelled(result, line, 0, typed_in, arrangement)
     :heading(heading) => is_respelled(result, line, heading.end, typed_in, arrangement)
     :directive(_) if song.has_change_on(number) =>
       result == key_line(arrangement.shape_key_in(typed_in))
+    :directive(directive) if would_change_key(directive, number, song, arrangement.capo) =>
+      result == "# {line}"
     else => result == line
   }
 
@@ -81,8 +85,17 @@ fn rewrite_line(line: Str, number: Size, song: Song, arrangement: Arrangement) -
     :lyric => respell(line, 0, passage, arrangement)
     :heading(heading) => respell(line, heading.end, passage, arrangement)
     :directive(_) if song.has_change_on(number) => key_line(arrangement.shape_key_in(passage))
+    :directive(directive) if would_change_key(directive, number, song, arrangement.capo) =>
+      "# {line}"
     else => line
   }
+}
+
+// The new text has its key line at the top, and may have another capo.
+fn would_change_key(directive: Directive, number: Size, song: Song, capo: CapoFret) -> Bool {
+  song.first_chord_line is some(first)
+    and first < number
+    and read_change(directive, number, capo) is not none
 }
 
 spec fn is_respelled(

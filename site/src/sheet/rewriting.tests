@@ -45,6 +45,15 @@ test "a change is rewritten in its place, and so are the chords below it" {
     == "\{key: Bb}\n\{capo: 2}\nChorus: [Bb]a\n\{key: C}\n[C]b\nChorus:"
 }
 
+test "an ignored line that the new text would obey is made a note" {
+  (top, line) =
+    each(("Capo 2, with G shapes", "Key: D"), ("Key: G", "Key change: B, with G shapes"))
+  text = "{top}\n[G]a\n{line}\n[C]b"
+  expect lines_with_problems(text) == [line]
+  expect write_arrangement(text, arrange(read_song(text), 5, 4))
+    == "\{key: G}\n\{capo: 4}\n[G]a\n# {line}\n[C]b"
+}
+
 table Capitals | capo: Str | key_word: Str {
   lower        | "capo"    | "key"
   first        | "Capo"    | "Key"
