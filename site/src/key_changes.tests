@@ -102,7 +102,8 @@ test "a pasted change names the sounding key, as its song's key line does" {
 test "a change whose shapes don't sound in its key is a problem" {
   tab = pasted_with("Key change: B, with G shapes")
   expect sheet(tab) == "G C D A D E"
-  expect problems(tab) == ["Line 4: With capo 2, G shapes sound in A, so this change is ignored."]
+  expect problems(tab)
+    == ["Line 4: The text has capo 2, so G shapes sound in A. This change is ignored."]
 }
 
 test "a change within a chorus is repeated, and moves with it" {

@@ -425,7 +425,7 @@ fn Reader.change_key(edit self, directive: Directive) {
   } else if directive.shapes is some(shapes) {
     capo = if @capo == 0 { "no capo" } else { "capo {@capo}" }
     (held, heard) = (shapes.name(), shapes.moved(@capo).name())
-    @report_line("With {capo}, {held} shapes sound in {heard}, so this change is ignored.")
+    @report_line("The text has {capo}, so {held} shapes sound in {heard}. This change is ignored.")
   } else {
     @report_line(unreadable_key)
   }
