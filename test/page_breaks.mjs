@@ -2,27 +2,12 @@
 // Prints songs to PDF, and checks that each begins on page 1, and that no page ends between a chord
 // and its syllable.
 import assert from "node:assert/strict";
-import { inflateSync } from "node:zlib";
 import { withSite } from "./support/chromium.mjs";
-
-// In a PDF, it's the size of the type that tells a chord from a syllable.
-const syllablePixels = 16;
-const chordPixels = 0.82 * syllablePixels;
-
-// For each page, the size of each piece of text on it.
-function textSizes(pdf) {
-  const streamStart = /<<\/Filter \/FlateDecode\n\/Length (\d+)>> stream\n/g;
-  return [...pdf.toString("latin1").matchAll(streamStart)]
-    .map(found => pdf.subarray(found.index + found[0].length).subarray(0, Number(found[1])))
-    .map(stream => [...inflateSync(stream).toString("latin1").matchAll(/^\/F\d+ ([\d.]+) Tf$/gm)])
-    .filter(texts => texts.length > 0)
-    .map(texts => texts.map(text => Number(text[1])));
-}
+import { chordPixels, printedSizes, syllablePixels } from "./support/pdf.mjs";
 
 // Returns how many pages there are.
 async function checkPages(tab, song, paper) {
-  const { data } = await tab("Page.printToPDF", paper);
-  const pages = textSizes(Buffer.from(data, "base64"));
+  const pages = await printedSizes(tab, paper);
   const [chords, syllables] = [chordPixels, syllablePixels].map(
     pixels => pages.map(sizes => sizes.filter(size => Math.abs(size - pixels) < 0.01).length),
   );
