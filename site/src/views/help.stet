@@ -22,14 +22,14 @@ const notation = [
     `{soc} … {eoc}`,
     "A chorus that goes on past blank lines. \{sov} begins a verse, and \{sob} a bridge. A heading of the same kind, alone on the line just above, is its label.",
   ),
-  (`{title: …} {artist: …}`, "Name the song. Each goes on its own line, as do the next five."),
+  (`{title: …} {artist: …}`, "Name the song. Each goes on its own line, as do the next seven."),
   (
     `{key: Em}`,
-    "The key of the chords as they're typed. With no key line, the key is guessed from the chords in brackets, and none can be chosen until there's one.",
+    "The key of the chords as they're typed. With no key line, the key is guessed from the chords in brackets above any change, and none can be chosen until there's one.",
   ),
   (
     "Key: A or Key of A",
-    "With a capo line that names no shapes, the typed chords are either in this key, or in this key lowered by the capo: whichever more of the sheet's chords fit, counting each as often as it appears. A chord fits if its root and any third are in the key signature's scale. In a tie, “Key:” names the key of the typed chords, and “Key of” the key that they sound in. Braces settle the matter: replace the line with \{key: …}.",
+    "With a capo line that names no shapes, the typed chords are either in this key, or in this key lowered by the capo: whichever more of the sheet's chords above any change fit, counting each as often as it appears. A chord fits if its root and any third are in the key signature's scale. In a tie, “Key:” names the key of the typed chords, and “Key of” the key that they sound in. Braces settle the matter: replace the line with \{key: …}.",
   ),
   (
     `{capo: 2} or Capo 2`,
@@ -38,6 +38,14 @@ const notation = [
   (
     "Capo 5, with G shapes",
     "The capo, and the key of the typed chords, unless \{key: …} gives that. A key line without braces has to name that key or the one that it sounds in, or else it's ignored. Other wordings of a key or a capo stay lyrics.",
+  ),
+  (
+    "Key change: A",
+    "Below a chord, changes the key. So does a key line that's below both a chord and an earlier key line or change. Type the chords below it in the new key. A repeat moves to the key that's in force at its heading, but not between major and minor. Choosing a key moves every later one as far.",
+  ),
+  (
+    "Key change: B, with A shapes",
+    "The key that sounds, and that of the typed chords. It's ignored unless the text's capo raises one to the other. A change with no shapes names the key of the typed chords, unless it has no braces and the song's key line was read as the sounding key.",
   ),
   (`{comment: Slowly}`, "A note to the band. Chords in it aren't transposed."),
   (
