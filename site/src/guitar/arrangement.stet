@@ -1,6 +1,6 @@
 // How a song is played: the key that it opens in as it's typed, the key that it should open in, and
 // the capo.
-import ../music/chord { Chord }
+import ../music/chord { Chord, rises_add_up }
 import ../music/keys { SongKey }
 import ../music/note { pitch_of, steps_add_up }
 import ../music/passage { Passage, PlayedChord }
@@ -48,13 +48,31 @@ pub fn Arrangement.held(self, chord: PlayedChord) -> Chord {
   claim result.rises_to(@heard(chord), @capo)
   claim @shape_key_in(chord.passage).agrees_with(result.root)
 
-  PlayedChord { typed, passage } = chord
-  original_key = @shape_key_in(Passage { written: passage.written })
-  original = typed.transposed(passage.written, original_key)
-  if passage.lift == 0 { return original }
+  // The whole sheet moves by one distance, and a repeat by its lift as well.
+  claim chord.typed.rises_to(
+    result,
+    pitch_of(@written.semitones_to(@chosen) - @capo + chord.passage.lift),
+  )
 
-  // A repeat is spelled from its original as that's shown, which is all that a rewritten text has.
-  original.transposed(original_key, @shape_key_in(passage))
+  PlayedChord { typed, passage } = chord
+  shape_key = @shape_key_in(passage)
+  held = if passage.lift == 0 {
+    typed.transposed(passage.written, shape_key)
+  } else {
+    // A repeat is spelled from its original as that's shown, which is all that a rewritten text
+    // has.
+    typed.transposed_by_way_of(
+      passage.written,
+      @shape_key_in(Passage { written: passage.written }),
+      shape_key,
+    )
+  }
+
+  spec rise = passage.written.semitones_to(shape_key)
+  proof steps_add_up(passage.written.tonic(), shape_key.tonic(), @key_in(passage).tonic())
+  prove pitch_of(rise + @capo) == pitch_of(passage.lift + @written.semitones_to(@chosen))
+  proof rises_add_up(typed, held, @heard(chord), rise, @capo)
+  held
 }
 
 pub type Fingering = whole(Shape) | without_bass(Shape) | unknown

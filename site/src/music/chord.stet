@@ -1,6 +1,8 @@
 // Reading chord names, and transposing them.
 import ./keys { SongKey, flat_fifth, sharp_sixth, transpose_note }
-import ./note { Accidental, Letter, Note, Pitch, pitch_of, read_note, respell_within, to_ascii }
+import ./note {
+  Accidental, Letter, Note, Pitch, pitch_of, read_note, respell_within, steps_add_up, to_ascii,
+}
 import ./quality { has_minor_third, is_suffix, quality_of, third_of }
 
 pub data Chord { root: Note, suffix: Text = "", bass: Note? = none }
@@ -37,6 +39,15 @@ pub spec fn Chord.rises_to(self, other: Chord, semitones: Int) -> Bool {
     and @lowest().semitones_to(other.lowest()) == semitones
     and other.suffix == @suffix
     and (other.bass is none) == (@bass is none)
+}
+
+// Any two of the steps between three chords give the third.
+pub proof fn rises_add_up(low: Chord, middle: Chord, high: Chord, first: Pitch, second: Pitch) {
+  require low.rises_to(middle, first)
+  claim middle.rises_to(high, second) == low.rises_to(high, pitch_of(first + second))
+
+  steps_add_up(low.root, middle.root, high.root)
+  steps_add_up(low.lowest(), middle.lowest(), high.lowest())
 }
 
 // How many letters up an interval goes, as it's taught: C up to E♭ is a third, so it isn't D♯.
@@ -79,6 +90,19 @@ pub fn Chord.transposed(self, from: SongKey, to: SongKey) -> Chord {
   typed_bass = @bass else return Chord { root, suffix: @suffix }
   bass = spelled_from(root, transpose_note(typed_bass, from, to), @is_diminished())
   Chord { root, suffix: @suffix, bass }
+}
+
+// It may be spelled otherwise than if it had gone straight there.
+pub fn Chord.transposed_by_way_of(self, from: SongKey, between: SongKey, to: SongKey) -> Chord {
+  require from.is_minor == between.is_minor and between.is_minor == to.is_minor
+  claim @rises_to(result, from.semitones_to(to))
+  claim to.agrees_with(result.root)
+
+  halfway = @transposed(from, between)
+  moved = halfway.transposed(between, to)
+  proof steps_add_up(from.tonic(), between.tonic(), to.tonic())
+  proof rises_add_up(self, halfway, moved, from.semitones_to(between), between.semitones_to(to))
+  moved
 }
 
 // These are counted along the line of fifths from a chord's root.

@@ -17,13 +17,49 @@ pub fn PlayedSection.first_mark(self) -> Passage? {
   if first.is_marked { first.passage } else { none }
 }
 
+// The key that the sheet has last named, in a mark or else in its header.
+spec fn last_named(lines: [PlayedLine], opening: SongKey) -> SongKey {
+  last = lines.last() else return opening
+  if last.is_marked {
+    last.passage.played_key()
+  } else {
+    last_named(lines[..lines.size - 1], opening)
+  }
+}
+
+// Each chord is in the key that was last named, and each mark names another key than that.
+spec fn is_well_marked(lines: [PlayedLine], opening: SongKey) -> Bool {
+  last = lines.last() else return true
+  above = lines[..lines.size - 1]
+  is_new_key = not last.passage.played_key().sounds_like(last_named(above, opening))
+  is_well_marked(above, opening)
+    and if last.is_marked { is_new_key } else { not (is_new_key and last.line.has_chord()) }
+}
+
+spec fn unmarked(lines: [PlayedLine]) -> [PlayedLine] {
+  lines.map(line => PlayedLine { ..line, is_marked: false })
+}
+
 pub fn play(song: Song) -> List<PlayedSection> {
+  claim is_well_marked(result.flat_map(section => section.lines), song.written_key())
+
+  // Apart from its marks, each section has just its own lines, in their passages.
+  claim unmarked(result.flat_map(section => section.lines))
+    == song.sections.flat_map(section => play_lines(section, song, song.written_key()))
+  claim result.size == song.sections.size and every i, section in song.sections {
+    result[i].lines.size == section.lines.size
+      and result[i].heading == section.heading
+      and result[i].is_repeat == section.is_repeat
+  }
+
   opening = song.written_key()
-  var lines = song.sections.flat_map(section => play_lines(section, song, opening))
-  mark_changes(edit lines, opening)
+  lines = with_marks(song.sections.flat_map(section => play_lines(section, song, opening)), opening)
   var sections = List<PlayedSection>()
   var start = 0
-  for section in song.sections {
+  for at, section in song.sections {
+    invariant start == song.sections[..at].flat_map(done => play_lines(done, song, opening)).size
+    invariant sections.flat_map(done => done.lines) == lines[..start]
+
     end = start + section.lines.size
     Section { heading, is_repeat, .. } = section
     sections.push(PlayedSection { heading, is_repeat, lines: lines[start..end] })
@@ -33,18 +69,36 @@ pub fn play(song: Song) -> List<PlayedSection> {
   sections
 }
 
-// A new key is only marked once a chord is played in it, but the mark goes where it began.
-fn mark_changes(edit lines: List<PlayedLine>, opening: SongKey) {
-  var named = opening
-  var start = 0
-  for at in 0..lines.size {
-    played_key = lines[at].passage.played_key()
-    if not played_key.sounds_like(lines[start].passage.played_key()) { start = at }
-    if lines[at].line.has_chord() and not played_key.sounds_like(named) {
-      lines[start].is_marked = true
-      named = played_key
-    }
+// A new key is only marked if a chord is played in it, but the mark goes where it begins.
+fn with_marks(lines: [PlayedLine], opening: SongKey) -> List<PlayedLine> {
+  claim is_well_marked(result, opening) and unmarked(result) == unmarked(lines)
+
+  var marked = List<PlayedLine>()
+  var named = opening, previous = opening
+  for at, line in lines {
+    invariant is_well_marked(marked, opening) and named == last_named(marked, opening)
+    invariant unmarked(marked) == unmarked(lines[..at])
+
+    played_key = line.passage.played_key()
+    is_due = line.line.has_chord()
+      or (not played_key.sounds_like(previous) and has_chord_in(played_key, lines[at..]))
+    is_marked = is_due and not played_key.sounds_like(named)
+    marked.push(PlayedLine { ..line, is_marked })
+    if is_marked { named = played_key }
+    previous = played_key
   }
+
+  marked
+}
+
+// Whether a chord comes before the lines leave this key.
+fn has_chord_in(song_key: SongKey, lines: [PlayedLine]) -> Bool {
+  for line in lines {
+    if not line.passage.played_key().sounds_like(song_key) { return false }
+    if line.line.has_chord() { return true }
+  }
+
+  false
 }
 
 fn written_at(line: Size, song: Song, opening: SongKey) -> SongKey {
@@ -52,6 +106,17 @@ fn written_at(line: Size, song: Song, opening: SongKey) -> SongKey {
 }
 
 fn play_lines(section: Section, song: Song, opening: SongKey) -> List<PlayedLine> {
+  claim result.size == section.lines.size
+    and every i, line in section.lines { result[i].line == line and not result[i].is_marked }
+
+  // A chord is read in the key that it was typed in, and a section moves as a whole.
+  claim every played in result {
+    played.passage.lift == lift_of(section, song, opening)
+      and if played.line.has_chord() {
+        played.passage.written == written_at(played.line.number(), song, opening)
+      }
+  }
+
   lift = lift_of(section, song, opening)
   key_lines = key_lines_of(section)
   List.filled_by(section.lines.size, at => PlayedLine {
@@ -62,6 +127,18 @@ fn play_lines(section: Section, song: Song, opening: SongKey) -> List<PlayedLine
 
 // A repeat moves from the key of its first chord to the one that's in force at its heading.
 fn lift_of(section: Section, song: Song, opening: SongKey) -> Pitch {
+  claim if not section.is_repeat { result == 0 }
+  claim if section.is_repeat
+      and section.lines.first_where(line => line.has_chord()) is some(first) {
+    own_key = written_at(first.number(), song, opening)
+    in_force = written_at(section.heading_line, song, opening)
+    if own_key.is_minor == in_force.is_minor {
+      own_key.moved(result).sounds_like(in_force)
+    } else {
+      result == 0
+    }
+  }
+
   if not section.is_repeat { return 0 }
   first = section.lines.first_where(line => line.has_chord()) else return 0
   from = written_at(first.number(), song, opening)
@@ -92,6 +169,8 @@ fn PlayedLine.chords(self) -> List<PlayedChord> {
 }
 
 pub fn played_chords(sections: [PlayedSection]) -> List<PlayedChord> {
+  claim result == sections.flat_map(section => section.lines.flat_map(line => line.chords()))
+
   sections.flat_map(section => section.lines.flat_map(line => line.chords()))
 }
 
@@ -106,7 +185,13 @@ spec fn are_alike(first: PlayedChord, second: PlayedChord) -> Bool {
 }
 
 pub fn distinct_chords(sections: [PlayedSection]) -> List<PlayedChord> {
-  claim every chord in result { played_chords(sections).has(chord) }
+  // Each is the first of the sheet's chords that are like it.
+  claim every kept in result {
+    any at, chord in played_chords(sections) {
+      chord == kept and every i in 0..at { not are_alike(played_chords(sections)[i], kept) }
+    }
+  }
+
   claim every chord in played_chords(sections) {
     any kept in result { are_alike(kept, chord) }
   }
@@ -118,7 +203,12 @@ pub fn distinct_chords(sections: [PlayedSection]) -> List<PlayedChord> {
   chords = played_chords(sections)
   var distinct = Map<Identity, PlayedChord>()
   for at, chord in chords {
-    invariant every known, kept in distinct { known == identity_of(kept) and chords.has(kept) }
+    invariant every known, kept in distinct {
+      known == identity_of(kept) and any first in 0..at {
+        chords[first] == kept and every i in 0..first { identity_of(chords[i]) != known }
+      }
+    }
+
     invariant every i in 0..at { distinct.has(identity_of(chords[i])) }
 
     identity = identity_of(chord)

@@ -114,10 +114,17 @@ spec fn Reader.music(self) -> [Line] {
   music_outside_repeats(@song.sections) + music_in(@section.lines)
 }
 
+// A line of the text adds no change but its own.
+spec fn has_only_added(changes: [Change], before: [Change], line: Size) -> Bool {
+  changes == before
+    or (changes.last() is some(last) and last.line == line and changes == before + [last])
+}
+
 pub fn read_song(text: Str) -> Song {
   // Outside its repeats, the sheet has each line of words or chords once, and in order.
   claim music_outside_repeats(result.sections) == music_typed(lines_of(text), lines_of(text).size)
   claim repeats_are_right(result.sections)
+  claim result.has_ordered_changes()
   claim every section in result.sections { are_in_place(section.lines, lines_of(text)) }
 
   lines = lines_of(text)
@@ -125,6 +132,8 @@ pub fn read_song(text: Str) -> Song {
   var reader = Reader { typed: lines, capo, shapes }
   for index, line in lines {
     invariant reader.typed == lines and reader.music() == music_typed(lines, index)
+    invariant reader.song.has_ordered_changes()
+    invariant every change in reader.song.changes { change.line < index }
 
     reader.span = Span { line: index, start: 0, end: line.size }
     reader.read_line(line.trim_end())
@@ -260,6 +269,7 @@ fn Reader.read_line(edit self, line: Str) {
   proved require @span.line < @typed.size and line == @typed[@span.line].trim_end()
   claim @typed == old @typed
   claim @music() == old @music() + music_on(@typed[old @span.line], old @span.line)
+  claim has_only_added(@song.changes, old @song.changes, old @span.line)
 
   match kind_of(line) {
     :blank => @read_blank_line()
@@ -351,6 +361,7 @@ fn Reader.report_chords_in(edit self, directive: Str) {
 
 fn Reader.obey(edit self, directive: Directive) {
   claim @music() == old @music()
+  claim has_only_added(@song.changes, old @song.changes, old @span.line)
 
   Directive { name, value, wording, .. } = directive
   match name {

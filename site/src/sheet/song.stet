@@ -133,8 +133,16 @@ pub fn Song.written_key(self) -> SongKey {
   if @is_key_sounding { given.moved(-@given_capo) } else { given }
 }
 
+pub spec fn Song.has_ordered_changes(self) -> Bool {
+  every j, later in @changes {
+    every i in 0..j { @changes[i].line < later.line }
+  }
+}
+
 // The latest change that's on or above this line.
 fn Song.change_at(self, line: Size) -> Change? {
+  claim if @has_ordered_changes() { result == @changes.last_where(change => change.line <= line) }
+
   @changes[..@changes.partition_point(change => change.line <= line)].last()
 }
 
