@@ -45,9 +45,6 @@ pub spec fn Chord.rises_to(self, other: Chord, semitones: Int) -> Bool {
 pub proof fn rises_add_up(low: Chord, middle: Chord, high: Chord, first: Pitch, second: Pitch) {
   require low.rises_to(middle, first)
   claim middle.rises_to(high, second) == low.rises_to(high, pitch_of(first + second))
-
-  steps_add_up(low.root, middle.root, high.root)
-  steps_add_up(low.lowest(), middle.lowest(), high.lowest())
 }
 
 // How many letters up an interval goes, as it's taught: C up to E♭ is a third, so it isn't D♯.
@@ -100,7 +97,6 @@ pub fn Chord.transposed_by_way_of(self, from: SongKey, between: SongKey, to: Son
 
   halfway = @transposed(from, between)
   moved = halfway.transposed(between, to)
-  proof steps_add_up(from.tonic(), between.tonic(), to.tonic())
   proof rises_add_up(self, halfway, moved, from.semitones_to(between), between.semitones_to(to))
   moved
 }

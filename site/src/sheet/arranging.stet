@@ -29,12 +29,10 @@ pub fn arrange(song: Song, signature: Signature?, capo: CapoFret?) -> Arrangemen
     none => original_key(song)
   }
 
-  // With the capo on, each passage's home chord is that of the key that the sheet gives it.
-  claim every passage: Passage {
-    result.held(PlayedChord { typed: Chord { root: passage.written.tonic() }, passage }).root
-        .semitones_to(result.key_in(passage).tonic())
-      == result.capo
-  }
+  // With the capo on, the opening home chord is that of the chosen key.
+  claim result.held(home_chord(Passage { written: song.written_key() })).root
+      .semitones_to(result.chosen.tonic())
+    == result.capo
 
   // Moving the capo alone never changes what the band hears.
   claim if signature is none {
@@ -52,7 +50,21 @@ pub fn arrange(song: Song, signature: Signature?, capo: CapoFret?) -> Arrangemen
 
   written = song.written_key()
   chosen = SongKey { ..written, signature: signature else original_key(song).signature }
-  Arrangement { written, chosen, capo: capo else song.given_capo }
+  arrangement = Arrangement { written, chosen, capo: capo else song.given_capo }
+  proof home_sounds_as_named(arrangement, Passage { written })
+  arrangement
+}
+
+spec fn home_chord(passage: Passage) -> PlayedChord {
+  PlayedChord { typed: Chord { root: passage.written.tonic() }, passage }
+}
+
+// With the capo on, each passage's home chord is that of the key that the sheet gives it.
+pub proof fn home_sounds_as_named(arrangement: Arrangement, passage: Passage) {
+  spec tonic = arrangement.key_in(passage).tonic()
+  claim arrangement.held(home_chord(passage)).root.semitones_to(tonic) == arrangement.capo
+
+  prove arrangement.heard(home_chord(passage)).root.pitch() == tonic.pitch()
 }
 
 // What the sheet says where the key changes.

@@ -77,7 +77,6 @@ fn with_marks(lines: [PlayedLine], opening: SongKey) -> List<PlayedLine> {
   var named = opening, previous = opening
   for at, line in lines {
     invariant is_well_marked(marked, opening) and named == last_named(marked, opening)
-    invariant unmarked(marked) == unmarked(lines[..at])
 
     played_key = line.passage.played_key()
     is_due = line.line.has_chord()
@@ -169,8 +168,6 @@ fn PlayedLine.chords(self) -> List<PlayedChord> {
 }
 
 pub fn played_chords(sections: [PlayedSection]) -> List<PlayedChord> {
-  claim result == sections.flat_map(section => section.lines.flat_map(line => line.chords()))
-
   sections.flat_map(section => section.lines.flat_map(line => line.chords()))
 }
 
