@@ -8,7 +8,7 @@ import ./sheet/arranging
 import ./sheet/chord_lines { move_into_brackets }
 import ./sheet/playing { distinct_chords, play }
 import ./sheet/reader { read_song }
-import ./sheet/rewriting { write_arrangement }
+import ./sheet/rewriting { has_same_repeats, write_arrangement }
 import ./songbook { SavedSong, samples }
 
 live book = storage.slot("songbook", samples)
@@ -95,6 +95,11 @@ pub fn match_text_to_sheet() {
     text: write_arrangement(@text, @arrangement),
     signature: if is_implied { none } else { @chosen_key.signature },
     capo: none,
+  }
+
+  if not has_same_repeats(matched.text, @song) {
+    toasts.show("The repeats are too long to stay the same, so the text wasn't rewritten.", kind: :warning)
+    return
   }
 
   rewrite(matched, "The text now has the sheet's chords.")

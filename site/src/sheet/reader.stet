@@ -31,7 +31,7 @@ type Reader {
   // The line that's being read, and the one that began the section.
   span: Span = Span { line: 0, start: 0, end: 0 },
   heading_span: Span = Span { line: 0, start: 0, end: 0 },
-  // The line under the heading, not counting changes.
+  // The line under the heading, not counting asides.
   line_under_heading: Size = 0,
   // A section that a directive began goes on past blank lines.
   is_fenced: Bool = false,
@@ -275,6 +275,10 @@ fn Reader.read_line(edit self, line: Str) {
     :blank => @read_blank_line()
     :note => {}
     :directive(directive) => {
+      if @is_under_heading() and @is_aside(directive, @is_below_key(), @has_capo) {
+        @line_under_heading += 1
+      }
+
       @obey(directive)
       @report_chords_in(line)
     }
@@ -309,15 +313,29 @@ fn Reader.is_waiting(self) -> Bool {
     and (not @is_under_heading() or @has_music_next())
 }
 
-// Looks past blank lines and changes.
+// The sections are just what they'd be without an aside, so rewriting is free to move one.
+fn Reader.is_aside(self, directive: Directive, is_below_key: Bool, has_capo: Bool) -> Bool {
+  match directive.name {
+    "key" | "key change" if @is_placed_to_change(directive, is_below_key) =>
+      read_change(directive, 0, @capo) is not none
+    "key" => not is_below_key
+      and SongKey.parse(directive.value) is some(named)
+      and @shapes_against(named, directive.wording) is none
+    "capo" => not has_capo and read_fret(directive.value) is not none
+    else => false
+  }
+}
+
+// Looks past blank lines and asides.
 fn Reader.has_music_next(self) -> Bool {
-  var is_below_key = @is_below_key()
+  var is_below_key = @is_below_key(), has_capo = @has_capo
   for line in @typed[@span.line..] {
     match kind_of(line) {
       :blank => {}
-      :directive(directive)
-        if @is_placed_to_change(directive, is_below_key)
-          and read_change(directive, 0, @capo) is not none => is_below_key = true
+      :directive(directive) if @is_aside(directive, is_below_key, has_capo) => {
+        if directive.name is "key" | "key change" { is_below_key = true }
+        if directive.name == "capo" { has_capo = true }
+      }
       :lyric => return Line.lyric(read_runs(line, 0), 0).has_music()
       else => return false
     }
@@ -398,7 +416,7 @@ fn Reader.read_key(edit self, value: Str, wording: Wording) {
     return
   }
 
-  if wording is not :braces and @shapes is some(shapes) and not shapes.agree_with(named) {
+  if @shapes_against(named, wording) is some(shapes) {
     (held, heard) = (shapes.held.name(), shapes.heard.name())
     @report_line("The capo line's {held} shapes sound in {heard}, so this key is ignored.")
     return
@@ -408,8 +426,11 @@ fn Reader.read_key(edit self, value: Str, wording: Wording) {
   @key_wording = wording
 }
 
-fn Shapes.agree_with(self, named: SongKey) -> Bool {
-  named.sounds_like(@held) or named.sounds_like(@heard)
+// The capo line's shapes, if they overrule a key line.
+fn Reader.shapes_against(self, named: SongKey, wording: Wording) -> Shapes? {
+  shapes = try @shapes
+  is_agreed = named.sounds_like(shapes.held) or named.sounds_like(shapes.heard)
+  if wording is :braces or is_agreed { none } else { shapes }
 }
 
 fn Reader.is_below_key(self) -> Bool { @song.given_key is not none or not @song.changes.is_empty() }
@@ -432,7 +453,6 @@ pub fn read_change(directive: Directive, line: Size, capo: CapoFret) -> Change? 
 fn Reader.change_key(edit self, directive: Directive) {
   if read_change(directive, @span.line, @capo) is some(change) {
     @song.changes.push(change)
-    if @is_under_heading() { @line_under_heading += 1 }
   } else if directive.shapes is some(shapes) {
     capo = if @capo == 0 { "no capo" } else { "capo {@capo}" }
     (held, heard) = (shapes.name(), shapes.moved(@capo).name())

@@ -519,3 +519,19 @@ test "a change doesn't part a heading from what's under it" {
   )
   expect outline(first + second) == ["Chorus=a", "Chorus=b"] and typed_keys(first + second) == "G A"
 }
+
+test "a key or capo line only parts a heading from what's under it if it's ignored" {
+  (lines, is_obeyed) = each(
+    ("Capo 2", true),
+    (`{key: G}`, true),
+    ("Key of A\nCapo 2, with G shapes\nKey: C", true),
+    ("Capo 9", false),
+    ("Capo 2\nCapo 3", false),
+    (`{key: H}`, false),
+    ("Key of D\nCapo 2, with G shapes", false),
+  )
+
+  under = each("{lines}\n", "\n{lines}", "{lines}\n\{soc}")
+  sections = outline("Chorus:\n\n[G]a\n\nChorus:\n{under}\n[C]b")
+  expect sections[1] == if is_obeyed { "Chorus=b" } else { "Chorus*=a" }
+}

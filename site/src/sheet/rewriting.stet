@@ -21,6 +21,12 @@ pub fn write_arrangement(text: Str, arrangement: Arrangement) -> Text {
   (lines[..below_title] + settings(arrangement, lines) + lines[below_title..]).join("\n")
 }
 
+// Repeats are only written out up to a number of bytes, which longer chord names reach sooner.
+pub fn has_same_repeats(rewritten: Str, song: Song) -> Bool {
+  read_song(rewritten).sections.map(section => section.is_repeat)
+    == song.sections.map(section => section.is_repeat)
+}
+
 fn settings(arrangement: Arrangement, kept: [Text]) -> List<Text> {
   var lines: List<Text> = [key_line(arrangement.shape_key())]
 

@@ -229,3 +229,71 @@ test "rewriting changes nothing but the chords, the key and the capo" (
   text = typed.join("\n")
   expect write_arrangement(text, arrange(read_song(text), 0, 3)) == expected.join("\n")
 }
+
+// Lines whose order decides which headings are repeats, and which settings are obeyed.
+table Row     | text: Str {
+  blank       | ""
+  heading     | "Chorus:"
+  fence       | "\{soc}"
+  fence_end   | "\{eoc}"
+  repeat      | "\{chorus}"
+  lyric       | "[G]la [Em]la"
+  words       | "la"
+  comment     | "\{c: up}"
+  note        | "# Later"
+  braced_key  | "\{key: G}"
+  bare_key    | "Key of A"
+  bad_key     | "\{key: H}"
+  change      | "Key change: C"
+  with_shapes | "Key change: D, with C shapes"
+  capo        | "Capo 2"
+  capo_shapes | "Capo 2, with G shapes"
+  bad_capo    | "Capo 9"
+}
+
+fn is_cut_short(song: Song) -> Bool {
+  song.problems.any(problem => problem.message.ends_with("since the sheet is too long."))
+}
+
+fn expect_same_sheet(text: Str, signature: Signature?, capo: CapoFret?) {
+  song = read_song(text)
+  before = arrange(song, signature, capo)
+  new_text = write_arrangement(text, before)
+  rewritten = read_song(new_text)
+  if has_same_repeats(new_text, song) {
+    after = arrange(rewritten, before.chosen.signature, none)
+    expect to_plain_text(rewritten, after) == to_plain_text(song, before)
+  } else {
+    // The page refuses this rewrite, which it may only have to at the limit on repeats.
+    expect is_cut_short(song) or is_cut_short(rewritten)
+  }
+}
+
+test "rewriting keeps the sheet, whatever stands under its headings" (
+  sections: List<List<Row>>,
+  signature: Signature?,
+  capo: CapoFret?,
+) {
+  text = sections.map(rows => "Chorus:\n" + rows.map(row => "{row.text}\n").join("")).join("")
+  expect_same_sheet("{text}Outro: [C]la", signature, capo)
+}
+
+test "rewriting keeps the sheet, with any two lines between a heading and what's under it" {
+  rows = "{each(Row.all).text}\n{each(Row.all).text}"
+  text = each(
+    "Chorus:\n[G]a\nChorus:\n{rows}\n\{soc}\n[C]b",
+    "Chorus:\n\n[G]a\nChorus:\n{rows}\n\n[C]b",
+    "Chorus:\n\n[G]a\nChorus:\n\n{rows}\n[C]b",
+    "Chorus:\n{rows}\n\n[G]a\nChorus:\n\n[C]b",
+  )
+
+  expect_same_sheet(text, 5, 4)
+}
+
+test "longer names can bring the repeats to their limit sooner" {
+  text = "\{key: G}\nChorus:\n" + "[G]la la\n".repeat(300) + "Chorus:\n".repeat(38)
+  song = read_song(text)
+  expect has_same_repeats(write_arrangement(text, arrange(song, 3, none)), song)
+  expect not has_same_repeats(write_arrangement(text, arrange(song, 6, none)), song)
+  expect_same_sheet(text, each(3, 6), none)
+}

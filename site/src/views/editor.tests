@@ -92,6 +92,26 @@ test "the text can be rewritten to match the sheet, which stays as it was" {
   expect tab.texts(css(".paper")) == sheet and not tab.is_visible("Rewrite the text")
 }
 
+test "a capo line under a heading is rewritten with no change to the sections" {
+  tab = open_with("\{key: G}\nChorus:\n[G]a\nChorus:\nCapo 2\n\{soc}\n[C]b")
+  tab.type("Key", "B major")
+  parts = css(".song-section :is(h2, .chord)")
+  expect tab.texts(parts) == ["Chorus", "A", "Chorus", "D"]
+  tab.click("Rewrite the text")
+  expect tab.value(source) == "\{key: A}\n\{capo: 2}\nChorus:\n[A]a\nChorus:\n\{soc}\n[D]b"
+  expect tab.texts(parts) == ["Chorus", "A", "Chorus", "D"]
+}
+
+test "a rewrite that would drop a repeat isn't made" {
+  // Each repeat is 1,000 bytes with a G, so there's just room for them all.
+  text = "\{key: G}\nChorus:\n[G]{"o".repeat(996)}" + "\nChorus:".repeat(101)
+  tab = open_with(text)
+  tab.type("Key", "F♯ major")
+  tab.click("Rewrite the text")
+  expect tab.value(source) == text and tab.count(css(".chord")) == 102
+  expect tab.is_visible("The repeats are too long to stay the same, so the text wasn't rewritten.")
+}
+
 test "a byte order mark in pasted text doesn't shift the first line's chords" {
   tab = open_with("\u{feff}Oh [G]hello [C]you")
   tab.type("Key", "A major")
