@@ -91,10 +91,10 @@ pub fn Fingering.is_easy(self) -> Bool {
 }
 
 spec fn sounds_as(shape: Shape, capo: CapoFret, chord: Chord) -> Bool {
-  sound_of(chord) is some(sound) and plays(shape.frets, capo, sound)
+  plays(shape.frets, capo, sound_of(chord))
 }
 
-spec fn listed_shape(chord: Chord) -> Shape? { find_shape(try sound_of(chord)) }
+spec fn listed_shape(chord: Chord) -> Shape? { find_shape(sound_of(chord)) }
 
 pub fn Arrangement.fingering(self, chord: PlayedChord) -> Fingering {
   claim match result {
@@ -115,7 +115,7 @@ pub fn Arrangement.fingering(self, chord: PlayedChord) -> Fingering {
 fn shape_under_capo(heard: Chord, capo: CapoFret) -> Shape? {
   claim if result is some(shape) { sounds_as(shape, capo, heard) }
 
-  wanted = try sound_of(heard)
+  wanted = sound_of(heard)
   open = wanted.moved(-capo)
   shape = try find_shape(open)
   proof capo_raises(shape.frets, open, capo, wanted)

@@ -1,7 +1,7 @@
 // What a guitar in standard tuning sounds when a shape is held on it.
 import ../music/chord { Chord }
 import ../music/note { Pitch, pitch_of }
-import ../music/quality { Quality, quality_of }
+import ../music/quality { Kind, kind_named }
 
 pub const highest_capo = 7
 pub type CapoFret = Int where 0 <= it <= highest_capo
@@ -20,15 +20,11 @@ pub fn note_on(string: StringIndex, fret: Fret, capo: CapoFret) -> Int {
   tuning[string] + fret + capo
 }
 
-// A chord as it's heard, which has no spelling.
-pub data Sound { root: Pitch, quality: Quality, bass: Pitch }
+// A chord as it's heard, which has no spelling. Two names for one chord have the same sound.
+pub data Sound { root: Pitch, kind: Kind, bass: Pitch }
 
-pub fn sound_of(chord: Chord) -> Sound? {
-  Sound {
-    root: chord.root.pitch(),
-    quality: try quality_of(chord.suffix),
-    bass: chord.lowest().pitch(),
-  }
+pub fn sound_of(chord: Chord) -> Sound {
+  Sound { root: chord.root.pitch(), kind: kind_named(chord.suffix), bass: chord.lowest().pitch() }
 }
 
 pub fn Sound.moved(self, semitones: Int) -> Sound {
@@ -47,9 +43,14 @@ fn tones(frets: Frets, capo: CapoFret, root: Pitch) -> [Pitch?; 6] {
   found
 }
 
-fn has_quality(heard: [Pitch?; 6], quality: Quality) -> Bool {
-  is_complete = quality.needed_tones.all(tone => heard.has(tone))
-  is_pure = heard.all(tone => tone is not some(step) or quality.allows(step))
+// The bass is one of a chord's notes, even the D of C/D.
+pub fn Sound.allows(self, tone: Pitch) -> Bool {
+  @kind.allows(tone) or tone == pitch_of(@bass - @root)
+}
+
+fn has_notes_of(heard: [Pitch?; 6], sound: Sound) -> Bool {
+  is_complete = sound.kind.needed_tones().all(tone => heard.has(tone))
+  is_pure = heard.all(tone => tone is not some(step) or sound.allows(step))
   is_complete and is_pure
 }
 
@@ -66,7 +67,7 @@ fn lowest_note(frets: Frets) -> Int? {
 pub fn plays(frets: Frets, capo: CapoFret, sound: Sound) -> Bool {
   lowest = lowest_note(frets) else return false
   pitch_of(lowest + capo) == sound.bass
-    and has_quality(tones(frets, capo, sound.root), sound.quality)
+    and has_notes_of(tones(frets, capo, sound.root), sound)
 }
 
 // The index finger is 1, and 0 is for a string that no finger holds.
@@ -83,7 +84,7 @@ pub fn is_open_chord(frets: Frets, fingers: [Finger; 6]) -> Bool {
 
 // A capo raises whatever chord a shape plays by a semitone for each fret.
 pub proof fn capo_raises(frets: Frets, open: Sound, capo: CapoFret, raised: Sound) {
-  require plays(frets, 0, open) and raised.quality == open.quality
+  require plays(frets, 0, open) and raised.kind == open.kind
   require raised.root == pitch_of(open.root + capo) and raised.bass == pitch_of(open.bass + capo)
   claim plays(frets, capo, raised)
 

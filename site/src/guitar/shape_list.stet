@@ -56,6 +56,8 @@ const shapes = list_shapes()
 pub fn find_shape(sound: Sound) -> Shape? {
   claim if result is some(shape) { plays(shape.frets, 0, sound) }
 
+  if sound.kind is :other(_) { return none }
+
   // The notes are checked here, so that a slip in the lists above can never be drawn.
   shapes.first_where(shape => shape.sound == sound and plays(shape.frets, 0, sound))
 }
@@ -64,11 +66,13 @@ pub fn find_shape(sound: Sound) -> Shape? {
 const is_complete: Bool = Quality.all.all(is_on_every_root)
 const is_in_tune: Bool = shapes.all(shape => plays(shape.frets, 0, shape.sound))
 
-// Only a slash chord can be missing, and none that's listed is turned away.
+// Of the known qualities only a slash chord can be missing, and none that's listed is turned away.
 claim is_complete and is_in_tune
 
 fn is_on_every_root(quality: Quality) -> Bool {
-  every root in 0..12 { find_shape(Sound { root, quality, bass: root }) is not none }
+  every root in 0..12 {
+    find_shape(Sound { root, kind: :known(quality), bass: root }) is not none
+  }
 }
 
 // The shapes to prefer come first.
@@ -100,5 +104,5 @@ fn read_shape(entry: Str, is_easy: Bool) -> Shape? {
   }
 
   if is_easy and not is_open_chord(frets, fingers) { return none }
-  Shape { sound: try sound_of(try Chord.parse(name)), frets, fingers, is_easy }
+  Shape { sound: sound_of(try Chord.parse(name)), frets, fingers, is_easy }
 }

@@ -1,7 +1,7 @@
 import ../music/helpers { chord_named }
 import ./diagram { describe_frets, frets_shown, presses }
 
-fn sound_named(name: Str) -> Sound { sound_of(chord_named(name)) else panic("unknown quality") }
+fn sound_named(name: Str) -> Sound { sound_of(chord_named(name)) }
 
 fn frets_of(name: Str) -> Text? {
   found = try find_shape(sound_named(name))
@@ -23,7 +23,7 @@ test "every built-in shape plays the chord that it's listed as" {
 
 test "every quality has a shape on every root" {
   root = each(0..12)
-  expect find_shape(Sound { root, quality: each(Quality.all), bass: root }) is not none
+  expect find_shape(Sound { root, kind: :known(each(Quality.all)), bass: root }) is not none
 }
 
 test "a wrong note, a missing note or the wrong bass isn't the chord" {
@@ -35,6 +35,45 @@ test "a wrong note, a missing note or the wrong bass isn't the chord" {
   expect not plays([none, 3, 5, 5, none, none], 0, c_major)
   expect not plays([0, 3, 2, 0, 1, 0], 0, c_major)
   expect not plays([none; 6], 0, c_major)
+}
+
+test "a slash chord has its bass, even one from outside the chord" {
+  expect plays([none, none, 0, 0, 1, 0], 0, sound_named("C/D"))
+  expect not plays([none, none, 0, 0, 1, 0], 0, sound_named("C/E"))
+  expect not plays([none, 3, 0, 0, 1, 0], 0, sound_named("C/D"))
+}
+
+fn is_played_by(name: Str, digits: Str) -> Bool {
+  var frets: Frets = [none; 6]
+  for string in 0..6 {
+    if digits[string].to_digit(10) is some(fret) { frets[string] = fret }
+  }
+
+  plays(frets, 0, sound_named(name))
+}
+
+test "a chord of another kind is played by the shapes that guitarists know it by" {
+  known = """
+    C2 x30033, C2 x32033, Dadd11 x54035, Dadd11 x54030, Dadd4add9 x54030, G4 320013, G* 355433
+    E7#9 076780, E7b9 020101, Cmaj9 x3243x, Em9 020002, Bm11 x20220, F#m11 2x2200, G13 3x3455
+    C6/9 x32233, A7sus2 x02000, Am(maj7) x02110, AmM7 x02110, C7#5 x3x354, C7+ x3x354, E7alt 0x0111
+    Fmaj7#11 1x2200, Am(add9) x02410, D2/F# 2x0230, G11 3x3211, Am(b6) x03210, C7b5 x3435x
+    """
+
+  for entry in known.split_in(ascii_set(",\n")) {
+    [name, digits] = entry.words().list() else panic("not a name and frets")
+    expect (name, is_played_by(name, digits)) == (name, true)
+  }
+}
+
+test is_played_by {
+  "C2", "022100"     => false
+  "C2", "x30034"     => false
+  "C2", "330033"     => false
+  "Dadd11", "xx0231" => false
+  "Am9", "x02220"    => false
+  "G*", "320001"     => false
+  "C2/E", "0x0033"   => false
 }
 
 test "every shape fits in its diagram" {

@@ -12,7 +12,7 @@ fn period_of(wave: [F32], shortest: Int, longest: Int) -> Int? {
 
 test "the top string sounds 440 Hz at the third fret above a capo on the second" {
   one_string = Shape {
-    sound: Sound { root: 7, quality: :power, bass: 7 },
+    sound: Sound { root: 7, kind: :known(:power), bass: 7 },
     frets: [none, none, none, none, none, 3],
     fingers: [0; 6],
     is_easy: false,

@@ -1,5 +1,6 @@
 // What follows a chord's root, such as the "m7" of "Am7", is its suffix. Any suffix that's made of
-// the usual signs can be transposed. A quality is one whose notes we know, so that it can be drawn.
+// the usual signs can be transposed. A quality is one whose notes we know, so that it can be
+// listed.
 import ./note { Pitch }
 
 // The tones are semitones above the root. Guitarists often leave the fifth out of larger chords.
@@ -39,6 +40,49 @@ fn index_qualities() -> Map<Text, Quality> {
 }
 
 pub fn quality_of(suffix: Str) -> Quality? { qualities_by_suffix.get(suffix) }
+
+// What sort of chord it is. Only a quality has several names.
+pub type Kind = known(Quality) | other(suffix: Text)
+
+pub fn kind_named(suffix: Str) -> Kind {
+  if quality_of(suffix) is some(quality) { :known(quality) } else { :other(suffix) }
+}
+
+const root_alone: [Pitch] = [0]
+
+// Names such as C2 and G13 are used loosely, and don't say which notes may be left out.
+pub fn Kind.needed_tones(self) -> [Pitch] {
+  if self is :known(quality) { quality.needed_tones } else { root_alone }
+}
+
+pub fn Kind.allows(self, tone: Pitch) -> Bool {
+  match self {
+    :known(quality) => quality.allows(tone)
+    :other(suffix) => could_have(suffix, tone)
+  }
+}
+
+fn could_have(suffix: Str, tone: Pitch) -> Bool {
+  third = if has_minor_third(suffix.trim_prefix("(")) { 3 } else { 4 }
+  tone is 0 | 7
+    or tone == third
+    or signs_for(tone).words().list().any(sign => suffix.contains(sign))
+}
+
+// The signs that can stand for a tone, or imply it, as 13 does a ninth.
+table signs_for(tone: Pitch) -> Str {
+  0 or 7 => ""
+  1      => "b2 -2 b9 -9 alt"
+  2      => "2 9 11 13"
+  3      => "#2 +2 b3 #9 +9 9+ alt"
+  4      => "add3"
+  5      => "sus 4 11 13"
+  6      => "#4 +4 b5 -5 5- #11 +11 11+ dim ° o7 ø alt"
+  8      => "#5 + aug b6 -6 b13 -13 alt"
+  9      => "6 13 dim ° o7"
+  10     => "7 9 11 13 ø alt"
+  11     => "maj Maj M Δ #7 +7 7+"
+}
 
 // Where one sign begins another, the longer comes first.
 const signs =

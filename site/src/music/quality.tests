@@ -36,3 +36,10 @@ test "each other way to write a kind of chord means the usual one" {
     expect is_suffix(other) and quality_of(other) is some(kind) and quality_of(usual) == kind
   }
 }
+
+test "the loose reading of a name allows all the notes that the exact one does" {
+  quality = each(Quality.all)
+  for suffix in quality.suffixes.split('|') {
+    for tone in 0..12 { expect could_have(suffix, tone) or not quality.allows(tone) }
+  }
+}

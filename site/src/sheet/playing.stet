@@ -1,8 +1,9 @@
 // A song as it's played, with the key of each line, before any choice of key or capo.
+import ../guitar/shape { Sound, sound_of }
 import ../music/keys { SongKey }
 import ../music/note { Pitch, pitch_of }
 import ../music/passage { Passage, PlayedChord }
-import ../music/quality { Quality, quality_of }
+import ../music/quality { quality_of }
 import ./heading { Heading }
 import ./song { Line, Section, Song, chords_in }
 
@@ -198,7 +199,7 @@ pub fn distinct_chords(sections: [PlayedSection]) -> List<PlayedChord> {
   }
 
   chords = played_chords(sections)
-  var distinct = Map<Identity, PlayedChord>()
+  var distinct = Map<Sound, PlayedChord>()
   for at, chord in chords {
     invariant every known, kept in distinct {
       known == identity_of(kept) and any first in 0..at {
@@ -215,16 +216,4 @@ pub fn distinct_chords(sections: [PlayedSection]) -> List<PlayedChord> {
   distinct.values()
 }
 
-// The suffix is only kept if its quality isn't known.
-data Identity { root: Pitch, bass: Pitch, quality: Quality?, suffix: Text }
-
-fn identity_of(chord: PlayedChord) -> Identity {
-  (typed, lift) = (chord.typed, chord.passage.lift)
-  quality = quality_of(typed.suffix)
-  Identity {
-    root: pitch_of(typed.root.pitch() + lift),
-    bass: pitch_of(typed.lowest().pitch() + lift),
-    quality,
-    suffix: if quality is none { typed.suffix } else { "" },
-  }
-}
+fn identity_of(chord: PlayedChord) -> Sound { sound_of(chord.typed).moved(chord.passage.lift) }

@@ -121,10 +121,10 @@ fn Chart.line_for(self, entry: Entry) -> Text {
 }
 
 // A chord's pitches, and those of the key that it's in.
-data Sound { root: Int, bass: Int, tonic: Int, is_minor: Bool }
+data Pitches { root: Int, bass: Int, tonic: Int, is_minor: Bool }
 
-fn sound_of(chord: Chord, song_key: SongKey) -> Sound {
-  Sound {
+fn pitches_of(chord: Chord, song_key: SongKey) -> Pitches {
+  Pitches {
     root: chord.root.pitch(),
     bass: chord.lowest().pitch(),
     tonic: song_key.tonic().pitch(),
@@ -132,21 +132,21 @@ fn sound_of(chord: Chord, song_key: SongKey) -> Sound {
   }
 }
 
-fn Sound.raised(self, by: Int) -> Sound {
+fn Pitches.raised(self, by: Int) -> Pitches {
   up = [@root, @bass, @tonic].map(pitch => (pitch + by).floor_mod(12))
-  Sound { ..self, root: up[0], bass: up[1], tonic: up[2] }
+  Pitches { ..self, root: up[0], bass: up[1], tonic: up[2] }
 }
 
 // What the ticket says is played, before the capo or any choice of key.
-fn Chart.model(self) -> List<Sound> {
-  var played: List<Sound> = [sound_of(Chord { root: Note { letter: :c } }, @opening)]
-  var in_force = @opening, typed_out = Map<Title, List<Sound>>()
+fn Chart.model(self) -> List<Pitches> {
+  var played: List<Pitches> = [pitches_of(Chord { root: Note { letter: :c } }, @opening)]
+  var in_force = @opening, typed_out = Map<Title, List<Pitches>>()
   for (title, entries) in @parts {
     at_heading = in_force
-    var sounds = List<Sound>()
+    var sounds = List<Pitches>()
     for entry in entries {
       if entry is :change(typed, _) { in_force = typed }
-      if entry is :chord(root, _, bass) { sounds.push(sound_of(Chord { root, bass }, in_force)) }
+      if entry is :chord(root, _, bass) { sounds.push(pitches_of(Chord { root, bass }, in_force)) }
     }
 
     if entries.any(entry => entry is :words | :chord(_, _, _)) {
@@ -180,7 +180,7 @@ test "a sheet has the model's chords, and its marks name their keys just where t
 ) {
   song = read_song(chart.text())
   arrangement = arrange(song, signature, capo)
-  var named = arrangement.chosen, heard = List<Sound>(), is_under_mark = false
+  var named = arrangement.chosen, heard = List<Pitches>(), is_under_mark = false
   for text in shown(song, arrangement) {
     if text.strip_prefix("Key change: ") is some(mark) {
       (name, shapes) = mark.trim_suffix(" shapes").cut_text(", with ")
@@ -189,7 +189,7 @@ test "a sheet has the model's chords, and its marks name their keys just where t
       expect SongKey.parse(shapes else name)?.moved(arrangement.capo).sounds_like(next) == true
       named = next
     } else {
-      held = sound_of(Chord.parse(text) else panic("not a chord"), named.moved(-arrangement.capo))
+      held = pitches_of(Chord.parse(text) else panic("not a chord"), named.moved(-arrangement.capo))
       heard.push(held.raised(arrangement.capo))
     }
 
