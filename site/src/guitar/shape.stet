@@ -70,7 +70,7 @@ pub fn plays(frets: Frets, capo: CapoFret, sound: Sound) -> Bool {
     and has_notes_of(tones(frets, capo, sound.root), sound)
 }
 
-// The index finger is 1, and 0 is for a string that no finger holds.
+// The index finger is 1, and 0 is for a string that isn't held, or whose finger wasn't given.
 pub type Finger = Int where 0 <= it <= 4
 
 pub data Shape { sound: Sound, frets: Frets, fingers: [Finger; 6], is_easy: Bool }

@@ -82,6 +82,12 @@ test "every shape fits in its diagram" {
   }
 }
 
+test "every finger of a listed shape is drawn as one press" {
+  for listed in shapes {
+    expect presses(listed).size == Set.of(listed.fingers.filter(finger => finger > 0)).size
+  }
+}
+
 test "a hand can hold every shape, and an easy one has no barre" {
   for held in shapes {
     for string in 0..6 {

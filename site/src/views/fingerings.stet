@@ -77,6 +77,8 @@ view Dot(press: Press) {
       height={2 * dot_radius}
       rx={dot_radius}
     />
-    <text x={(left + right) / 2} y={middle}>"{press.finger}"</text>
+    if press.finger > 0 {
+      <text x={(left + right) / 2} y={middle}>"{press.finger}"</text>
+    }
   </g>
 }
