@@ -12,6 +12,10 @@ pub fn top_fret(shape: Shape) -> Int {
   if held.all(fret => fret <= frets_shown) { 1 } else { held.min() else 1 }
 }
 
+pub fn fits_diagram(shape: Shape) -> Bool {
+  shape.frets.all(fret => fret is not some(number) or number < top_fret(shape) + frets_shown)
+}
+
 pub fn presses(shape: Shape) -> List<Press> {
   var found = List<Press>()
   for string, finger in shape.fingers {

@@ -6,8 +6,10 @@ import ../music/quality { Kind, kind_named }
 pub const highest_capo = 7
 pub type CapoFret = Int where 0 <= it <= highest_capo
 
+pub const highest_fret = 24
+
 // Frets are counted from the nut, or from the capo if there is one.
-pub type Fret = Int where 0 <= it <= 24
+pub type Fret = Int where 0 <= it <= highest_fret
 
 // One for each string, beginning with the thickest. It's none for a string that isn't played.
 pub type Frets = [Fret?; 6]
@@ -34,7 +36,7 @@ pub fn Sound.moved(self, semitones: Int) -> Sound {
 }
 
 // How many semitones above `root` each string sounds.
-fn tones(frets: Frets, capo: CapoFret, root: Pitch) -> [Pitch?; 6] {
+pub fn tones(frets: Frets, capo: CapoFret, root: Pitch) -> [Pitch?; 6] {
   var found: [Pitch?; 6] = [none; 6]
   for string in 0..6 {
     if frets[string] is some(fret) { found[string] = pitch_of(note_on(string, fret, capo) - root) }
@@ -76,9 +78,12 @@ pub type Finger = Int where 0 <= it <= 4
 pub data Shape { sound: Sound, frets: Frets, fingers: [Finger; 6], is_easy: Bool }
   where not is_easy or is_open_chord(frets, fingers)
 
-// Some string rings open, and no finger holds two.
+pub fn is_held(fret: Fret?) -> Bool { fret is some(number) and number > 0 }
+
+// Some string rings open, at most four are held, and no finger holds two.
 pub fn is_open_chord(frets: Frets, fingers: [Finger; 6]) -> Bool {
   frets.has(0)
+    and frets.count(is_held) <= 4
     and fingers.all(finger => finger == 0 or fingers.count(other => other == finger) == 1)
 }
 
