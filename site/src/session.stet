@@ -26,6 +26,7 @@ pub live text: Text = @saved.text.trim_prefix("\u{feff}")
 pub live song = read_song(@text)
 pub live sections = play(@song)
 pub live chords = distinct_chords(@sections)
+pub live own_shapes = @song.own_shapes
 pub live has_key = @song.has_key()
 pub live original_key = arranging.original_key(@song)
 pub live arrangement = arranging.arrange(@song, @saved.signature, @saved.capo)

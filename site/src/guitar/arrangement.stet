@@ -4,7 +4,8 @@ import ../music/chord { Chord, rises_add_up }
 import ../music/keys { SongKey }
 import ../music/note { pitch_of, steps_add_up }
 import ../music/passage { Passage, PlayedChord }
-import ./shape { CapoFret, Shape, capo_raises, plays, sound_of }
+import ./definition { OwnShapes }
+import ./shape { CapoFret, Shape, capo_raises, is_held, plays, sound_of }
 import ./shape_list { find_shape }
 
 pub data Arrangement { written: SongKey, chosen: SongKey, capo: CapoFret = 0 }
@@ -78,13 +79,16 @@ pub fn Arrangement.held(self, chord: PlayedChord) -> Chord {
 pub type Fingering = whole(Shape) | without_bass(Shape) | unknown
 
 pub fn Fingering.is_easy(self) -> Bool {
-  // An easy shape is the whole chord, with an open string and no barre.
+  // An easy shape is the whole chord, with an open string, at most four held, and no barre.
   claim if result {
-    self is :whole(shape) and shape.frets.has(0) and every high in 0..6 {
-      every low in 0..high {
-        shape.fingers[low] == 0 or shape.fingers[low] != shape.fingers[high]
+    self is :whole(shape)
+      and shape.frets.has(0)
+      and shape.frets.count(is_held) <= 4
+      and every high in 0..6 {
+        every low in 0..high {
+          shape.fingers[low] == 0 or shape.fingers[low] != shape.fingers[high]
+        }
       }
-    }
   }
 
   self is :whole(shape) and shape.is_easy
@@ -94,30 +98,35 @@ spec fn sounds_as(shape: Shape, capo: CapoFret, chord: Chord) -> Bool {
   plays(shape.frets, capo, sound_of(chord))
 }
 
-spec fn listed_shape(chord: Chord) -> Shape? { find_shape(sound_of(chord)) }
+spec fn known_shape(chord: Chord, own: OwnShapes) -> Shape? {
+  if own.get(sound_of(chord)) is some(shape) { shape } else { find_shape(sound_of(chord)) }
+}
 
-pub fn Arrangement.fingering(self, chord: PlayedChord) -> Fingering {
+pub fn Arrangement.fingering(self, chord: PlayedChord, own: OwnShapes) -> Fingering {
   claim match result {
     :whole(shape) => sounds_as(shape, @capo, @heard(chord))
     :without_bass(shape) => sounds_as(shape, @capo, @heard(chord).without_bass())
-    :unknown => listed_shape(@held(chord).without_bass()) is none
+    :unknown => known_shape(@held(chord).without_bass(), own) is none
   }
 
-  // If the list has a shape for the chord that the sheet names, then that's the one.
-  claim listed_shape(@held(chord)) == if result is :whole(shape) { some(shape) } else { none }
+  // If the song or else the list has a shape for the chord that the sheet names, that's the one.
+  claim known_shape(@held(chord), own) == if result is :whole(shape) { some(shape) } else { none }
 
   heard = @heard(chord)
-  if shape_under_capo(heard, @capo) is some(shape) { return :whole(shape) }
-  if shape_under_capo(heard.without_bass(), @capo) is some(shape) { return :without_bass(shape) }
+  if shape_under_capo(heard, @capo, own) is some(shape) { return :whole(shape) }
+  if shape_under_capo(heard.without_bass(), @capo, own) is some(shape) {
+    return :without_bass(shape)
+  }
+
   :unknown
 }
 
-fn shape_under_capo(heard: Chord, capo: CapoFret) -> Shape? {
+fn shape_under_capo(heard: Chord, capo: CapoFret, own: OwnShapes) -> Shape? {
   claim if result is some(shape) { sounds_as(shape, capo, heard) }
 
   wanted = sound_of(heard)
   open = wanted.moved(-capo)
-  shape = try find_shape(open)
+  shape = own.get(open) else try find_shape(open)
   proof capo_raises(shape.frets, open, capo, wanted)
   shape
 }

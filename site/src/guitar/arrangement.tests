@@ -8,7 +8,8 @@ test "with a capo, the shapes are lower than what's heard" {
   typed = played_in(key_named("G"), "G C D/F# Em")
   expect typed.map(chord => g_to_b_flat.heard(chord).name()) == ["B♭", "E♭", "F/A", "Gm"]
   expect typed.map(chord => g_to_b_flat.held(chord).name()) == ["A", "D", "E/G♯", "F♯m"]
-  expect g_to_b_flat.fingering(typed[0]) is :whole(shape) and shape.frets == [none, 0, 2, 2, 2, 0]
+  expect g_to_b_flat.fingering(typed[0], OwnShapes()) is :whole(shape)
+    and shape.frets == [none, 0, 2, 2, 2, 0]
 }
 
 test "a later passage moves as far as the opening one, and is spelled for its own key" {
@@ -34,14 +35,14 @@ test "later shapes keep the signature of the opening shapes" {
 
 test "a chord that isn't in the list is never passed off as another" {
   [slash, altered] = played_in(key_named("G"), "G/A G7#9") else panic("not two chords")
-  expect g_to_b_flat.fingering(slash) is :without_bass(_)
-  expect not g_to_b_flat.fingering(slash).is_easy()
-  expect g_to_b_flat.fingering(altered) is :unknown
+  expect g_to_b_flat.fingering(slash, OwnShapes()) is :without_bass(_)
+  expect not g_to_b_flat.fingering(slash, OwnShapes()).is_easy()
+  expect g_to_b_flat.fingering(altered, OwnShapes()) is :unknown
 }
 
 test "a shape is the one that the sheet names" (arrangement: Arrangement, passage: Passage) {
   chord = PlayedChord { typed: chord_named(each("C", "F#m7", "Bb/D", "Ebdim7")), passage }
-  expect arrangement.fingering(chord) is :whole(shape)
+  expect arrangement.fingering(chord, OwnShapes()) is :whole(shape)
     and sound_of(arrangement.held(chord)) == shape.sound
 }
 
@@ -79,7 +80,7 @@ test "every kind of chord, on every root and under every capo, is drawn with its
         passage: Passage { written: SongKey {} },
       }
 
-      (shape, lowest) = match arrangement.fingering(chord) {
+      (shape, lowest) = match arrangement.fingering(chord, OwnShapes()) {
         :whole(shape) => (shape, bass)
         :without_bass(shape) if bass != root => (shape, root)
         else => panic("a chord that's known has no shape")

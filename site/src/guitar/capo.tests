@@ -2,7 +2,7 @@ import ../music/helpers { key_named, played_in }
 
 fn ranking(names: Str, written: Str, chosen: Str) -> Text {
   arrangement = Arrangement { written: key_named(written), chosen: key_named(chosen) }
-  choices = rank_capos(arrangement, played_in(arrangement.written, names))
+  choices = rank_capos(arrangement, played_in(arrangement.written, names), OwnShapes())
   choices.map(choice => "{choice.fret}:{choice.easy_count}").join(" ")
 }
 

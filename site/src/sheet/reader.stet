@@ -322,6 +322,7 @@ fn Reader.is_aside(self, directive: Directive, is_below_key: Bool, has_capo: Boo
       and SongKey.parse(directive.value) is some(named)
       and @shapes_against(named, directive.wording) is none
     "capo" => not has_capo and read_fret(directive.value) is not none
+    "define" => true
     else => false
   }
 }
@@ -390,6 +391,7 @@ fn Reader.obey(edit self, directive: Directive) {
     "key" => @read_key(value, wording)
     "key change" => @report_line("There's no chord above this change, so it's ignored.")
     "capo" => @read_capo(value)
+    "define" => @define(value)
     "time" => @song.details.push("{value} time")
     "tempo" => @song.details.push("Tempo {value}")
     "comment" | "c" => @section.lines.push(:comment(value, @span.line))
@@ -472,6 +474,18 @@ fn Reader.read_capo(edit self, value: Str) {
     @has_capo = true
   } else {
     @report_line("Give the capo as a fret from 0 to {highest_capo}.")
+  }
+}
+
+fn Reader.define(edit self, definition: Str) {
+  // Nothing changes but the song's own shapes and its problems.
+  claim identical(self, Reader {
+    ..old self,
+    song: Song { ..old @song, own_shapes: @song.own_shapes, problems: @song.problems },
+  })
+
+  @song.own_shapes.define(definition) catch unusable {
+    @report_line("{unusable.reason} This definition is ignored.")
   }
 }
 

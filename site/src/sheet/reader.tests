@@ -535,3 +535,11 @@ test "a key or capo line only parts a heading from what's under it if it's ignor
   sections = outline("Chorus:\n\n[G]a\n\nChorus:\n{under}\n[C]b")
   expect sections[1] == if is_obeyed { "Chorus=b" } else { "Chorus*=a" }
 }
+
+test "a definition is only a problem if it can't be used, and then says why" {
+  read =
+    read_song("\{define: G 32003}\n\{DEFINE G\u{a0}\t320033}\n\{define: Gmaj 355433}\n\{define}")
+  expect read.problems.map(problem => problem.span.line) == [0, 2, 3] and not read.has_key()
+  expect read.problems[1].message
+    == "The song already has a fingering for Gmaj. This definition is ignored."
+}

@@ -209,7 +209,8 @@ table Frame | before: Str    | after: Str | is_sung: Bool {
   square    | "[Solo]"       | " "        | true
   note      | "# To do: "    | ""         | false
   comment   | "\{c: "        | "}"        | false
-  unknown   | "\{define: "   | "}"        | false
+  unknown   | "\{colour: "   | "}"        | false
+  define    | "\{define: "   | "}"        | false
   bad_key   | "\{key: G or " | "}"        | false
 }
 
@@ -249,6 +250,7 @@ table Row     | text: Str {
   capo        | "Capo 2"
   capo_shapes | "Capo 2, with G shapes"
   bad_capo    | "Capo 9"
+  definition  | "\{define: G 320033}"
 }
 
 fn is_cut_short(song: Song) -> Bool {
@@ -296,4 +298,30 @@ test "longer names can bring the repeats to their limit sooner" {
   expect has_same_repeats(write_arrangement(text, arrange(song, 3, none)), song)
   expect not has_same_repeats(write_arrangement(text, arrange(song, 6, none)), song)
   expect_same_sheet(text, each(3, 6), none)
+}
+
+test "definitions may come between any two lines, and change nothing else" (
+  rows: List<Row>,
+  places: List<(u8, Bool)>,
+  signature: Signature?,
+  capo: CapoFret?,
+) {
+  top = each("", "Chorus:\n\n[D]la\nChorus:\n")
+  plain = top + rows.filter(row => row is not :definition).map(row => row.text).join("\n")
+  var lines = lines_of(plain)
+  for (place, is_usable) in places {
+    definition = if is_usable { `{define: Em 022003}` } else { `{define: [F] Chorus: 32}` }
+    lines.insert(Int(place) % (lines.size + 1), definition)
+  }
+
+  [defined, undefined] = [lines.join("\n"), plain].map(text => {
+    song = read_song(text)
+    (
+      to_plain_text(song, arrange(song, signature, capo)),
+      song.sections.map(section => section.is_repeat),
+      lines_with_problems(text).filter(line => not line.contains("define")),
+    )
+  }) else panic("not two songs")
+
+  expect defined == undefined
 }

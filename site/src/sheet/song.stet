@@ -1,4 +1,5 @@
 // A song, as it's understood from its text.
+import ../guitar/definition { OwnShapes }
 import ../guitar/shape { CapoFret }
 import ../music/chord { Chord }
 import ../music/key_guess { guess_key }
@@ -36,6 +37,7 @@ pub data Song {
   // These are in the order of their lines, and all below the first chord.
   changes: List<Change> = [],
   first_chord_line: Size? = none,
+  own_shapes: OwnShapes = OwnShapes(),
   // Facts such as the tempo, which are only shown.
   details: List<Text> = [],
   sections: List<Section> = [],

@@ -2,7 +2,7 @@
 import ../guitar/capo { CapoChoice, rank_capos, with_capo }
 import ../session
 
-live ranking = rank_capos(session.arrangement, session.chords)
+live ranking = rank_capos(session.arrangement, session.chords, session.own_shapes)
 live has_marks = session.sections.any(section => section.lines.any(line => line.is_marked))
 
 pub view CapoPicker() {
@@ -43,7 +43,7 @@ view Choice(choice: CapoChoice, is_best: Bool) {
     </span>
     <span class="shapes">
       for i, chord in session.chords key i {
-        <span class.easy={@tried.fingering(chord).is_easy()}>{@tried.held(chord).name()}</span>
+        <span class.easy={@tried.fingering(chord, session.own_shapes).is_easy()}>{@tried.held(chord).name()}</span>
       }
     </span>
   </button>

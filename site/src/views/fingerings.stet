@@ -16,7 +16,7 @@ view Fingering(chord: PlayedChord) {
 
   <figure>
     <figcaption>{@held.name()}</figcaption>
-    match session.arrangement.fingering(chord) {
+    match session.arrangement.fingering(chord, session.own_shapes) {
       :whole(shape) => <StrumButton name={@held.name()} shape={shape}/>
       :without_bass(shape) => {
         <StrumButton name={@held.without_bass().name()} shape={shape}/>
