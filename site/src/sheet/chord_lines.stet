@@ -2,7 +2,7 @@
 import unicode { display_width, graphemes }
 import ./heading { read_heading }
 import ./lyric { read_runs, read_sign }
-import ./reader { kind_of, lines_of }
+import ./reader { kind_of, lines_of, read_directive }
 import ./ink { ink_of, is_woven }
 
 type Placed { column: Int, name: Text }
@@ -74,11 +74,26 @@ fn move_first_line(lines: [Str]) -> (Text, Size) {
 
   proof ink.weaves_alone(ink_of(lines[0]))
   line = read_chord_line(lines[0]) else return (lines[0], 1)
-  if line.heading.is_empty() and lines.get(1) is some(below) and can_take(line.chords, below) {
-    return (merge(line.chords, with_plain_spaces(below)), 2)
+  (definitions, count) = leading_definitions(lines[1..])
+  if line.heading.is_empty()
+      and lines.get(1 + count) is some(below)
+      and can_take(line.chords, below) {
+    return (definitions + merge(line.chords, with_plain_spaces(below)), 2 + count)
   }
 
   (line.heading + merge(line.chords, ""), 1)
+}
+
+// Definitions don't part chords from their words. Returns those at the top, and how many they are.
+fn leading_definitions(lines: [Str]) -> (Text, Size) {
+  var found = ""
+  for at, line in lines {
+    is_definition = read_directive(line)?.name == "define" and read_chord_line(line) is none
+    if not is_definition { return (found, at) }
+    found.add("{line}\n")
+  }
+
+  (found, lines.size)
 }
 
 spec fn ink_of_names(chords: [Placed]) -> [u8] { chords.flat_map(chord => ink_of(chord.name)) }

@@ -56,6 +56,13 @@ test "chords never go into a directive" {
   expect move_into_brackets("     G\n\{whispered}\u{a0}") == "[G]\n\{whispered}\u{a0}"
 }
 
+test "chords go past definitions into their words" {
+  definitions = "\{define: G 320033}\n\{define: C2}"
+  expect move_into_brackets("G   C\n{definitions}\none two") == "{definitions}\n[G]one [C]two"
+  below = each("", "\n", "\nChorus:", "\n[D]la")
+  expect move_into_brackets("G   C\n{definitions}{below}") == "[G] [C]\n{definitions}{below}"
+}
+
 table Suffix      | text: Str {
   major           | ""
   minor           | "m"
