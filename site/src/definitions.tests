@@ -134,3 +134,12 @@ test "a second definition of a chord is ignored" {
   expect problems(tab)
     == ["Line 2: The song already has a fingering for G. This definition is ignored."]
 }
+
+test "Help's examples can be used, and the long one leaves room for the explanations" {
+  tab = open_song("[G]a [A]b")
+  tab.click("Help")
+  examples = tab.texts(css(".notation dt")).filter(example => example.contains("define"))
+  expect examples.size == 2 and read_song(examples.join("\n")).problems == []
+  (term, meaning) = (css(".notation dt:first-of-type"), css(".notation dd:first-of-type"))
+  expect tab.bounding_box(meaning).width > tab.bounding_box(term).width
+}

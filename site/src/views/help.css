@@ -4,7 +4,7 @@ h2 { margin: 0 }
 
 .notation {
   display: grid;
-  grid-template-columns: auto 1fr;
+  grid-template-columns: fit-content(14.5rem) 1fr;
   gap: 0.55rem 1.2rem;
   margin-block: 1rem;
 }

@@ -20,9 +20,9 @@ const notation = [
   ),
   (
     `{soc} … {eoc}`,
-    "A chorus that goes on past blank lines. \{sov} begins a verse, and \{sob} a bridge. A heading of the same kind, alone on the line just above, is its label.",
+    "A chorus that goes on past blank lines. \{sov} begins a verse, and \{sob} a bridge. A heading of the same kind, alone on the line just above, is its label. The song's key line or capo line, a change or a definition may come between a heading and what's under it.",
   ),
-  (`{title: …} {artist: …}`, "Name the song. Each goes on its own line, as do the next seven."),
+  (`{title: …} {artist: …}`, "Name the song. Each goes on its own line, as do the next nine."),
   (
     `{key: Em}`,
     "The key of the chords as they're typed. With no key line, the key is guessed from the chords in brackets above any change, and none can be chosen until there's one.",
@@ -46,6 +46,14 @@ const notation = [
   (
     "Key change: B, with A shapes",
     "The key that sounds, and that of the typed chords. It's ignored unless the text's capo raises one to the other. A change with no shapes names the key of the typed chords, unless it has no braces and the song's key line was read as the sounding key.",
+  ),
+  (
+    `{define: G 320033}`,
+    "Your own fingering for the chord that has this name on the sheet: six frets, thickest string first, counted from the capo. 0 is open, and x isn't played. It can go anywhere in the song, and isn't transposed. It has to fit four frets and sound that chord, with its bass lowest, so 332010 is C/G and not C. It's easy if a string is open, at most four are held, and no finger holds two.",
+  ),
+  (
+    `{define: A base-fret 5 frets 1 3 3 2 1 1 fingers 1 3 4 2 1 1}`,
+    "ChordPro's form of the same. 1 is the base fret, from 1 to 20, and 0 is still open. x, N and -1 aren't played. The base fret and the fingers may be left out. Without fingers, the dots have no numbers.",
   ),
   (`{comment: Slowly}`, "A note to the band. Chords in it aren't transposed."),
   (
