@@ -124,7 +124,7 @@ fn why_not(chord: Chord, frets: Frets) -> Text {
     return "It has no {tone_name(chord, missing)}, which {chord.name()} needs."
   }
 
-  "Its lowest note isn't {chord.lowest().name()}, the bass of {chord.name()}."
+  "Its lowest note has to be {chord.lowest().name()}, or it's another chord."
 }
 
 fn tone_name(chord: Chord, tone: Pitch) -> Text {
