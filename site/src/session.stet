@@ -99,7 +99,10 @@ pub fn match_text_to_sheet() {
   }
 
   if not has_same_repeats(matched.text, @song) {
-    toasts.show("The repeats are too long to stay the same, so the text wasn't rewritten.", kind: :warning)
+    toasts.show(
+      "The repeats are too long to stay the same, so the text wasn't rewritten.",
+      kind: :warning,
+    )
     return
   }
 

@@ -5,7 +5,7 @@ import ../music/keys { SongKey }
 import ../music/note { pitch_of, steps_add_up }
 import ../music/passage { Passage, PlayedChord }
 import ./definition { OwnShapes }
-import ./shape { CapoFret, Shape, capo_raises, is_held, plays, sound_of }
+import ./shape { CapoFret, Shape, Sound, capo_raises, is_held, plays, sound_of }
 import ./shape_list { find_shape }
 
 pub data Arrangement { written: SongKey, chosen: SongKey, capo: CapoFret = 0 }
@@ -98,21 +98,23 @@ spec fn sounds_as(shape: Shape, capo: CapoFret, chord: Chord) -> Bool {
   plays(shape.frets, capo, sound_of(chord))
 }
 
-spec fn known_shape(chord: Chord, own: OwnShapes) -> Shape? {
-  if own.get(sound_of(chord)) is some(shape) { shape } else { find_shape(sound_of(chord)) }
+spec fn known_shape(sound: Sound, own: OwnShapes) -> Shape? {
+  if own.get(sound) is some(shape) { shape } else { find_shape(sound) }
 }
 
 pub fn Arrangement.fingering(self, chord: PlayedChord, own: OwnShapes) -> Fingering {
   claim match result {
     :whole(shape) => sounds_as(shape, @capo, @heard(chord))
     :without_bass(shape) => sounds_as(shape, @capo, @heard(chord).without_bass())
-    :unknown => known_shape(@held(chord).without_bass(), own) is none
+    :unknown => known_shape(sound_of(@held(chord).without_bass()), own) is none
   }
 
   // If the song or else the list has a shape for the chord that the sheet names, that's the one.
-  claim known_shape(@held(chord), own) == if result is :whole(shape) { some(shape) } else { none }
+  claim known_shape(sound_of(@held(chord)), own)
+    == if result is :whole(shape) { some(shape) } else { none }
 
   heard = @heard(chord)
+  proof sounds_lower(@held(chord), heard, @capo)
   if shape_under_capo(heard, @capo, own) is some(shape) { return :whole(shape) }
   if shape_under_capo(heard.without_bass(), @capo, own) is some(shape) {
     return :without_bass(shape)
@@ -121,7 +123,14 @@ pub fn Arrangement.fingering(self, chord: PlayedChord, own: OwnShapes) -> Finger
   :unknown
 }
 
+proof fn sounds_lower(held: Chord, heard: Chord, capo: CapoFret) {
+  require held.rises_to(heard, capo)
+  claim sound_of(heard).moved(-capo) == sound_of(held)
+  claim sound_of(heard.without_bass()).moved(-capo) == sound_of(held.without_bass())
+}
+
 fn shape_under_capo(heard: Chord, capo: CapoFret, own: OwnShapes) -> Shape? {
+  claim result == known_shape(sound_of(heard).moved(-capo), own)
   claim if result is some(shape) { sounds_as(shape, capo, heard) }
 
   wanted = sound_of(heard)

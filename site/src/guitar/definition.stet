@@ -45,6 +45,14 @@ fn read_shape(chord: Chord, text: Str) -> Shape {
     result.sound == sound_of(chord) and plays(result.frets, 0, result.sound)
   }
 
+  // It's easy just if a string is open, at most four are held, and no finger holds two.
+  claim if succeeds {
+    result.is_easy
+      == (result.frets.has(0)
+        and result.frets.count(fret => fret is not none and fret != 0) <= 4
+        and every finger in 1..=4 { result.fingers.count(other => other == finger) <= 1 })
+  }
+
   (frets, fingers) = read_strings(text.lower_ascii())
   if frets.all(fret => fret is none) { fail Unusable { reason: "It plays no string." } }
   shape = Shape { sound: sound_of(chord), frets, fingers, is_easy: is_open_chord(frets, fingers) }

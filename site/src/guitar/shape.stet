@@ -68,8 +68,7 @@ fn lowest_note(frets: Frets) -> Int? {
 // The strings give every note that the chord needs, and no other, with its bass at the bottom.
 pub fn plays(frets: Frets, capo: CapoFret, sound: Sound) -> Bool {
   lowest = lowest_note(frets) else return false
-  pitch_of(lowest + capo) == sound.bass
-    and has_notes_of(tones(frets, capo, sound.root), sound)
+  pitch_of(lowest + capo) == sound.bass and has_notes_of(tones(frets, capo, sound.root), sound)
 }
 
 // The index finger is 1, and 0 is for a string that isn't held, or whose finger wasn't given.

@@ -78,16 +78,50 @@ fn move_first_line(lines: [Str]) -> (Text, Size) {
   if line.heading.is_empty()
       and lines.get(1 + count) is some(below)
       and can_take(line.chords, below) {
-    return (definitions + merge(line.chords, with_plain_spaces(below)), 2 + count)
+    merged = merge(line.chords, with_plain_spaces(below))
+    proof keeps_past(definitions, merged, lines[..2 + count])
+    return (definitions + merged, 2 + count)
   }
 
   (line.heading + merge(line.chords, ""), 1)
 }
 
+// The first line and the last are merged, and those between them go on top.
+proof fn keeps_past(passed: Str, merged: Str, lines: [Str]) {
+  require lines.size >= 2
+
+  spec last = lines.size - 1
+
+  require is_woven(ink_of(merged), chord_ink(lines[0]), word_ink(lines[last]))
+  require word_ink(lines[0]).is_empty() and chord_ink(lines[last]).is_empty()
+  require are_passed(passed, lines[1..last])
+
+  claim keeps_all(ink_of(passed) + ink_of(merged), lines)
+
+  prove lines == [lines[0]] + lines[1..last] + [lines[last]]
+  ink.weaves_alone(ink_of(passed))
+  ink.weaves_join(
+    ink_of(passed),
+    [],
+    ink_of(passed),
+    ink_of(merged),
+    chord_ink(lines[0]),
+    word_ink(lines[last]),
+  )
+}
+
+spec fn are_passed(written: Str, lines: [Str]) -> Bool {
+  ink_of(written) == lines.flat_map(word_ink) and lines.flat_map(chord_ink).is_empty()
+}
+
 // Definitions don't part chords from their words. Returns those at the top, and how many they are.
 fn leading_definitions(lines: [Str]) -> (Text, Size) {
+  claim result.1 <= lines.size and are_passed(result.0, lines[..result.1])
+
   var found = ""
   for at, line in lines {
+    invariant are_passed(found, lines[..at])
+
     is_definition = read_directive(line)?.name == "define" and read_chord_line(line) is none
     if not is_definition { return (found, at) }
     found.add("{line}\n")

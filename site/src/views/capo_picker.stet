@@ -43,7 +43,9 @@ view Choice(choice: CapoChoice, is_best: Bool) {
     </span>
     <span class="shapes">
       for i, chord in session.chords key i {
-        <span class.easy={@tried.fingering(chord, session.own_shapes).is_easy()}>{@tried.held(chord).name()}</span>
+        <span class.easy={@tried.fingering(chord, session.own_shapes).is_easy()}>
+          {@tried.held(chord).name()}
+        </span>
       }
     </span>
   </button>
