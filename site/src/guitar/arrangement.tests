@@ -93,3 +93,22 @@ test "every kind of chord, on every root and under every capo, is drawn with its
     }
   }
 }
+
+test "with one string moved, a shape is still its chord just if it has the notes and the bass" {
+  (suffix, spelling) = each(spellings)
+  spelled = chords_named(spelling).map(tone => Int(tone.root.pitch()))
+  listed = find_shape(sound_of(chord_named("C{suffix}"))) else panic("it isn't listed")
+  bass = chord_named(each("C", "D", "E", "G")).root
+  sound = sound_of(Chord { ..chord_named("C{suffix}"), bass })
+  for string in 0..6 {
+    for fret in -1..12 {
+      var moved = Shape { ..listed, is_easy: false }
+      if fret < 0 { moved.frets[string] = none } else { moved.frets[string] = fret }
+      heard = strummed(moved, 0).map(note => note % 12)
+      is_right = heard.all(tone => spelled.has(tone) or tone == bass.pitch())
+        and spelled.all(tone => heard.has(tone) or (tone == 7 and spelled.size > 3))
+        and strummed(moved, 0).min().map(note => note % 12) == Int(bass.pitch())
+      expect plays(moved.frets, 0, sound) == is_right
+    }
+  }
+}
