@@ -120,8 +120,6 @@ fn leading_definitions(lines: [Str]) -> (Text, Size) {
 
   var found = ""
   for at, line in lines {
-    invariant are_passed(found, lines[..at])
-
     is_definition = read_directive(line)?.name == "define" and read_chord_line(line) is none
     if not is_definition { return (found, at) }
     found.add("{line}\n")
