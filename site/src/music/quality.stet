@@ -107,7 +107,7 @@ pub fn has_minor_third(suffix: Str) -> Bool {
 }
 
 // How many semitones a chord's third is above its root, if it has one. This reads any suffix, and
-// not just those that can be drawn.
+// not just those of a quality.
 pub fn third_of(suffix: Str) -> Pitch? {
   plain = suffix.replace("(", "").replace(")", "").replace("*", "")
   is_left_out = plain.cut_text("add").0 is "5" | "2" | "4"
