@@ -46,3 +46,55 @@ These follow README.md's rules, or fall in a gap that it names, but could hurt a
 - Printing in dark mode, scrolling a rehearsal at eight pixel scales, and the shortcuts while a menu, the Key list or Help has the focus.
 - Two tabs typing by turns, two deletions and their Undos, full storage, and files that are empty, not UTF-8 or have other line endings.
 - Texts of nearly 100 KB. Ordinary ones open in 2 to 5 seconds, and take under a second a keystroke. Only unreal ones were much slower: 47 seconds to open one line with 49,000 tabs, and 21 to copy one word with 24,000 chords.
+
+## 2027-01-08, second review, at fadc9ce
+
+The code is as it was for the review above, so its three bugs are still open. This one looked where that one didn't. Everything was seen in the built page, in Chromium. A ` / ` separates lines, and `⇥` is a tab.
+
+### Bugs, worst first
+
+**1. Ctrl+Z after "Put them in brackets" or "Rewrite the text" garbles the song, and saves it.**
+- Input: press New song, select all, and paste `G       C` / `Amazing grace`. Press **Put them in brackets**, and then Ctrl+Z.
+- Right: the text goes back to an earlier state, or stays as it is. It never becomes a mix of two.
+- Seen: the text is `[G]Amazing [C]grace{title: New song}` / blank / `Verse 1:`. What was pasted over has been added to the end. The toast's Undo then refuses, with "The text has changed since", and a reload keeps the mix. Redo mends it, if it's pressed straight away.
+- After a rewrite, it gives wrong chords with no problem listed. In `{key: G}` / `[G]one` / `[C]two` / `[D]three`, cut the last two lines, go up two semitones, press **Rewrite the text**, and then Ctrl+Z. The text is `{key: A}` / `[A]one` / `[C]two` / `[D]three`, so the sheet has A C D where the song has A D E.
+- The review above found that Ctrl+Z does nothing after a rewrite. That held here after plain typing, or a paste that replaced nothing.
+
+**2. With tabs, bracketing puts chords on other syllables than the ones that they're over.**
+- Input: paste `G⇥⇥C` / `Amazing grace how sweet`, and press **Put them in brackets**.
+- Right: `[G]Amazing [C]grace how sweet`. The text field shows C exactly over the g of "grace", and README.md says that each chord goes before the letter that was under it.
+- Seen: `[G]Amazing grace ho[C]w sweet`. The field draws a tab stop every four columns, and the chords land as if there were one every eight. Either width would do, if the field and the result agreed.
+
+**3. A time in a heading loses its colon, and becomes another number.**
+- Input: `[Solo 2:30]` / `[G]a` / blank / `Chorus 1:05` / `[C]b`.
+- Right: the sheet has 2:30 and 1:05 as they were typed, whether as headings or as words, or else it lists a problem.
+- Seen: the headings are "Solo 230" and "Chorus 105", and no problem is listed.
+
+**4. A tab or a non-breaking space before a chord gets dashes, as if it were inside a word.**
+- Input: `[Gmaj7]⇥[Cadd9]⇥[D]`, copied as plain text.
+- Right: just the line of chords. README.md says that a tab in a lyric is a space in the copy.
+- Seen: a line ` -----` under the chords, which comes back as their words when the copy is pasted and bracketed.
+- With non-breaking spaces, `[Gmaj7]I [Cadd9]am [D]here` is copied as `I ----am ---here`, and the sheet joins the three words with dashes too.
+
+### For the owner to decide
+
+These follow README.md's rules, or it's silent on them, but they could hurt a user. None lists a problem, unless it says so.
+
+- **Typing more of a song can transpose what's already there,** if it has no key line. `[G]one [C]two [G]x`, two semitones up, shows A D A. Add the line `[F]three [Am]y [C]four`, and the guess moves from G to C while the choice stays A. The first line now shows E A E, three semitones down.
+- **Chords above Hebrew words go to the opposite end of the line.** The field shows `Am   Dm   E` / `שלום עולם יפה` with Am over יפה, and bracketing puts it on שלום. The plain-text copy is mirrored in the same way, so it's wrong wherever Hebrew is drawn from the right.
+- **A song's only key line is its opening key, even halfway down.** `[G]a [C]b [D]c` / `{key: A}` / `[A]d [D]e [E]f` is headed "Key of A major", and has no mark where the key changes.
+- **A rise of a semitone with no `Key change` line is respelled oddly.** `{key: Eb}` / `[Eb]a [Ab]b [Bb]c` / `[E]d [A]e [B]f` shows E A B as F♭ A C♭, though no key was chosen.
+- **Two songs in one text become one.** `{title: A}` / `{key: G}` / `[G]a` / blank / `{title: B}` / `{key: D}` / `{capo: 2}` / `Chorus:` / `[D]b` is titled B, and the first song gets the second's capo, so it's headed "Key of A major".
+- **`Chorus:` with `{chorus}` just under it prints the chorus twice.** Help's "To repeat a chorus there anyway, type {chorus}" could be read as asking for that.
+- **A lyric line that's only "solo" cuts its verse's repeat short.** In `Verse 1:` / `[G]Vuelo` / `solo` / `[C]hoy` / blank / `Verse 1:`, the repeat has just "Vuelo".
+- **Two ChordPro forms are printed as they're typed.** `{start_of_chorus: label="Chorus 1"}` is headed `label="Chorus 1"`, and a later `Chorus 1:` is a problem. A note with no space after its `#` is a lyric.
+
+### What else was tried, and held
+
+- The text field: Enter, Tab and Shift+Tab, an input method, very fast typing, and pasting text that comes with a picture. Ctrl+Z did no harm after a change of song.
+- 3,000 random texts of odd Unicode and broken directives, with 527 rewrites and 1,910 clicks: no panic, and each click selected one bracket. A NUL, half a surrogate pair and huge numbers each survived a reload.
+- A clicked chord is scrolled into view in a song of 120 long lines, on a wide screen and a narrow one.
+- A songbook of 2,000 songs, or 3.6 MB: it opens in a second, and a keystroke takes a tenth of one.
+- Opening the same file twice and two at once, and downloading a title with a slash, quotes or Hebrew.
+- Stepping round all twelve keys from eight of them, including those with seven accidentals. Fifteen more definitions were all accepted.
+- Printing from each narrow tab, when scrolled, and with a menu or Help open: the same number of pages each time.
