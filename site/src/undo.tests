@@ -1,7 +1,8 @@
 // The browser's own undo and redo, in the text field.
+import json
 import test_tabs { BrowserTab, role }
 import ./helpers { open_with, source }
-import ./songbook { new_text }
+import ./songbook { SavedSong, Songbook, new_text }
 
 with test_tabs
 
@@ -39,4 +40,77 @@ test "undo after a rewrite doesn't bring back lines in the old key" {
   tab.click("Rewrite the text")
   if each(false, true) { tab.focus(source) }
   expect_undo_within(tab, 1, [kept + cut, kept, "\{key: A}\n[A]one"])
+}
+
+// What the browser remembers, so as to undo it.
+type Edit = letter | deletion | cut | paste_over
+
+fn make_edit(tab: BrowserTab, kind: Edit) {
+  tab.press_in(source, "ctrl+end")
+  for _ in 0..2 { tab.press("shift+left") }
+  match kind {
+    :letter => tab.press("x")
+    :deletion => tab.press("backspace")
+    :cut => tab.press("ctrl+x")
+    :paste_over => tab.paste(source, "la\nla")
+  }
+}
+
+// Each way that the field can be given a text that wasn't typed in it.
+type Replacement = bracketing | rewriting | page_undo | other_tab | dropped_mark
+
+// Returns the texts that the song has on the way.
+fn replace_text(tab: BrowserTab, kind: Replacement, edit_before: Edit) -> List<Text> {
+  var texts = List<Text>()
+  match kind {
+    :bracketing => tab.click("Put them in brackets")
+    :rewriting => {
+      tab.click("Up a semitone")
+      tab.click("Rewrite the text")
+    }
+    :page_undo => {
+      tab.click("Put them in brackets")
+      texts.push(tab.value(source))
+      make_edit(tab, edit_before)
+      texts.push(tab.value(source))
+      tab.press("ctrl+z")
+      tab.click("Undo")
+    }
+    :other_tab => {
+      saved = SavedSong { id: "auld-lang-syne", text: "[D]From another tab" }
+      tab.store(:local, "songbook", json.encode(Songbook { songs: [saved] }))
+    }
+    :dropped_mark => {
+      tab.press("ctrl+a")
+      tab.paste(source, "\u{feff}[D]From a file")
+    }
+  }
+
+  texts + [tab.value(source)]
+}
+
+test "whatever replaces the text, undo and redo only give texts that the song has had" {
+  set_time_limit(120s)
+  (kind, replacement) = (each(Edit.all), each(Replacement.all))
+  typed = if replacement is :rewriting { "[G]one [C]two three" } else { "G   C\none two three" }
+  tab = open_with(typed)
+  tab.reload()
+  make_edit(tab, kind)
+  edited = tab.value(source)
+  var history = [typed, edited] + replace_text(tab, replacement, kind)
+  replaced = tab.value(source)
+  expect replaced != typed and (replaced == edited) == (replacement is :page_undo)
+  tab.focus(source)
+  expect_undo_within(tab, 2, history)
+
+  // What's typed afterward can still be undone and redone.
+  before = tab.value(source)
+  make_edit(tab, kind)
+  after = tab.value(source)
+  tab.press("ctrl+z")
+  expect tab.value(source) == before and before != after
+  tab.press("ctrl+shift+z")
+  expect tab.value(source) == after
+  history.push(after)
+  expect_undo_within(tab, 3, history)
 }
