@@ -56,6 +56,30 @@ pub action select(span: Span) {
   read_selection()
 }
 
+// The field's selection, in the browser's units, and how far it's scrolled.
+pub type Place { start: Int, end: Int, has_focus: Bool, left: F64, top: F64 }
+
+const scrolling_box = ".code-field"
+
+pub fn find_place() -> Place? {
+  field = try find_field()
+  box = try field.closest(scrolling_box)
+  Place {
+    start: field.selection_start,
+    end: field.selection_end,
+    has_focus: field.matches(":focus"),
+    left: box.scroll_left,
+    top: box.scroll_top,
+  }
+}
+
+pub fn return_to(place: Place) {
+  field = find_field() else return
+  field.set_selection_range(place.start, place.end)
+  if place.has_focus { field.focus(prevent_scroll: true) }
+  if field.closest(scrolling_box) is some(box) { box.scroll_to(place.left, place.top) }
+}
+
 // Scrolls the sheet to the line that the caret is on.
 pub action show_on_sheet() {
   restart if running

@@ -1,6 +1,6 @@
 // The browser's own undo and redo, in the text field.
 import json
-import test_tabs { BrowserTab, role }
+import test_tabs { BrowserTab, css, role }
 import ./helpers { open_with, source }
 import ./songbook { SavedSong, Songbook, new_text }
 
@@ -56,6 +56,11 @@ fn make_edit(tab: BrowserTab, kind: Edit) {
   }
 }
 
+fn save_elsewhere(tab: BrowserTab, text: Str) {
+  songs: List<SavedSong> = [SavedSong { id: "auld-lang-syne", text }]
+  tab.store(:local, "songbook", json.encode(Songbook { songs }))
+}
+
 // Each way that the field can be given a text that wasn't typed in it.
 type Replacement = bracketing | rewriting | page_undo | other_tab | dropped_mark
 
@@ -76,10 +81,7 @@ fn replace_text(tab: BrowserTab, kind: Replacement, edit_before: Edit) -> List<T
       tab.press("ctrl+z")
       tab.click("Undo")
     }
-    :other_tab => {
-      saved = SavedSong { id: "auld-lang-syne", text: "[D]From another tab" }
-      tab.store(:local, "songbook", json.encode(Songbook { songs: [saved] }))
-    }
+    :other_tab => save_elsewhere(tab, "[D]From another tab")
     :dropped_mark => {
       tab.press("ctrl+a")
       tab.paste(source, "\u{feff}[D]From a file")
@@ -113,4 +115,24 @@ test "whatever replaces the text, undo and redo only give texts that the song ha
   expect tab.value(source) == after
   history.push(after)
   expect_undo_within(tab, 3, history)
+}
+
+test "a rewrite leaves the text scrolled to where it was" {
+  tab = open_with(
+    "\{key: G}\n" + "la\n".repeat(150) + "la ".repeat(50) + "[G]here" + "\nla".repeat(150)
+  )
+  tab.click(css(".chord"))
+  tab.type("Key", "A major")
+  before = tab.bounding_box(css(".is-marked"))
+  tab.click("Rewrite the text")
+  expect tab.bounding_box(css(".is-marked")) == before
+}
+
+test "typing goes on at the same place after another tab's save" {
+  tab = open_with("one two")
+  for _ in 0..4 { tab.press("left") }
+  saved = each("one two three", "zero one two")
+  save_elsewhere(tab, saved)
+  tab.press("x")
+  expect tab.value(source) == saved.replace("one", "onex")
 }

@@ -11,12 +11,27 @@ live marks = session.song.brackets().filter(bracket => bracket.chord() is not no
 
 pub view Editor() {
   var draft: Text = session.text
+  var fields_replaced = 0
 
   // The text can also be changed from outside the field, as by another tab.
   task follow_text {
     restart on session.text
 
+    if @draft == session.text { return }
     @draft = session.text
+    replace_field()
+  }
+
+  // The browser would apply the field's old undo steps to its new text, and a new field has none.
+  // The old one is drawn with the text first, which moves its caret along.
+  action replace_field() {
+    queue if running
+
+    await next_draw()
+    place = cursor.find_place()
+    @fields_replaced += 1
+    await next_draw()
+    if place is some(found) { cursor.return_to(found) }
   }
 
   <section class="editor" aria-label="Text">
@@ -25,6 +40,7 @@ pub view Editor() {
       " above the chorus once, and then by itself to repeat it."
     </p>
     <CodeField
+      key={@fields_replaced}
       id="source"
       aria-label="Lyrics and chords"
       value={edit @draft}

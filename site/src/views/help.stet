@@ -85,7 +85,9 @@ pub view Help() {
     <h3>"Shortcuts, when you aren't typing"</h3>
     <shortcuts.Sheet commands={commands.all}/>
     <p class="muted">
-      "Songs are saved as you type, in this browser only. Between two tabs, the later save wins."
+      "Songs are saved as you type, in this browser only. Between two tabs, the later save wins. "
+      "Ctrl+Z undoes your typing, but not past a bracketing, a rewrite or another tab's save. "
+      "To take back a bracketing or a rewrite, press Undo in its notice."
     </p>
   </dialog.Dialog>
 }
