@@ -51,6 +51,18 @@ test "a heading just above a directive of its own kind is that section's label" 
   expect chords(tab) == "G D G C" and tab.count(css(".problems li")) == 0
 }
 
+test "a heading just under a directive is its label, and no earlier chorus is drawn above it" {
+  tab = open_with("\{soc}\n[G]one\n\{eoc}\n\n[C]verse\n\n\{soc}\nChorus 2:\n[D]two\n\{eoc}")
+  expect chords(tab) == "G C D" and tab.count(css(".song-section")) == 3
+  expect tab.texts(css(".song-section h2")) == ["Chorus", "Chorus 2"]
+}
+
+test "a chorus that's labelled under its directive is repeated whole" {
+  tab = open_with("\{soc}\nChorus:\n[G]one\n\n[C]two\n\{eoc}\n\n[D]verse\n\n\{chorus}")
+  expect chords(tab) == "G C D G C" and tab.count(css(".song-section")) == 3
+  expect tab.count(css(".problems li")) == 0
+}
+
 test "an empty sheet says what to type" {
   tab = open_with(" ")
   expect tab.texts(css("h1")) == ["Untitled song"]
