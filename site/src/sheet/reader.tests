@@ -439,7 +439,7 @@ table Title | label: Str | family: Family {
   verse_1   | "Verse 1"  | :verse
 }
 
-type Opening = heading | directive | heading_above_directive
+type Opening = heading | directive | heading_above_directive | heading_under_directive
 type Blanks = Int where 0 <= it <= 2
 
 // The blank lines come between its opening and its words.
@@ -453,6 +453,7 @@ fn Stanza.text(self, words: Str) -> Text {
     :heading => if @is_short { "{label}:\n{body}" } else { "[{label}]\n{body}" }
     :directive => "\{{start}: {label}}\n{body}\{end_of_{family}}\n"
     :heading_above_directive => "{label}:\n\{{start}}\n{body}\{end_of_{family}}\n"
+    :heading_under_directive => "\{{start}}\n{label}:\n{body}\{end_of_{family}}\n"
   }
 }
 
@@ -488,6 +489,47 @@ test "however a chart is spaced and labelled, its sheet has just the repeats tha
 
   expect outline(text) == expected
   expect problem_lines(text).size == expected.count(section => section.ends_with("="))
+}
+
+// What may stand between an opening directive and its words.
+table Filler | text: Str {
+  blank      | ""
+  comment    | "\{c: softly}"
+  cue        | "[x2]"
+  note       | "# Later"
+  definition | "\{define: G 320033}"
+  chorus     | "Chorus:"
+  chorus_2   | "[Chorus 2]"
+  bridge     | "Bridge x2"
+  verse_1    | "Verse 1:"
+  repeat     | "\{chorus}"
+}
+
+test "whatever its headings, a section with words repeats nothing at its opening directive" (
+  family: Family,
+  has_label: Bool,
+  fillers: List<Filler>,
+  words_heading: Title?,
+) {
+  label = match family {
+    :chorus => "Chorus 1"
+    :bridge => "Bridge 1"
+    :verse => "Verse 1"
+  }
+
+  top = "Chorus 1: a\nBridge 1: b\nVerse 1: c\nChorus 2: d\n"
+  opening = "\{start_of_{family.name}{if has_label { ": {label}" } else { "" }}}\n"
+  words = words_heading.map(title => "{title.label}: words") else "words"
+  inside = fillers.map(filler => "{filler.text}\n").join("") + words
+  text = "{top}{opening}{inside}\n\{end_of_{family.name}}"
+  song = read_song(text)
+  expect song.sections.all(section => not section.is_repeat or section.heading_line > 4)
+  expect not song.has_problem_on(4)
+
+  // Nothing that was typed is lost on the way.
+  shown = outline(text)[4..].join("\n")
+  expect shown.count("words") == 1 and (shown.contains(label) or not has_label)
+  expect shown.count("softly") == fillers.count(filler => filler is :comment)
 }
 
 test "changes may come between any two lines, and the sections stay as they were" (
