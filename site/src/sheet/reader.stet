@@ -35,6 +35,8 @@ type Reader {
   line_under_heading: Size = 0,
   // A section that a directive began goes on past blank lines.
   is_fenced: Bool = false,
+  // That directive's kind, if it had no label, until a heading under it gives one.
+  unlabelled_kind: Text? = none,
   key_wording: Wording = :braces,
   has_capo: Bool = false,
   repeated_bytes: Int = 0,
@@ -282,10 +284,11 @@ fn Reader.read_line(edit self, line: Str) {
       @obey(directive)
       @report_chords_in(line)
     }
-    :heading(heading) => {
+    :heading(heading) if heading.end < line.size => {
       @begin_section(heading)
-      if heading.end < line.size { @read_lyric(line, heading.end) }
+      @read_lyric(line, heading.end)
     }
+    :heading(heading) => @read_lone_heading(heading)
     :lyric => @read_lyric(line, 0)
   }
 }
@@ -337,12 +340,16 @@ fn Reader.has_music_next(self) -> Bool {
         if directive.name is "key" | "key change" { is_below_key = true }
         if directive.name == "capo" { has_capo = true }
       }
-      :lyric => return Line.lyric(read_runs(line, 0), 0).has_music()
+      :lyric => return has_music_from(line, 0)
       else => return false
     }
   }
 
   false
+}
+
+fn has_music_from(line: Str, from: Size) -> Bool {
+  Line.lyric(read_runs(line, 0, from: from), 0).has_music()
 }
 
 fn Reader.read_lyric(edit self, line: Str, from: Size) {
@@ -395,16 +402,25 @@ fn Reader.obey(edit self, directive: Directive) {
     "time" => @song.details.push("{value} time")
     "tempo" => @song.details.push("Tempo {value}")
     "comment" | "c" => @section.lines.push(:comment(value, @span.line))
-    "start_of_chorus" | "soc" => @begin_fenced("Chorus", value)
-    "start_of_verse" | "sov" => @begin_fenced("Verse", value)
-    "start_of_bridge" | "sob" => @begin_fenced("Bridge", value)
-    "end_of_chorus" | "eoc" | "end_of_verse" | "eov" | "end_of_bridge" | "eob" => @end_section()
+    _ if kind_opened_by(name) is some(kind) => @begin_fenced(kind, value)
+    _ if is_closing(name) => @end_section()
     "chorus" => {
       @begin_section(fenced_heading("Chorus", value))
       @end_section()
     }
     else => @report_line("“\{{name}}” isn't understood, so it's left off the sheet.")
   }
+}
+
+table kind_opened_by(directive: Str) -> Str? {
+  "start_of_chorus" or "soc" => "Chorus"
+  "start_of_verse" or "sov"  => "Verse"
+  "start_of_bridge" or "sob" => "Bridge"
+  else                       => none
+}
+
+fn is_closing(directive: Str) -> Bool {
+  directive is "end_of_chorus" | "eoc" | "end_of_verse" | "eov" | "end_of_bridge" | "eob"
 }
 
 fn Reader.read_key(edit self, value: Str, wording: Wording) {
@@ -503,12 +519,29 @@ fn Reader.begin_fenced(edit self, kind: Str, label: Str) {
   }
 
   @is_fenced = true
+  if label.is_empty() { @unlabelled_kind = kind }
+}
+
+// So does one that's alone on the line below.
+fn Reader.read_lone_heading(edit self, heading: Heading) {
+  claim @music() == old @music()
+
+  if @unlabelled_kind is some(kind) and @is_under_heading() and heading.is_of_kind(kind) {
+    @set_heading(fenced_heading(kind, heading.label))
+    @unlabelled_kind = none
+  } else {
+    @begin_section(heading)
+  }
 }
 
 fn Reader.begin_section(edit self, heading: Heading) {
   claim @music() == old @music()
 
   @end_section()
+  @set_heading(heading)
+}
+
+fn Reader.set_heading(edit self, heading: Heading) {
   @section.heading = heading
   @section.heading_line = @span.line
   @heading_span = @span
@@ -519,6 +552,7 @@ fn Reader.begin_section(edit self, heading: Heading) {
 fn Reader.end_section(edit self) {
   claim music_outside_repeats(@song.sections) == old @music() and @section.lines.is_empty()
 
+  if @is_fenced and not @section.has_music() and @has_music_before_closing() { @drop_heading() }
   label = copy @section.heading.label
   if not @section.has_music() and not label.is_empty() {
     match @earlier_section() {
@@ -536,6 +570,34 @@ fn Reader.end_section(edit self) {
   if finished.is_repeat { @repeated_bytes += finished.byte_count() }
   if not finished.lines.is_empty() or not label.is_empty() { @song.sections.push(finished) }
   @is_fenced = false
+  @unlabelled_kind = none
+}
+
+// Whether the directive that began the section is closed, with words or chords on the way.
+fn Reader.has_music_before_closing(self) -> Bool {
+  var has_music = false
+  for line in @typed[@heading_span.line + 1..] {
+    match kind_of(line) {
+      :directive(directive) if is_closing(directive.name) => return has_music
+      :directive(directive) if kind_opened_by(directive.name) is not none => return false
+      :heading(heading) if has_music_from(line, heading.end) => has_music = true
+      :lyric if has_music_from(line, 0) => has_music = true
+      else => {}
+    }
+  }
+
+  false
+}
+
+// A directive whose words are all under later headings heads nothing, and so repeats nothing. If
+// its label says more than its kind, that stays as a comment.
+fn Reader.drop_heading(edit self) {
+  claim @music() == old @music()
+
+  Heading { label, loose_name, .. } = replace(edit @section.heading, Heading {})
+  if label.lower_ascii() != loose_name {
+    @section.lines.insert(0, :comment(label, @section.heading_line))
+  }
 }
 
 // A section that's typed out under just this name.

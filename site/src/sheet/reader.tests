@@ -288,6 +288,34 @@ test "a heading labels no directive that's labelled, of another kind or further 
   expect sections.size == 4 and sections[2].is_repeat
 }
 
+test "a heading under a directive only labels it if it's alone, of its kind and just below" {
+  (opening, sections) = each(
+    ("\{soc}\nRefrain:", "Refrain=b/c"),
+    ("\{soc}\nCapo 2\n\{define: C2}\n[Chorus 2] x2", "Chorus 2 x2=b/c"),
+    ("Chorus 1:\n\{soc}\nChorus 2:", "Chorus 2=b/c"),
+    ("\{soc}\nChorus 2: [G]", "Chorus 2=/b, =c"),
+    ("\{soc}\n\nChorus 2:", "Chorus 2=b, =c"),
+    ("\{soc}\nVerse 2:", "Verse 2=b, =c"),
+    ("\{soc}\n\{c: slow}\nChorus 2:", "=(slow), Chorus 2=b, =c"),
+    ("\{soc: Last time}\nChorus 2:", "=(Last time), Chorus 2=b, =c"),
+    ("\{soc}\nChorus 2:\nChorus 3:", "=(Chorus 2), Chorus 3=b, =c"),
+  )
+
+  expect outline("Chorus: a\n\n{opening}\nb\n\nc\n\{eoc}")[1..].join(", ") == sections
+}
+
+test "a directive that isn't closed, or has no words until it is, is still a repeat" {
+  (rest, sections) = each(
+    ("\{eoc}\nb", "Chorus*=a, =b"),
+    ("Chorus:\n\{eoc}\nb", "Chorus*=a, =b"),
+    ("Verse 1: b", "Chorus*=a, Verse 1=b"),
+    ("Verse 1: b\n\{sob}\nc\n\{eob}", "Chorus*=a, Verse 1=b, Bridge=c"),
+    ("Tag: [x2]\n\{eoc}", "Chorus*=a, Tag="),
+  )
+
+  expect outline("Chorus: a\n\{soc}\n{rest}")[1..].join(", ") == sections
+}
+
 test "a non-breaking space hides neither a blank line nor a heading" {
   expect outline("Chorus:\na\n\u{a0}\nb\n\u{a0}\nChorus:") == ["Chorus=a", "=b", "Chorus*=a"]
   expect outline("Chorus:\na\nVerse\u{a0}2:\nb\n\{chorus}\u{a0}")
@@ -457,6 +485,13 @@ fn Stanza.text(self, words: Str) -> Text {
   }
 }
 
+// A lone heading just above an unlabelled directive is a label, which the one under it replaces.
+fn Stanza.is_upper_label_of(self, next: Stanza) -> Bool {
+  (@opening, @blanks, @has_words) == (Opening.heading, 0, false)
+    and next.opening is :heading_under_directive
+    and next.title.family == @title.family
+}
+
 // Which of the earlier sections a stanza would repeat.
 fn Stanza.source(self, typed_out: [(Stanza, Text)]) -> (Stanza, Text)? {
   if typed_out.last_where(((earlier, _)) => earlier.title == @title) is some(found) { return found }
@@ -476,6 +511,7 @@ test "however a chart is spaced and labelled, its sheet has just the repeats tha
   for index, stanza in stanzas {
     (label, words) = (stanza.title.label, "words {index}")
     text.add(stanza.text(words))
+    if stanzas.get(index + 1) is some(next) and stanza.is_upper_label_of(next) { continue }
     source = stanza.source(typed_out)
     is_cut_off = stanza.opening is :heading and stanza.blanks > 0 and source?.0.blanks == 0
     if stanza.has_words and not is_cut_off {

@@ -20,7 +20,7 @@ const notation = [
   ),
   (
     `{soc} … {eoc}`,
-    "A chorus that goes on past blank lines. \{sov} begins a verse, and \{sob} a bridge. A heading of the same kind, alone on the line just above, is its label. The song's key line or capo line, a change or a definition may come between a heading and what's under it.",
+    "A chorus that goes on past blank lines. \{sov} begins a verse, and \{sob} a bridge. A heading of the same kind, alone on the line just above or just under, is its label. If it has words before its \{eoc}, it repeats nothing at its \{soc}. The song's key line or capo line, a change or a definition may come between a heading and what's under it.",
   ),
   (`{title: …} {artist: …}`, "Name the song. Each goes on its own line, as do the next nine."),
   (
