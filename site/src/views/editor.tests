@@ -48,6 +48,12 @@ test "pasted chord lines can be moved into brackets, and back" {
   expect tab.value(source) == " G      C\nAmazing grace"
 }
 
+test "a chord after tabs goes into the syllable that the field shows it over" {
+  tab = open_with("G\t\tC\nAmazing grace how sweet")
+  tab.click("Put them in brackets")
+  expect tab.value(source) == "[G]Amazing [C]grace how sweet"
+}
+
 test "Undo never throws away what was typed since" {
   tab = open_with("G\nla")
   tab.click("Put them in brackets")
