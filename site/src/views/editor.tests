@@ -1,5 +1,6 @@
 import test_tabs { BrowserTab, css }
 import ../helpers { chords, open_with, source }
+import ../sheet/chord_lines { move_into_brackets }
 
 with test_tabs
 
@@ -52,6 +53,30 @@ test "a chord after tabs goes into the syllable that the field shows it over" {
   tab = open_with("G\t\tC\nAmazing grace how sweet")
   tab.click("Put them in brackets")
   expect tab.value(source) == "[G]Amazing [C]grace how sweet"
+}
+
+// The column at which the field draws what follows each of these starts of a line.
+fn columns_after(starts: [Text]) -> List<Int> {
+  tab = open_with("[C]\n" + starts.map(start => "{start}[C]").join("\n"))
+  boxes = tab.bounding_boxes(css(".is-marked"))
+  expect boxes.size == starts.size + 1
+  letter_width = boxes[0].width / 3.0
+  boxes[1..].map(
+    box => ((box.x - boxes[0].x) / letter_width).round().to_int() else panic("no width")
+  )
+}
+
+test "however either line is spaced, a chord goes before the letter that the field shows under it" {
+  gaps = each(["\t", "\t\t", " \t"], ["\t ", "\u{a0}\t", "\t   \t"])
+  starts = ["", "G", "Am", "Am7", "Dsus", "Cadd9", "F#m7b5/C"].flat_map(
+    name => gaps.map(gap => name + gap)
+  )
+
+  letters = "abcdefghijklmnopqrstuvwxyz"
+  for at, column in columns_after(starts) {
+    expect move_into_brackets("{starts[at]}C\n{letters}").ends_with("[C]{letters[column..]}")
+    expect move_into_brackets("{" ".repeat(column)}C\n{starts[at]}word").ends_with("[C]word")
+  }
 }
 
 test "Undo never throws away what was typed since" {
