@@ -174,7 +174,8 @@ fn can_take(chords: [Placed], below: Str) -> Bool {
     and read_chord_line(below) is none
 }
 
-const tab_width = 8
+// The text field draws a tab stop this often.
+const tab_width = 4
 
 // Text that's copied from a web page often has tabs or non-breaking spaces.
 fn with_plain_spaces(line: Str) -> Text {

@@ -10,7 +10,7 @@ import ./reader { read_song }
 test "each chord goes in front of the letter that was under it" {
   expect move_into_brackets(" G      C\nAmazing grace\n") == "A[G]mazing [C]grace\n"
   expect move_into_brackets("B♭     F\nété 空 la") == "[B♭]été 空 [F]la"
-  expect move_into_brackets("\u{a0}G\tC\nAmazing grace") == "A[G]mazing [C]grace"
+  expect move_into_brackets("\u{a0}G\t\tC\nAmazing grace") == "A[G]mazing [C]grace"
 }
 
 test "chords go into words that share their line with a cue or a heading" {

@@ -62,7 +62,7 @@ const notation = [
   ),
   (
     "Intro: G | (C) D x2",
-    "If a pasted line has only chords and cues, with or without a heading, the page offers to put them in brackets. Any other word makes it a lyric, which isn't transposed.",
+    "If a pasted line has only chords and cues, with or without a heading, the page offers to put them in brackets. Each goes before the letter that the text shows under it, even after tabs. Any other word makes it a lyric, which isn't transposed.",
   ),
   (
     "D--2--2-",
