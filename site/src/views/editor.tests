@@ -223,6 +223,16 @@ test "tablature is neither bracketed nor transposed" {
   expect tab.value(source) == "[G---] [C---]"
 }
 
+test "tablature may have a space after each string's name" {
+  tablature = "B |--------|\nG |--------|\nD |--2--4--|"
+  tab = open_with("{tablature}\n\nC   F\none two")
+  tab.click("Put them in brackets")
+  tab.type("Key", "D major")
+  expect tab.value(source) == "{tablature}\n\n[C]one [F]two"
+  expect tab.texts(css(".lyric"))[..3].join("\n") == tablature
+  expect chords(tab) == "D G" and tab.texts(css("figcaption")) == ["D", "G"]
+}
+
 test "a pasted capo and key are obeyed, and are rewritten with the chords" {
   tab = open_with("Capo 2\nKey: G\n[G]a [C]b")
   expect tab.texts(css(".facts li")) == ["Key of A major", "Capo 2, with G shapes"]
