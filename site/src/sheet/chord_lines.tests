@@ -306,3 +306,39 @@ test "whatever its string and frets, a word with four hyphens is left as it was 
     expect has_chord_lines(line) == (Chord.parse(word) is not none)
   }
 }
+
+table Rail | text: Str {
+  nothing  | ""
+  bar      | "|"
+  repeat   | "|:"
+}
+
+test "tablature is read in the same way, with or without spaces after its string's name" (
+  string: Note,
+  gap: Gap,
+  rail: Rail,
+  frets: Frets,
+  margin: Gap?,
+) {
+  staff = rail.text + frets.map(fret => "-{fret.map(number => "{number}") else ""}").join("")
+  edge = margin?.text else ""
+  for between in ["", gap.text] {
+    line = "{edge}{string.name()}{between}{staff}----{rail.text}{edge}"
+    text = "{line}\n{line}\nla la"
+    expect not has_chord_lines(text) and move_into_brackets(text) == text
+  }
+}
+
+test "a line of chords may still have hyphens" {
+  expect has_chord_lines(
+    each(
+      "G | C | D |",
+      "G--- C---",
+      "G - - - -",
+      "G |---|",
+      "Am |----|",
+      "G C |----|",
+      "Intro: G ----",
+    )
+  )
+}
