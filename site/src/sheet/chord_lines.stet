@@ -1,5 +1,6 @@
 // Most songs on the web have their chords on lines above the words. This moves them into brackets.
 import unicode { display_width, graphemes }
+import ../music/note { read_note, to_ascii }
 import ./heading { read_heading }
 import ./lyric { read_runs, read_sign }
 import ./reader { kind_of, lines_of, read_directive }
@@ -155,8 +156,12 @@ fn read_chord_line(line: Str) -> ChordLine? {
   ChordLine { heading: spaced[..start], chords: found }
 }
 
-// One string's frets, such as "D--2--2-", can also be read as a chord's name.
-fn is_tablature(line: Str) -> Bool { line.count("-") >= 4 and not line.trim().has(' ') }
+// One string's frets, such as "D--2--2-" or "B |----|", can also be read as a chord and a cue.
+fn is_tablature(line: Str) -> Bool {
+  if line.count("-") < 4 { return false }
+  (name, some(frets)) = line.trim().cut(' ') else return true
+  read_note(to_ascii(name)) is some((_, "")) and not frets.trim().has(' ')
+}
 
 // The line below has words, and no chords of its own. If it has a heading, no chord is over that.
 fn can_take(chords: [Placed], below: Str) -> Bool {

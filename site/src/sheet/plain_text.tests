@@ -168,6 +168,8 @@ test "no row of a copy comes back as something else" {
       "Chorus: [G]one\n\nOutro: Chorus",
       "[G]# 1 hit",
       "[C-7-5-9-13]one",
+      "[B]one [|----|]two",
+      "[C]B |----|",
     )
   )
 

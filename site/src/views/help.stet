@@ -65,8 +65,8 @@ const notation = [
     "If a pasted line has only chords and cues, with or without a heading, the page offers to put them in brackets. Each goes before the letter that the text shows under it, even after tabs. Any other word makes it a lyric, which isn't transposed.",
   ),
   (
-    "D--2--2-",
-    "A line that's one word with four or more hyphens is tablature, and stays as it is.",
+    "D--2--2- or D |--2--|",
+    "A line that's one word with four or more hyphens is tablature, and stays as it is. A note's name and spaces may come before that word.",
   ),
 ]
 
