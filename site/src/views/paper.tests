@@ -89,6 +89,18 @@ test "a Hebrew phrase in an English line runs from the right" {
   }
 }
 
+test "an Arabic word stays joined across a chord, and the text and the copy gain nothing" {
+  text = "[Am]حبي[Dm]بي\nحبيبي\nالع[Am]ين\nنو[Am]ر"
+  tab = open_with(text)
+  syllables = tab.texts(css(".syllable")).map(syllable => syllable.replace("\u{200d}", "+"))
+  expect syllables == ["حبي+", "+بي", "حبيبي", "الع+", "+ين", "نو", "ر"]
+  tab.click("More")
+  tab.click("Copy the sheet as plain text")
+  expect tab.value(source) == text
+    and tab.copied() is some(copied)
+    and copied.ends_with("\nAm Dm\nحبيبي\nحبيبي\n   Am\nالعين\n  Am\nنور\n")
+}
+
 test "a chord just after a phrase is clear of the phrase's first one" {
   tab = open_with("Oh [C]שלום[D] you")
   [first, next] = tab.bounding_boxes(css(".chord")) else panic("not two chords")
