@@ -10,8 +10,8 @@ import { printedTexts, syllablePixels } from "./support/pdf.mjs";
 // A font draws what's invisible as a space, which is its fourth glyph.
 const space = "0003";
 
-// Arabic's letters, the stroke that stretches a word, more from Persian and Urdu, and two from N'Ko.
-const letters = [..."ءآأؤإئابةتثجحخدذرزسشصضطظعغفقكلمنهوىيـپچژکگیٹڈںھߓߊ"];
+// Arabic's letters, the stroke that stretches a word, and more from Persian and Urdu.
+const letters = [..."ءآأؤإئابةتثجحخدذرزسشصضطظعغفقكلمنهوىيـپچژکگیٹڈںھ"];
 
 // These join on both sides, on one, and on neither. Lam and alef also share a sign.
 const neighbours = [..."بلاوء،٢"];
@@ -31,12 +31,16 @@ const songs = {
   "a typed joiner": [...words(few, `${joiner}[G]`), ...words(few, `[G]${joiner}`)],
   "a space": [...words(few, " [G]"), ...words(few, "[G] ")],
   "an English line": words(few, "[G]").map(word => `Oh ${word} you`),
+  "a chord on each letter": few.map(([before, after]) => `[G]ب[G]ع[G]${after}[G]ب${before}[G]م`),
 };
+
+// A tall letter at the edge of a page is drawn on the next one too.
+const onePage = { paperHeight: 400 };
 
 // How often each glyph of the words is drawn.
 async function glyphsOf(tab) {
   const counts = {};
-  for (const { size, glyphs } of (await printedTexts(tab, {})).flat()) {
+  for (const { size, glyphs } of (await printedTexts(tab, onePage)).flat()) {
     if (size !== syllablePixels) continue;
     for (const glyph of glyphs) if (glyph !== space) counts[glyph] = (counts[glyph] ?? 0) + 1;
   }

@@ -7,7 +7,7 @@ import ../screen
 const notation = [
   (
     "A[G]mazing [D/F#]grace",
-    "A chord goes just before its syllable. Type # for sharp and b for flat. Hebrew or Arabic reads from the right, even within an English line.",
+    "A chord goes just before its syllable. Type # for sharp and b for flat. Hebrew or Arabic reads from the right, even within an English line, and an Arabic word stays joined across a chord.",
   ),
   ("[(F)]", "An optional chord. It's transposed like any other, and keeps its parentheses."),
   (

@@ -6,6 +6,7 @@ import ../screen
 import ../session
 import ../sheet/arranging { arranged_runs, mark_text }
 import ../sheet/direction { line_direction }
+import ../sheet/joining { joined_texts, with_whole_ligatures }
 import ../sheet/lyric { Bracket, Run }
 import ../sheet/playing { PlayedSection }
 import ../sheet/wrapping { Word, clusters_of }
@@ -79,7 +80,7 @@ view Lyric(number: Size, runs: List<Run>) {
     data-line={number}
     class.instrumental={runs.all(run => run.text.is_blank())}
   >
-    for i, cluster in clusters_of(runs) key i {
+    for i, cluster in clusters_of(with_whole_ligatures(runs)) key i {
       <span class="word">
         <Pieces word={cluster.word}/>
         if not cluster.phrase.is_empty() {
@@ -98,10 +99,12 @@ view Lyric(number: Size, runs: List<Run>) {
 }
 
 view Pieces(word: Word) {
+  texts = joined_texts(word.pieces)
+
   for i, piece in word.pieces key i {
     <span class="piece" class.mid-word={word.goes_on_after(i)}>
       if piece.bracket is some(bracket) { <ChordName bracket={bracket}/> }
-      <span class="syllable">{piece.text}</span>
+      <span class="syllable">{texts[i]}</span>
     </span>
   }
 }
