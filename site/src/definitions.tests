@@ -128,6 +128,29 @@ test "a definition that can't be used is ignored, and says why" {
   expect problems(tab) == ["Line 1: {reason} This definition is ignored."]
 }
 
+fn open_defined(definition: Str) -> BrowserTab {
+  open_song("\{define: {definition}} / [{definition.cut(' ').0}]la")
+}
+
+test "a seventh that the name doesn't call for is refused" {
+  (definition, reason) = each(
+    ("Cmaj9 x32330", "It sounds B♭, which isn't a note of Cmaj9."),
+    ("Am(maj7) x02010", "It sounds G, which isn't a note of Am(maj7)."),
+    ("Gadd11 320001", "It sounds F, which isn't a note of Gadd11."),
+  )
+
+  tab = open_defined(definition)
+  expect problems(tab) == ["Line 1: {reason} This definition is ignored."]
+  expect diagrams(tab) == ["none"]
+}
+
+test "a definition that has its chord's notes is drawn" {
+  definition = each("Cmaj9 x32430", "Am(maj7) x02110", "Gadd11 320013", "C9 x32330")
+  tab = open_defined(definition)
+  expect diagrams(tab).map(name => name.replace(" ", "").replace(":", " ")) == [definition]
+  expect problems(tab) == []
+}
+
 test "a second definition of a chord is ignored" {
   tab = open_song(`{define: G 320033} / {define: G 355433} / [G]a`)
   expect diagrams(tab) == ["G: 3 2 0 0 3 3"]
