@@ -64,24 +64,46 @@ pub fn Kind.allows(self, tone: Pitch) -> Bool {
 
 fn could_have(suffix: Str, tone: Pitch) -> Bool {
   third = if has_minor_third(suffix.trim_prefix("(")) { 3 } else { 4 }
-  tone is 0 | 7
-    or tone == third
-    or signs_for(tone).words().list().any(sign => suffix.contains(sign))
+  tone is 0 | 7 or tone == third or has_any(suffix, signs_for(tone)) or is_seventh_of(suffix, tone)
 }
 
-// The signs that can stand for a tone, or imply it, as 13 does a ninth.
+fn has_any(suffix: Str, wanted: Str) -> Bool {
+  wanted.words().list().any(sign => suffix.contains(sign))
+}
+
+fn is_seventh_of(suffix: Str, tone: Pitch) -> Bool {
+  short = suffix.replace("maj", "M").replace("Maj", "M").replace("(M", "M").replace("(m", "m")
+  if not has_seventh(short) { return false }
+  (is_major, is_diminished) = (has_any(short, "M Δ #7"), has_any(short, "dim ° o7"))
+  match tone {
+    9 => if is_major { has_any(short, "dim7 °7 o7") } else { is_diminished }
+    10 => short.contains("b7") or not (is_major or is_diminished)
+
+    // Some write a major seventh as +7 or 7+, though others mean a sharp fifth by that.
+    11 => is_major or (has_any(short, "+7 7+") and not has_any(short, "7+5 7+9 7+11"))
+    else => false
+  }
+}
+
+// A 9, 11 or 13 brings a seventh with it, unless it's only added, as in add9, (9) or 6/9.
+fn has_seventh(short: Str) -> Bool {
+  if has_any(short.replace("(", ""), "no7 omit7") { return false }
+  var stem = short
+  for sign in "add no omit ( 6 /".words() { stem = stem.cut_text(sign).0 }
+  has_any(short, "7 Δ ø alt mM") or has_any(stem, "9 11 13")
+}
+
+// The signs that can stand for a tone, or imply it, as 13 does a ninth. Sevenths are stricter.
 table signs_for(tone: Pitch) -> Str {
-  0 or 7 => ""
-  1      => "b2 -2 b9 -9 alt"
-  2      => "2 9 11 13"
-  3      => "#2 +2 b3 #9 +9 9+ alt"
-  4      => "add3"
-  5      => "sus 4 11 13"
-  6      => "#4 +4 b5 -5 5- #11 +11 11+ dim ° o7 ø alt"
-  8      => "#5 + aug b6 -6 b13 -13 alt"
-  9      => "6 13 dim ° o7"
-  10     => "7 9 11 13 ø alt"
-  11     => "maj Maj M Δ #7 +7 7+"
+  0 or 7 or 10 or 11 => ""
+  1                  => "b2 -2 b9 -9 alt"
+  2                  => "2 9 11 13"
+  3                  => "#2 +2 b3 #9 +9 9+ alt"
+  4                  => "add3"
+  5                  => "sus 4 11 13"
+  6                  => "#4 +4 b5 -5 5- #11 +11 11+ dim ° o7 ø alt"
+  8                  => "#5 + aug b6 -6 b13 -13 alt"
+  9                  => "6 13"
 }
 
 // Where one sign begins another, the longer comes first.
