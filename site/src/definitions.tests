@@ -151,6 +151,23 @@ test "a definition that has its chord's notes is drawn" {
   expect problems(tab) == []
 }
 
+test "a chord with no slash may have any of its notes lowest" {
+  definition = each("Bm xx4432", "C 332010", "A 002220", "Fmaj7 x33210")
+  tab = open_defined(definition)
+  expect diagrams(tab).map(name => name.replace(" ", "").replace(":", " ")) == [definition]
+  expect problems(tab) == []
+}
+
+test "a missing note, a wrong one, or a slash chord's wrong bass is still refused" {
+  (definition, reason) = each(
+    ("G 3x0033", "It has no B, which G needs."),
+    ("Cdim xx1212", "It sounds A, which isn't a note of Cdim."),
+    ("D/F# xx0232", "Its lowest note has to be F♯, or it's another chord."),
+  )
+
+  expect problems(open_defined(definition)) == ["Line 1: {reason} This definition is ignored."]
+}
+
 test "a second definition of a chord is ignored" {
   tab = open_song(`{define: G 320033} / {define: G 355433} / [G]a`)
   expect diagrams(tab) == ["G: 3 2 0 0 3 3"]
