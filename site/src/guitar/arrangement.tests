@@ -1,6 +1,7 @@
 import ../music/helpers { chord_named, chords_named, key_named, played_in }
 import ../music/note { Note }
 import ../music/quality { Quality }
+import ./diagram { describe_frets, fits_diagram }
 
 const g_to_b_flat = Arrangement { written: key_named("G"), chosen: key_named("Bb"), capo: 1 }
 
@@ -109,6 +110,37 @@ test "with one string moved, a shape is still its chord just if it has the notes
         and spelled.all(tone => heard.has(tone) or (tone == 7 and spelled.size > 3))
         and strummed(moved, 0).min().map(note => note % 12) == Int(bass.pitch())
       expect plays(moved.frets, 0, sound) == is_right
+    }
+  }
+}
+
+test "with one string moved, a definition is drawn just if it has the notes, and a slash's bass" {
+  (suffix, spelling) = each(spellings)
+  spelled = chords_named(spelling).map(tone => Int(tone.root.pitch()))
+  listed = find_shape(sound_of(chord_named("C{suffix}"))) else panic("it isn't listed")
+  name = "C{suffix}{each("", "/C", "/E", "/G")}"
+  chord = PlayedChord { typed: chord_named(name), passage: Passage { written: SongKey {} } }
+  bass = chord.typed.bass.map(note => Int(note.pitch()))
+  arrangement = Arrangement { written: SongKey {}, chosen: key_named("D"), capo: 2 }
+  for string in 0..6 {
+    for fret in -1..10 {
+      var moved = Shape { ..listed, is_easy: false }
+      if fret < 0 { moved.frets[string] = none } else { moved.frets[string] = fret }
+      heard = strummed(moved, 0).map(note => note % 12)
+      is_right = heard.all(tone => spelled.has(tone) or tone == bass)
+        and spelled.all(tone => heard.has(tone) or (tone == 7 and spelled.size > 3))
+        and (bass is none or strummed(moved, 0).min().map(note => note % 12) == bass)
+        and fits_diagram(moved)
+      definition = "{name} frets {describe_frets(moved)}"
+      var own = OwnShapes()
+      own.define(definition) catch _ {
+        expect (definition, is_right) == (definition, false)
+        continue
+      }
+
+      expect is_right
+        and arrangement.fingering(chord, own) is :whole(shape)
+        and shape.frets == moved.frets
     }
   }
 }
