@@ -109,6 +109,12 @@ test "a slash chord takes its own shape, or the list's, before it leaves out its
   expect tab.texts(css("figure small")) == ["no A bass"] and score(tab, 0) == "2 of 3 easy"
 }
 
+test "a slash chord isn't said to lack a bass that the song's own shape has" {
+  tab = open_song(`{define: Fmaj7 x33210} / [Fmaj7/C]a [Fmaj7/G]b`)
+  expect diagrams(tab) == ["Fmaj7: x 3 3 2 1 0", "Fmaj7: x 3 3 2 1 0"]
+  expect tab.texts(css("figure small")) == ["no G bass"]
+}
+
 test "a moved repeat takes the definition of the chord that it shows" {
   tab = open_song(`{define: G 320033} / Chorus: [F]a / Key change: G / Chorus:`)
   expect chords(tab) == "F G" and diagrams(tab) == ["F: 1 3 3 2 1 1", "G: 3 2 0 0 3 3"]

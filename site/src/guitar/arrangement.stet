@@ -5,7 +5,7 @@ import ../music/keys { SongKey }
 import ../music/note { pitch_of, steps_add_up }
 import ../music/passage { Passage, PlayedChord }
 import ./definition { OwnShapes }
-import ./shape { CapoFret, Shape, Sound, capo_raises, is_held, plays, sound_of }
+import ./shape { CapoFret, Shape, Sound, capo_raises, is_held, is_voicing, plays, sound_of }
 import ./shape_list { find_shape }
 
 pub data Arrangement { written: SongKey, chosen: SongKey, capo: CapoFret = 0 }
@@ -94,8 +94,11 @@ pub fn Fingering.is_easy(self) -> Bool {
   self is :whole(shape) and shape.is_easy
 }
 
-spec fn sounds_as(shape: Shape, capo: CapoFret, chord: Chord) -> Bool {
-  plays(shape.frets, capo, sound_of(chord))
+// Only the song's own shape may have another note lowest than its bass.
+spec fn sounds_as(shape: Shape, capo: CapoFret, chord: Chord, own: OwnShapes) -> Bool {
+  sound = sound_of(chord)
+  plays(shape.frets, capo, sound)
+    or (own.get(sound.moved(-capo)) == shape and is_voicing(shape.frets, capo, sound))
 }
 
 spec fn known_shape(sound: Sound, own: OwnShapes) -> Shape? {
@@ -104,8 +107,8 @@ spec fn known_shape(sound: Sound, own: OwnShapes) -> Shape? {
 
 pub fn Arrangement.fingering(self, chord: PlayedChord, own: OwnShapes) -> Fingering {
   claim match result {
-    :whole(shape) => sounds_as(shape, @capo, @heard(chord))
-    :without_bass(shape) => sounds_as(shape, @capo, @heard(chord).without_bass())
+    :whole(shape) => sounds_as(shape, @capo, @heard(chord), own)
+    :without_bass(shape) => sounds_as(shape, @capo, @heard(chord).without_bass(), own)
     :unknown => known_shape(sound_of(@held(chord).without_bass()), own) is none
   }
 
@@ -131,7 +134,7 @@ proof fn sounds_lower(held: Chord, heard: Chord, capo: CapoFret) {
 
 fn shape_under_capo(heard: Chord, capo: CapoFret, own: OwnShapes) -> Shape? {
   claim result == known_shape(sound_of(heard).moved(-capo), own)
-  claim if result is some(shape) { sounds_as(shape, capo, heard) }
+  claim if result is some(shape) { sounds_as(shape, capo, heard, own) }
 
   wanted = sound_of(heard)
   open = wanted.moved(-capo)

@@ -4,7 +4,8 @@ import ../music/chord { Chord }
 import ../music/note { Note, Pitch, pitch_of, respell_within }
 import ./diagram { fits_diagram, frets_shown }
 import ./shape {
-  Finger, Fret, Frets, Shape, Sound, highest_fret, is_held, is_open_chord, plays, sound_of, tones,
+  Finger, Fret, Frets, Shape, Sound, highest_fret, is_held, is_open_chord, is_voicing, plays,
+  sound_of, tones,
 }
 
 // Why a definition can't be used, in words for its writer.
@@ -12,12 +13,12 @@ pub data Unusable { reason: Text }
 
 pub type OwnShapes { by_sound: Map<Sound, Shape> = Map() }
   // No definition can make the guitarist play another chord than the one that it names.
-  claim every sound, shape in @by_sound { plays(shape.frets, 0, sound) }
+  claim every sound, shape in @by_sound { is_voicing(shape.frets, 0, sound) }
 
 pub fn OwnShapes.new() -> OwnShapes { OwnShapes {} }
 
 pub fn OwnShapes.get(self, sound: Sound) -> Shape? {
-  claim if result is some(shape) { plays(shape.frets, 0, sound) }
+  claim if result is some(shape) { is_voicing(shape.frets, 0, sound) }
 
   @by_sound.get(sound)
 }
@@ -42,8 +43,10 @@ const unreadable = "Give a chord and six frets, as in “G 320033” or “G fre
 
 fn read_shape(chord: Chord, text: Str) -> Shape {
   claim if succeeds {
-    result.sound == sound_of(chord) and plays(result.frets, 0, result.sound)
+    result.sound == sound_of(chord) and is_voicing(result.frets, 0, result.sound)
   }
+
+  claim if succeeds and chord.bass is not none { plays(result.frets, 0, result.sound) }
 
   // It's easy just if a string is open, at most four are held, and no finger holds two.
   claim if succeeds {
@@ -60,7 +63,13 @@ fn read_shape(chord: Chord, text: Str) -> Shape {
     fail Unusable { reason: "It doesn't fit the diagram's {frets_shown} frets." }
   }
 
-  if not plays(frets, 0, shape.sound) { fail Unusable { reason: why_not(chord, frets) } }
+  is_right = if chord.bass is none {
+    is_voicing(frets, 0, shape.sound)
+  } else {
+    plays(frets, 0, shape.sound)
+  }
+
+  if not is_right { fail Unusable { reason: why_not(chord, frets) } }
   shape
 }
 

@@ -81,7 +81,7 @@ test "one that can't be used says why" {
     ("Dadd11 xx0231", "It sounds F, which isn't a note of Dadd11."),
     ("G 3x0033", "It has no B, which G needs."),
     ("Cm x355xx", "It has no E♭, which Cm needs."),
-    ("C 332010", "Its lowest note has to be C, or it's another chord."),
+    ("C/C 332010", "Its lowest note has to be C, or it's another chord."),
     ("D/F# xx0232", "Its lowest note has to be F♯, or it's another chord."),
   )
 

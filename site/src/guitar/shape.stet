@@ -71,6 +71,12 @@ pub fn plays(frets: Frets, capo: CapoFret, sound: Sound) -> Bool {
   pitch_of(lowest + capo) == sound.bass and has_notes_of(tones(frets, capo, sound.root), sound)
 }
 
+// The same, except that if the bass is just the root, any of the chord's notes may be lowest.
+pub fn is_voicing(frets: Frets, capo: CapoFret, sound: Sound) -> Bool {
+  if sound.bass != sound.root { return plays(frets, capo, sound) }
+  has_notes_of(tones(frets, capo, sound.root), sound)
+}
+
 // The index finger is 1, and 0 is for a string that isn't held, or whose finger wasn't given.
 pub type Finger = Int where 0 <= it <= 4
 
@@ -88,9 +94,10 @@ pub fn is_open_chord(frets: Frets, fingers: [Finger; 6]) -> Bool {
 
 // A capo raises whatever chord a shape plays by a semitone for each fret.
 pub proof fn capo_raises(frets: Frets, open: Sound, capo: CapoFret, raised: Sound) {
-  require plays(frets, 0, open) and raised.kind == open.kind
+  require raised.kind == open.kind
   require raised.root == pitch_of(open.root + capo) and raised.bass == pitch_of(open.bass + capo)
-  claim plays(frets, capo, raised)
+  claim if plays(frets, 0, open) { plays(frets, capo, raised) }
+  claim if is_voicing(frets, 0, open) { is_voicing(frets, capo, raised) }
 
   // The strings and the root rise together, so each string keeps its place in the chord.
   prove tones(frets, capo, raised.root) == tones(frets, 0, open.root)

@@ -1,6 +1,6 @@
 // The row of chord diagrams at the top of the sheet.
 import ../guitar/diagram { Press, describe_frets, frets_shown, presses, top_fret }
-import ../guitar/shape { Shape }
+import ../guitar/shape { Shape, plays, sound_of }
 import ../music/passage { PlayedChord }
 import ../session
 import ../speaker
@@ -20,7 +20,9 @@ view Fingering(chord: PlayedChord) {
       :whole(shape) => <StrumButton name={@held.name()} shape={shape}/>
       :without_bass(shape) => {
         <StrumButton name={@held.without_bass().name()} shape={shape}/>
-        <small>"no {@held.lowest().name()} bass"</small>
+
+        // The song's own shape may happen to have that note lowest.
+        if not plays(shape.frets, 0, sound_of(@held)) { <small>"no {@held.lowest().name()} bass"</small> }
       }
       :unknown => <p class="no-shape">"No shape in the list"</p>
     }

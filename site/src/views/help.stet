@@ -49,7 +49,7 @@ const notation = [
   ),
   (
     `{define: G 320033}`,
-    "Your own fingering for the chord that has this name on the sheet: six frets, thickest string first, counted from the capo. 0 is open, and x isn't played. It can go anywhere in the song, and isn't transposed. It has to fit four frets and sound that chord, with its bass lowest, so 332010 is C/G and not C. It's easy if a string is open, at most four are held, and no finger holds two.",
+    "Your own fingering for the chord that has this name on the sheet: six frets, thickest string first, counted from the capo. 0 is open, and x isn't played. It can go anywhere in the song, and isn't transposed. It has to fit four frets and sound that chord, with no wrong or missing note, and no seventh that the name doesn't call for. A slash chord needs its bass lowest, and in any other chord any of its notes may be. It's easy if a string is open, at most four are held, and no finger holds two.",
   ),
   (
     `{define: A base-fret 5 frets 1 3 3 2 1 1 fingers 1 3 4 2 1 1}`,
