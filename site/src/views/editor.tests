@@ -123,6 +123,22 @@ test "the text can be rewritten to match the sheet, which stays as it was" {
   expect tab.texts(css(".paper")) == sheet and not tab.is_visible("Rewrite the text")
 }
 
+test "a capo can be written into the text, and taken out again" {
+  text = "\{key: G}\n[G]a [C]b"
+  tab = open_with(text)
+  tab.type("Key", "A major")
+  tab.click(css(".neck [data-fret='2']"))
+  expect tab.is_visible("Rewrite the text")
+  tab.click("Rewrite the text")
+  expect tab.value(source) == "\{key: G}\n\{capo: 2}\n[G]a [C]b"
+  expect facts(tab) == ["Key of A major", "Capo 2, with G shapes"] and chords(tab) == "G C"
+  expect not tab.is_visible("Rewrite the text")
+  tab.type("Key", "G major")
+  tab.click(css(".neck [data-fret='0']"))
+  tab.click("Rewrite the text")
+  expect tab.value(source) == text and not tab.is_visible("Rewrite the text")
+}
+
 test "a capo line under a heading is rewritten with no change to the sections" {
   tab = open_with("\{key: G}\nChorus:\n[G]a\nChorus:\nCapo 2\n\{soc}\n[C]b")
   tab.type("Key", "B major")
