@@ -1,6 +1,9 @@
 import test_tabs { BrowserTab, css }
 import ../helpers { chords, open_with, source }
+import ../sheet/arranging { arrange }
 import ../sheet/chord_lines { move_into_brackets }
+import ../sheet/plain_text { to_plain_text }
+import ../sheet/reader { read_song }
 
 with test_tabs
 
@@ -137,6 +140,30 @@ test "a capo can be written into the text, and taken out again" {
   tab.click(css(".neck [data-fret='0']"))
   tab.click("Rewrite the text")
   expect tab.value(source) == text and not tab.is_visible("Rewrite the text")
+}
+
+// The sheet that someone gets who opens a text afresh.
+fn sheet_from(text: Str) -> Text {
+  song = read_song(text)
+  to_plain_text(song, arrange(song, none, none))
+}
+
+test "a rewrite is offered just if the text alone doesn't give the sheet, and then it does" {
+  set_time_limit(120s)
+  text = each("[G]a [C]b", "\{key: G}\n\{capo: 2}\n[G]a", "Key: A\nCapo 2\n[G]a [C]b", "Capo 2\nla")
+  tab = open_with(text)
+  for (key_name, fret) in [("A", 2), ("A", 0), ("B", 2), ("G", 0), ("G", 0), ("G", 5)] {
+    tab.reload()
+    if not tab.is_disabled("Key") { tab.type("Key", "{key_name} major") }
+    tab.click(css(".neck [data-fret='{fret}']"))
+    tab.click("More")
+    tab.click("Copy the sheet as plain text")
+    sheet = tab.copied() else panic("nothing was copied")
+    is_offered = tab.is_visible("Rewrite the text")
+    expect is_offered == (sheet_from(tab.value(source)) != sheet)
+    if is_offered { tab.click("Rewrite the text") }
+    expect sheet_from(tab.value(source)) == sheet and not tab.is_visible("Rewrite the text")
+  }
 }
 
 test "a capo line under a heading is rewritten with no change to the sections" {
