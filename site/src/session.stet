@@ -32,6 +32,10 @@ pub live original_key = arranging.original_key(@song)
 pub live arrangement = arranging.arrange(@song, @saved.signature, @saved.capo)
 pub live chosen_key = @arrangement.chosen
 
+// How the sheet differs from what its text alone would give.
+pub live has_other_shapes = @has_key and @arrangement.shape_key() != @arrangement.written
+pub live has_other_capo = @arrangement.capo != @song.given_capo
+
 pub fn open_song(id: Str) {
   @open_id = id
   _ = Storage.set(:local, last_opened, id)
@@ -91,10 +95,11 @@ pub fn bracket_chord_lines() {
 pub fn match_text_to_sheet() {
   // The new text gives the key's pitch, but not whether it's called F♯ or G♭.
   is_implied = @arrangement.shape_key().moved(@arrangement.capo) == @chosen_key
+  signature: Signature? = if is_implied { none } else { @chosen_key.signature }
   matched = SavedSong {
     id: @saved.id,
     text: write_arrangement(@text, @arrangement),
-    signature: if is_implied { none } else { @chosen_key.signature },
+    signature: if @has_key { signature } else { @saved.signature },
     capo: none,
   }
 
@@ -106,7 +111,7 @@ pub fn match_text_to_sheet() {
     return
   }
 
-  rewrite(matched, "The text now has the sheet's chords.")
+  rewrite(matched, "The text now has the sheet's {if @has_other_shapes { "chords" } else { "capo" }}.")
 }
 
 // The text field's own undo doesn't know of such a change, so a toast offers one.

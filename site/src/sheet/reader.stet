@@ -1,6 +1,6 @@
 // Reads a song's text, which is ChordPro with plainer headings allowed. Any text can be read: what
 // isn't understood becomes a problem to show to its writer.
-import ../guitar/shape { CapoFret, highest_capo }
+import ../guitar/shape { CapoFret, describe_capo, highest_capo }
 import ../music/keys { SongKey }
 import ./heading { Heading, fenced_heading, read_heading }
 import ./lyric { Span, read_runs }
@@ -472,7 +472,7 @@ fn Reader.change_key(edit self, directive: Directive) {
   if read_change(directive, @span.line, @capo) is some(change) {
     @song.changes.push(change)
   } else if directive.shapes is some(shapes) {
-    capo = if @capo == 0 { "no capo" } else { "capo {@capo}" }
+    capo = describe_capo(@capo)
     (held, heard) = (shapes.name(), shapes.moved(@capo).name())
     @report_line("The text has {capo}, so {held} shapes sound in {heard}. This change is ignored.")
   } else {

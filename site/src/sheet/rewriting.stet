@@ -13,12 +13,13 @@ pub fn write_arrangement(text: Str, arrangement: Arrangement) -> Text {
   // order.
   spec kept = kept_lines(text, arrangement)
   claim any at in 0..=kept.size {
-    result == (kept[..at] + settings(arrangement, kept) + kept[at..]).join("\n")
+    result == (kept[..at] + settings(read_song(text), arrangement, kept) + kept[at..]).join("\n")
   }
 
   lines = kept_lines(text, arrangement)
   below_title = lines.find_where(line => not is_title(line)) else lines.size
-  (lines[..below_title] + settings(arrangement, lines) + lines[below_title..]).join("\n")
+  added = settings(read_song(text), arrangement, lines)
+  (lines[..below_title] + added + lines[below_title..]).join("\n")
 }
 
 // Repeats are only written out up to a number of bytes, which longer chord names reach sooner.
@@ -27,8 +28,9 @@ pub fn has_same_repeats(rewritten: Str, song: Song) -> Bool {
     == song.sections.map(section => section.is_repeat)
 }
 
-fn settings(arrangement: Arrangement, kept: [Text]) -> List<Text> {
-  var lines: List<Text> = [key_line(arrangement.shape_key())]
+fn settings(song: Song, arrangement: Arrangement, kept: [Text]) -> List<Text> {
+  var lines = List<Text>()
+  if song.has_key() { lines.push(key_line(arrangement.shape_key())) }
 
   // A capo line that was ignored would be obeyed if it became the first.
   if arrangement.capo > 0 or kept.any(line => could_set_capo(line)) {

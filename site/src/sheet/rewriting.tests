@@ -184,7 +184,9 @@ test "a line that was ignored is still there after rewriting, and is still ignor
   rewritten = write_arrangement(text, before)
   expect lines_with_problems(rewritten) == lines_with_problems(text)
   after = arrange(read_song(rewritten), none, none)
-  expect (after.shape_key(), after.capo) == (before.shape_key(), before.capo)
+  has_key = read_song(text).has_key()
+  expect after.capo == before.capo and read_song(rewritten).has_key() == has_key
+  if has_key { expect after.shape_key() == before.shape_key() }
 }
 
 // What may be typed on a line, and what it should be once the song has gone from G to A.

@@ -2,6 +2,7 @@
 import icons { Icon }
 import extra/code_view { CodeField, Mark }
 import ../cursor
+import ../guitar/shape { describe_capo }
 import ../session
 import ../sheet/chord_lines { has_chord_lines }
 
@@ -62,10 +63,15 @@ view Offer() {
       "Some chords seem to be on lines of their own."
       <button class="small" on.click={session.bracket_chord_lines()}>"Put them in brackets"</button>
     </p>
-  } else if session.has_key and session.arrangement.shape_key() != session.arrangement.written {
+  } else if session.has_other_shapes or session.has_other_capo {
     <p class="offer">
-      "The text's chords are in {session.arrangement.written.name()}, "
-      "and the sheet's are in {session.arrangement.shape_key().name()}."
+      if session.has_other_shapes {
+        "The text's chords are in {session.arrangement.written.name()}, "
+        "and the sheet's are in {session.arrangement.shape_key().name()}."
+      } else {
+        "The text has {describe_capo(session.song.given_capo)}, "
+        "and the sheet has {describe_capo(session.arrangement.capo)}."
+      }
       <button class="small" on.click={session.match_text_to_sheet()}>"Rewrite the text"</button>
     </p>
   }

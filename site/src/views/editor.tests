@@ -131,8 +131,9 @@ test "a capo can be written into the text, and taken out again" {
   tab = open_with(text)
   tab.type("Key", "A major")
   tab.click(css(".neck [data-fret='2']"))
-  expect tab.is_visible("Rewrite the text")
+  expect tab.has_text(css(".offer"), "The text has no capo, and the sheet has capo 2.")
   tab.click("Rewrite the text")
+  expect tab.is_visible("The text now has the sheet's capo.")
   expect tab.value(source) == "\{key: G}\n\{capo: 2}\n[G]a [C]b"
   expect facts(tab) == ["Key of A major", "Capo 2, with G shapes"] and chords(tab) == "G C"
   expect not tab.is_visible("Rewrite the text")
@@ -140,6 +141,17 @@ test "a capo can be written into the text, and taken out again" {
   tab.click(css(".neck [data-fret='0']"))
   tab.click("Rewrite the text")
   expect tab.value(source) == text and not tab.is_visible("Rewrite the text")
+}
+
+test "writing the capo of a song that has no key gives it none, and keeps an earlier choice" {
+  tab = open_with("[G]la")
+  tab.type("Key", "B major")
+  tab.type(source, "la")
+  tab.click(css(".neck [data-fret='2']"))
+  tab.click("Rewrite the text")
+  expect tab.value(source) == "\{capo: 2}\nla" and facts(tab) == ["Capo 2"]
+  tab.paste(source, "[G]")
+  expect facts(tab) == ["Key of B major", "Capo 2, with A shapes"]
 }
 
 // The sheet that someone gets who opens a text afresh.

@@ -33,7 +33,7 @@ const notation = [
   ),
   (
     `{capo: 2} or Capo 2`,
-    "The typed chords are shapes for a capo on this fret. “Capo: 2”, “Capo 2nd fret”, “Capo: 2nd fret” and “Capo on 2nd fret” work too.",
+    "The typed chords are shapes for a capo on this fret. “Capo: 2”, “Capo 2nd fret”, “Capo: 2nd fret” and “Capo on 2nd fret” work too. If you choose another capo or none, “Rewrite the text” writes that into the text.",
   ),
   (
     "Capo 5, with G shapes",
