@@ -2,7 +2,7 @@
 // Prints songs to PDF, and checks on which page each section begins.
 import assert from "node:assert/strict";
 import { withSite } from "./support/chromium.mjs";
-import { printedSizes, syllablePixels } from "./support/pdf.mjs";
+import { headingPixels, printedSizes, syllablePixels } from "./support/pdf.mjs";
 
 const a4 = { paperWidth: 8.27, paperHeight: 11.69 };
 const letter = { paperWidth: 8.5, paperHeight: 11 };
@@ -24,6 +24,48 @@ async function checkShortIntro(openSong) {
   }
 }
 
+// From A5 down, in steps that move the page's end from below a section's start to above it.
+const papers = Array.from({ length: 12 }, (_, step) => ({
+  paperWidth: 5.83,
+  paperHeight: (827 - 15 * step) / 100,
+}));
+
+// Each line has one syllable, and the section comes after this many.
+const linesAbove = 9;
+
+// For each paper, the page of the section's heading, if it has one, and of each of its lines.
+async function placesOf(openSong, top, count) {
+  const tab = await openSong(`${"[G]o\n".repeat(linesAbove)}\n${top}${"[G]o\n".repeat(count)}`);
+  const places = [];
+  for (const paper of papers) {
+    const pages = await printedSizes(tab, paper);
+    const pagesWith = pixels => pages.flatMap(
+      (sizes, page) => sizes.filter(size => isNear(size, pixels)).map(() => page),
+    );
+
+    const lines = pagesWith(syllablePixels).slice(linesAbove);
+    assert.equal(lines.length, count);
+    places.push({ heading: pagesWith(headingPixels).at(-1) ?? lines[0], lines });
+  }
+
+  return places;
+}
+
+async function checkSections(openSong, top) {
+  // A section of one line shows where there's room for a heading and a line.
+  const room = (await placesOf(openSong, top, 1)).map(({ lines }) => lines[0]);
+  assert.ok(room.includes(0) && room.includes(1));
+  for (const count of [12, 13, 40]) {
+    (await placesOf(openSong, top, count)).forEach(({ heading, lines }, at) => {
+      const what = `On ${JSON.stringify(papers[at])}, ${JSON.stringify(top)} with ${count} lines`;
+      assert.equal(heading, lines[0], `${what} is parted from its heading.`);
+      if (count > 12) assert.ok(lines[0] <= room[at], `${what} leaves a gap above it.`);
+      else assert.equal(lines[0], lines.at(-1), `${what} isn't whole.`);
+    });
+  }
+}
+
 await withSite(process.env.SITE, async openSong => {
+  for (const top of ["", "Verse 2:\n", "Key change: A\nChorus:\n"]) await checkSections(openSong, top);
   await checkShortIntro(openSong);
 });

@@ -4,6 +4,7 @@ import { inflateSync } from "node:zlib";
 // In a PDF, it's the size of the type that tells one kind of text from another.
 export const syllablePixels = 16;
 export const chordPixels = 0.82 * syllablePixels;
+export const headingPixels = 0.66 * syllablePixels;
 export const markPixels = 0.9 * syllablePixels;
 
 // For each page, the size and the glyphs' numbers of each piece of text on it.
