@@ -111,7 +111,10 @@ pub fn match_text_to_sheet() {
     return
   }
 
-  rewrite(matched, "The text now has the sheet's {if @has_other_shapes { "chords" } else { "capo" }}.")
+  rewrite(
+    matched,
+    "The text now has the sheet's {if @has_other_shapes { "chords" } else { "capo" }}.",
+  )
 }
 
 // The text field's own undo doesn't know of such a change, so a toast offers one.

@@ -6,7 +6,9 @@ import ../music/quality { Kind, kind_named }
 pub const highest_capo = 7
 pub type CapoFret = Int where 0 <= it <= highest_capo
 
-pub fn describe_capo(fret: CapoFret) -> Text { if fret == 0 { "no capo" } else { "capo {fret}" } }
+pub fn describe_capo(fret: CapoFret) -> Text {
+  if fret == 0 { "no capo" } else { "capo {fret}" }
+}
 
 pub const highest_fret = 24
 

@@ -22,7 +22,9 @@ view Fingering(chord: PlayedChord) {
         <StrumButton name={@held.without_bass().name()} shape={shape}/>
 
         // The song's own shape may happen to have that note lowest.
-        if not plays(shape.frets, 0, sound_of(@held)) { <small>"no {@held.lowest().name()} bass"</small> }
+        if not plays(shape.frets, 0, sound_of(@held)) {
+          <small>"no {@held.lowest().name()} bass"</small>
+        }
       }
       :unknown => <p class="no-shape">"No shape in the list"</p>
     }
