@@ -24,14 +24,14 @@ async function checkShortIntro(openSong) {
   }
 }
 
-// From A5 down, in steps that move the page's end from below a section's start to above it.
+// From A4 down, in steps that move the page's end from below a section's start to above it.
 const papers = Array.from({ length: 12 }, (_, step) => ({
-  paperWidth: 5.83,
-  paperHeight: (827 - 15 * step) / 100,
+  ...a4,
+  paperHeight: (1169 - 15 * step) / 100,
 }));
 
 // Each line has one syllable, and the section comes after this many.
-const linesAbove = 9;
+const linesAbove = 16;
 
 // For each paper, the page of the section's heading, if it has one, and of each of its lines.
 async function placesOf(openSong, top, count) {

@@ -12,7 +12,7 @@ const notation = [
   ("[(F)]", "An optional chord. It's transposed like any other, and keeps its parentheses."),
   (
     "Chorus: or [Chorus]",
-    "Begins a section, which lasts until a blank line. So do Intro, Verse 1, Bridge and the like. A heading with nothing under it repeats the latest section with exactly that name. If there's none, “Chorus” repeats the latest chorus, such as Chorus 2.",
+    "Begins a section, which lasts until a blank line. So do Intro, Verse 1, Bridge and the like. A heading with nothing under it repeats the latest section with exactly that name. If there's none, “Chorus” repeats the latest chorus, such as Chorus 2. In print, a section of up to twelve lines stays on one page.",
   ),
   (
     "[Chorus], a blank line, words",

@@ -94,6 +94,10 @@ h2 small { margin-left: 0.8em; font-size: 1em; font-weight: 400 }
 /* A printed page ends between two lines if it can, and never between a chord and its syllable. */
 .lyric, .word, .piece { break-inside: avoid }
 
+/* A long section begins wherever there's room for its heading and its first line. */
+.song-section.long { break-inside: auto }
+.long > h2 { break-after: avoid }
+
 /* The song begins under the diagrams, even if its first section or line can't end on that page. */
 .song-section:first-of-type,
 .song-section:first-of-type .lyric:first-of-type,

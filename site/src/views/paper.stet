@@ -45,8 +45,15 @@ view Facts() {
   </ul>
 }
 
+// In print, a section of up to this many lines is kept on one page.
+const most_lines_kept_whole = 12
+
 view SongSection(section: PlayedSection) {
-  <section class="song-section" class.chorus={section.heading.is_chorus()}>
+  <section
+    class="song-section"
+    class.chorus={section.heading.is_chorus()}
+    class.long={section.lines.size > most_lines_kept_whole}
+  >
     if section.first_mark() is some(passage) { <Mark passage={passage}/> }
     if not section.heading.label.is_empty() {
       <h2>
