@@ -72,7 +72,7 @@ spec fn letters_of(runs: [Run]) -> [u8] { runs.flat_map(run => run.text.bytes) }
 // Lam and alef are written as one sign, so a chord that's between them stands over it. A lam that
 // has a chord of its own stays under that.
 pub fn with_whole_ligatures(runs: [Run]) -> List<Run> {
-  // No letter is lost, added or moved past another, and no chord is.
+  // The letters and the chords are all kept, each in their own order.
   claim letters_of(result) == letters_of(runs)
   claim result.size == runs.size and every i, run in runs { result[i].bracket == run.bracket }
 

@@ -522,7 +522,7 @@ fn Reader.begin_fenced(edit self, kind: Str, label: Str) {
   if label.is_empty() { @unlabelled_kind = kind }
 }
 
-// So does one that's alone on the line below.
+// A heading that's alone just under an unlabelled directive of its own kind is its label.
 fn Reader.read_lone_heading(edit self, heading: Heading) {
   claim @music() == old @music()
 
