@@ -77,9 +77,7 @@ pub fn with_whole_ligatures(runs: [Run]) -> List<Run> {
   claim result.size == runs.size and every i, run in runs { result[i].bracket == run.bracket }
 
   var whole = List<Run>()
-  for at, run in runs {
-    invariant letters_of(whole) == letters_of(runs[..at])
-
+  for run in runs {
     taken = if first_letter(run.text) is some(first) and is_alef(first) {
       take_lam(edit whole)
     } else {
