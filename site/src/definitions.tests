@@ -1,7 +1,7 @@
 // Songs that give their chords fingerings, from their text to their diagrams.
 import test_tabs { BrowserTab, css }
 import ./guitar/shape { note_on }
-import ./helpers { chords, open_with, source }
+import ./helpers { chords, copy_of, open_song, problems, source }
 import ./music/helpers as music
 import ./sheet/arranging { arrange }
 import ./sheet/playing { distinct_chords, play }
@@ -9,17 +9,12 @@ import ./sheet/reader { read_song }
 
 with test_tabs
 
-// A " / " stands for a line break.
-fn open_song(text: Str) -> BrowserTab { open_with(text.replace(" / ", "\n")) }
-
 fn diagrams(tab: BrowserTab) -> List<Text> {
   List.filled_by(tab.count(css("figure")), at => {
     drawing = css("figure:nth-child({at + 1}) svg")
     if tab.count(drawing) == 0 { "none" } else { tab.name_of(drawing) }
   })
 }
-
-fn problems(tab: BrowserTab) -> List<Text> { tab.texts(css(".problems li")) }
 
 fn score(tab: BrowserTab, fret: Int) -> Text {
   tab.texts(css("button[data-fret='{fret}'] .score")).join("")
@@ -37,9 +32,7 @@ test "a definition anywhere gives its chord's diagram, and isn't on the sheet or
   expect tab.count(css("figure:first-child .press")) == 4
   expect tab.texts(css(".press text")) == ["3", "2", "1"]
   expect not tab.has_text(css(".paper"), "define")
-  tab.click("More")
-  tab.click("Copy the sheet as plain text")
-  expect tab.copied() == "Untitled song\nKey of G major\n\nG   C\none two\n"
+  expect copy_of(tab) == "Untitled song\nKey of G major\n\nG   C\none two\n"
 }
 
 test "a defined chord is strummed with its own notes" {

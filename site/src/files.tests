@@ -1,5 +1,5 @@
-import test_tabs { BrowserTab, css, open_tab, role }
-import ./helpers { chords, open_with, source }
+import test_tabs { css, open_tab, role }
+import ./helpers { chords, copy_of, facts, open_with, paste_and_bracket, problems, source }
 
 with test_tabs
 
@@ -15,27 +15,12 @@ test "the copied sheet can be pasted back, with its key and its capo" {
   tab = open_with("\{key: G}\n[G]Hello [C]there [D]you")
   tab.type("Key", "B♭ major")
   tab.click(css("button[data-fret='3']"))
-  tab.click("More")
-  tab.click("Copy the sheet as plain text")
+  copied = copy_of(tab)
   tab.click(role(:button, "New song"))
-  tab.type(source, "")
-  tab.paste(source, tab.copied() else panic("nothing was copied"))
-  tab.click("Put them in brackets")
-  expect tab.texts(css(".facts li")) == ["Key of B♭ major", "Capo 3, with G shapes"]
+  paste_and_bracket(tab, copied)
+  expect facts(tab) == ["Key of B♭ major", "Capo 3, with G shapes"]
   expect chords(tab) == "G C D"
   expect tab.texts(css(".syllable")) == ["Untitled", "song", "Hello", "there", "you"]
-}
-
-fn copy_of(tab: BrowserTab) -> Text {
-  tab.click("More")
-  tab.click("Copy the sheet as plain text")
-  tab.copied() else panic("nothing was copied")
-}
-
-fn paste_and_bracket(tab: BrowserTab, text: Str) {
-  tab.type(source, "")
-  tab.paste(source, text)
-  tab.click("Put them in brackets")
 }
 
 const borrowed_song = "\{title: Three}\n\{key: G}\n\{capo: 5}\n[G]one [F]two [C]three"
@@ -44,21 +29,20 @@ test "a copy comes back in its key, though its chords fit another one better" {
   tab = open_with(borrowed_song)
   copied = copy_of(tab)
   paste_and_bracket(tab, copied)
-  expect tab.texts(css(".facts li")) == ["Key of C major", "Capo 5, with G shapes"]
-  expect chords(tab) == "G F C" and tab.count(css(".problems li")) == 0
+  expect facts(tab) == ["Key of C major", "Capo 5, with G shapes"]
+  expect chords(tab) == "G F C" and problems(tab) == []
   expect copied.starts_with("Three\nKey of C major\nCapo 5, with G shapes\n")
   tab.click(css("button[data-fret='0']"))
   expect chords(tab) == "C B♭ F"
   tab.click("Rewrite the text")
-  expect chords(tab) == "C B♭ F" and tab.texts(css(".facts li")) == ["Key of C major"]
+  expect chords(tab) == "C B♭ F" and facts(tab) == ["Key of C major"]
 }
 
 test "a key line that disagrees with a copy's shapes is a problem" {
   tab = open_with(borrowed_song)
   paste_and_bracket(tab, copy_of(tab).replace("Key of C", "Key of D"))
-  expect tab.texts(css(".facts li")) == ["Key of C major", "Capo 5, with G shapes"]
-  expect tab.texts(css(".problems li"))
-    == ["Line 2: The capo line's G shapes sound in C, so this key is ignored."]
+  expect facts(tab) == ["Key of C major", "Capo 5, with G shapes"]
+  expect problems(tab) == ["Line 2: The capo line's G shapes sound in C, so this key is ignored."]
 }
 
 test "the chords of a copied line with a cue come back as chords" {

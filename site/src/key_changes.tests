@@ -1,11 +1,8 @@
 // Songs that change key, from their text to their sheet.
 import test_tabs { BrowserTab, css, role }
-import ./helpers { open_with, source }
+import ./helpers { copy_of, facts, open_song, paste_and_bracket, problems, source }
 
 with test_tabs
-
-// A " / " stands for a line break.
-fn open_song(text: Str) -> BrowserTab { open_with(text.replace(" / ", "\n")) }
 
 // The chords, and the marks in parentheses.
 fn sheet(tab: BrowserTab) -> Text {
@@ -13,10 +10,6 @@ fn sheet(tab: BrowserTab) -> Text {
     .map(text => text.strip_prefix("Key change: ").map(name => "({name})") else text)
     .join(" ")
 }
-
-fn facts(tab: BrowserTab) -> Text { tab.texts(css(".facts li")).join("; ") }
-
-fn problems(tab: BrowserTab) -> List<Text> { tab.texts(css(".problems li")) }
 
 const lifted = "\{key: G} / Chorus: / [G]one [C]two [D/F#]three /  / Key change: A / Chorus:"
 
@@ -26,7 +19,7 @@ test "a chorus is lifted by a change above its repeat" {
   expect tab.texts(css("h2:has(small), .key-change")) == ["Key change: A major", "Chorus again"]
   expect tab.texts(css("figcaption")) == ["G", "C", "D/F♯", "A", "D", "E/G♯"]
   tab.type("Key", "B♭ major")
-  expect sheet(tab) == "B♭ E♭ F/A (C major) C F G/B" and facts(tab) == "Key of B♭ major"
+  expect sheet(tab) == "B♭ E♭ F/A (C major) C F G/B" and facts(tab) == ["Key of B♭ major"]
   tab.click("Rehearse")
   expect sheet(tab) == "B♭ E♭ F/A (C major) C F G/B"
 }
@@ -47,14 +40,11 @@ test "one capo serves both keys, and the copy comes back with it" {
   shown = "G C D/F♯ (C major, with A shapes) A D E/G♯"
   expect sheet(tab) == shown
   expect tab.texts(css("figure:nth-child(4) :is(figcaption, small)")) == ["A", "sounds C"]
-  tab.click("More")
-  tab.click("Copy the sheet as plain text")
+  copied = copy_of(tab)
   tab.click(role(:button, "New song"))
-  tab.type(source, "")
-  tab.paste(source, tab.copied() else panic("nothing was copied"))
-  tab.click("Put them in brackets")
+  paste_and_bracket(tab, copied)
   expect sheet(tab) == shown and problems(tab) == []
-  expect facts(tab) == "Key of B♭ major; Capo 3, with G shapes"
+  expect facts(tab) == ["Key of B♭ major", "Capo 3, with G shapes"]
 }
 
 test "rewriting keeps the change in its place, and the repeat as a repeat" {
@@ -81,7 +71,7 @@ test "the opening key is guessed from what's above the first change" {
     "Chorus: / [G]a [C]b [D]c [G]d /  / Key change: A / Chorus: /  / Chorus: /  / Key change: G / Chorus:"
   )
 
-  expect facts(tab) == "Key of G major" and tab.is_visible("Guessed from the chords")
+  expect facts(tab) == ["Key of G major"] and tab.is_visible("Guessed from the chords")
   expect sheet(tab) == "G C D G (A major) A D E A A D E A (G major) G C D G"
 }
 
@@ -95,7 +85,7 @@ fn pasted_with(change: Str) -> BrowserTab {
 
 test "a pasted change names the sounding key, as its song's key line does" {
   tab = pasted_with(each("Key change: B", `{key: A}`))
-  expect facts(tab) == "Key of A major; Capo 2, with G shapes" and problems(tab) == []
+  expect facts(tab) == ["Key of A major", "Capo 2, with G shapes"] and problems(tab) == []
   expect sheet(tab) == "G C D (B major, with A shapes) A D E"
 }
 
@@ -141,10 +131,10 @@ test "a line that isn't a change gives no mark" {
   expect sheet(tab) == "G"
   expect problems(tab) == ["Line 2: The song already has a key, so this one is ignored."]
   tab.type(source, "[G]a\n\{key: C}\n[C]b")
-  expect sheet(tab) == "G C" and facts(tab) == "Key of C major"
+  expect sheet(tab) == "G C" and facts(tab) == ["Key of C major"]
   tab.type(source, "[G]a\nKey change: soon\n[C]b")
   expect sheet(tab) == "G C" and tab.count(css(".lyric")) == 3 and problems(tab) == []
   tab.type(source, "Key change: A\n[G]a")
-  expect sheet(tab) == "G" and facts(tab) == "Key of G major"
+  expect sheet(tab) == "G" and facts(tab) == ["Key of G major"]
   expect problems(tab) == ["Line 1: There's no chord above this change, so it's ignored."]
 }

@@ -1,5 +1,5 @@
 import test_tabs { BrowserTab, css, open_blank_tab, open_tab, role }
-import ./helpers { source }
+import ./helpers { facts, source }
 
 with test_tabs
 
@@ -33,9 +33,9 @@ test "each song keeps its own text, key and capo through a reload" {
   tab.press("z")
   tab.reload()
   expect tab.value(source) == "\{title: z}\n\nVerse 1:\n"
-  expect tab.texts(css(".facts li")) == []
+  expect facts(tab) == []
   go_to(tab, "Amazing Grace")
-  expect tab.texts(css(".facts li")) == ["Key of A major", "Capo 2, with G shapes", "3/4 time"]
+  expect facts(tab) == ["Key of A major", "Capo 2, with G shapes", "3/4 time"]
   expect tab.value(source) == samples.songs[1].text
 }
 

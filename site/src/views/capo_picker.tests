@@ -1,5 +1,5 @@
 import test_tabs { css }
-import ../helpers { chords, open_with }
+import ../helpers { chords, facts, open_with }
 
 with test_tabs
 
@@ -24,7 +24,7 @@ test "a capo changes the shapes, and not the key" {
   tab = open_with("[Bb]a [F/A]b [Gm]c [Bb]d")
   tab.click(css("button[data-fret='3']"))
   expect chords(tab) == "G D/F♯ Em G"
-  expect tab.texts(css(".facts li")) == ["Key of B♭ major", "Capo 3, with G shapes"]
+  expect facts(tab) == ["Key of B♭ major", "Capo 3, with G shapes"]
   expect tab.texts(css("figure small")) == ["sounds B♭", "sounds F/A", "sounds Gm"]
   expect tab.name_of(css("figure:first-child svg")) == "G: 3 2 0 0 0 3"
   tab.type("Key", "C major")

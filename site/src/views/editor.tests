@@ -1,5 +1,5 @@
-import test_tabs { BrowserTab, css }
-import ../helpers { chords, open_with, source }
+import test_tabs { css }
+import ../helpers { chords, copy_of, facts, open_with, problems, source }
 import ../sheet/arranging { arrange }
 import ../sheet/chord_lines { move_into_brackets }
 import ../sheet/plain_text { to_plain_text }
@@ -41,7 +41,7 @@ test "a mistyped chord is listed, and its problem leads to it" {
   tab = open_with("[C]a\n[Hm]b")
   tab.click("Line 2: “Hm” isn't a chord name, so it won't be transposed.")
   tab.press("backspace")
-  expect tab.value(source) == "[C]a\nb" and tab.count(css(".problems li")) == 0
+  expect tab.value(source) == "[C]a\nb" and problems(tab) == []
 }
 
 test "pasted chord lines can be moved into brackets, and back" {
@@ -168,9 +168,7 @@ test "a rewrite is offered just if the text alone doesn't give the sheet, and th
     tab.reload()
     if not tab.is_disabled("Key") { tab.type("Key", "{key_name} major") }
     tab.click(css(".neck [data-fret='{fret}']"))
-    tab.click("More")
-    tab.click("Copy the sheet as plain text")
-    sheet = tab.copied() else panic("nothing was copied")
+    sheet = copy_of(tab)
     is_offered = tab.is_visible("Rewrite the text")
     expect is_offered == (sheet_from(tab.value(source)) != sheet)
     if is_offered { tab.click("Rewrite the text") }
@@ -241,9 +239,9 @@ test "chords after a heading are bracketed on its line" {
 
 test "a heading in square brackets may have chords after it" {
   tab = open_with("\{key: Am}\n[Solo] Am C")
-  expect tab.count(css(".problems li")) == 0
+  expect problems(tab) == []
   tab.click("Put them in brackets")
-  expect tab.value(source) == "\{key: Am}\n[Solo] [Am] [C]" and tab.count(css(".problems li")) == 0
+  expect tab.value(source) == "\{key: Am}\n[Solo] [Am] [C]" and problems(tab) == []
   tab.type("Key", "C minor")
   expect tab.texts(css(".song-section h2")) == ["Solo"] and chords(tab) == "Cm E♭"
 }
@@ -290,7 +288,7 @@ test "tablature may have a space after each string's name" {
 
 test "a pasted capo and key are obeyed, and are rewritten with the chords" {
   tab = open_with("Capo 2\nKey: G\n[G]a [C]b")
-  expect tab.texts(css(".facts li")) == ["Key of A major", "Capo 2, with G shapes"]
+  expect facts(tab) == ["Key of A major", "Capo 2, with G shapes"]
   expect tab.count(css(".lyric")) == 1 and chords(tab) == "G C"
   tab.click(css("button[data-fret='0']"))
   expect chords(tab) == "A D"
@@ -302,8 +300,6 @@ test "lyrics that only begin like a chord, a key or a capo stay lyrics" {
   tab = open_with("Chorus: A day in the life\nAm I blue\nKey: to my heart\nCapo di tutti")
   expect tab.count(css(".chorus .lyric")) == 4 and tab.count(css(".offer, .problems li")) == 0
 }
-
-fn facts(tab: BrowserTab) -> List<Text> { tab.texts(css(".facts li")) }
 
 test "a pasted key may be the one that the capo's shapes sound in" {
   set_time_limit(120s)
@@ -325,7 +321,7 @@ test "a pasted key may be the one that the capo's shapes sound in" {
     // This reads the song as it was saved, and clears the toasts before they cover the frets.
     tab.reload()
     expect facts(tab) == ["Key of A major", "Capo 2, with G shapes"] and chords(tab) == "G C D Em"
-    expect tab.count(css(".lyric")) == 1 and tab.count(css(".problems li")) == 0
+    expect tab.count(css(".lyric")) == 1 and problems(tab) == []
     tab.click(css("button[data-fret='0']"))
     expect chords(tab) == "A D E F♯m"
     tab.click("Rewrite the text")
@@ -364,8 +360,8 @@ test "the key that a song sounds in keeps the name that it was pasted with" {
 
 test "a line with no fret or key is a lyric, and a fret that's too high is a problem" {
   tab = open_with("Key of my heart\nCapo on the table\nCapo II")
-  expect tab.count(css(".lyric")) == 3 and tab.count(css(".problems li")) == 0
+  expect tab.count(css(".lyric")) == 3 and problems(tab) == []
   tab.type(source, each("Capo 9th fret", `{capo: 9}`))
-  expect tab.texts(css(".problems li")) == ["Line 1: Give the capo as a fret from 0 to 7."]
+  expect problems(tab) == ["Line 1: Give the capo as a fret from 0 to 7."]
   expect tab.count(css(".lyric")) == 0
 }

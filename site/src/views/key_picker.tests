@@ -1,5 +1,5 @@
 import test_tabs { BrowserTab, css }
-import ../helpers { chords, open_with, source }
+import ../helpers { chords, copy_of, facts, open_with, source }
 
 with test_tabs
 
@@ -13,7 +13,7 @@ test "choosing a key respells every chord, and leaves the text and the cues alon
   tab.type("Key", "E major")
   expect chords(tab) == "E B/D♯ C♯m7 x2 E B/D♯ C♯m7 x2"
   expect tab.is_visible("Down 3 semitones from G")
-  expect tab.texts(css(".facts li")) == ["Key of E major"]
+  expect facts(tab) == ["Key of E major"]
   expect tab.value(source) == text
   tab.click("Reset")
   expect chords(tab) == "G D/F♯ Em7 x2 G D/F♯ Em7 x2"
@@ -29,11 +29,11 @@ test "twelve steps come back to the start" {
 
 test "no key is named or can be chosen until a pasted song is bracketed" {
   tab = open_with("Am  Dm  E7    Am\none two three four")
-  expect tab.texts(css(".facts li")) == []
+  expect facts(tab) == []
   expect ["Key", "Up a semitone", "Down a semitone"].all(control => tab.is_disabled(control))
   tab.press_in("Help", each("u", "d"))
   tab.click("Put them in brackets")
-  expect tab.texts(css(".facts li")) == ["Key of A minor"]
+  expect facts(tab) == ["Key of A minor"]
   tab.type("Key", "D minor")
   expect chords(tab) == "Dm Gm A7 Dm"
 }
@@ -54,9 +54,7 @@ test "a song with no chord and no key names none anywhere, and keeps an earlier 
     tab.type(source, text)
     expect not names_a_key(tab) and not tab.is_visible("Reset")
     tab.press_in("Help", "u")
-    tab.click("More")
-    tab.click("Copy the sheet as plain text")
-    copied = tab.copied() else panic("nothing was copied")
+    copied = copy_of(tab)
     expect not copied.contains("Key") and not copied.contains("shapes")
   }
 

@@ -1,5 +1,5 @@
 import test_tabs { BrowserTab, css }
-import ../helpers { chords, open_with, source }
+import ../helpers { chords, copy_of, open_with, problems, source }
 import ../songbook { samples }
 
 with test_tabs
@@ -48,7 +48,7 @@ test "a heading just above a directive of its own kind is that section's label" 
     """)
 
   expect tab.texts(css(".song-section h2")) == ["Chorus", "Chorus 2", "Chorus again", "Verse"]
-  expect chords(tab) == "G D G C" and tab.count(css(".problems li")) == 0
+  expect chords(tab) == "G D G C" and problems(tab) == []
 }
 
 test "a heading just under a directive is its label, and no earlier chorus is drawn above it" {
@@ -60,7 +60,7 @@ test "a heading just under a directive is its label, and no earlier chorus is dr
 test "a chorus that's labelled under its directive is repeated whole" {
   tab = open_with("\{soc}\nChorus:\n[G]one\n\n[C]two\n\{eoc}\n\n[D]verse\n\n\{chorus}")
   expect chords(tab) == "G C D G C" and tab.count(css(".song-section")) == 3
-  expect tab.count(css(".problems li")) == 0
+  expect problems(tab) == []
 }
 
 test "an empty sheet says what to type" {
@@ -94,11 +94,8 @@ test "an Arabic word stays joined across a chord, and the text and the copy gain
   tab = open_with(text)
   syllables = tab.texts(css(".syllable")).map(syllable => syllable.replace("\u{200d}", "+"))
   expect syllables == ["حبي+", "+بي", "حبيبي", "الع+", "+ين", "نو", "ر"]
-  tab.click("More")
-  tab.click("Copy the sheet as plain text")
+  expect copy_of(tab).ends_with("\nAm Dm\nحبيبي\nحبيبي\n   Am\nالعين\n  Am\nنور\n")
   expect tab.value(source) == text
-    and tab.copied() is some(copied)
-    and copied.ends_with("\nAm Dm\nحبيبي\nحبيبي\n   Am\nالعين\n  Am\nنور\n")
 }
 
 test "a chord just after a phrase is clear of the phrase's first one" {
