@@ -1,8 +1,8 @@
 import ../music/chord { Chord }
 import ../music/note { Note }
 import ./chord_lines { move_into_brackets }
+import ./helpers { shown_lines }
 import ./plain_text { to_plain_text }
-import ./playing { play }
 import ./reader { read_song }
 import ./rewriting { write_arrangement }
 
@@ -78,13 +78,7 @@ fn Chart.sounds_as_named(self) -> Bool {
 }
 
 fn shown(song: Song, arrangement: Arrangement) -> List<Chord> {
-  var chords = List<Chord>()
-  for played in play(song).flat_map(section => section.lines) {
-    :lyric(runs, _) = played.line else continue
-    chords.append(arranged_runs(runs, played.passage, arrangement).filter_map(run => run.chord()))
-  }
-
-  chords
+  shown_lines(song, arrangement).flat_map(runs => runs.filter_map(run => run.chord()))
 }
 
 test "a chart's sheet has the typed pitches, and names the key that they sound in" (chart: Chart) {

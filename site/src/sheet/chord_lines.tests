@@ -1,10 +1,10 @@
 import ../music/chord { Chord }
 import ../music/keys { Signature }
 import ../music/note { Note }
-import ./arranging { arrange, arranged_runs }
+import ./arranging { arrange }
+import ./helpers { shown_lines }
 import ./lyric { Run }
 import ./plain_text { to_plain_text }
-import ./playing { play }
 import ./reader { read_song }
 
 test "each chord goes in front of the letter that was under it" {
@@ -157,9 +157,8 @@ test "a pasted song keeps its words and chords in order, and all its chords move
   song = read_song(moved)
   arrangement = arrange(song, signature, none)
   var shown = List<Played>(), words = ""
-  for sung in play(song).flat_map(section => section.lines) {
-    :lyric(runs, _) = sung.line else continue
-    shown.append(arranged_runs(runs, sung.passage, arrangement).filter_map(played))
+  for runs in shown_lines(song, arrangement) {
+    shown.append(runs.filter_map(played))
     words.add(runs.map(run => run.text).join("") + " ")
   }
 

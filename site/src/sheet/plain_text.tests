@@ -2,6 +2,7 @@ import ../guitar/shape { CapoFret }
 import ../music/keys { Signature }
 import ./arranging { arrange }
 import ./chord_lines { move_into_brackets }
+import ./helpers { shown_lines }
 import ./lyric { read_runs }
 import ./reader { read_song }
 
@@ -206,9 +207,8 @@ type Scraps = List<Scrap?> where it.size <= 6
 // Each chord as it's shown, with the letter that it's over.
 fn sheet_of(song: Song, arrangement: Arrangement) -> List<(Text, Char?)> {
   var found = List<(Text, Char?)>()
-  for played in play(song).flat_map(section => section.lines) {
-    :lyric(runs, _) = played.line else continue
-    for run in arranged_runs(runs, played.passage, arrangement) {
+  for runs in shown_lines(song, arrangement) {
+    for run in runs {
       some(:chord(chord, is_optional)) = run.bracket?.sign else continue
       found.push(("{chord.name()} {is_optional}", run.text.first_chars(1).trim().chars.first()))
     }

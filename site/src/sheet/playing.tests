@@ -137,7 +137,7 @@ fn Pitches.raised(self, by: Int) -> Pitches {
   Pitches { ..self, root: up[0], bass: up[1], tonic: up[2] }
 }
 
-// What the ticket says is played, before the capo or any choice of key.
+// What should be played, before the capo or any choice of key.
 fn Chart.model(self) -> List<Pitches> {
   var played: List<Pitches> = [pitches_of(Chord { root: Note { letter: :c } }, @opening)]
   var in_force = @opening, typed_out = Map<Title, List<Pitches>>()
