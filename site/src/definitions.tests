@@ -167,6 +167,12 @@ test "a missing note, a wrong one, or a slash chord's wrong bass is still refuse
   expect problems(open_defined(definition)) == ["Line 1: {reason} This definition is ignored."]
 }
 
+test "an m in parentheses calls for a minor third" {
+  expect problems(open_defined("C(m9) x3133x")) == []
+  expect problems(open_defined("C(m9) x32330"))
+    == ["Line 1: It sounds E, which isn't a note of C(m9). This definition is ignored."]
+}
+
 test "a second definition of a chord is ignored" {
   tab = open_song(`{define: G 320033} / {define: G 355433} / [G]a`)
   expect diagrams(tab) == ["G: 3 2 0 0 3 3"]

@@ -1,6 +1,6 @@
 // A song's key line and capo line, from its text to its sheet.
 import test_tabs { css }
-import ./helpers { chords, facts, open_with, problems, source }
+import ./helpers { chords, facts, open_song, open_with, problems, source }
 
 with test_tabs
 
@@ -82,4 +82,21 @@ test "a line with no fret or key is a lyric, and a fret that's too high is a pro
   tab.type(source, each("Capo 9th fret", `{capo: 9}`))
   expect problems(tab) == ["Line 1: Give the capo as a fret from 0 to 7."]
   expect tab.count(css(".lyric")) == 0
+}
+
+test "a second capo line is still ignored once the capo has been taken off" {
+  tab = open_song("Capo 2 / Capo 4 / [G]a [C]b")
+  expect problems(tab) == ["Line 2: The song already has a capo, so this one is ignored."]
+  tab.click(css("button[data-fret='0']"))
+  tab.click("Rewrite the text")
+  expect tab.value(source) == "\{key: A}\n\{capo: 0}\nCapo 4\n[A]a [D]b"
+  expect facts(tab) == ["Key of A major"]
+  expect problems(tab) == ["Line 3: The song already has a capo, so this one is ignored."]
+}
+
+test "a capo, a key and a change may all come between a spaced heading and its words" {
+  tab = open_song(`Chorus: /  / [G]a /  / Chorus: /  / Capo 2 / {key: G} / Key change: A / [A]b`)
+  expect facts(tab) == ["Key of A major", "Capo 2, with G shapes"] and problems(tab) == []
+  expect tab.texts(css(".song-section :is(h2, .chord, .key-change)"))
+    == ["Chorus", "G", "Key change: B major, with A shapes", "Chorus", "A"]
 }
