@@ -2,19 +2,15 @@
 // Prints songs to PDF, and checks on which page each section begins.
 import assert from "node:assert/strict";
 import { withSite } from "./support/chromium.mjs";
-import { headingPixels, printedSizes, syllablePixels } from "./support/pdf.mjs";
-
-const a4 = { paperWidth: 8.27, paperHeight: 11.69 };
-const letter = { paperWidth: 8.5, paperHeight: 11 };
-
-const isNear = (size, pixels) => Math.abs(size - pixels) < 0.01;
+import { a4, letter, shorterAndShorter } from "./support/papers.mjs";
+import { headingPixels, isNear, printedSizes, syllablePixels } from "./support/pdf.mjs";
 
 async function checkShortIntro(openSong) {
   const lines = "[G]Row the [C]boat a[D]shore\n".repeat(24);
   const tab = await openSong(`{title: Long}\nIntro: [G] [C]\n\n${lines}`);
   for (const paper of [a4, letter]) {
     const pages = await printedSizes(tab, paper);
-    const syllables = pages.map(sizes => sizes.filter(size => isNear(size, syllablePixels)).length);
+    const syllables = pages.map(sizes => sizes.filter(isNear(syllablePixels)).length);
 
     // A line has five syllables, and the intro has only a space.
     assert.ok(
@@ -25,10 +21,7 @@ async function checkShortIntro(openSong) {
 }
 
 // From A4 down, in steps that move the page's end from below a section's start to above it.
-const papers = Array.from({ length: 12 }, (_, step) => ({
-  ...a4,
-  paperHeight: (1169 - 15 * step) / 100,
-}));
+const papers = shorterAndShorter(a4, { count: 12, step: 0.15 });
 
 // Each line has one syllable, and the section comes after this many.
 const linesAbove = 16;
@@ -40,7 +33,7 @@ async function placesOf(openSong, top, count) {
   for (const paper of papers) {
     const pages = await printedSizes(tab, paper);
     const pagesWith = pixels => pages.flatMap(
-      (sizes, page) => sizes.filter(size => isNear(size, pixels)).map(() => page),
+      (sizes, page) => sizes.filter(isNear(pixels)).map(() => page),
     );
 
     const lines = pagesWith(syllablePixels).slice(linesAbove);

@@ -3,13 +3,14 @@
 // and its syllable.
 import assert from "node:assert/strict";
 import { withSite } from "./support/chromium.mjs";
-import { chordPixels, printedSizes, syllablePixels } from "./support/pdf.mjs";
+import { a4, letter, shorterAndShorter } from "./support/papers.mjs";
+import { chordPixels, isNear, printedSizes, syllablePixels } from "./support/pdf.mjs";
 
 // Returns how many pages there are.
 async function checkPages(tab, song, paper) {
   const pages = await printedSizes(tab, paper);
   const [chords, syllables] = [chordPixels, syllablePixels].map(
-    pixels => pages.map(sizes => sizes.filter(size => Math.abs(size - pixels) < 0.01).length),
+    pixels => pages.map(sizes => sizes.filter(isNear(pixels)).length),
   );
 
   // The diagrams' captions are in the chords' type too.
@@ -37,10 +38,7 @@ const songs = [
 ];
 
 // From A4 down, in steps that move the page's end through the whole height of a line.
-const heights = Array.from({ length: 7 }, (_, step) => (1169 - 8 * step) / 100);
-
-const a4 = { paperWidth: 8.27, paperHeight: 11.69 };
-const letter = { paperWidth: 8.5, paperHeight: 11 };
+const papers = shorterAndShorter(a4, { count: 7, step: 0.08 });
 
 await withSite(process.env.SITE, async openSong => {
   for (const lines of [20, 40]) {
@@ -52,8 +50,6 @@ await withSite(process.env.SITE, async openSong => {
 
   for (const song of songs) {
     const tab = await openSong(song.text);
-    for (const paperHeight of heights) {
-      assert.ok(await checkPages(tab, song, { ...a4, paperHeight }) > 1);
-    }
+    for (const paper of papers) assert.ok(await checkPages(tab, song, paper) > 1);
   }
 });

@@ -2,13 +2,14 @@
 // Prints songs that change key to PDF, and checks that no page ends with a change's mark.
 import assert from "node:assert/strict";
 import { withSite } from "./support/chromium.mjs";
-import { chordPixels, markPixels, printedSizes } from "./support/pdf.mjs";
+import { a6, shorterAndShorter } from "./support/papers.mjs";
+import { chordPixels, isNear, markPixels, printedSizes } from "./support/pdf.mjs";
 
 // After each mark, the same page has a chord.
 async function checkMarks(tab, text, paper) {
   const pages = await printedSizes(tab, paper);
   const [lastMarks, lastChords] = [markPixels, chordPixels].map(
-    pixels => pages.map(sizes => sizes.findLastIndex(size => Math.abs(size - pixels) < 0.01)),
+    pixels => pages.map(sizes => sizes.findLastIndex(isNear(pixels))),
   );
 
   assert.ok(pages.length > 1 && lastMarks.some(at => at >= 0));
@@ -29,10 +30,7 @@ const songs = [
 ].map(text => `{key: G}\nChorus:\n[G]o\n${text}`);
 
 // From A6 down, in steps that move the page's end through the whole height of a mark and a line.
-const papers = Array.from({ length: 7 }, (_, step) => ({
-  paperWidth: 4.13,
-  paperHeight: (583 - 15 * step) / 100,
-}));
+const papers = shorterAndShorter(a6, { count: 7, step: 0.15 });
 
 await withSite(process.env.SITE, async openSong => {
   for (const text of songs) {

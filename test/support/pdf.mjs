@@ -7,6 +7,9 @@ export const chordPixels = 0.82 * syllablePixels;
 export const headingPixels = 0.66 * syllablePixels;
 export const markPixels = 0.9 * syllablePixels;
 
+// Gives a test of whether a size is this one, which the PDF may have rounded.
+export const isNear = pixels => size => Math.abs(size - pixels) < 0.01;
+
 // For each page, the size and the glyphs' numbers of each piece of text on it.
 export async function printedTexts(tab, paper) {
   const { data } = await tab("Page.printToPDF", paper);
