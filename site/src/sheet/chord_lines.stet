@@ -1,10 +1,11 @@
 // Most songs on the web have their chords on lines above the words. This moves them into brackets.
 import unicode { display_width, graphemes }
 import ../music/note { read_note, to_ascii }
+import ./directive { read_directive }
 import ./heading { read_heading }
-import ./lyric { read_runs, read_sign }
-import ./reader { kind_of, lines_of, read_directive }
 import ./ink { ink_of, is_woven }
+import ./line_kind { kind_of, lines_of }
+import ./lyric { read_runs, read_sign }
 
 type Placed { column: Int, name: Text }
 
@@ -121,7 +122,7 @@ fn leading_definitions(lines: [Str]) -> (Text, Size) {
 
   var found = ""
   for at, line in lines {
-    is_definition = read_directive(line)?.name == "define" and read_chord_line(line) is none
+    is_definition = read_directive(line) is some(:definition(_)) and read_chord_line(line) is none
     if not is_definition { return (found, at) }
     found.add("{line}\n")
   }

@@ -40,13 +40,20 @@ fn read_spaced_heading(line: Str) -> Heading? {
   Heading { ..heading, label: "{label} {rest}", end: line.size }
 }
 
-// The heading that a directive gives, as "{soc: Last time}" does for the kind "Chorus".
-pub fn fenced_heading(kind: Str, label: Str) -> Heading {
+// The kinds of section that a pair of directives can fence in, as {soc} and {eoc} do a chorus.
+pub table FenceKind | label: Str {
+  chorus            | "Chorus"
+  verse             | "Verse"
+  bridge            | "Bridge"
+}
+
+// The heading that a directive gives, such as "{soc: Last time}".
+pub fn fenced_heading(kind: FenceKind, label: Str) -> Heading {
   words = name_words(fold_simple(label).replace(":", " "))
   Heading {
-    label: if label.is_empty() { kind } else { label },
-    name: if words.is_empty() { kind.lower_ascii() } else { words.join(" ") },
-    loose_name: kind.lower_ascii(),
+    label: if label.is_empty() { kind.label } else { label },
+    name: if words.is_empty() { kind.name } else { words.join(" ") },
+    loose_name: kind.name,
   }
 }
 
@@ -80,9 +87,8 @@ pub fn Heading.is_chorus(self) -> Bool {
   @loose_name.starts_with("chorus") or @loose_name.starts_with("refrain")
 }
 
-// The kind is a directive's, which is "Chorus", "Verse" or "Bridge".
-pub fn Heading.is_of_kind(self, kind: Str) -> Bool {
-  if kind == "Chorus" { @is_chorus() } else { @loose_name.starts_with(kind.lower_ascii()) }
+pub fn Heading.is_of_kind(self, kind: FenceKind) -> Bool {
+  if kind is :chorus { @is_chorus() } else { @loose_name.starts_with(kind.name) }
 }
 
 // Each verse has its own words, so "Verse" alone repeats nothing.

@@ -4,9 +4,9 @@ import ../guitar/arrangement { Arrangement }
 import ../music/note { to_ascii }
 import ./arranging { arranged_runs, mark_text }
 import ./chord_lines { has_chord_lines }
+import ./line_kind { kind_of }
 import ./lyric { Run, Sign, read_sign }
 import ./playing { play }
-import ./reader { kind_of }
 import ./song { Song }
 import ./wrapping { Word, words_of }
 

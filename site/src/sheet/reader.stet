@@ -2,15 +2,11 @@
 // isn't understood becomes a problem to show to its writer.
 import ../guitar/shape { CapoFret, describe_capo, highest_capo }
 import ../music/keys { SongKey }
-import ./heading { Heading, fenced_heading, read_heading }
+import ./directive { CapoLine, Directive, KeyLine, Wording, read_directive }
+import ./heading { FenceKind, Heading, fenced_heading }
+import ./line_kind { kind_of, lines_of }
 import ./lyric { Span, read_runs }
 import ./song { Change, Line, Problem, Section, Song }
-
-// How a directive was typed: as "{key: G}" is, as "Key: G" is, or as "Key of G" is.
-pub type Wording = braces | bare | key_of
-
-// Only a line such as "Capo 5, with G shapes" or "Key change: B, with A shapes" has shapes.
-pub data Directive { name: Text, value: Text, wording: Wording, shapes: SongKey? = none }
 
 // The key of a capo line's shapes, and the one that the capo raises them to.
 data Shapes { held: SongKey, heard: SongKey }
@@ -36,7 +32,7 @@ type Reader {
   // A section that a directive began goes on past blank lines.
   is_fenced: Bool = false,
   // That directive's kind, if it had no label, until a heading under it gives one.
-  unlabelled_kind: Text? = none,
+  unlabelled_kind: FenceKind? = none,
   key_wording: Wording = :braces,
   has_capo: Bool = false,
   repeated_bytes: Int = 0,
@@ -146,19 +142,11 @@ pub fn read_song(text: Str) -> Song {
   reader.song
 }
 
-// `lines()` would drop a byte order mark, and so shift the first line's spans.
-pub fn lines_of(text: Str) -> List<Str> {
-  claim result == text.parts('\n')
-
-  text.split('\n').list()
-}
-
 // Only the first capo line that has a fret of ours counts.
 fn find_capo(lines: [Str]) -> (CapoFret, Shapes?) {
   for line in lines {
-    directive = read_directive(line) else continue
-    if directive.name == "capo" and read_fret(directive.value) is some(fret) {
-      return (fret, directive.shapes.map(held => Shapes { held, heard: held.moved(fret) }))
+    if read_directive(line) is some(:capo(capo)) and capo.fret is some(fret) {
+      return (fret, capo.shape_key.map(held => Shapes { held, heard: held.moved(fret) }))
     }
   }
 
@@ -187,84 +175,6 @@ fn names_sounding_key(song: Song, wording: Wording) -> Bool {
   in_named = chords.count(chord => chord.fits(named))
   in_lowered = chords.count(chord => chord.fits(lowered))
   if in_lowered == in_named { wording is :key_of } else { in_lowered > in_named }
-}
-
-// A note is a line that begins with "# ", which the sheet leaves out.
-pub type LineKind = blank | note | directive(Directive) | heading(Heading) | lyric
-
-pub fn kind_of(typed: Str) -> LineKind {
-  line = typed.trim_end()
-  if line.is_blank() { return :blank }
-  if read_directive(line) is some(directive) { return :directive(directive) }
-  if read_heading(line) is some(heading) { return :heading(heading) }
-  if line.starts_with("# ") { :note } else { :lyric }
-}
-
-// Reads a line such as "{key: G}" or "Key: G". Pasted songs often have non-breaking spaces.
-pub fn read_directive(typed: Str) -> Directive? {
-  line = typed.replace("\u{a0}", " ").replace("\t", " ")
-  inside = line.trim().strip_prefix("\{")?.strip_suffix("}") else return read_bare_directive(line)
-  (name, value) = inside.trim().cut_in(ascii_set(": "))
-  Directive {
-    name: name.lower_ascii(),
-    value: (value else "").trim().trim_prefix(":").trim(),
-    wording: :braces,
-  }
-}
-
-// Pasted songs give their key and capo without braces. It's the value that tells such a line from a
-// lyric like "Key: to my heart".
-fn read_bare_directive(line: Str) -> Directive? {
-  has_colon = line.has(':')
-  (word, some(rest)) = line.trim().cut(if has_colon { ':' } else { ' ' }) else return none
-  (name, value) = (word.trim().lower_ascii(), rest.trim())
-  match name {
-    "capo" if not has_colon and value.has(',') => capo_with_shapes(value)
-    "capo" => Directive { name, value: try fret_number(value), wording: :bare }
-    "key" if has_colon => key_directive(value, :bare)
-    "key" if value.lower_ascii().starts_with("of ") => key_directive(value[3..], :key_of)
-    _ if name.starts_with("key ") and name[4..].trim() == "change" => change_directive(value)
-    else => none
-  }
-}
-
-fn key_directive(value: Str, wording: Wording) -> Directive? {
-  if SongKey.parse(value) is none { return none }
-  Directive { name: "key", value, wording }
-}
-
-// Reads the "B" or the "B major, with A shapes" of a change.
-fn change_directive(text: Str) -> Directive? {
-  (value, rest) = text.cut(',')
-  if SongKey.parse(value) is none { return none }
-  shapes: SongKey? = if rest is some(words) { try read_shapes(words) } else { none }
-  Directive { name: "key change", value, wording: :bare, shapes }
-}
-
-// Reads the "5, with G shapes" of a capo line.
-fn capo_with_shapes(text: Str) -> Directive? {
-  (number, some(rest)) = text.cut(',') else return none
-  if number.to_float() is none { return none }
-  Directive { name: "capo", value: number, wording: :bare, shapes: try read_shapes(rest) }
-}
-
-// Reads "with G shapes".
-fn read_shapes(text: Str) -> SongKey? {
-  (first, some(others)) = text.trim().cut(' ') else return none
-  (name, some(last)) = others.cut_last(' ') else return none
-  is_worded = first.equals_no_case_ascii("with") and last.equals_no_case_ascii("shapes")
-  if is_worded { SongKey.parse(name) } else { none }
-}
-
-// The "2" of "2", "2nd fret" or "on 2nd fret". It needn't be a fret of ours.
-fn fret_number(text: Str) -> Text? {
-  if text.to_float() is not none { return text }
-  lower = text.lower_ascii()
-  [ordinal, "fret"] = lower.trim_prefix("on ").words().list() else return none
-  ending = try ["st", "nd", "rd", "th"].first_where(ending => ordinal.ends_with(ending))
-  digits = ordinal.trim_suffix(ending)
-  if digits.is_empty() or not digits.bytes.all(byte => byte.is_digit()) { return none }
-  digits
 }
 
 fn Reader.read_line(edit self, line: Str) {
@@ -318,14 +228,15 @@ fn Reader.is_waiting(self) -> Bool {
 
 // The sections are just what they'd be without an aside, so rewriting is free to move one.
 fn Reader.is_aside(self, directive: Directive, is_below_key: Bool, has_capo: Bool) -> Bool {
-  match directive.name {
-    "key" | "key change" if @is_placed_to_change(directive, is_below_key) =>
-      read_change(directive, 0, @capo) is not none
-    "key" => not is_below_key
-      and SongKey.parse(directive.value) is some(named)
-      and @shapes_against(named, directive.wording) is none
-    "capo" => not has_capo and read_fret(directive.value) is not none
-    "define" => true
+  match directive {
+    :song_key(line) if @is_placed_to_change(line, is_below_key) =>
+      read_change(line, 0, @capo) is not none
+    :song_key(line) => line.wording is not :key_change
+      and not is_below_key
+      and line.named is some(named)
+      and @shapes_against(named, line.wording) is none
+    :capo(line) => not has_capo and line.fret is not none
+    :definition(_) => true
     else => false
   }
 }
@@ -337,8 +248,8 @@ fn Reader.has_music_next(self) -> Bool {
     match kind_of(line) {
       :blank => {}
       :directive(directive) if @is_aside(directive, is_below_key, has_capo) => {
-        if directive.name is "key" | "key change" { is_below_key = true }
-        if directive.name == "capo" { has_capo = true }
+        if directive is :song_key(_) { is_below_key = true }
+        if directive is :capo(_) { has_capo = true }
       }
       :lyric => return has_music_from(line, 0)
       else => return false
@@ -389,59 +300,47 @@ fn Reader.obey(edit self, directive: Directive) {
   claim @music() == old @music()
   claim has_only_added(@song.changes, old @song.changes, old @span.line)
 
-  Directive { name, value, wording, .. } = directive
-  match name {
-    "title" | "t" => @song.title = value
-    "artist" | "subtitle" | "st" => @song.artist = value
-    "key" | "key change" if @is_placed_to_change(directive, @is_below_key()) =>
-      @change_key(directive)
-    "key" => @read_key(value, wording)
-    "key change" => @report_line("There's no chord above this change, so it's ignored.")
-    "capo" => @read_capo(value)
-    "define" => @define(value)
-    "time" => @song.details.push("{value} time")
-    "tempo" => @song.details.push("Tempo {value}")
-    "comment" | "c" => @section.lines.push(:comment(value, @span.line))
-    _ if kind_opened_by(name) is some(kind) => @begin_fenced(kind, value)
-    _ if is_closing(name) => @end_section()
-    "chorus" => {
-      @begin_section(fenced_heading("Chorus", value))
+  match directive {
+    :title(title) => @song.title = title
+    :artist(artist) => @song.artist = artist
+    :song_key(line) if @is_placed_to_change(line, @is_below_key()) => @change_key(line)
+    :song_key(line) if line.wording is :key_change =>
+      @report_line("There's no chord above this change, so it's ignored.")
+    :song_key(line) => @read_key(line)
+    :capo(line) => @read_capo(line)
+    :definition(definition) => @define(definition)
+    :time(time) => @song.details.push("{time} time")
+    :tempo(tempo) => @song.details.push("Tempo {tempo}")
+    :comment(comment) => @section.lines.push(:comment(comment, @span.line))
+    :opening(kind, label) => @begin_fenced(kind, label)
+    :closing => @end_section()
+    :repeat_chorus(label) => {
+      @begin_section(fenced_heading(:chorus, label))
       @end_section()
     }
-    else => @report_line("“\{{name}}” isn't understood, so it's left off the sheet.")
+    :unknown(name) => @report_line("“\{{name}}” isn't understood, so it's left off the sheet.")
   }
 }
 
-table kind_opened_by(directive: Str) -> Str? {
-  "start_of_chorus" or "soc" => "Chorus"
-  "start_of_verse" or "sov"  => "Verse"
-  "start_of_bridge" or "sob" => "Bridge"
-  else                       => none
-}
-
-fn is_closing(directive: Str) -> Bool {
-  directive is "end_of_chorus" | "eoc" | "end_of_verse" | "eov" | "end_of_bridge" | "eob"
-}
-
-fn Reader.read_key(edit self, value: Str, wording: Wording) {
+fn Reader.read_key(edit self, line: KeyLine) {
   if @song.given_key is not none {
     @report_line("The song already has a key, so this one is ignored.")
     return
   }
 
-  named = SongKey.parse(value) else {
+  named = line.named else {
     @report_line(unreadable_key)
     return
   }
 
-  if @shapes_against(named, wording) is some(shapes) {
+  if @shapes_against(named, line.wording) is some(shapes) {
     (held, heard) = (shapes.held.name(), shapes.heard.name())
     @report_line("The capo line's {held} shapes sound in {heard}, so this key is ignored.")
     return
   }
 
   @song.given_key = named
-  @key_wording = wording
+  @key_wording = line.wording
 }
 
 // The capo line's shapes, if they overrule a key line.
@@ -454,24 +353,23 @@ fn Reader.shapes_against(self, named: SongKey, wording: Wording) -> Shapes? {
 fn Reader.is_below_key(self) -> Bool { @song.given_key is not none or not @song.changes.is_empty() }
 
 // The song's first key line gives its opening key, even below a chord.
-fn Reader.is_placed_to_change(self, directive: Directive, is_below_key: Bool) -> Bool {
-  @song.first_chord_line is not none and (directive.name == "key change" or is_below_key)
+fn Reader.is_placed_to_change(self, line: KeyLine, is_below_key: Bool) -> Bool {
+  @song.first_chord_line is not none and (line.wording is :key_change or is_below_key)
 }
 
 // What a directive says if it's placed to change the key.
-pub fn read_change(directive: Directive, line: Size, capo: CapoFret) -> Change? {
-  if directive.name is not ("key" | "key change") { return none }
-  named = try SongKey.parse(directive.value)
-  is_bare = directive.wording is not :braces
-  shapes = directive.shapes else return Change { line, given_key: named, is_bare }
+pub fn read_change(typed: KeyLine, line: Size, capo: CapoFret) -> Change? {
+  named = try typed.named
+  is_bare = typed.wording is not :braces
+  shapes = typed.shape_key else return Change { line, given_key: named, is_bare }
   if not shapes.moved(capo).sounds_like(named) { return none }
   Change { line, given_key: shapes, is_bare: false }
 }
 
-fn Reader.change_key(edit self, directive: Directive) {
-  if read_change(directive, @span.line, @capo) is some(change) {
+fn Reader.change_key(edit self, line: KeyLine) {
+  if read_change(line, @span.line, @capo) is some(change) {
     @song.changes.push(change)
-  } else if directive.shapes is some(shapes) {
+  } else if line.shape_key is some(shapes) {
     capo = describe_capo(@capo)
     (held, heard) = (shapes.name(), shapes.moved(@capo).name())
     @report_line("The text has {capo}, so {held} shapes sound in {heard}. This change is ignored.")
@@ -480,12 +378,10 @@ fn Reader.change_key(edit self, directive: Directive) {
   }
 }
 
-fn read_fret(value: Str) -> CapoFret? { CapoFret.of(try value.to_int()) }
-
-fn Reader.read_capo(edit self, value: Str) {
+fn Reader.read_capo(edit self, line: CapoLine) {
   if @has_capo {
     @report_line("The song already has a capo, so this one is ignored.")
-  } else if read_fret(value) is some(fret) {
+  } else if line.fret is some(fret) {
     @song.given_capo = fret
     @has_capo = true
   } else {
@@ -506,7 +402,7 @@ fn Reader.define(edit self, definition: Str) {
 }
 
 // A heading of the same kind that's alone on the line above serves as the label.
-fn Reader.begin_fenced(edit self, kind: Str, label: Str) {
+fn Reader.begin_fenced(edit self, kind: FenceKind, label: Str) {
   claim @music() == old @music()
 
   is_under_lone_heading = @is_under_heading() and not @is_fenced and @section.lines.is_empty()
@@ -578,8 +474,8 @@ fn Reader.has_music_before_closing(self) -> Bool {
   var has_music = false
   for line in @typed[@heading_span.line + 1..] {
     match kind_of(line) {
-      :directive(directive) if is_closing(directive.name) => return has_music
-      :directive(directive) if kind_opened_by(directive.name) is not none => return false
+      :directive(:closing) => return has_music
+      :directive(:opening(_, _)) => return false
       :heading(heading) if has_music_from(line, heading.end) => has_music = true
       :lyric if has_music_from(line, 0) => has_music = true
       else => {}

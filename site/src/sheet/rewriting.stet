@@ -4,8 +4,10 @@ import ../guitar/shape { CapoFret }
 import ../music/keys { SongKey }
 import ../music/note { to_ascii }
 import ../music/passage { Passage, PlayedChord }
+import ./directive { KeyLine, read_directive }
+import ./line_kind { kind_of, lines_of }
 import ./lyric { Run, Sign, read_runs }
-import ./reader { Directive, kind_of, lines_of, read_change, read_directive, read_song }
+import ./reader { read_change, read_song }
 import ./song { Song }
 
 pub fn write_arrangement(text: Str, arrangement: Arrangement) -> Text {
@@ -83,7 +85,7 @@ fn rewrite_line(line: Str, number: Size, song: Song, arrangement: Arrangement) -
     :heading(heading) => is_respelled(result, line, heading.end, typed_in, arrangement)
     :directive(_) if song.has_change_on(number) =>
       result == key_line(arrangement.shape_key_in(typed_in))
-    :directive(directive) if would_change_key(directive, number, song, arrangement.capo) =>
+    :directive(:song_key(typed)) if would_change_key(typed, number, song, arrangement.capo) =>
       result == "# {line}"
     else => result == line
   }
@@ -93,17 +95,17 @@ fn rewrite_line(line: Str, number: Size, song: Song, arrangement: Arrangement) -
     :lyric => respell(line, 0, passage, arrangement)
     :heading(heading) => respell(line, heading.end, passage, arrangement)
     :directive(_) if song.has_change_on(number) => key_line(arrangement.shape_key_in(passage))
-    :directive(directive) if would_change_key(directive, number, song, arrangement.capo) =>
+    :directive(:song_key(typed)) if would_change_key(typed, number, song, arrangement.capo) =>
       "# {line}"
     else => line
   }
 }
 
 // The new text has its key line at the top, and may have another capo.
-fn would_change_key(directive: Directive, number: Size, song: Song, capo: CapoFret) -> Bool {
+fn would_change_key(typed: KeyLine, number: Size, song: Song, capo: CapoFret) -> Bool {
   song.first_chord_line is some(first)
     and first < number
-    and read_change(directive, number, capo) is not none
+    and read_change(typed, number, capo) is not none
 }
 
 spec fn is_respelled(
@@ -151,12 +153,16 @@ fn respell(line: Str, from: Size, passage: Passage, arrangement: Arrangement) ->
 
 fn in_brackets(sign: Sign) -> Text { "[{to_ascii(sign.name())}]" }
 
-fn is_setting(line: Str) -> Bool { read_directive(line)?.name is some("key" | "capo") }
+fn is_setting(line: Str) -> Bool {
+  match read_directive(line) {
+    some(:song_key(typed)) => typed.wording is not :key_change
+    some(:capo(_)) => true
+    else => false
+  }
+}
 
 fn could_set_capo(line: Str) -> Bool {
-  read_directive(line)?.name == "capo" and read_song(line).problems.is_empty()
+  read_directive(line) is some(:capo(_)) and read_song(line).problems.is_empty()
 }
 
-fn is_title(line: Str) -> Bool {
-  read_directive(line)?.name is some("title" | "t" | "artist" | "subtitle" | "st")
-}
+fn is_title(line: Str) -> Bool { read_directive(line) is some(:title(_) | :artist(_)) }
