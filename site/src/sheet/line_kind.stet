@@ -1,6 +1,7 @@
 // Splits a song's text into lines, and tells what kind each is.
 import ./directive { Directive, read_directive }
 import ./heading { Heading, read_heading }
+import ./lyric { has_chord, read_runs }
 
 // `lines()` would drop a byte order mark, and so shift the first line's spans.
 pub fn lines_of(text: Str) -> List<Str> {
@@ -18,4 +19,36 @@ pub fn kind_of(typed: Str) -> LineKind {
   if read_directive(line) is some(directive) { return :directive(directive) }
   if read_heading(line) is some(heading) { return :heading(heading) }
   if line.starts_with("# ") { :note } else { :lyric }
+}
+
+// A text's lines, each with its kind. Both lists go by the line's number.
+pub type TypedLines { pub readonly lines: List<Str>, pub readonly kinds: List<LineKind> }
+  claim @kinds == @lines.map(kind_of)
+
+pub fn TypedLines.new(text: Str) -> TypedLines {
+  claim result.lines == lines_of(text)
+
+  lines = lines_of(text)
+  TypedLines { kinds: lines.map(kind_of), lines }
+}
+
+// The part of a line that's read as a lyric, if any is.
+fn TypedLines.lyric_on(self, number: Size) -> Str {
+  match @kinds[number] {
+    :lyric => @lines[number]
+    :heading(heading) => @lines[number][heading.end..]
+    else => ""
+  }
+}
+
+pub fn TypedLines.has_music_on(self, number: Size) -> Bool {
+  read_runs(@lyric_on(number), number).any(run => run.has_music())
+}
+
+pub fn TypedLines.first_chord_line(self) -> Size? {
+  for number in 0..@lines.size {
+    if has_chord(@lyric_on(number)) { return number }
+  }
+
+  none
 }

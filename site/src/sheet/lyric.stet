@@ -27,6 +27,8 @@ pub fn Bracket.chord(self) -> Chord? {
 
 pub fn Run.chord(self) -> Chord? { (try @bracket).chord() }
 
+pub fn Run.has_music(self) -> Bool { @chord() is not none or not @text.is_blank() }
+
 pub fn Run.byte_count(self) -> Int {
   bracket = @bracket else return @text.size
   bracket.span.end - bracket.span.start + @text.size
@@ -123,6 +125,13 @@ pub fn read_runs(text: Str, line: Size, from: Size = 0) -> List<Run> {
 }
 
 fn Run.is_empty(self) -> Bool { @bracket is none and @text.is_empty() }
+
+// This stops at the first chord, since the whole lyric will be read again.
+pub fn has_chord(lyric: Str) -> Bool {
+  lyric.has(']')
+    and lyric.split_inclusive(']')
+      .any(part => read_runs(part, 0).any(run => run.chord() is not none))
+}
 
 pub fn read_sign(text: Str) -> Sign {
   inside = text.trim().strip_prefix("(")?.strip_suffix(")")

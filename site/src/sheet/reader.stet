@@ -1,27 +1,18 @@
 // Reads a song's text, which is ChordPro with plainer headings allowed. Any text can be read: what
 // isn't understood becomes a problem to show to its writer.
-import ../guitar/shape { CapoFret, describe_capo, highest_capo }
-import ../music/keys { SongKey }
-import ./directive { CapoLine, Directive, KeyLine, Wording, read_directive }
+import ./directive { Directive }
 import ./heading { FenceKind, Heading, fenced_heading }
-import ./line_kind { kind_of, lines_of }
+import ./key_and_capo { Rulings, rule_on }
+import ./line_kind { LineKind, TypedLines, kind_of, lines_of }
 import ./lyric { Span, read_runs }
-import ./song { Change, Line, Problem, Section, Song }
-
-// The key of a capo line's shapes, and the one that the capo raises them to.
-data Shapes { held: SongKey, heard: SongKey }
+import ./song { Line, Problem, Section, Song }
 
 // A sheet could otherwise grow with the square of its text, until the page couldn't open.
 const most_repeated_bytes = 100_000
 
-const unreadable_key = "Give the key as a name such as G, Bb or F#m."
-
 type Reader {
-  // The text's lines.
-  typed: [Str],
-  // These are found beforehand, since a line that has to agree with them may come first.
-  capo: CapoFret,
-  shapes: Shapes?,
+  typed: read TypedLines,
+  rulings: Rulings,
   song: Song = Song {},
   section: Section = Section {},
   // The line that's being read, and the one that began the section.
@@ -33,14 +24,12 @@ type Reader {
   is_fenced: Bool = false,
   // That directive's kind, if it had no label, until a heading under it gives one.
   unlabelled_kind: FenceKind? = none,
-  key_wording: Wording = :braces,
-  has_capo: Bool = false,
   repeated_bytes: Int = 0,
 }
   claim @repeated_bytes == bytes_repeated_in(@song.sections)
   claim repeats_are_right(@song.sections) and not @section.is_repeat
-  claim every section in @song.sections { are_in_place(section.lines, @typed) }
-  claim are_in_place(@section.lines, @typed)
+  claim every section in @song.sections { are_in_place(section.lines, @typed.lines) }
+  claim are_in_place(@section.lines, @typed.lines)
 
 spec fn repeats_are_right(sections: [Section]) -> Bool {
   every at, section in sections { is_right_after(section, sections[..at]) }
@@ -112,12 +101,6 @@ spec fn Reader.music(self) -> [Line] {
   music_outside_repeats(@song.sections) + music_in(@section.lines)
 }
 
-// A line of the text adds no change but its own.
-spec fn has_only_added(changes: [Change], before: [Change], line: Size) -> Bool {
-  changes == before
-    or (changes.last() is some(last) and last.line == line and changes == before + [last])
-}
-
 pub fn read_song(text: Str) -> Song {
   // Outside its repeats, the sheet has each line of words or chords once, and in order.
   claim music_outside_repeats(result.sections) == music_typed(lines_of(text), lines_of(text).size)
@@ -125,72 +108,32 @@ pub fn read_song(text: Str) -> Song {
   claim result.has_ordered_changes()
   claim every section in result.sections { are_in_place(section.lines, lines_of(text)) }
 
-  lines = lines_of(text)
-  (capo, shapes) = find_capo(lines)
-  var reader = Reader { typed: lines, capo, shapes }
-  for index, line in lines {
-    invariant reader.typed == lines and reader.music() == music_typed(lines, index)
-    invariant reader.song.has_ordered_changes()
-    invariant every change in reader.song.changes { change.line < index }
+  typed = TypedLines(text)
+  var reader = Reader { rulings: rule_on(typed), typed }
+  for index, line in typed.lines {
+    invariant reader.typed == typed and reader.music() == music_typed(typed.lines, index)
 
     reader.span = Span { line: index, start: 0, end: line.size }
-    reader.read_line(line.trim_end())
+    reader.read_line(line.trim_end(), typed.kinds[index])
   }
 
   reader.end_section()
-  reader.settle_key()
-  reader.song
+  var song = take reader.song
+  reader.rulings.settle(edit song)
+  song
 }
 
-// Only the first capo line that has a fret of ours counts.
-fn find_capo(lines: [Str]) -> (CapoFret, Shapes?) {
-  for line in lines {
-    if read_directive(line) is some(:capo(capo)) and capo.fret is some(fret) {
-      return (fret, capo.shape_key.map(held => Shapes { held, heard: held.moved(fret) }))
-    }
-  }
-
-  (0, none)
-}
-
-// The typed chords are in the key that's in braces, or else in that of the capo line's shapes.
-fn Reader.settle_key(edit self) {
-  if @song.given_key is not none and @key_wording is :braces { return }
-  if @shapes is some(shapes) {
-    // It's the key line that says whether the key is called F♯ or G♭.
-    @song.is_key_sounding = @song.given_key is some(named) and named.sounds_like(shapes.heard)
-    if not @song.is_key_sounding { @song.given_key = shapes.held }
-  } else {
-    @song.is_key_sounding = names_sounding_key(@song, @key_wording)
-  }
-}
-
-// Some charts name the key of their shapes, and others the key that the capo raises those to. So
-// the chords decide.
-fn names_sounding_key(song: Song, wording: Wording) -> Bool {
-  if song.given_capo == 0 { return false }
-  named = song.given_key else return false
-  lowered = named.moved(-song.given_capo)
-  chords = song.opening_chords()
-  in_named = chords.count(chord => chord.fits(named))
-  in_lowered = chords.count(chord => chord.fits(lowered))
-  if in_lowered == in_named { wording is :key_of } else { in_lowered > in_named }
-}
-
-fn Reader.read_line(edit self, line: Str) {
-  proved require @span.line < @typed.size and line == @typed[@span.line].trim_end()
+fn Reader.read_line(edit self, line: Str, kind: LineKind) {
+  proved require @span.line < @typed.lines.size and line == @typed.lines[@span.line].trim_end()
+  proved require kind == @typed.kinds[@span.line]
   claim @typed == old @typed
-  claim @music() == old @music() + music_on(@typed[old @span.line], old @span.line)
-  claim has_only_added(@song.changes, old @song.changes, old @span.line)
+  claim @music() == old @music() + music_on(@typed.lines[old @span.line], old @span.line)
 
-  match kind_of(line) {
+  match kind {
     :blank => @read_blank_line()
     :note => {}
     :directive(directive) => {
-      if @is_under_heading() and @is_aside(directive, @is_below_key(), @has_capo) {
-        @line_under_heading += 1
-      }
-
+      if @is_under_heading() and @is_aside(@span.line) { @line_under_heading += 1 }
       @obey(directive)
       @report_chords_in(line)
     }
@@ -227,44 +170,26 @@ fn Reader.is_waiting(self) -> Bool {
 }
 
 // The sections are just what they'd be without an aside, so rewriting is free to move one.
-fn Reader.is_aside(self, directive: Directive, is_below_key: Bool, has_capo: Bool) -> Bool {
-  match directive {
-    :song_key(line) if @is_placed_to_change(line, is_below_key) =>
-      read_change(line, 0, @capo) is not none
-    :song_key(line) => line.wording is not :key_change
-      and not is_below_key
-      and line.named is some(named)
-      and @shapes_against(named, line.wording) is none
-    :capo(line) => not has_capo and line.fret is not none
-    :definition(_) => true
+fn Reader.is_aside(self, number: Size) -> Bool {
+  match @typed.kinds[number] {
+    :directive(:song_key(_) | :capo(_)) => @rulings.why_ignored(number) is none
+    :directive(:definition(_)) => true
     else => false
   }
 }
 
 // Looks past blank lines and asides.
 fn Reader.has_music_next(self) -> Bool {
-  var is_below_key = @is_below_key(), has_capo = @has_capo
-  for line in @typed[@span.line..] {
-    match kind_of(line) {
-      :blank => {}
-      :directive(directive) if @is_aside(directive, is_below_key, has_capo) => {
-        if directive is :song_key(_) { is_below_key = true }
-        if directive is :capo(_) { has_capo = true }
-      }
-      :lyric => return has_music_from(line, 0)
-      else => return false
-    }
+  for number in @span.line..@typed.kinds.size {
+    if @typed.kinds[number] is :blank or @is_aside(number) { continue }
+    return @typed.kinds[number] is :lyric and @typed.has_music_on(number)
   }
 
   false
 }
 
-fn has_music_from(line: Str, from: Size) -> Bool {
-  Line.lyric(read_runs(line, 0, from: from), 0).has_music()
-}
-
 fn Reader.read_lyric(edit self, line: Str, from: Size) {
-  proved require @span.line < @typed.size and line == @typed[@span.line].trim_end()
+  proved require @span.line < @typed.lines.size and line == @typed.lines[@span.line].trim_end()
   claim @typed == old @typed
   claim @music()
     == old @music()
@@ -281,10 +206,6 @@ fn Reader.read_lyric(edit self, line: Str, from: Size) {
     @report_line("A bracket is missing its partner.")
   }
 
-  if @song.first_chord_line is none and runs.any(run => run.chord() is not none) {
-    @song.first_chord_line = @span.line
-  }
-
   @section.lines.push(:lyric(runs, @span.line))
 }
 
@@ -298,16 +219,13 @@ fn Reader.report_chords_in(edit self, directive: Str) {
 
 fn Reader.obey(edit self, directive: Directive) {
   claim @music() == old @music()
-  claim has_only_added(@song.changes, old @song.changes, old @span.line)
 
   match directive {
     :title(title) => @song.title = title
     :artist(artist) => @song.artist = artist
-    :song_key(line) if @is_placed_to_change(line, @is_below_key()) => @change_key(line)
-    :song_key(line) if line.wording is :key_change =>
-      @report_line("There's no chord above this change, so it's ignored.")
-    :song_key(line) => @read_key(line)
-    :capo(line) => @read_capo(line)
+    :song_key(_) | :capo(_) => if @rulings.why_ignored(@span.line) is some(reason) {
+      @report_line(reason)
+    }
     :definition(definition) => @define(definition)
     :time(time) => @song.details.push("{time} time")
     :tempo(tempo) => @song.details.push("Tempo {tempo}")
@@ -319,73 +237,6 @@ fn Reader.obey(edit self, directive: Directive) {
       @end_section()
     }
     :unknown(name) => @report_line("“\{{name}}” isn't understood, so it's left off the sheet.")
-  }
-}
-
-fn Reader.read_key(edit self, line: KeyLine) {
-  if @song.given_key is not none {
-    @report_line("The song already has a key, so this one is ignored.")
-    return
-  }
-
-  named = line.named else {
-    @report_line(unreadable_key)
-    return
-  }
-
-  if @shapes_against(named, line.wording) is some(shapes) {
-    (held, heard) = (shapes.held.name(), shapes.heard.name())
-    @report_line("The capo line's {held} shapes sound in {heard}, so this key is ignored.")
-    return
-  }
-
-  @song.given_key = named
-  @key_wording = line.wording
-}
-
-// The capo line's shapes, if they overrule a key line.
-fn Reader.shapes_against(self, named: SongKey, wording: Wording) -> Shapes? {
-  shapes = try @shapes
-  is_agreed = named.sounds_like(shapes.held) or named.sounds_like(shapes.heard)
-  if wording is :braces or is_agreed { none } else { shapes }
-}
-
-fn Reader.is_below_key(self) -> Bool { @song.given_key is not none or not @song.changes.is_empty() }
-
-// The song's first key line gives its opening key, even below a chord.
-fn Reader.is_placed_to_change(self, line: KeyLine, is_below_key: Bool) -> Bool {
-  @song.first_chord_line is not none and (line.wording is :key_change or is_below_key)
-}
-
-// What a directive says if it's placed to change the key.
-pub fn read_change(typed: KeyLine, line: Size, capo: CapoFret) -> Change? {
-  named = try typed.named
-  is_bare = typed.wording is not :braces
-  shapes = typed.shape_key else return Change { line, given_key: named, is_bare }
-  if not shapes.moved(capo).sounds_like(named) { return none }
-  Change { line, given_key: shapes, is_bare: false }
-}
-
-fn Reader.change_key(edit self, line: KeyLine) {
-  if read_change(line, @span.line, @capo) is some(change) {
-    @song.changes.push(change)
-  } else if line.shape_key is some(shapes) {
-    capo = describe_capo(@capo)
-    (held, heard) = (shapes.name(), shapes.moved(@capo).name())
-    @report_line("The text has {capo}, so {held} shapes sound in {heard}. This change is ignored.")
-  } else {
-    @report_line(unreadable_key)
-  }
-}
-
-fn Reader.read_capo(edit self, line: CapoLine) {
-  if @has_capo {
-    @report_line("The song already has a capo, so this one is ignored.")
-  } else if line.fret is some(fret) {
-    @song.given_capo = fret
-    @has_capo = true
-  } else {
-    @report_line("Give the capo as a fret from 0 to {highest_capo}.")
   }
 }
 
@@ -472,12 +323,11 @@ fn Reader.end_section(edit self) {
 // Whether the directive that began the section is closed, with words or chords on the way.
 fn Reader.has_music_before_closing(self) -> Bool {
   var has_music = false
-  for line in @typed[@heading_span.line + 1..] {
-    match kind_of(line) {
+  for number in @heading_span.line + 1..@typed.kinds.size {
+    match @typed.kinds[number] {
       :directive(:closing) => return has_music
       :directive(:opening(_, _)) => return false
-      :heading(heading) if has_music_from(line, heading.end) => has_music = true
-      :lyric if has_music_from(line, 0) => has_music = true
+      _ if @typed.has_music_on(number) => has_music = true
       else => {}
     }
   }

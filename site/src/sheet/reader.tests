@@ -1,3 +1,5 @@
+import ../guitar/shape { CapoFret }
+import ../music/keys { SongKey }
 import ./playing { distinct_chords, play, played_chords }
 
 // Each section's label and words, with a star on a repeat.

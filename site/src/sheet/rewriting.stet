@@ -1,13 +1,13 @@
 // Rewrites a song's text to have the chords that its sheet shows.
 import ../guitar/arrangement { Arrangement }
-import ../guitar/shape { CapoFret }
 import ../music/keys { SongKey }
 import ../music/note { to_ascii }
 import ../music/passage { Passage, PlayedChord }
-import ./directive { KeyLine, read_directive }
+import ./directive { read_directive }
+import ./key_and_capo { would_change_key, would_give_capo }
 import ./line_kind { kind_of, lines_of }
 import ./lyric { Run, Sign, read_runs }
-import ./reader { read_change, read_song }
+import ./reader { read_song }
 import ./song { Song }
 
 pub fn write_arrangement(text: Str, arrangement: Arrangement) -> Text {
@@ -56,6 +56,7 @@ fn kept_lines(text: Str, arrangement: Arrangement) -> List<Text> {
 }
 
 fn numbers_to_keep(text: Str, song: Song) -> List<Size> {
+  proved require song == read_song(text)
   claim every number in result { number < lines_of(text).size }
   claim every i in 1..result.size { result[i - 1] < result[i] }
   claim every number, line in lines_of(text) {
@@ -63,14 +64,11 @@ fn numbers_to_keep(text: Str, song: Song) -> List<Size> {
       == (not is_setting(line) or song.has_change_on(number) or song.has_problem_on(number))
   }
 
-  lines = lines_of(text)
   var numbers = List<Size>()
-  for number, line in lines {
+  for number in 0..lines_of(text).size {
     invariant every kept in numbers { kept < number }
 
-    if not is_setting(line) or song.has_change_on(number) or song.has_problem_on(number) {
-      numbers.push(number)
-    }
+    if not song.has_setting_on(number) { numbers.push(number) }
   }
 
   numbers
@@ -99,13 +97,6 @@ fn rewrite_line(line: Str, number: Size, song: Song, arrangement: Arrangement) -
       "# {line}"
     else => line
   }
-}
-
-// The new text has its key line at the top, and may have another capo.
-fn would_change_key(typed: KeyLine, number: Size, song: Song, capo: CapoFret) -> Bool {
-  song.first_chord_line is some(first)
-    and first < number
-    and read_change(typed, number, capo) is not none
 }
 
 spec fn is_respelled(
@@ -162,7 +153,7 @@ fn is_setting(line: Str) -> Bool {
 }
 
 fn could_set_capo(line: Str) -> Bool {
-  read_directive(line) is some(:capo(_)) and read_song(line).problems.is_empty()
+  read_directive(line) is some(:capo(typed)) and would_give_capo(typed)
 }
 
 fn is_title(line: Str) -> Bool { read_directive(line) is some(:title(_) | :artist(_)) }

@@ -34,6 +34,9 @@ pub data Song {
   is_key_sounding: Bool = false,
   // The text's chords are shapes to hold with a capo on this fret.
   given_capo: CapoFret = 0,
+  // The lines that were obeyed as its opening key and as its capo.
+  key_line: Size? = none,
+  capo_line: Size? = none,
   // These are in the order of their lines, and all below the first chord.
   changes: List<Change> = [],
   first_chord_line: Size? = none,
@@ -47,6 +50,8 @@ pub data Song {
 pub fn Song.name(self) -> Text {
   if @title.is_empty() { "Untitled song" } else { @title }
 }
+
+pub fn Song.has_setting_on(self, line: Size) -> Bool { @key_line == line or @capo_line == line }
 
 pub fn Song.has_problem_on(self, line: Size) -> Bool {
   @problems.any(problem => problem.span.line == line)
@@ -63,9 +68,7 @@ pub fn Line.has_chord(self) -> Bool {
 }
 
 // Comments and cues alone don't make a section, and may go with a repeat.
-pub fn Line.has_music(self) -> Bool {
-  self is :lyric(runs, _) and runs.any(run => run.chord() is not none or not run.text.is_blank())
-}
+pub fn Line.has_music(self) -> Bool { self is :lyric(runs, _) and runs.any(run => run.has_music()) }
 
 pub fn Section.has_music(self) -> Bool { @lines.any(line => line.has_music()) }
 

@@ -1,0 +1,154 @@
+// Decides which of a text's key lines and capo lines are obeyed, and what they mean. The reader and
+// the rewriting both go by what's decided here.
+import ../guitar/shape { CapoFret, describe_capo, highest_capo }
+import ../music/keys { SongKey }
+import ./directive { CapoLine, KeyLine, Wording }
+import ./line_kind { TypedLines }
+import ./song { Change, Song }
+
+data GivenKey { line: Size, named: SongKey, wording: Wording }
+data GivenCapo { line: Size, fret: CapoFret, shape_key: SongKey? }
+
+// Why a line isn't obeyed, in words for its writer.
+data Ignored { reason: Text }
+
+const unreadable_key = "Give the key as a name such as G, Bb or F#m."
+
+// Each key line or capo line gives the capo, gives the opening key, is a change, or is ignored.
+pub type Rulings {
+  first_chord_line: Size?,
+  capo: GivenCapo? = none,
+  opening: GivenKey? = none,
+  changes: List<Change> = [],
+  // By the number of the line that's ignored.
+  reasons: Map<Size, Text> = Map(),
+}
+
+pub fn rule_on(typed: TypedLines) -> Rulings {
+  var rulings = Rulings { first_chord_line: typed.first_chord_line() }
+
+  // The capo is first, since a key line above it may have to agree with it.
+  for number, kind in typed.kinds {
+    :directive(:capo(line)) = kind else continue
+    rulings.obey_capo(line, number) catch ignored { rulings.reasons[number] = ignored.reason }
+  }
+
+  for number, kind in typed.kinds {
+    :directive(:song_key(line)) = kind else continue
+    rulings.obey_key(line, number) catch ignored { rulings.reasons[number] = ignored.reason }
+  }
+
+  rulings
+}
+
+// This is none for a key line or a capo line that's obeyed.
+pub fn Rulings.why_ignored(self, number: Size) -> Text? { @reasons.get(number) }
+
+fn Rulings.fret(self) -> CapoFret { @capo?.fret else 0 }
+
+fn Rulings.obey_capo(edit self, line: CapoLine, number: Size) {
+  if @capo is not none {
+    fail Ignored { reason: "The song already has a capo, so this one is ignored." }
+  }
+
+  @capo = capo_given_by(line, number)
+}
+
+fn capo_given_by(line: CapoLine, number: Size) -> GivenCapo {
+  fret = line.fret else fail Ignored { reason: "Give the capo as a fret from 0 to {highest_capo}." }
+  GivenCapo { line: number, fret, shape_key: line.shape_key }
+}
+
+// The song's first key line gives its opening key, even below a chord.
+fn Rulings.obey_key(edit self, line: KeyLine, number: Size) {
+  is_first = line.wording is not :key_change and @opening is none and @changes.is_empty()
+  if is_first {
+    @opening = opening_given_by(line, number, @capo)
+  } else {
+    @changes.push(change_given_by(line, number, @first_chord_line, @fret()))
+  }
+}
+
+// Without braces, it has to name the key of any shapes in the capo line, or the one they sound in.
+fn opening_given_by(line: KeyLine, number: Size, capo: GivenCapo?) -> GivenKey {
+  named = line.named else fail Ignored { reason: unreadable_key }
+  if line.wording is not :braces and capo is some(given) and given.shape_key is some(held) {
+    heard = held.moved(given.fret)
+    if not named.sounds_like(held) and not named.sounds_like(heard) {
+      fail Ignored {
+        reason: "The capo line's {held.name()} shapes sound in {heard.name()}, so this key is ignored.",
+      }
+    }
+  }
+
+  GivenKey { line: number, named, wording: line.wording }
+}
+
+// Any other key line is a change, if it's below a chord and any shapes in it agree with the capo.
+fn change_given_by(line: KeyLine, number: Size, first_chord_line: Size?, fret: CapoFret) -> Change {
+  is_below_chord = first_chord_line is some(first) and first < number
+  if not is_below_chord and line.wording is :key_change {
+    fail Ignored { reason: "There's no chord above this change, so it's ignored." }
+  }
+
+  if not is_below_chord {
+    fail Ignored { reason: "The song already has a key, so this one is ignored." }
+  }
+
+  named = line.named else fail Ignored { reason: unreadable_key }
+  held = line.shape_key
+    else return Change { line: number, given_key: named, is_bare: line.wording is not :braces }
+  heard = held.moved(fret)
+  if not heard.sounds_like(named) {
+    sounding = "{held.name()} shapes sound in {heard.name()}"
+    fail Ignored {
+      reason: "The text has {describe_capo(fret)}, so {sounding}. This change is ignored.",
+    }
+  }
+
+  Change { line: number, given_key: held, is_bare: false }
+}
+
+// Whether this line would be obeyed, if it were the first of its kind.
+pub fn would_give_capo(line: CapoLine) -> Bool {
+  _ = capo_given_by(line, 0) catch _ { return false }
+  true
+}
+
+// Whether this line of a song would be obeyed, if the song had a key line at its top and this capo.
+pub fn would_change_key(line: KeyLine, number: Size, song: Song, fret: CapoFret) -> Bool {
+  _ = change_given_by(line, number, song.first_chord_line, fret) catch _ { return false }
+  true
+}
+
+// Gives a song its keys and its capo. It has to have its sections, since their chords may decide
+// which key its key line names.
+pub fn Rulings.settle(take self, edit song: Song) {
+  song.first_chord_line = @first_chord_line
+  song.key_line = @opening?.line
+  song.capo_line = @capo?.line
+  song.given_capo = @fret()
+  song.changes = replace(edit @changes, [])
+  song.given_key = @opening?.named
+
+  // The typed chords are in the key that's in braces, or else in that of the capo line's shapes.
+  if @opening?.wording is some(:braces) { return }
+  if @capo?.shape_key is some(held) {
+    // It's the key line that says whether the key is called F♯ or G♭.
+    song.is_key_sounding = @opening?.named.sounds_like(held.moved(@fret())) else false
+    if not song.is_key_sounding { song.given_key = held }
+  } else if @opening is some(opening) {
+    song.is_key_sounding = names_sounding_key(opening, song)
+  }
+}
+
+// Some charts name the key of their shapes, and others the key that the capo raises those to. So
+// the chords decide.
+fn names_sounding_key(given: GivenKey, song: Song) -> Bool {
+  if song.given_capo == 0 { return false }
+  lowered = given.named.moved(-song.given_capo)
+  chords = song.opening_chords()
+  in_named = chords.count(chord => chord.fits(given.named))
+  in_lowered = chords.count(chord => chord.fits(lowered))
+  if in_lowered == in_named { given.wording is :key_of } else { in_lowered > in_named }
+}
