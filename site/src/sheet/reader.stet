@@ -5,15 +5,14 @@ import ./heading { FenceKind, Heading, fenced_heading }
 import ./key_and_capo { Rulings, rule_on }
 import ./line_kind { LineKind, TypedLines, kind_of, lines_of }
 import ./lyric { Span, read_runs }
+import ./repeats { Sections, repeats_are_right }
 import ./song { Line, Problem, Section, Song }
-
-// A sheet could otherwise grow with the square of its text, until the page couldn't open.
-const most_repeated_bytes = 100_000
 
 type Reader {
   typed: read TypedLines,
   rulings: Rulings,
   song: Song = Song {},
+  finished: Sections = Sections(),
   section: Section = Section {},
   // The line that's being read, and the one that began the section.
   span: Span = Span { line: 0, start: 0, end: 0 },
@@ -24,45 +23,10 @@ type Reader {
   is_fenced: Bool = false,
   // That directive's kind, if it had no label, until a heading under it gives one.
   unlabelled_kind: FenceKind? = none,
-  repeated_bytes: Int = 0,
 }
-  claim @repeated_bytes == bytes_repeated_in(@song.sections)
-  claim repeats_are_right(@song.sections) and not @section.is_repeat
-  claim every section in @song.sections { are_in_place(section.lines, @typed.lines) }
+  claim not @section.is_repeat
+  claim every section in @finished.all { are_in_place(section.lines, @typed.lines) }
   claim are_in_place(@section.lines, @typed.lines)
-
-spec fn repeats_are_right(sections: [Section]) -> Bool {
-  every at, section in sections { is_right_after(section, sections[..at]) }
-}
-
-// A repeat ends with all the lines of an earlier section, after any comments and cues of its own.
-// And a heading is never left empty if there's one with its name to repeat, and room to repeat it.
-spec fn is_right_after(section: Section, earlier: [Section]) -> Bool {
-  heading = section.heading
-  if section.is_repeat {
-    return any taken, source in earlier {
-      has_lines_of(section, source) and is_right_choice(taken, earlier, heading)
-    }
-  }
-
-  section.has_music()
-    or heading.label.is_empty()
-    or is_right_choice(none, earlier, heading)
-    or bytes_repeated_in(earlier) > 100_000
-}
-
-spec fn bytes_repeated_in(sections: [Section]) -> Int {
-  sections.sum(section => if section.is_repeat { section.byte_count() } else { 0 })
-}
-
-spec fn has_lines_of(repeat: Section, source: Section) -> Bool {
-  own = repeat.lines.size - source.lines.size
-  source.has_music()
-    and not source.is_repeat
-    and own >= 0
-    and repeat.lines[own..] == source.lines
-    and every at in 0..own { not repeat.lines[at].has_music() }
-}
 
 // Each bracket's span leads to where it was typed.
 spec fn are_in_place(shown: [Line], typed: [Str]) -> Bool {
@@ -98,7 +62,7 @@ spec fn music_outside_repeats(sections: [Section]) -> [Line] {
 spec fn music_in(lines: [Line]) -> [Line] { lines.filter(line => line.has_music()) }
 
 spec fn Reader.music(self) -> [Line] {
-  music_outside_repeats(@song.sections) + music_in(@section.lines)
+  music_outside_repeats(@finished.all) + music_in(@section.lines)
 }
 
 pub fn read_song(text: Str) -> Song {
@@ -119,6 +83,7 @@ pub fn read_song(text: Str) -> Song {
 
   reader.end_section()
   var song = take reader.song
+  song.sections = reader.finished.into_list()
   reader.rulings.settle(edit song)
   song
 }
@@ -161,11 +126,11 @@ fn Reader.is_under_heading(self) -> Bool {
 // that it would repeat was typed in that way too.
 fn Reader.is_waiting(self) -> Bool {
   if @section.has_music() { return false }
-  earlier = @earlier_section() else return true
+  earlier = @finished.source_for(@section.heading) else return true
 
   // The first of the blank lines looks ahead for them all.
   @section.is_spaced
-    and @song.sections[earlier].is_spaced
+    and @finished.all[earlier].is_spaced
     and (not @is_under_heading() or @has_music_next())
 }
 
@@ -295,27 +260,14 @@ fn Reader.set_heading(edit self, heading: Heading) {
   @line_under_heading = @span.line + 1
 }
 
-// A heading with nothing under it repeats the latest section of that name.
 fn Reader.end_section(edit self) {
-  claim music_outside_repeats(@song.sections) == old @music() and @section.lines.is_empty()
+  claim music_outside_repeats(@finished.all) == old @music() and @section.lines.is_empty()
 
   if @is_fenced and not @section.has_music() and @has_music_before_closing() { @drop_heading() }
-  label = copy @section.heading.label
-  if not @section.has_music() and not label.is_empty() {
-    match @earlier_section() {
-      some(index) if @repeated_bytes <= most_repeated_bytes => {
-        @section.lines.extend(@song.sections[index].lines)
-        @section.is_repeat = true
-      }
-      some(_) => @report(@heading_span, "“{label}” isn't written out, since the sheet is too long.")
-      none =>
-        @report(@heading_span, "“{label}” has no lines, and there's no earlier one to repeat.")
-    }
+  if @finished.add(replace(edit @section, Section {})) is some(problem) {
+    @report(@heading_span, problem)
   }
 
-  finished = replace(edit @section, Section {})
-  if finished.is_repeat { @repeated_bytes += finished.byte_count() }
-  if not finished.lines.is_empty() or not label.is_empty() { @song.sections.push(finished) }
   @is_fenced = false
   @unlabelled_kind = none
 }
@@ -344,39 +296,6 @@ fn Reader.drop_heading(edit self) {
   if label.lower_ascii() != loose_name {
     @section.lines.insert(0, :comment(label, @section.heading_line))
   }
-}
-
-// A section that's typed out under just this name.
-spec fn is_namesake(section: Section, heading: Heading) -> Bool {
-  section.has_music() and not section.is_repeat and section.heading.name == heading.name
-}
-
-// A repeat never takes another section when an earlier one has exactly its name, and of several it
-// takes the latest. "Verse" alone begins a new verse.
-spec fn is_right_choice(choice: Int?, earlier: [Section], heading: Heading) -> Bool {
-  every i, section in earlier {
-    if is_namesake(section, heading) and not heading.is_new_verse() {
-      choice is some(taken) and i <= taken < earlier.size and is_namesake(earlier[taken], heading)
-    }
-  }
-}
-
-fn Reader.earlier_section(self) -> Size? {
-  claim is_right_choice(result, @song.sections, @section.heading)
-  claim if result is some(taken) {
-    taken < @song.sections.size and @song.sections[taken].can_be_repeated()
-  }
-
-  heading = @section.heading
-  if heading.is_new_verse() { return none }
-  exact = @song.sections.find_last_where(
-    earlier => earlier.heading.name == heading.name and earlier.can_be_repeated()
-  )
-
-  if exact is not none { return exact }
-  @song.sections.find_last_where(
-    earlier => heading.can_fall_back_on(earlier.heading) and earlier.can_be_repeated()
-  )
 }
 
 fn Reader.report(edit self, span: Span, message: Str) {
