@@ -1,32 +1,26 @@
 // Reads a song's text, which is ChordPro with plainer headings allowed. Any text can be read: what
 // isn't understood becomes a problem to show to its writer.
 import ./directive { Directive }
-import ./heading { FenceKind, Heading, fenced_heading }
+import ./heading { fenced_heading }
 import ./key_and_capo { Rulings, rule_on }
 import ./line_kind { LineKind, TypedLines, kind_of, lines_of }
 import ./lyric { Span, read_runs }
+import ./open_section { OpenSection, Opener }
 import ./repeats { Sections, repeats_are_right }
 import ./song { Line, Problem, Section, Song }
 
 type Reader {
   typed: read TypedLines,
   rulings: Rulings,
+  // It gets its sections, its keys and its capo at the end.
   song: Song = Song {},
   finished: Sections = Sections(),
-  section: Section = Section {},
-  // The line that's being read, and the one that began the section.
+  open: OpenSection = OpenSection(),
+  // The line that's being read.
   span: Span = Span { line: 0, start: 0, end: 0 },
-  heading_span: Span = Span { line: 0, start: 0, end: 0 },
-  // The line under the heading, not counting asides.
-  line_under_heading: Size = 0,
-  // A section that a directive began goes on past blank lines.
-  is_fenced: Bool = false,
-  // That directive's kind, if it had no label, until a heading under it gives one.
-  unlabelled_kind: FenceKind? = none,
 }
-  claim not @section.is_repeat
   claim every section in @finished.all { are_in_place(section.lines, @typed.lines) }
-  claim are_in_place(@section.lines, @typed.lines)
+  claim are_in_place(@open.section.lines, @typed.lines)
 
 // Each bracket's span leads to where it was typed.
 spec fn are_in_place(shown: [Line], typed: [Str]) -> Bool {
@@ -62,7 +56,7 @@ spec fn music_outside_repeats(sections: [Section]) -> [Line] {
 spec fn music_in(lines: [Line]) -> [Line] { lines.filter(line => line.has_music()) }
 
 spec fn Reader.music(self) -> [Line] {
-  music_outside_repeats(@finished.all) + music_in(@section.lines)
+  music_outside_repeats(@finished.all) + music_in(@open.section.lines)
 }
 
 pub fn read_song(text: Str) -> Song {
@@ -98,59 +92,16 @@ fn Reader.read_line(edit self, line: Str, kind: LineKind) {
     :blank => @read_blank_line()
     :note => {}
     :directive(directive) => {
-      if @is_under_heading() and @is_aside(@span.line) { @line_under_heading += 1 }
       @obey(directive)
       @report_chords_in(line)
     }
     :heading(heading) if heading.end < line.size => {
-      @begin_section(heading)
+      @begin_section(OpenSection.headed(heading, @opener_here()))
       @read_lyric(line, heading.end)
     }
-    :heading(heading) => @read_lone_heading(heading)
+    :heading(heading) => @begin_or_join(OpenSection.headed(heading, @opener_here()))
     :lyric => @read_lyric(line, 0)
   }
-}
-
-fn Reader.read_blank_line(edit self) {
-  claim @music() == old @music()
-
-  if @is_under_heading() and not @section.has_music() { @section.is_spaced = true }
-  if not @is_fenced and not @is_waiting() { @end_section() }
-}
-
-fn Reader.is_under_heading(self) -> Bool {
-  not @section.heading.label.is_empty() and @span.line == @line_under_heading
-}
-
-// A heading waits for its lines across blank ones if it has nothing to repeat, or if the section
-// that it would repeat was typed in that way too.
-fn Reader.is_waiting(self) -> Bool {
-  if @section.has_music() { return false }
-  earlier = @finished.source_for(@section.heading) else return true
-
-  // The first of the blank lines looks ahead for them all.
-  @section.is_spaced
-    and @finished.all[earlier].is_spaced
-    and (not @is_under_heading() or @has_music_next())
-}
-
-// The sections are just what they'd be without an aside, so rewriting is free to move one.
-fn Reader.is_aside(self, number: Size) -> Bool {
-  match @typed.kinds[number] {
-    :directive(:song_key(_) | :capo(_)) => @rulings.why_ignored(number) is none
-    :directive(:definition(_)) => true
-    else => false
-  }
-}
-
-// Looks past blank lines and asides.
-fn Reader.has_music_next(self) -> Bool {
-  for number in @span.line..@typed.kinds.size {
-    if @typed.kinds[number] is :blank or @is_aside(number) { continue }
-    return @typed.kinds[number] is :lyric and @typed.has_music_on(number)
-  }
-
-  false
 }
 
 fn Reader.read_lyric(edit self, line: Str, from: Size) {
@@ -171,7 +122,7 @@ fn Reader.read_lyric(edit self, line: Str, from: Size) {
     @report_line("A bracket is missing its partner.")
   }
 
-  @section.lines.push(:lyric(runs, @span.line))
+  @open.add(:lyric(runs, @span.line))
 }
 
 fn Reader.report_chords_in(edit self, directive: Str) {
@@ -194,11 +145,11 @@ fn Reader.obey(edit self, directive: Directive) {
     :definition(definition) => @define(definition)
     :time(time) => @song.details.push("{time} time")
     :tempo(tempo) => @song.details.push("Tempo {tempo}")
-    :comment(comment) => @section.lines.push(:comment(comment, @span.line))
-    :opening(kind, label) => @begin_fenced(kind, label)
+    :comment(comment) => @open.add(:comment(comment, @span.line))
+    :opening(kind, label) => @begin_or_join(OpenSection.fenced(kind, label, @opener_here()))
     :closing => @end_section()
     :repeat_chorus(label) => {
-      @begin_section(fenced_heading(:chorus, label))
+      @begin_section(OpenSection.headed(fenced_heading(:chorus, label), @opener_here()))
       @end_section()
     }
     :unknown(name) => @report_line("“\{{name}}” isn't understood, so it's left off the sheet.")
@@ -217,84 +168,73 @@ fn Reader.define(edit self, definition: Str) {
   }
 }
 
-// A heading of the same kind that's alone on the line above serves as the label.
-fn Reader.begin_fenced(edit self, kind: FenceKind, label: Str) {
+// A blank line ends a section, unless that's fenced in or is still waiting for its lines.
+fn Reader.read_blank_line(edit self) {
   claim @music() == old @music()
 
-  is_under_lone_heading = @is_under_heading() and not @is_fenced and @section.lines.is_empty()
-  if label.is_empty() and is_under_lone_heading and @section.heading.is_of_kind(kind) {
-    above = replace(edit @section, Section {})
-    @begin_section(fenced_heading(kind, above.heading.label))
-    @section.heading_line = above.heading_line
-  } else {
-    @begin_section(fenced_heading(kind, label))
-  }
-
-  @is_fenced = true
-  if label.is_empty() { @unlabelled_kind = kind }
+  @open.note_blank_line(@span.line)
+  if not @open.is_fenced() and not @is_waiting() { @end_section() }
 }
 
-// A heading that's alone just under an unlabelled directive of its own kind is its label.
-fn Reader.read_lone_heading(edit self, heading: Heading) {
-  claim @music() == old @music()
+// A heading waits for its lines across blank ones if it has nothing to repeat, or if the section
+// that it would repeat was typed in that way too.
+fn Reader.is_waiting(self) -> Bool {
+  section = @open.section
+  if section.has_music() { return false }
+  earlier = @finished.source_for(section.heading) else return true
 
-  if @unlabelled_kind is some(kind) and @is_under_heading() and heading.is_of_kind(kind) {
-    @set_heading(fenced_heading(kind, heading.label))
-    @unlabelled_kind = none
-  } else {
-    @begin_section(heading)
-  }
+  // The first of the blank lines looks ahead for them all.
+  section.is_spaced
+    and @finished.all[earlier].is_spaced
+    and (not @open.is_opened_just_above(@span.line) or @has_music_next())
 }
 
-fn Reader.begin_section(edit self, heading: Heading) {
-  claim @music() == old @music()
-
-  @end_section()
-  @set_heading(heading)
-}
-
-fn Reader.set_heading(edit self, heading: Heading) {
-  @section.heading = heading
-  @section.heading_line = @span.line
-  @heading_span = @span
-  @line_under_heading = @span.line + 1
-}
-
-fn Reader.end_section(edit self) {
-  claim music_outside_repeats(@finished.all) == old @music() and @section.lines.is_empty()
-
-  if @is_fenced and not @section.has_music() and @has_music_before_closing() { @drop_heading() }
-  if @finished.add(replace(edit @section, Section {})) is some(problem) {
-    @report(@heading_span, problem)
-  }
-
-  @is_fenced = false
-  @unlabelled_kind = none
-}
-
-// Whether the directive that began the section is closed, with words or chords on the way.
-fn Reader.has_music_before_closing(self) -> Bool {
-  var has_music = false
-  for number in @heading_span.line + 1..@typed.kinds.size {
-    match @typed.kinds[number] {
-      :directive(:closing) => return has_music
-      :directive(:opening(_, _)) => return false
-      _ if @typed.has_music_on(number) => has_music = true
-      else => {}
-    }
+// Looks past blank lines and asides.
+fn Reader.has_music_next(self) -> Bool {
+  for number in @span.line..@typed.kinds.size {
+    if @typed.kinds[number] is :blank or @is_aside(number) { continue }
+    return @typed.kinds[number] is :lyric and @typed.has_music_on(number)
   }
 
   false
 }
 
-// A directive whose words are all under later headings heads nothing, and so repeats nothing. If
-// its label says more than its kind, that stays as a comment.
-fn Reader.drop_heading(edit self) {
+// The sections are just what they'd be without an aside, so rewriting is free to move one.
+fn Reader.is_aside(self, number: Size) -> Bool {
+  match @typed.kinds[number] {
+    :directive(:song_key(_) | :capo(_)) => @rulings.why_ignored(number) is none
+    :directive(:definition(_)) => true
+    else => false
+  }
+}
+
+fn Reader.opener_here(self) -> Opener {
+  var line_under = @span.line + 1
+  while line_under < @typed.kinds.size and @is_aside(line_under) { line_under += 1 }
+
+  Opener { span: @span, line_under }
+}
+
+fn Reader.begin_or_join(edit self, take next: OpenSection) {
   claim @music() == old @music()
 
-  Heading { label, loose_name, .. } = replace(edit @section.heading, Heading {})
-  if label.lower_ascii() != loose_name {
-    @section.lines.insert(0, :comment(label, @section.heading_line))
+  if @open.joined_with(next) is some(joined) { @open = joined } else { @begin_section(next) }
+}
+
+fn Reader.begin_section(edit self, take next: OpenSection) {
+  claim @music() == old @music()
+
+  @end_section()
+  @open = next
+}
+
+fn Reader.end_section(edit self) {
+  claim music_outside_repeats(@finished.all) == old @music() and @open.section.lines.is_empty()
+
+  ended = replace(edit @open, OpenSection())
+  span = ended.opener?.span
+  if @finished.add(ended.close(@typed)) is some(problem) {
+    @report(span else panic("only a heading asks for a repeat"), problem)
   }
 }
 
