@@ -3,6 +3,29 @@
 // listed.
 import ./note { Pitch }
 
+// The notes that a chord may have, by how far each is above its root. The signs are those that can
+// stand for a tone in a name, or imply it, as 13 does a ninth. Sevenths are stricter.
+table Tone      | semitones: Pitch | signs: Str {
+  root          | 0                | ""
+  flat_second   | 1                | "b2 -2 b9 -9 alt"
+  second        | 2                | "2 9 11 13"
+  minor_third   | 3                | "#2 +2 b3 #9 +9 9+ alt"
+  major_third   | 4                | "add3"
+  fourth        | 5                | "sus 4 11 13"
+  flat_fifth    | 6                | "#4 +4 b5 -5 5- #11 +11 11+ dim ° o7 ø alt"
+  fifth         | 7                | ""
+  sharp_fifth   | 8                | "#5 + aug b6 -6 b13 -13 alt"
+  sixth         | 9                | "6 13"
+  flat_seventh  | 10               | ""
+  major_seventh | 11               | ""
+}
+
+fn Tone.at(semitones: Pitch) -> Tone {
+  claim result.semitones == semitones
+
+  Tone.all[semitones]
+}
+
 // The tones are semitones above the root. Guitarists often leave the fifth out of larger chords.
 pub table Quality | suffixes: Str           | needed_tones: [Pitch] | may_add_fifth: Bool {
   major           | "|maj|M"                | [0, 4, 7]             | false
@@ -25,7 +48,7 @@ pub table Quality | suffixes: Str           | needed_tones: [Pitch] | may_add_fi
 }
 
 pub fn Quality.allows(self, tone: Pitch) -> Bool {
-  @needed_tones.has(tone) or (@may_add_fifth and tone == 7)
+  @needed_tones.has(tone) or (@may_add_fifth and tone == Tone.fifth.semitones)
 }
 
 const qualities_by_suffix = index_qualities()
@@ -48,7 +71,7 @@ pub fn kind_named(suffix: Str) -> Kind {
   if quality_of(suffix) is some(quality) { :known(quality) } else { :other(suffix) }
 }
 
-const root_alone: [Pitch] = [0]
+const root_alone: [Pitch] = [Tone.root.semitones]
 
 // Names such as C2 and G13 are used loosely, and don't say which notes may be left out.
 pub fn Kind.needed_tones(self) -> [Pitch] {
@@ -60,50 +83,6 @@ pub fn Kind.allows(self, tone: Pitch) -> Bool {
     :known(quality) => quality.allows(tone)
     :other(suffix) => could_have(suffix, tone)
   }
-}
-
-fn could_have(suffix: Str, tone: Pitch) -> Bool {
-  third = if has_minor_third(suffix.trim_prefix("(")) { 3 } else { 4 }
-  tone is 0 | 7 or tone == third or has_any(suffix, signs_for(tone)) or is_seventh_of(suffix, tone)
-}
-
-fn has_any(suffix: Str, wanted: Str) -> Bool {
-  wanted.words().list().any(sign => suffix.contains(sign))
-}
-
-fn is_seventh_of(suffix: Str, tone: Pitch) -> Bool {
-  short = suffix.replace("maj", "M").replace("Maj", "M").replace("(M", "M").replace("(m", "m")
-  if not has_seventh(short) { return false }
-  (is_major, is_diminished) = (has_any(short, "M Δ #7"), has_any(short, "dim ° o7"))
-  match tone {
-    9 => if is_major { has_any(short, "dim7 °7 o7") } else { is_diminished }
-    10 => short.contains("b7") or not (is_major or is_diminished)
-
-    // Some write a major seventh as +7 or 7+, though others mean a sharp fifth by that.
-    11 => is_major or (has_any(short, "+7 7+") and not has_any(short, "7+5 7+9 7+11"))
-    else => false
-  }
-}
-
-// A 9, 11 or 13 brings a seventh with it, unless it's only added, as in add9, (9) or 6/9.
-fn has_seventh(short: Str) -> Bool {
-  if has_any(short.replace("(", ""), "no7 omit7") { return false }
-  var stem = short
-  for sign in "add no omit ( 6 /".words() { stem = stem.cut_text(sign).0 }
-  has_any(short, "7 Δ ø alt mM") or has_any(stem, "9 11 13")
-}
-
-// The signs that can stand for a tone, or imply it, as 13 does a ninth. Sevenths are stricter.
-table signs_for(tone: Pitch) -> Str {
-  0 or 7 or 10 or 11 => ""
-  1                  => "b2 -2 b9 -9 alt"
-  2                  => "2 9 11 13"
-  3                  => "#2 +2 b3 #9 +9 9+ alt"
-  4                  => "add3"
-  5                  => "sus 4 11 13"
-  6                  => "#4 +4 b5 -5 5- #11 +11 11+ dim ° o7 ø alt"
-  8                  => "#5 + aug b6 -6 b13 -13 alt"
-  9                  => "6 13"
 }
 
 // Where one sign begins another, the longer comes first.
@@ -123,17 +102,77 @@ pub fn is_suffix(text: Str) -> Bool {
   true
 }
 
+// A suffix's third is read in three ways, for three jobs. They agree on an ordinary name, and none
+// can stand in for another without changing a sheet.
+//
+// | Suffix | has_minor_third | third_of | allowed_third |
+// | m9     | true            | minor    | minor         |
+// | 2      | false           | none     | major         |
+// | (m9)   | false           | minor    | minor         |
+// | *m9    | false           | minor    | major         |
+
+// For spelling a root and guessing a key, which only lean one way or the other. So it goes by the
+// very first sign, even if that's a parenthesis.
 pub fn has_minor_third(suffix: Str) -> Bool {
   if suffix.starts_with("maj") { return false }
   ["m", "-", "dim", "°", "o7", "ø"].any(sign => suffix.starts_with(sign))
 }
 
-// How many semitones a chord's third is above its root, if it has one. This reads any suffix, and
-// not just those of a quality.
+// For whether a chord fits a key, which a third that isn't played can't count against. Parentheses
+// and stars are dropped, since they'd hide the signs of (5), 5* and omit(3).
 pub fn third_of(suffix: Str) -> Pitch? {
   plain = suffix.replace("(", "").replace(")", "").replace("*", "")
   is_left_out = plain.cut_text("add").0 is "5" | "2" | "4"
     or ["sus", "no3", "omit3"].any(sign => plain.contains(sign))
   if is_left_out and not plain.contains("add3") { return none }
-  if has_minor_third(plain) { 3 } else { 4 }
+  if has_minor_third(plain) { Tone.minor_third.semitones } else { Tone.major_third.semitones }
+}
+
+// For checking a fingering. There's always one, since guitarists play C2 with an E as well as
+// without. Only the first sign matters here, so only a parenthesis before that is dropped.
+fn allowed_third(suffix: Str) -> Tone {
+  if has_minor_third(suffix.trim_prefix("(")) { :minor_third } else { :major_third }
+}
+
+// Whether a fingering may have this tone, if the suffix isn't that of a quality.
+fn could_have(suffix: Str, semitones: Pitch) -> Bool {
+  tone = Tone.at(semitones)
+  tone is :root | :fifth
+    or tone == allowed_third(suffix)
+    or has_any(suffix, tone.signs)
+    or is_seventh_of(suffix, tone)
+}
+
+fn is_seventh_of(suffix: Str, tone: Tone) -> Bool {
+  short = shortened(suffix)
+  if not has_seventh(short) { return false }
+  (is_major, is_diminished) = (has_any(short, "M Δ #7"), has_any(short, "dim ° o7"))
+  match tone {
+    // A diminished seventh sounds as a sixth does.
+    :sixth => if is_major { has_any(short, "dim7 °7 o7") } else { is_diminished }
+    :flat_seventh => short.contains("b7") or not (is_major or is_diminished)
+
+    // Some write a major seventh as +7 or 7+, though others mean a sharp fifth by that.
+    :major_seventh => is_major or (has_any(short, "+7 7+") and not has_any(short, "7+5 7+9 7+11"))
+    else => false
+  }
+}
+
+// Writes every "maj" as "M". Most parentheses stay, since they tell (9) from 9. But m(maj9) and
+// (m9) add nothing: they name the chord itself, so a parenthesis before an M or an m is dropped.
+fn shortened(suffix: Str) -> Text {
+  suffix.replace("maj", "M").replace("Maj", "M").replace("(M", "M").replace("(m", "m")
+}
+
+// A 9, 11 or 13 brings a seventh with it, unless it's only added, as in add9, (9) or 6/9.
+fn has_seventh(short: Str) -> Bool {
+  // The parenthesis of omit(7) adds nothing either, and would only hide its sign.
+  if has_any(short.replace("(", ""), "no7 omit7") { return false }
+  var stem = short
+  for sign in "add no omit ( 6 /".words() { stem = stem.cut_text(sign).0 }
+  has_any(short, "7 Δ ø alt mM") or has_any(stem, "9 11 13")
+}
+
+fn has_any(suffix: Str, wanted: Str) -> Bool {
+  wanted.words().list().any(sign => suffix.contains(sign))
 }

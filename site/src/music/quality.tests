@@ -16,6 +16,14 @@ test "a chord that can't be drawn may have a third too" {
   }
 }
 
+test "the three readings of a third differ on some names" {
+  (suffix, is_minor, played, allowed): (Str, Bool, Pitch?, Pitch) =
+    each(("m9", true, 3, 3), ("2", false, none, 4), ("(m9)", false, 3, 3), ("*m9", false, 3, 4))
+
+  expect has_minor_third(suffix) == is_minor and third_of(suffix) == played
+  expect [3, 4].filter(tone => kind_named(suffix).allows(tone)) == [allowed]
+}
+
 test "each other way to write a kind of chord means the usual one" {
   (usual, others) = each(
     ("", "maj M"),
