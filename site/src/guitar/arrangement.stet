@@ -5,7 +5,9 @@ import ../music/keys { SongKey }
 import ../music/note { pitch_of, steps_add_up }
 import ../music/passage { Passage, PlayedChord }
 import ./definition { OwnShapes }
-import ./shape { CapoFret, Shape, Sound, capo_raises, is_held, is_voicing, plays, sound_of }
+import ./shape {
+  CapoFret, Shape, Sound, capo_raises, is_held, plays_or_inverts, plays_with_bass_lowest, sound_of,
+}
 import ./shape_list { find_shape }
 
 pub data Arrangement { written: SongKey, chosen: SongKey, capo: CapoFret = 0 }
@@ -97,8 +99,8 @@ pub fn Fingering.is_easy(self) -> Bool {
 // Only the song's own shape may have another note lowest than its bass.
 spec fn sounds_as(shape: Shape, capo: CapoFret, chord: Chord, own: OwnShapes) -> Bool {
   sound = sound_of(chord)
-  plays(shape.frets, capo, sound)
-    or (own.get(sound.moved(-capo)) == shape and is_voicing(shape.frets, capo, sound))
+  plays_with_bass_lowest(shape.frets, capo, sound)
+    or (own.get(sound.moved(-capo)) == shape and plays_or_inverts(shape.frets, capo, sound))
 }
 
 spec fn known_shape(sound: Sound, own: OwnShapes) -> Shape? {

@@ -109,7 +109,7 @@ test "with one string moved, a shape is still its chord just if it has the notes
       is_right = heard.all(tone => spelled.has(tone) or tone == bass.pitch())
         and spelled.all(tone => heard.has(tone) or (tone == 7 and spelled.size > 3))
         and strummed(moved, 0).min().map(note => note % 12) == Int(bass.pitch())
-      expect plays(moved.frets, 0, sound) == is_right
+      expect plays_with_bass_lowest(moved.frets, 0, sound) == is_right
     }
   }
 }

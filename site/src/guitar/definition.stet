@@ -4,8 +4,8 @@ import ../music/chord { Chord }
 import ../music/note { Note, Pitch, pitch_of, respell_within }
 import ./diagram { fits_diagram, frets_shown }
 import ./shape {
-  Finger, Fret, Frets, Shape, Sound, highest_fret, is_held, is_open_chord, is_voicing, plays,
-  sound_of, tones,
+  Finger, Fret, Frets, Shape, Sound, highest_fret, is_held, is_open_chord, plays_or_inverts,
+  plays_with_bass_lowest, sound_of, tones,
 }
 
 // Why a definition can't be used, in words for its writer.
@@ -13,12 +13,12 @@ pub data Unusable { reason: Text }
 
 pub type OwnShapes { by_sound: Map<Sound, Shape> = Map() }
   // No definition can make the guitarist play another chord than the one that it names.
-  claim every sound, shape in @by_sound { is_voicing(shape.frets, 0, sound) }
+  claim every sound, shape in @by_sound { plays_or_inverts(shape.frets, 0, sound) }
 
 pub fn OwnShapes.new() -> OwnShapes { OwnShapes {} }
 
 pub fn OwnShapes.get(self, sound: Sound) -> Shape? {
-  claim if result is some(shape) { is_voicing(shape.frets, 0, sound) }
+  claim if result is some(shape) { plays_or_inverts(shape.frets, 0, sound) }
 
   @by_sound.get(sound)
 }
@@ -43,10 +43,12 @@ const unreadable = "Give a chord and six frets, as in “G 320033” or “G fre
 
 fn read_shape(chord: Chord, text: Str) -> Shape {
   claim if succeeds {
-    result.sound == sound_of(chord) and is_voicing(result.frets, 0, result.sound)
+    result.sound == sound_of(chord) and plays_or_inverts(result.frets, 0, result.sound)
   }
 
-  claim if succeeds and chord.bass is not none { plays(result.frets, 0, result.sound) }
+  claim if succeeds and chord.bass is not none {
+    plays_with_bass_lowest(result.frets, 0, result.sound)
+  }
 
   // It's easy just if a string is open, at most four are held, and no finger holds two.
   claim if succeeds {
@@ -63,14 +65,18 @@ fn read_shape(chord: Chord, text: Str) -> Shape {
     fail Unusable { reason: "It doesn't fit the diagram's {frets_shown} frets." }
   }
 
-  is_right = if chord.bass is none {
-    is_voicing(frets, 0, shape.sound)
-  } else {
-    plays(frets, 0, shape.sound)
-  }
-
-  if not is_right { fail Unusable { reason: why_not(chord, frets) } }
+  if not plays_as_named(frets, chord) { fail Unusable { reason: why_not(chord, frets) } }
   shape
+}
+
+// C/C has the same sound as C, so only its slash says that it may not be inverted.
+fn plays_as_named(frets: Frets, chord: Chord) -> Bool {
+  sound = sound_of(chord)
+  if chord.bass is none {
+    plays_or_inverts(frets, 0, sound)
+  } else {
+    plays_with_bass_lowest(frets, 0, sound)
+  }
 }
 
 const highest_base_fret = 20

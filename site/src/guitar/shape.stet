@@ -70,14 +70,14 @@ fn lowest_note(frets: Frets) -> Int? {
 }
 
 // The strings give every note that the chord needs, and no other, with its bass at the bottom.
-pub fn plays(frets: Frets, capo: CapoFret, sound: Sound) -> Bool {
+pub fn plays_with_bass_lowest(frets: Frets, capo: CapoFret, sound: Sound) -> Bool {
   lowest = lowest_note(frets) else return false
   pitch_of(lowest + capo) == sound.bass and has_notes_of(tones(frets, capo, sound.root), sound)
 }
 
-// The same, except that if the bass is just the root, any of the chord's notes may be lowest.
-pub fn is_voicing(frets: Frets, capo: CapoFret, sound: Sound) -> Bool {
-  if sound.bass != sound.root { return plays(frets, capo, sound) }
+// This is looser: if the bass is just the root, any of the chord's notes may be lowest.
+pub fn plays_or_inverts(frets: Frets, capo: CapoFret, sound: Sound) -> Bool {
+  if sound.bass != sound.root { return plays_with_bass_lowest(frets, capo, sound) }
   has_notes_of(tones(frets, capo, sound.root), sound)
 }
 
@@ -100,8 +100,8 @@ pub fn is_open_chord(frets: Frets, fingers: [Finger; 6]) -> Bool {
 pub proof fn capo_raises(frets: Frets, open: Sound, capo: CapoFret, raised: Sound) {
   require raised.kind == open.kind
   require raised.root == pitch_of(open.root + capo) and raised.bass == pitch_of(open.bass + capo)
-  claim if plays(frets, 0, open) { plays(frets, capo, raised) }
-  claim if is_voicing(frets, 0, open) { is_voicing(frets, capo, raised) }
+  claim if plays_with_bass_lowest(frets, 0, open) { plays_with_bass_lowest(frets, capo, raised) }
+  claim if plays_or_inverts(frets, 0, open) { plays_or_inverts(frets, capo, raised) }
 
   // The strings and the root rise together, so each string keeps its place in the chord.
   prove tones(frets, capo, raised.root) == tones(frets, 0, open.root)

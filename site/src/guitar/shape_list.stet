@@ -3,7 +3,9 @@
 import ../music/chord { Chord }
 import ../music/note { Pitch }
 import ../music/quality { Quality }
-import ./shape { Finger, Fret, Frets, Shape, Sound, is_open_chord, plays, sound_of }
+import ./shape {
+  Finger, Fret, Frets, Shape, Sound, is_open_chord, plays_with_bass_lowest, sound_of,
+}
 
 // Open chords, which need no barre.
 const easy_shapes = """
@@ -54,17 +56,19 @@ const movable_shapes = """
 const shapes = list_shapes()
 
 pub fn find_shape(sound: Sound) -> Shape? {
-  claim if result is some(shape) { plays(shape.frets, 0, sound) }
+  claim if result is some(shape) { plays_with_bass_lowest(shape.frets, 0, sound) }
 
   if sound.kind is :other(_) { return none }
 
   // The notes are checked here, so that a slip in the lists above can never be drawn.
-  shapes.first_where(shape => shape.sound == sound and plays(shape.frets, 0, sound))
+  shapes.first_where(
+    shape => shape.sound == sound and plays_with_bass_lowest(shape.frets, 0, sound)
+  )
 }
 
 // A proof can't read the lists, so the build tries every case for it.
 const is_complete: Bool = Quality.all.all(is_on_every_root)
-const is_in_tune: Bool = shapes.all(shape => plays(shape.frets, 0, shape.sound))
+const is_in_tune: Bool = shapes.all(shape => plays_with_bass_lowest(shape.frets, 0, shape.sound))
 
 // Of the known qualities only a slash chord can be missing, and none that's listed is turned away.
 claim is_complete and is_in_tune

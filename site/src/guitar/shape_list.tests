@@ -18,7 +18,7 @@ test "a chord gets the shape that a guitarist would reach for" {
 }
 
 test "every built-in shape plays the chord that it's listed as" {
-  for listed in shapes { expect plays(listed.frets, 0, listed.sound) }
+  for listed in shapes { expect plays_with_bass_lowest(listed.frets, 0, listed.sound) }
 }
 
 test "every quality has a shape on every root" {
@@ -28,19 +28,19 @@ test "every quality has a shape on every root" {
 
 test "a wrong note, a missing note or the wrong bass isn't the chord" {
   c_major = sound_named("C")
-  expect plays([none, 3, 2, 0, 1, 0], 0, c_major)
-  expect plays([none, 0, 2, 2, 2, 0], 3, c_major)
-  expect not plays([none, 3, 2, 0, 1, 0], 1, c_major)
-  expect not plays([none, 3, 2, 3, 1, 3], 0, c_major)
-  expect not plays([none, 3, 5, 5, none, none], 0, c_major)
-  expect not plays([0, 3, 2, 0, 1, 0], 0, c_major)
-  expect not plays([none; 6], 0, c_major)
+  expect plays_with_bass_lowest([none, 3, 2, 0, 1, 0], 0, c_major)
+  expect plays_with_bass_lowest([none, 0, 2, 2, 2, 0], 3, c_major)
+  expect not plays_with_bass_lowest([none, 3, 2, 0, 1, 0], 1, c_major)
+  expect not plays_with_bass_lowest([none, 3, 2, 3, 1, 3], 0, c_major)
+  expect not plays_with_bass_lowest([none, 3, 5, 5, none, none], 0, c_major)
+  expect not plays_with_bass_lowest([0, 3, 2, 0, 1, 0], 0, c_major)
+  expect not plays_with_bass_lowest([none; 6], 0, c_major)
 }
 
 test "a slash chord has its bass, even one from outside the chord" {
-  expect plays([none, none, 0, 0, 1, 0], 0, sound_named("C/D"))
-  expect not plays([none, none, 0, 0, 1, 0], 0, sound_named("C/E"))
-  expect not plays([none, 3, 0, 0, 1, 0], 0, sound_named("C/D"))
+  expect plays_with_bass_lowest([none, none, 0, 0, 1, 0], 0, sound_named("C/D"))
+  expect not plays_with_bass_lowest([none, none, 0, 0, 1, 0], 0, sound_named("C/E"))
+  expect not plays_with_bass_lowest([none, 3, 0, 0, 1, 0], 0, sound_named("C/D"))
 }
 
 fn is_played_by(name: Str, digits: Str) -> Bool {
@@ -49,7 +49,7 @@ fn is_played_by(name: Str, digits: Str) -> Bool {
     if digits[string].to_digit(10) is some(fret) { frets[string] = fret }
   }
 
-  plays(frets, 0, sound_named(name))
+  plays_with_bass_lowest(frets, 0, sound_named(name))
 }
 
 test "a chord of another kind is played by the shapes that guitarists know it by" {

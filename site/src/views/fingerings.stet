@@ -1,6 +1,6 @@
 // The row of chord diagrams at the top of the sheet.
 import ../guitar/diagram { Press, describe_frets, frets_shown, presses, top_fret }
-import ../guitar/shape { Shape, plays, sound_of }
+import ../guitar/shape { Shape, plays_with_bass_lowest, sound_of }
 import ../music/passage { PlayedChord }
 import ../session
 import ../speaker
@@ -22,7 +22,7 @@ view Fingering(chord: PlayedChord) {
         <StrumButton name={@held.without_bass().name()} shape={shape}/>
 
         // The song's own shape may happen to have that note lowest.
-        if not plays(shape.frets, 0, sound_of(@held)) {
+        if not plays_with_bass_lowest(shape.frets, 0, sound_of(@held)) {
           <small>"no {@held.lowest().name()} bass"</small>
         }
       }
