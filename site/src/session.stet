@@ -8,7 +8,7 @@ import ./sheet/arranging
 import ./sheet/chord_lines { move_into_brackets }
 import ./sheet/playing { distinct_chords, play }
 import ./sheet/reader { read_song }
-import ./sheet/rewriting { has_same_repeats, write_arrangement }
+import ./sheet/rewriting { choice_after_rewrite, has_same_repeats, write_arrangement }
 import ./songbook { SavedSong, samples }
 
 live book = storage.slot("songbook", samples)
@@ -86,20 +86,17 @@ pub action delete_song() {
 }
 
 pub fn bracket_chord_lines() {
-  rewrite(
+  replace_with_undo(
     SavedSong { ..@saved, text: move_into_brackets(@text) },
     "The chords are now in brackets.",
   )
 }
 
 pub fn match_text_to_sheet() {
-  // The new text gives the key's pitch, but not whether it's called F♯ or G♭.
-  is_implied = @arrangement.shape_key().moved(@arrangement.capo) == @chosen_key
-  signature: Signature? = if is_implied { none } else { @chosen_key.signature }
   matched = SavedSong {
     id: @saved.id,
     text: write_arrangement(@text, @arrangement),
-    signature: if @has_key { signature } else { @saved.signature },
+    signature: choice_after_rewrite(@song, @arrangement, @saved.signature),
     capo: none,
   }
 
@@ -111,14 +108,14 @@ pub fn match_text_to_sheet() {
     return
   }
 
-  rewrite(
+  replace_with_undo(
     matched,
     "The text now has the sheet's {if @has_other_shapes { "chords" } else { "capo" }}.",
   )
 }
 
 // The text field's own undo doesn't know of such a change, so a toast offers one.
-action rewrite(after: SavedSong, notice: Text) {
+action replace_with_undo(after: SavedSong, notice: Text) {
   overlap if running
 
   before = copy @saved

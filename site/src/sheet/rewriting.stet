@@ -1,6 +1,6 @@
 // Rewrites a song's text to have the chords that its sheet shows.
 import ../guitar/arrangement { Arrangement }
-import ../music/keys { SongKey }
+import ../music/keys { Signature, SongKey }
 import ../music/note { to_ascii }
 import ../music/passage { Passage, PlayedChord }
 import ./directive { read_directive }
@@ -22,6 +22,18 @@ pub fn write_arrangement(text: Str, arrangement: Arrangement) -> Text {
   below_title = lines.find_where(line => not is_title(line)) else lines.size
   added = settings(read_song(text), arrangement, lines)
   (lines[..below_title] + added + lines[below_title..]).join("\n")
+}
+
+// The choice of key that survives a rewrite. The new text gives the key's pitch, but not whether
+// it's called F♯ or G♭. A song with no key gains no key line, so it keeps any earlier choice.
+pub fn choice_after_rewrite(
+  song: Song,
+  arrangement: Arrangement,
+  choice: Signature?,
+) -> Signature? {
+  if not song.has_key() { return choice }
+  is_implied = arrangement.shape_key().moved(arrangement.capo) == arrangement.chosen
+  if is_implied { none } else { arrangement.chosen.signature }
 }
 
 // Repeats are only written out up to a number of bytes, which longer chord names reach sooner.

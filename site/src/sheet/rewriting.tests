@@ -54,6 +54,21 @@ test "an ignored line that the new text would obey is made a note" {
     == "\{key: G}\n\{capo: 4}\n[G]a\n# {line}\n[C]b"
 }
 
+test "a choice of key only survives a rewrite if the new text can't give it" {
+  (text, choice, capo, kept): (Str, Signature?, CapoFret, Signature?) = each(
+    ("[G]a", 3, 2, none),
+    ("[G]a", 6, 4, none),
+    ("[G]a", -6, 0, none),
+    ("[G]a", -6, 4, -6),
+    ("Key: Gb\nCapo 4\n[D]a [G]b", none, 2, -6),
+    ("la", 3, 2, 3),
+    ("la", none, 2, none),
+  )
+
+  song = read_song(text)
+  expect choice_after_rewrite(song, arrange(song, choice, capo), choice) == kept
+}
+
 table Capitals | capo: Str | key_word: Str {
   lower        | "capo"    | "key"
   first        | "Capo"    | "Key"
