@@ -89,13 +89,15 @@ pub fn Kind.allows(self, tone: Pitch) -> Bool {
 const signs =
   "maj Maj min dim aug sus add alt omit no o7 m M Δ ° ø + - # b ( ) , * /9 11 13 2 3 4 5 6 7 9"
 
+const sign_list: List<Text> = signs.words().list().map(sign => Text(sign))
+
 // This is what tells "[Bm7]" from "[Bridge]".
 pub fn is_suffix(text: Str) -> Bool {
   // After transposing, a leading sharp or flat would read as part of the root.
   if text.starts_with("#") or text.starts_with("b") { return false }
   var rest = text
   while not rest.is_empty() {
-    sign = signs.words().list().first_where(sign => rest.starts_with(sign)) else return false
+    sign = sign_list.first_where(sign => rest.starts_with(sign)) else return false
     rest = rest[sign.size..]
   }
 

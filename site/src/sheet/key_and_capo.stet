@@ -25,7 +25,7 @@ pub type Rulings {
 }
 
 pub fn rule_on(typed: TypedLines) -> Rulings {
-  var rulings = Rulings { first_chord_line: typed.first_chord_line() }
+  var rulings = Rulings { first_chord_line: first_chord_above_a_key(typed) }
 
   // The capo is first, since a key line above it may have to agree with it.
   for number, kind in typed.kinds {
@@ -39,6 +39,17 @@ pub fn rule_on(typed: TypedLines) -> Rulings {
   }
 
   rulings
+}
+
+// Only a key line asks whether it's below a chord, and most songs have theirs at the top. So most
+// have no lyric read twice.
+fn first_chord_above_a_key(typed: TypedLines) -> Size? {
+  last_key_line = try typed.kinds.find_last_where(kind => kind is :directive(:song_key(_)))
+  for number in 0..last_key_line {
+    if typed.has_chord_on(number) { return number }
+  }
+
+  none
 }
 
 // This is none for a key line or a capo line that's obeyed.

@@ -1,7 +1,7 @@
 // Splits a song's text into lines, and tells what kind each is.
 import ./directive { Directive, read_directive }
 import ./heading { Heading, read_heading }
-import ./lyric { has_chord, read_runs }
+import ./lyric { Run, read_runs }
 
 // `lines()` would drop a byte order mark, and so shift the first line's spans.
 pub fn lines_of(text: Str) -> List<Str> {
@@ -32,23 +32,19 @@ pub fn TypedLines.new(text: Str) -> TypedLines {
   TypedLines { kinds: lines.map(kind_of), lines }
 }
 
-// The part of a line that's read as a lyric, if any is.
-fn TypedLines.lyric_on(self, number: Size) -> Str {
+// What a line has of a lyric, which may come after a heading.
+fn TypedLines.runs_on(self, number: Size) -> List<Run> {
   match @kinds[number] {
-    :lyric => @lines[number]
-    :heading(heading) => @lines[number][heading.end..]
-    else => ""
+    :lyric => read_runs(@lines[number], number)
+    :heading(heading) => read_runs(@lines[number], number, from: heading.end)
+    else => []
   }
 }
 
 pub fn TypedLines.has_music_on(self, number: Size) -> Bool {
-  read_runs(@lyric_on(number), number).any(run => run.has_music())
+  @runs_on(number).any(run => run.has_music())
 }
 
-pub fn TypedLines.first_chord_line(self) -> Size? {
-  for number in 0..@lines.size {
-    if has_chord(@lyric_on(number)) { return number }
-  }
-
-  none
+pub fn TypedLines.has_chord_on(self, number: Size) -> Bool {
+  @runs_on(number).any(run => run.chord() is not none)
 }

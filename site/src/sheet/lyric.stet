@@ -126,13 +126,6 @@ pub fn read_runs(text: Str, line: Size, from: Size = 0) -> List<Run> {
 
 fn Run.is_empty(self) -> Bool { @bracket is none and @text.is_empty() }
 
-// This stops at the first chord, since the whole lyric will be read again.
-pub fn has_chord(lyric: Str) -> Bool {
-  lyric.has(']')
-    and lyric.split_inclusive(']')
-      .any(part => read_runs(part, 0).any(run => run.chord() is not none))
-}
-
 pub fn read_sign(text: Str) -> Sign {
   inside = text.trim().strip_prefix("(")?.strip_suffix(")")
   if Chord.parse(inside else text) is some(chord) { return :chord(chord, inside is not none) }

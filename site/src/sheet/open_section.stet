@@ -47,12 +47,9 @@ pub fn OpenSection.note_blank_line(edit self, line: Size) {
 pub fn OpenSection.joined_with(self, next: OpenSection) -> OpenSection? {
   opener = try next.opener
   if not @is_opened_just_above(opener.span.line) or not @section.lines.is_empty() { return none }
-  (fence, label) = match (@fence, next.fence) {
-    (some(fence), none) => (fence, next.section)
-    (none, some(fence)) => (fence, @section)
-    else => return none
-  }
-
+  if @is_fenced() == next.is_fenced() { return none }
+  fence = @fence else try next.fence
+  label = if @is_fenced() { next.section } else { @section }
   if not fence.takes_label or not label.heading.is_of_kind(fence.kind) { return none }
   OpenSection {
     section: Section { ..label, heading: fenced_heading(fence.kind, label.heading.label) },

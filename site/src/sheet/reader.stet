@@ -126,6 +126,7 @@ fn Reader.read_lyric(edit self, line: Str, from: Size) {
 }
 
 fn Reader.report_chords_in(edit self, directive: Str) {
+  if not directive.has('[') { return }
   for run in read_runs(directive, @span.line) {
     if run.bracket is some(bracket) and bracket.chord() is some(chord) {
       @report(bracket.span, "“{chord.name()}” is inside braces, so it won't be transposed.")

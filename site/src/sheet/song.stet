@@ -39,6 +39,7 @@ pub data Song {
   capo_line: Size? = none,
   // These are in the order of their lines, and all below the first chord.
   changes: List<Change> = [],
+  // This is only looked for above the last key line or change.
   first_chord_line: Size? = none,
   own_shapes: OwnShapes = OwnShapes(),
   // Facts such as the tempo, which are only shown.
