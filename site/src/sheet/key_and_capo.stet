@@ -3,7 +3,7 @@
 import ../guitar/shape { CapoFret, describe_capo, highest_capo }
 import ../music/keys { SongKey }
 import ./directive { CapoLine, KeyLine, Wording }
-import ./line_kind { TypedLines }
+import ./line_kind { TypedLines, is_setting }
 import ./song { Change, Song }
 
 data GivenKey { line: Size, named: SongKey, wording: Wording }
@@ -23,17 +23,57 @@ pub type Rulings {
   // By the number of the line that's ignored.
   reasons: Map<Size, Text> = Map(),
 }
+  claim every j, later in @changes {
+    every i in 0..j { @changes[i].line < later.line }
+  }
+
+// The opening key and the capo come from just the lines that could give them, and are neither
+// changes nor ignored.
+pub spec fn Rulings.account_for(self, typed: TypedLines) -> Bool {
+  every number, kind in typed.kinds {
+    @has_setting_on(number)
+      == (is_setting(kind) and not @has_change_on(number) and @why_ignored(number) is none)
+  }
+}
+
+spec fn Rulings.has_change_on(self, number: Size) -> Bool {
+  @changes.any(change => change.line == number)
+}
 
 pub fn rule_on(typed: TypedLines) -> Rulings {
+  claim result.account_for(typed)
+
   var rulings = Rulings { first_chord_line: first_chord_above_a_key(typed) }
 
   // The capo is first, since a key line above it may have to agree with it.
   for number, kind in typed.kinds {
+    invariant rulings.opening is none and rulings.changes.is_empty()
+    invariant every at, other in typed.kinds {
+      if at < number and other is :directive(:capo(_)) {
+        rulings.has_setting_on(at) != rulings.reasons.has(at)
+      } else {
+        not rulings.has_setting_on(at) and not rulings.reasons.has(at)
+      }
+    }
+
     :directive(:capo(line)) = kind else continue
     rulings.obey_capo(line, number) catch ignored { rulings.reasons[number] = ignored.reason }
   }
 
   for number, kind in typed.kinds {
+    invariant every change in rulings.changes {
+      change.line < number and typed.kinds[change.line] is :directive(:song_key(_))
+    }
+
+    invariant every at, other in typed.kinds {
+      if at < number or other is :directive(:capo(_)) {
+        rulings.has_setting_on(at)
+          == (is_setting(other) and not rulings.has_change_on(at) and not rulings.reasons.has(at))
+      } else {
+        not rulings.has_setting_on(at) and not rulings.reasons.has(at)
+      }
+    }
+
     :directive(:song_key(line)) = kind else continue
     rulings.obey_key(line, number) catch ignored { rulings.reasons[number] = ignored.reason }
   }
@@ -55,6 +95,10 @@ fn first_chord_above_a_key(typed: TypedLines) -> Size? {
 // This is none for a key line or a capo line that's obeyed.
 pub fn Rulings.why_ignored(self, number: Size) -> Text? { @reasons.get(number) }
 
+pub fn Rulings.has_setting_on(self, number: Size) -> Bool {
+  @opening?.line == number or @capo?.line == number
+}
+
 fn Rulings.fret(self) -> CapoFret { @capo?.fret else 0 }
 
 fn Rulings.obey_capo(edit self, line: CapoLine, number: Size) {
@@ -72,6 +116,8 @@ fn capo_given_by(line: CapoLine, number: Size) -> GivenCapo {
 
 // The song's first key line gives its opening key, even below a chord.
 fn Rulings.obey_key(edit self, line: KeyLine, number: Size) {
+  proved require every change in @changes { change.line < number }
+
   is_first = line.wording is not :key_change and @opening is none and @changes.is_empty()
   if is_first {
     @opening = opening_given_by(line, number, @capo)
@@ -135,6 +181,10 @@ pub fn would_change_key(line: KeyLine, number: Size, song: Song, fret: CapoFret)
 // Gives a song its keys and its capo. It has to have its sections, since their chords may decide
 // which key its key line names.
 pub fn Rulings.settle(take self, edit song: Song) {
+  claim song.sections == old song.sections and song.problems == old song.problems
+  claim song.changes == old @changes
+  claim every number: Size { song.has_setting_on(number) == old @has_setting_on(number) }
+
   song.first_chord_line = @first_chord_line
   song.key_line = @opening?.line
   song.capo_line = @capo?.line

@@ -21,6 +21,15 @@ pub fn kind_of(typed: Str) -> LineKind {
   if line.starts_with("# ") { :note } else { :lyric }
 }
 
+// A line that could give a song its opening key or its capo.
+pub spec fn is_setting(kind: LineKind) -> Bool {
+  match kind {
+    :directive(:song_key(line)) => line.wording is not :key_change
+    :directive(:capo(_)) => true
+    else => false
+  }
+}
+
 // A text's lines, each with its kind. Both lists go by the line's number.
 pub type TypedLines { pub readonly lines: List<Str>, pub readonly kinds: List<LineKind> }
   claim @kinds == @lines.map(kind_of)

@@ -3,8 +3,8 @@
 import ./directive { Directive }
 import ./heading { fenced_heading }
 import ./key_and_capo { Rulings, rule_on }
-import ./line_kind { LineKind, TypedLines, kind_of, lines_of }
-import ./lyric { Span, read_runs }
+import ./line_kind { LineKind, TypedLines, is_setting, kind_of, lines_of }
+import ./lyric { Run, Span, read_runs }
 import ./open_section { OpenSection, Opener }
 import ./repeats { Sections, repeats_are_right }
 import ./song { Line, Problem, Section, Song }
@@ -21,6 +21,10 @@ type Reader {
 }
   claim every section in @finished.all { are_in_place(section.lines, @typed.lines) }
   claim are_in_place(@open.section.lines, @typed.lines)
+  claim @rulings.account_for(@typed)
+  // A line that gives the opening key or the capo has no problem, and opens no section.
+  claim every problem in @song.problems { not @rulings.has_setting_on(problem.span.line) }
+  claim @open.opener is not some(opener) or not @rulings.has_setting_on(opener.span.line)
 
 // Each bracket's span leads to where it was typed.
 spec fn are_in_place(shown: [Line], typed: [Str]) -> Bool {
@@ -59,6 +63,12 @@ spec fn Reader.music(self) -> [Line] {
   music_outside_repeats(@finished.all) + music_in(@open.section.lines)
 }
 
+spec fn Reader.is_ignored(self, number: Size) -> Bool {
+  number < @typed.kinds.size
+    and is_setting(@typed.kinds[number])
+    and @rulings.why_ignored(number) is not none
+}
+
 pub fn read_song(text: Str) -> Song {
   // Outside its repeats, the sheet has each line of words or chords once, and in order.
   claim music_outside_repeats(result.sections) == music_typed(lines_of(text), lines_of(text).size)
@@ -66,10 +76,21 @@ pub fn read_song(text: Str) -> Song {
   claim result.has_ordered_changes()
   claim every section in result.sections { are_in_place(section.lines, lines_of(text)) }
 
+  // A key line or a capo line is obeyed, unless it's listed as a problem.
+  claim every number, line in lines_of(text) {
+    result.has_setting_on(number)
+      == (is_setting(kind_of(line))
+        and not result.has_change_on(number)
+        and not result.has_problem_on(number))
+  }
+
   typed = TypedLines(text)
   var reader = Reader { rulings: rule_on(typed), typed }
   for index, line in typed.lines {
     invariant reader.typed == typed and reader.music() == music_typed(typed.lines, index)
+    invariant every number in 0..index {
+      not reader.is_ignored(number) or reader.song.has_problem_on(number)
+    }
 
     reader.span = Span { line: index, start: 0, end: line.size }
     reader.read_line(line.trim_end(), typed.kinds[index])
@@ -87,13 +108,16 @@ fn Reader.read_line(edit self, line: Str, kind: LineKind) {
   proved require kind == @typed.kinds[@span.line]
   claim @typed == old @typed
   claim @music() == old @music() + music_on(@typed.lines[old @span.line], old @span.line)
+  claim identical(@rulings, old @rulings) and @song.problems.starts_with(old @song.problems)
+  claim if old @is_ignored(@span.line) { @song.has_problem_on(old @span.line) }
 
   match kind {
     :blank => @read_blank_line()
     :note => {}
+    :directive(_) if @rulings.has_setting_on(@span.line) => {}  // It's settled at the end.
     :directive(directive) => {
       @obey(directive)
-      @report_chords_in(line)
+      @song.problems.append(chords_in_braces(line, @span.line))
     }
     :heading(heading) if heading.end < line.size => {
       @begin_section(OpenSection.headed(heading, @opener_here()))
@@ -106,18 +130,14 @@ fn Reader.read_line(edit self, line: Str, kind: LineKind) {
 
 fn Reader.read_lyric(edit self, line: Str, from: Size) {
   proved require @span.line < @typed.lines.size and line == @typed.lines[@span.line].trim_end()
+  proved require not @rulings.has_setting_on(@span.line)
   claim @typed == old @typed
   claim @music()
     == old @music()
       + music_in([Line.lyric(read_runs(line, old @span.line, from: from), old @span.line)])
 
   runs = read_runs(line, @span.line, from: from)
-  for run in runs {
-    if run.bracket is some(bracket) and bracket.sign is :unknown(name) {
-      @report(bracket.span, "“{name}” isn't a chord name, so it won't be transposed.")
-    }
-  }
-
+  @song.problems.append(unknown_names(runs))
   if runs.any(run => run.text.has('[') or run.text.has(']')) {
     @report_line("A bracket is missing its partner.")
   }
@@ -125,16 +145,38 @@ fn Reader.read_lyric(edit self, line: Str, from: Size) {
   @open.add(:lyric(runs, @span.line))
 }
 
-fn Reader.report_chords_in(edit self, directive: Str) {
-  if not directive.has('[') { return }
-  for run in read_runs(directive, @span.line) {
-    if run.bracket is some(bracket) and bracket.chord() is some(chord) {
-      @report(bracket.span, "“{chord.name()}” is inside braces, so it won't be transposed.")
-    }
+fn unknown_names(runs: [Run]) -> List<Problem> {
+  claim every problem in result {
+    any run in runs { run.bracket?.span == problem.span }
   }
+
+  runs.filter_map(run => {
+    bracket = try run.bracket
+    :unknown(name) = bracket.sign else return none
+    Problem {
+      span: bracket.span,
+      message: "“{name}” isn't a chord name, so it won't be transposed.",
+    }
+  })
+}
+
+fn chords_in_braces(directive: Str, line: Size) -> List<Problem> {
+  claim every problem in result { problem.span.line == line }
+
+  if not directive.has('[') { return [] }
+  read_runs(directive, line).filter_map(run => Problem {
+    span: try run.bracket?.span,
+    message: "“{(try run.chord()).name()}” is inside braces, so it won't be transposed.",
+  })
 }
 
 fn Reader.obey(edit self, directive: Directive) {
+  proved require not @rulings.has_setting_on(@span.line)
+  claim @song.problems.starts_with(old @song.problems)
+  claim if directive is :song_key(_) | :capo(_) and old @is_ignored(@span.line) {
+    @song.has_problem_on(old @span.line)
+  }
+
   claim @music() == old @music()
 
   match directive {
@@ -158,6 +200,8 @@ fn Reader.obey(edit self, directive: Directive) {
 }
 
 fn Reader.define(edit self, definition: Str) {
+  proved require not @rulings.has_setting_on(@span.line)
+
   // Nothing changes but the song's own shapes and its problems.
   claim identical(self, Reader {
     ..old self,
@@ -217,12 +261,16 @@ fn Reader.opener_here(self) -> Opener {
 }
 
 fn Reader.begin_or_join(edit self, take next: OpenSection) {
+  proved require next.section.lines.is_empty() and next.opener?.span == @span
+  proved require not @rulings.has_setting_on(@span.line)
   claim @music() == old @music()
 
   if @open.joined_with(next) is some(joined) { @open = joined } else { @begin_section(next) }
 }
 
 fn Reader.begin_section(edit self, take next: OpenSection) {
+  proved require next.section.lines.is_empty() and next.opener?.span == @span
+  proved require not @rulings.has_setting_on(@span.line)
   claim @music() == old @music()
 
   @end_section()
@@ -234,13 +282,16 @@ fn Reader.end_section(edit self) {
 
   ended = replace(edit @open, OpenSection())
   span = ended.opener?.span
-  if @finished.add(ended.close(@typed)) is some(problem) {
-    @report(span else panic("only a heading asks for a repeat"), problem)
+  if @finished.add(ended.close(@typed)) is some(message) {
+    @song.problems.push(Problem {
+      span: span else panic("only a heading asks for a repeat"),
+      message,
+    })
   }
 }
 
-fn Reader.report(edit self, span: Span, message: Str) {
-  @song.problems.push(Problem { span, message })
-}
+fn Reader.report_line(edit self, message: Str) {
+  proved require not @rulings.has_setting_on(@span.line)
 
-fn Reader.report_line(edit self, message: Str) { @report(@span, message) }
+  @song.problems.push(Problem { span: @span, message })
+}

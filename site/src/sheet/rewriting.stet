@@ -5,7 +5,7 @@ import ../music/note { to_ascii }
 import ../music/passage { Passage, PlayedChord }
 import ./directive { read_directive }
 import ./key_and_capo { would_change_key, would_give_capo }
-import ./line_kind { kind_of, lines_of }
+import ./line_kind { is_setting, kind_of, lines_of }
 import ./lyric { Run, Sign, read_runs }
 import ./reader { read_song }
 import ./song { Song }
@@ -58,6 +58,13 @@ fn key_line(song_key: SongKey) -> Text { "\{key: {to_ascii(song_key.name())}}" }
 
 fn kept_lines(text: Str, arrangement: Arrangement) -> List<Text> {
   spec numbers = numbers_to_keep(text, read_song(text))
+  claim every number, line in lines_of(text) {
+    numbers.has(number)
+      == (not is_setting(kind_of(line))
+        or read_song(text).has_change_on(number)
+        or read_song(text).has_problem_on(number))
+  }
+
   claim result.size == numbers.size
   claim every i, number in numbers {
     result[i] == rewrite_line(lines_of(text)[number], number, read_song(text), arrangement)
@@ -68,17 +75,16 @@ fn kept_lines(text: Str, arrangement: Arrangement) -> List<Text> {
 }
 
 fn numbers_to_keep(text: Str, song: Song) -> List<Size> {
-  proved require song == read_song(text)
   claim every number in result { number < lines_of(text).size }
   claim every i in 1..result.size { result[i - 1] < result[i] }
-  claim every number, line in lines_of(text) {
-    result.has(number)
-      == (not is_setting(line) or song.has_change_on(number) or song.has_problem_on(number))
+  claim every number in 0..lines_of(text).size {
+    result.has(number) == not song.has_setting_on(number)
   }
 
   var numbers = List<Size>()
   for number in 0..lines_of(text).size {
     invariant every kept in numbers { kept < number }
+    invariant every done in 0..number { numbers.has(done) == not song.has_setting_on(done) }
 
     if not song.has_setting_on(number) { numbers.push(number) }
   }
@@ -155,14 +161,6 @@ fn respell(line: Str, from: Size, passage: Passage, arrangement: Arrangement) ->
 }
 
 fn in_brackets(sign: Sign) -> Text { "[{to_ascii(sign.name())}]" }
-
-fn is_setting(line: Str) -> Bool {
-  match read_directive(line) {
-    some(:song_key(typed)) => typed.wording is not :key_change
-    some(:capo(_)) => true
-    else => false
-  }
-}
 
 fn could_set_capo(line: Str) -> Bool {
   read_directive(line) is some(:capo(typed)) and would_give_capo(typed)

@@ -163,7 +163,10 @@ fn outcome(lines: [Text], signature: Signature?, capo: CapoFret?) -> (Text, List
   rewritten = write_arrangement(text, arrangement)
   var new_lines = lines_of(rewritten)
   for problem in read_song(rewritten).problems {
-    if is_setting(new_lines[problem.span.line]) { new_lines[problem.span.line] = "ignored" }
+    number = problem.span.line
+    if kind_of(new_lines[number]) is :directive(:song_key(_) | :capo(_)) {
+      new_lines[number] = "ignored"
+    }
   }
 
   (to_plain_text(read, arrangement), problems, new_lines.join("\n"))

@@ -152,7 +152,11 @@ fn Song.change_at(self, line: Size) -> Change? {
   @changes[..@changes.partition_point(change => change.line <= line)].last()
 }
 
-pub fn Song.has_change_on(self, line: Size) -> Bool { @change_at(line)?.line == line }
+pub fn Song.has_change_on(self, line: Size) -> Bool {
+  claim if @has_ordered_changes() { result == @changes.any(change => change.line == line) }
+
+  @change_at(line)?.line == line
+}
 
 // The key that this line's chords are typed in, unless that's still the opening one.
 pub fn Song.changed_key_at(self, line: Size) -> SongKey? {
