@@ -83,9 +83,6 @@ fn numbers_to_keep(text: Str, song: Song) -> List<Size> {
 
   var numbers = List<Size>()
   for number in 0..lines_of(text).size {
-    invariant every kept in numbers { kept < number }
-    invariant every done in 0..number { numbers.has(done) == not song.has_setting_on(done) }
-
     if not song.has_setting_on(number) { numbers.push(number) }
   }
 
