@@ -1,7 +1,7 @@
 // Splits a song's text into lines, and tells what kind each is.
 import ./directive { Directive, read_directive }
 import ./heading { Heading, read_heading }
-import ./lyric { Run, read_runs }
+import ./lyric { read_runs }
 
 // `lines()` would drop a byte order mark, and so shift the first line's spans.
 pub fn lines_of(text: Str) -> List<Str> {
@@ -42,18 +42,20 @@ pub fn TypedLines.new(text: Str) -> TypedLines {
 }
 
 // What a line has of a lyric, which may come after a heading.
-fn TypedLines.runs_on(self, number: Size) -> List<Run> {
+fn TypedLines.lyric_on(self, number: Size) -> Str {
   match @kinds[number] {
-    :lyric => read_runs(@lines[number], number)
-    :heading(heading) => read_runs(@lines[number], number, from: heading.end)
-    else => []
+    :lyric => @lines[number]
+    :heading(heading) => @lines[number][heading.end..]
+    else => ""
   }
 }
 
 pub fn TypedLines.has_music_on(self, number: Size) -> Bool {
-  @runs_on(number).any(run => run.has_music())
+  read_runs(@lyric_on(number), number).any(run => run.has_music())
 }
 
+// A line may be very long, so this stops at its first chord.
 pub fn TypedLines.has_chord_on(self, number: Size) -> Bool {
-  @runs_on(number).any(run => run.chord() is not none)
+  parts = @lyric_on(number).split_inclusive(']')
+  parts.any(part => read_runs(part, number).any(run => run.chord() is not none))
 }
