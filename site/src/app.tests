@@ -1,7 +1,29 @@
 import test_tabs { css, open_tab, role }
-import ./helpers { chords, open_with, source }
+import ./helpers { chords, facts, open_with, source }
 
 with test_tabs
+
+test "README.md's example runs as it's shown" {
+  tab = open_tab("/")
+  tab.click(role(:button, "New song"))
+  tab.press("ctrl+a")
+  tab.paste(source, """
+    \{title: Amazing Grace}
+    \{key: C}
+
+    A[C]mazing grace, how [F]sweet the [C]sound
+    That [Am]saved a wretch like [G]me
+    """)
+
+  tab.type("Key", "B♭ major")
+  expect chords(tab) == "B♭ E♭ B♭ Gm F"
+  expect tab.texts(css(".capos .summary"))[0] == "Capo 3 G shapes Best 4 of 4 easy"
+  tab.click(css(".capos button[data-fret='3']"))
+  expect tab.texts(css("h1")) == ["Amazing Grace"]
+  expect facts(tab) == ["Key of B♭ major", "Capo 3, with G shapes"] and chords(tab) == "G C G Em D"
+  expect tab.texts(css(".chord + .syllable")) == ["mazing", "sweet", "sound", "saved", "me"]
+  expect tab.texts(css("figure:first-child :is(figcaption, small)")) == ["G", "sounds B♭"]
+}
 
 test "every part fits a phone" {
   tab = open_tab("/")
